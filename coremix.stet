@@ -2,6 +2,17 @@
 
 pub module
 
-import ./src/mask
+import ./src/machine
+import ./src/time
 
-pub type Bit = mask.Bit
+pub type PositiveTicks = time.PositiveTicks
+
+pub type Feature = machine.Feature
+
+pub type Features = machine.Features
+pub type CoreSet = machine.CoreSet
+pub type CoreId = machine.CoreId
+pub type Core = machine.Core
+pub type Emulator = machine.Emulator
+pub type Machine = machine.Machine
+pub type BadMachine = machine.BadMachine

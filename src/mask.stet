@@ -68,21 +68,26 @@ pub fn Mask.difference(self, other: Mask<Kind>) -> Mask<Kind> {
   Mask { bits: @bits & ~other.bits }
 }
 
-pub Mask<Kind> is Iterator {
-  // Removes the lowest member and returns it, so a loop over a mask visits only the bits that are
-  // set.
-  fn next(edit self) -> Bit? {
-    claim (result is none) == (old self).is_empty()
-    claim if result is some(lowest) { (old self).has(lowest) }
-    claim every bit in 0..64 { @has(bit) == ((old self).has(bit) and result != bit) }
+// Removes the lowest member and returns it, so a loop over a mask visits only the bits that are
+// set.
+pub fn Mask.pop_lowest(edit self) -> Bit? {
+  claim (result is none) == (old self).is_empty()
+  claim if result is some(lowest) { (old self).has(lowest) }
+  claim every bit in 0..64 { @has(bit) == ((old self).has(bit) and result != bit) }
 
-    if @bits == 0 { return none }
-    lowest = @bits.trailing_zeros()
-    @bits &= @bits - 1
-    lowest
-  }
+  if @bits == 0 { return none }
+  lowest = @bits.trailing_zeros()
+  @bits &= @bits - 1
+  lowest
+}
+
+// Returns the members, from lowest to highest.
+pub fn Mask.list(self) -> List<Bit> {
+  var members = List<Bit>(), rest = self
+  while rest.pop_lowest() is some(member) { members.push(member) }
+  members
 }
 
 pub Mask<Kind> is Shown {
-  fn text(self) -> Text { "[{@map(member => "{member}").join(", ")}]" }
+  fn text(self) -> Text { "{@list()}" }
 }

@@ -1,0 +1,153 @@
+// The cores, what each of them understands, and what the kernel can emulate.
+
+import ./mask { Bit, Mask }
+import ./time { PositiveTicks }
+
+pub type Feature {}
+pub type Features = Mask<Feature>
+pub type CoreSet = Mask<Core>
+
+// A core's position in the list that its Machine was made from.
+pub type CoreId = Bit
+
+pub data Core { features: Features = Features.empty(), ticks_per_instruction: PositiveTicks = 1 }
+
+// Software that stands in for one feature, and takes this long for each instruction.
+pub data Emulator { feature: Bit, ticks: PositiveTicks }
+
+pub type BadMachine = no_cores | too_many_cores(Int) | two_emulators(Bit)
+
+pub BadMachine is Shown {
+  fn text(self) -> Text {
+    match self {
+      :no_cores => "a machine needs at least one core"
+      :too_many_cores(count) => "a core mask holds 64 cores, but this machine has {count}"
+      :two_emulators(feature) => "feature {feature} has two emulators"
+    }
+  }
+}
+
+pub type Machine {
+  pub readonly cores: List<Core>,
+  pub readonly all_cores: CoreSet,
+
+  // The cores with only the features that every core has. The rest are the capable cores.
+  pub readonly small_cores: CoreSet,
+
+  // The features that some cores have and others lack.
+  pub readonly extras: Features,
+  pub readonly emulable: Features,
+
+  // These two are indexed by feature.
+  cores_with: [CoreSet; 64],
+  emulator_ticks: [PositiveTicks?; 64],
+} where 1 <= cores.size <= 64
+  claim every core in 0..64 { @all_cores.has(core) == (core < @cores.size) }
+  claim every feature in 0..64 { lists_cores_with(@cores_with[feature], @cores, feature) }
+  claim every core in 0..64 { @small_cores.has(core) == is_small(@cores, core) }
+
+pub fn Machine.new(cores: [Core], emulators: [Emulator] = []) -> Machine fails BadMachine {
+  claim if succeeds { result.cores == cores }
+
+  if cores.is_empty() { fail :no_cores }
+  if cores.size > 64 { fail :too_many_cores(cores.size) }
+
+  var emulable = Features.empty(), emulator_ticks: [PositiveTicks?; 64] = [none; 64]
+  for emulator in emulators {
+    if emulable.has(emulator.feature) { fail :two_emulators(emulator.feature) }
+    emulable = emulable.plus(emulator.feature)
+    emulator_ticks[emulator.feature] = emulator.ticks
+  }
+
+  var cores_with = [CoreSet.empty(); 64]
+  for feature in 0..64 {
+    cores_with[feature] = cores_where(cores, core => core.features.has(feature))
+  }
+
+  var anywhere = Features.empty()
+  for core in cores { anywhere = anywhere.union(core.features) }
+  everywhere = common_features(cores)
+
+  Machine {
+    cores,
+    all_cores: cores_where(cores, _ => true),
+    small_cores: cores_where(cores, core => everywhere.has_all(core.features)),
+    extras: anywhere.difference(everywhere),
+    emulable,
+    cores_with,
+    emulator_ticks,
+  }
+}
+
+fn common_features(cores: [Core]) -> Features {
+  claim every bit in 0..64 {
+    result.has(bit) == every core in cores { core.features.has(bit) }
+  }
+
+  var common = Features.full()
+  for id, core in cores {
+    invariant every bit in 0..64 {
+      common.has(bit) == every earlier in 0..id { cores[earlier].features.has(bit) }
+    }
+
+    common = common.intersection(core.features)
+  }
+
+  common
+}
+
+fn cores_where(cores: [Core], matches: pure fn(Core) -> Bool) -> CoreSet {
+  require cores.size <= 64
+  claim every id in 0..64 { result.has(id) == (id < cores.size and matches(cores[id])) }
+
+  var found = CoreSet.empty()
+  for id, core in cores {
+    invariant every other in 0..64 { found.has(other) == (other < id and matches(cores[other])) }
+
+    if matches(core) { found = found.plus(id) }
+  }
+
+  found
+}
+
+// Returns the cores that have all of these features. It takes one AND for each feature, however
+// many cores there are.
+pub fn Machine.cores_for(self, needs: Features) -> CoreSet {
+  claim every core in 0..64 {
+    result.has(core) == (core < @cores.size and @cores[core].features.has_all(needs))
+  }
+
+  var found = @all_cores, rest = needs
+  while rest.pop_lowest() is some(feature) {
+    invariant needs.has_all(rest)
+    invariant every core in 0..64 {
+      found.has(core) == (core < @cores.size and @cores[core].features.union(rest).has_all(needs))
+    }
+
+    found = found.intersection(@cores_with[feature])
+  }
+
+  found
+}
+
+// Returns how long it takes to emulate one instruction on a core that lacks these features.
+pub fn Machine.emulation_ticks(self, missing: Features) -> Int {
+  require @emulable.has_all(missing)
+
+  var total = 0, rest = missing
+  while rest.pop_lowest() is some(feature) {
+    total += @emulator_ticks[feature] else panic("an emulable feature has an emulator")
+  }
+
+  total
+}
+
+spec fn lists_cores_with(found: CoreSet, cores: [Core], feature: Bit) -> Bool {
+  every core in 0..64 {
+    found.has(core) == (core < cores.size and cores[core].features.has(feature))
+  }
+}
+
+spec fn is_small(cores: [Core], core: Int) -> Bool {
+  0 <= core < cores.size and every other in cores { other.features.has_all(cores[core].features) }
+}

@@ -1,0 +1,9 @@
+// Simulated time, counted in ticks of whatever length the user likes.
+//
+// The limits leave room in an Int to add a cost for each of 64 features to any time, and to total a
+// time over 64 cores. If a tick is a nanosecond, a cost can be three days and a run two years.
+
+pub const max_ticks = 1 << 48
+
+pub type Ticks = Int where 0 <= it <= max_ticks
+pub type PositiveTicks = Int where 1 <= it <= max_ticks
