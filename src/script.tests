@@ -1,0 +1,45 @@
+type Few = Int where 0 <= it <= 3
+type SmallStep = run(u8, Few) | sleep(Few)
+
+test "a cursor gives each instruction and sleep once, in order" (
+  phases: List<(List<SmallStep>, Few)>,
+  stride: Few,
+) {
+  var script = List<Phase>(), expected = List<Step>()
+  for (small_steps, rounds) in phases {
+    mix = small_steps.map(step => match step {
+      :run(bits, count) => Step.run(Features.of_bits(bits), count)
+      :sleep(ticks) => Step.sleep(ticks)
+    })
+
+    script.push(Phase { mix, rounds })
+    for _ in 0..rounds {
+      for step in mix {
+        match step {
+          :run(needs, count) => expected.grow_by(count, :run(needs, 1))
+          :sleep(ticks) => if ticks > 0 { expected.push(step) }
+        }
+      }
+    }
+  }
+
+  var cursor = Cursor(script), seen = List<Step>()
+  while cursor.next is some(step) {
+    match step {
+      :run(needs, left) => {
+        count = min(left, stride + 1)
+        seen.grow_by(count, :run(needs, 1))
+        cursor.retire(count)
+      }
+      :sleep(_) => {
+        seen.push(step)
+        cursor.end_sleep()
+      }
+    }
+  }
+
+  expect seen == expected
+  expect cursor.position == expected.count(step => step is :run(_, _))
+}
+
+expect Cursor([Phase { mix: [:run(Features.empty(), 0), :sleep(0)], rounds: 1 << 56 }]).next is none
