@@ -1,0 +1,137 @@
+// Decides which core a task is on. Nothing outside this module can change that.
+//
+// `loads` is always the number of tasks running or queued on each core, including this one.
+
+import ./history { History }
+import ./machine { CoreId, CoreSet, Features, Machine }
+import ./policy { Policy }
+
+pub type Placement {
+  pub readonly allowed: CoreSet,
+  pub readonly core: CoreId,
+  history: History = History(),
+
+  // The machine's extra features that the task has needed lately.
+  recent: Features = Features.empty(),
+}
+  claim @allowed.has(@core)
+  claim every method { @allowed == old @allowed }
+
+// `emulate` holds the time for the fault and the emulation together.
+pub type Remedy = emulate(Int) | move | give_up
+
+// Starts a task on a small core if it may use one, since nothing says yet that it needs more.
+// Returns none if the machine has none of the allowed cores.
+pub fn Placement.start(machine: Machine, allowed: CoreSet, loads: [Size]) -> Placement? {
+  claim (result is none) == every core in 0..machine.cores.size { not allowed.has(core) }
+  claim if result is some(placement) {
+    placement.allowed == allowed.intersection(machine.all_cores)
+  }
+
+  present = allowed.intersection(machine.all_cores)
+  core = try least_loaded(prefer(present, machine.small_cores), loads)
+  Placement { allowed: present, core }
+}
+
+// Decides what to do about an instruction that the task's core doesn't understand. If the answer is
+// `move`, then `core` is already the new one.
+pub fn Placement.on_fault(
+  edit self,
+  machine: Machine,
+  policy: Policy,
+  loads: [Size],
+  needs: Features,
+) -> Remedy {
+  require not machine.cores[@core].features.has_all(needs)
+
+  // It gives up exactly when it has to, and otherwise leaves the task on a core that can serve it.
+  claim (result is :give_up) == every core in 0..machine.cores.size {
+    not (@allowed.has(core) and can_serve(machine, core, needs))
+  }
+
+  claim result is :give_up or can_serve(machine, @core, needs)
+  claim (result is :move) == (@core != old @core)
+
+  // A fault is never a way back to a small core.
+  claim if result is :move { not machine.small_cores.has(@core) }
+
+  // An instruction never causes a second move: it will run, or else no core could run it.
+  claim if result is :move and not machine.cores[@core].features.has_all(needs) {
+    @allowed.intersection(machine.cores_for(needs)).is_empty()
+  }
+
+  claim if result is :move {
+    not (@allowed.intersection(machine.cores_for(needs)).is_empty()
+      and can_serve(machine, old @core, needs))
+  }
+
+  missing = needs.difference(machine.cores[@core].features)
+  native = @allowed.intersection(machine.cores_for(needs))
+
+  if not machine.emulable.has_all(missing) {
+    // If no core has every feature, one may still have all of those that can't be emulated.
+    servers = @allowed.intersection(machine.cores_for(needs.difference(machine.emulable)))
+    target = @best_of(prefer(servers, native), machine, loads) else return :give_up
+    return @move_for_fault(target)
+  }
+
+  // Emulating until that has cost as much as moving would, and then moving, needs no guess about
+  // how long the task will go on faulting.
+  cost = policy.fault_ticks + machine.emulation_ticks(missing)
+  target = @best_of(native, machine, loads) else return :emulate(cost)
+  price = policy.price_of_move(others_here: loads[@core] - 1, others_there: loads[target])
+  if @history.recent_cost(policy.half_life_ticks) + cost > price { return @move_for_fault(target) }
+  @history.add_cost(cost)
+  :emulate(cost)
+}
+
+// Records that the task ran instructions without a fault.
+pub fn Placement.ran(edit self, machine: Machine, needs: Features, ticks: Int) {
+  claim @core == old @core
+
+  @history.add_calm(ticks)
+  @recent = @recent.union(needs.intersection(machine.extras))
+}
+
+fn Placement.move_for_fault(edit self, target: CoreId) -> Remedy {
+  require @allowed.has(target)
+
+  @core = target
+  @history.forget_cost()
+  :move
+}
+
+// Prefers a core that also has the task's other recent features, which would otherwise fault next.
+fn Placement.best_of(self, cores: CoreSet, machine: Machine, loads: [Size]) -> CoreId? {
+  least_loaded(prefer(cores, machine.cores_for(@recent)), loads)
+}
+
+// Narrows the cores to the preferred ones, unless that would leave none.
+fn prefer(cores: CoreSet, preferred: CoreSet) -> CoreSet {
+  both = cores.intersection(preferred)
+  if both.is_empty() { cores } else { both }
+}
+
+// A tie goes to the lowest core.
+fn least_loaded(cores: CoreSet, loads: [Size]) -> CoreId? {
+  claim (result is none) == cores.is_empty()
+  claim if result is some(core) { cores.has(core) }
+
+  var rest = cores, best = try rest.pop_lowest()
+  while loads[best] > 0 and rest.pop_lowest() is some(core) {
+    invariant cores.has(best) and cores.has_all(rest)
+
+    if loads[core] < loads[best] { best = core }
+  }
+
+  best
+}
+
+// Whether each feature that an instruction needs is either in the core or can be emulated.
+spec fn can_serve(machine: Machine, core: Int, needs: Features) -> Bool {
+  0 <= core < machine.cores.size and every feature in 0..64 {
+    if needs.has(feature) {
+      machine.cores[core].features.has(feature) or machine.emulable.has(feature)
+    }
+  }
+}

@@ -1,0 +1,67 @@
+import ./machine { Core, Emulator }
+
+const vector = Features.of([0])
+const matrix = Features.of([1])
+const legacy = Features.of([2])  // No core has this.
+
+// Cores 0 and 1 are small, 2 has vectors, and 3 has matrices too. Matrices can't be emulated.
+const headset = Machine(
+  [Core {}, Core {}, Core { features: vector }, Core { features: vector.union(matrix) }],
+  [Emulator { feature: 0, ticks: 8 }, Emulator { feature: 2, ticks: 8 }],
+)
+
+// A fault and its emulation cost 10, so three of them cost as much as a move.
+const settings = Policy { fault_ticks: 2, move_ticks: 30, slice_ticks: 20, half_life_ticks: 100 }
+
+fn on_core(core: CoreId, allowed: [CoreId] = [0, 1, 2, 3]) -> Placement {
+  Placement { allowed: CoreSet.of(allowed), core }
+}
+
+fn Placement.emulations_before_move(edit self, loads: [Size]) -> Int {
+  var count = 0
+  while @on_fault(headset, settings, loads, vector) == :emulate(10) { count += 1 }
+  count
+}
+
+test "a task starts on the least loaded small core that it's allowed" {
+  expect Placement.start(headset, CoreSet.full(), [5, 4, 0, 0])?.core == 1
+  expect Placement.start(headset, CoreSet.of([2, 3]), [0, 0, 1, 1])?.core == 2
+  expect Placement.start(headset, CoreSet.of([4]), [0, 0, 0, 0]) is none
+}
+
+test "a task moves once emulation would cost more than moving" {
+  var placement = on_core(0)
+  expect placement.emulations_before_move([1, 0, 1, 0]) == 3
+  expect placement.core == 3
+}
+
+test "crowding there puts a move off, unless it's as crowded here" {
+  var lonely = on_core(0), crowded = on_core(0)
+  expect lonely.emulations_before_move([1, 0, 2, 2]) == 7
+  expect crowded.emulations_before_move([3, 0, 2, 2]) == 3
+}
+
+test "rare faults are emulated for good" {
+  var placement = on_core(0)
+  for _ in 0..100 {
+    expect placement.on_fault(headset, settings, [1, 0, 0, 0], vector) == :emulate(10)
+    placement.ran(headset, Features.empty(), 100)
+  }
+}
+
+test "what can't be emulated moves at once, however crowded the core" {
+  var placement = on_core(0)
+  expect placement.on_fault(headset, settings, [1, 0, 0, 99], matrix) == :move
+  expect placement.core == 3
+}
+
+test "a core and emulation can serve an instruction together" {
+  var placement = on_core(0)
+  expect placement.on_fault(headset, settings, [1, 0, 0, 0], matrix.union(legacy)) == :move
+  expect placement.on_fault(headset, settings, [0, 0, 0, 1], matrix.union(legacy)) == :emulate(10)
+}
+
+test "a capable core that isn't allowed is no help" {
+  var placement = on_core(0, allowed: [0, 2])
+  expect placement.on_fault(headset, settings, [1, 0, 0, 0], matrix) == :give_up
+}

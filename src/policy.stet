@@ -1,0 +1,24 @@
+// What the kernel's own work costs, and the settings that steer it.
+
+import ./time { PositiveTicks, Ticks }
+
+pub data Policy {
+  // The time to catch a fault and decide what to do about it.
+  fault_ticks: Ticks = 200,
+
+  // The time that a task which has moved spends warming up on its new core.
+  move_ticks: Ticks = 5_000,
+
+  // How long a task runs before the next in its core's queue has a turn.
+  slice_ticks: PositiveTicks = 10_000,
+
+  // The cost of past faults is halved each time that a task has run or slept this long, not
+  // counting the time in faults.
+  half_life_ticks: PositiveTicks = 20_000,
+}
+
+// Returns how much a task has to have spent on emulation before it's worth moving: the move itself,
+// and a slice for each extra task that it would then wait behind.
+pub fn Policy.price_of_move(self, others_here: Size, others_there: Size) -> i128 {
+  i128(@move_ticks) + i128(@slice_ticks) * i128(max(others_there - others_here, 0))
+}
