@@ -45,6 +45,7 @@ pub type Machine {
   claim every core in 0..64 { @all_cores.has(core) == (core < @cores.size) }
   claim every feature in 0..64 { lists_cores_with(@cores_with[feature], @cores, feature) }
   claim every core in 0..64 { @small_cores.has(core) == is_small(@cores, core) }
+  claim every feature in 0..64 { @extras.has(feature) == is_extra(@cores, feature) }
 
 pub fn Machine.new(cores: [Core], emulators: [Emulator] = []) -> Machine fails BadMachine {
   claim if succeeds { result.cores == cores }
@@ -64,19 +65,34 @@ pub fn Machine.new(cores: [Core], emulators: [Emulator] = []) -> Machine fails B
     cores_with[feature] = cores_where(cores, core => core.features.has(feature))
   }
 
-  var anywhere = Features.empty()
-  for core in cores { anywhere = anywhere.union(core.features) }
   everywhere = common_features(cores)
 
   Machine {
     cores,
     all_cores: cores_where(cores, _ => true),
     small_cores: cores_where(cores, core => everywhere.has_all(core.features)),
-    extras: anywhere.difference(everywhere),
+    extras: all_features(cores).difference(everywhere),
     emulable,
     cores_with,
     emulator_ticks,
   }
+}
+
+fn all_features(cores: [Core]) -> Features {
+  claim every bit in 0..64 {
+    result.has(bit) == any core in cores { core.features.has(bit) }
+  }
+
+  var found = Features.empty()
+  for id, core in cores {
+    invariant every bit in 0..64 {
+      found.has(bit) == any earlier in 0..id { cores[earlier].features.has(bit) }
+    }
+
+    found = found.union(core.features)
+  }
+
+  found
 }
 
 fn common_features(cores: [Core]) -> Features {
@@ -150,4 +166,9 @@ spec fn lists_cores_with(found: CoreSet, cores: [Core], feature: Bit) -> Bool {
 
 spec fn is_small(cores: [Core], core: Int) -> Bool {
   0 <= core < cores.size and every other in cores { other.features.has_all(cores[core].features) }
+}
+
+spec fn is_extra(cores: [Core], feature: Bit) -> Bool {
+  (any core in cores { core.features.has(feature) })
+    and any core in cores { not core.features.has(feature) }
 }

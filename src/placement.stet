@@ -5,13 +5,17 @@
 import ./history { History }
 import ./machine { CoreId, CoreSet, Features, Machine }
 import ./policy { Policy }
+import ./time { Ticks }
 
 pub type Placement {
   pub readonly allowed: CoreSet,
   pub readonly core: CoreId,
   history: History = History(),
 
-  // The machine's extra features that the task has needed lately.
+  // How long the task has run or slept since it last needed one of the machine's extra features.
+  pub readonly quiet_ticks: Int = 0,
+
+  // The extra features that it has needed since it was last found to be quiet.
   recent: Features = Features.empty(),
 }
   claim @allowed.has(@core)
@@ -19,6 +23,9 @@ pub type Placement {
 
 // `emulate` holds the time for the fault and the emulation together.
 pub type Remedy = emulate(Int) | move | give_up
+
+// `keep` is a stay on a capable core by a task that would have gone back if it had been quiet.
+pub type Review = stay | keep | balance | drift_back
 
 // Starts a task on a small core if it may use one, since nothing says yet that it needs more.
 // Returns none if the machine has none of the allowed cores.
@@ -65,40 +72,121 @@ pub fn Placement.on_fault(
       and can_serve(machine, old @core, needs))
   }
 
+  // Needing an extra feature starts the quiet period again, even if it's emulated.
+  claim if result is not :give_up and needs_extra(machine, needs) { @quiet_ticks == 0 }
+
   missing = needs.difference(machine.cores[@core].features)
   native = @allowed.intersection(machine.cores_for(needs))
 
   if not machine.emulable.has_all(missing) {
     // If no core has every feature, one may still have all of those that can't be emulated.
     servers = @allowed.intersection(machine.cores_for(needs.difference(machine.emulable)))
+    prove every core in 0..64 {
+      servers.has(core) == (@allowed.has(core) and can_serve(machine, core, needs))
+    }
+
     target = @best_of(prefer(servers, native), machine, loads) else return :give_up
-    return @move_for_fault(target)
+    return @move_for_fault(machine, needs, target)
   }
 
   // Emulating until that has cost as much as moving would, and then moving, needs no guess about
   // how long the task will go on faulting.
   cost = policy.fault_ticks + machine.emulation_ticks(missing)
-  target = @best_of(native, machine, loads) else return :emulate(cost)
+  target = @best_of(native, machine, loads) else return @emulate(machine, needs, cost)
   price = policy.price_of_move(others_here: loads[@core] - 1, others_there: loads[target])
-  if @history.recent_cost(policy.half_life_ticks) + cost > price { return @move_for_fault(target) }
+  if @history.recent_cost(policy.half_life_ticks) + cost > price {
+    return @move_for_fault(machine, needs, target)
+  }
+
   @history.add_cost(cost)
-  :emulate(cost)
+  @emulate(machine, needs, cost)
+}
+
+// Decides where a task goes on from, when its slice ends or it wakes.
+pub fn Placement.review(edit self, machine: Machine, policy: Policy, loads: [Size]) -> Review {
+  spec was_small = machine.small_cores.has(old @core)
+
+  // It goes back to a small core exactly when it may and the full quiet period has passed.
+  claim (machine.small_cores.has(@core) and not was_small) == (result is :drift_back)
+  claim (result is :drift_back)
+    == (not was_small
+      and old @quiet_ticks >= policy.quiet_ticks
+      and any core in 0..64 { @allowed.has(core) and machine.small_cores.has(core) })
+
+  // Only a fault takes it off the small cores.
+  claim if was_small { machine.small_cores.has(@core) }
+  claim (result is :stay | :keep) == (@core == old @core)
+  claim @quiet_ticks == old @quiet_ticks
+
+  is_quiet = @quiet_ticks >= policy.quiet_ticks
+  if is_quiet { @recent = Features.empty() }
+  small = @allowed.intersection(machine.small_cores)
+  if small.has(@core) {
+    return if @balance(small, loads) { :balance } else { :stay }
+  }
+
+  if is_quiet and least_loaded(small, loads) is some(target) {
+    @core = target
+    return :drift_back
+  }
+
+  // Evening out the load mustn't take away a feature that the task is using.
+  in_use = @recent.intersection(machine.cores[@core].features)
+  peers = @allowed.difference(small).intersection(machine.cores_for(in_use))
+  if @balance(peers, loads) { :balance } else if small.is_empty() { :stay } else { :keep }
 }
 
 // Records that the task ran instructions without a fault.
 pub fn Placement.ran(edit self, machine: Machine, needs: Features, ticks: Int) {
   claim @core == old @core
+  claim @quiet_ticks == if needs_extra(machine, needs) { 0 } else { old @quiet_ticks + ticks }
 
   @history.add_calm(ticks)
-  @recent = @recent.union(needs.intersection(machine.extras))
+  @note_needs(machine, needs, ticks)
 }
 
-fn Placement.move_for_fault(edit self, target: CoreId) -> Remedy {
-  require @allowed.has(target)
+pub fn Placement.slept(edit self, ticks: Ticks) {
+  claim @core == old @core and @quiet_ticks == old @quiet_ticks + ticks
+
+  @history.add_calm(ticks)
+  @quiet_ticks += ticks
+}
+
+fn Placement.note_needs(edit self, machine: Machine, needs: Features, ticks: Int) {
+  extras = needs.intersection(machine.extras)
+  @recent = @recent.union(extras)
+  @quiet_ticks = if extras.is_empty() { @quiet_ticks + ticks } else { 0 }
+}
+
+fn Placement.emulate(edit self, machine: Machine, needs: Features, cost: Int) -> Remedy {
+  @note_needs(machine, needs, cost)
+  :emulate(cost)
+}
+
+fn Placement.move_for_fault(
+  edit self,
+  machine: Machine,
+  needs: Features,
+  target: CoreId,
+) -> Remedy {
+  proved require @allowed.has(target)
 
   @core = target
   @history.forget_cost()
+  @note_needs(machine, needs, 0)
   :move
+}
+
+// Moves to the least loaded of these cores if the task would have fewer others beside it there.
+fn Placement.balance(edit self, peers: CoreSet, loads: [Size]) -> Bool {
+  proved require @allowed.has_all(peers)
+
+  others_here = loads[@core] - 1
+  if others_here == 0 { return false }
+  target = least_loaded(peers, loads) else return false
+  if loads[target] >= others_here { return false }
+  @core = target
+  true
 }
 
 // Prefers a core that also has the task's other recent features, which would otherwise fault next.
@@ -125,6 +213,10 @@ fn least_loaded(cores: CoreSet, loads: [Size]) -> CoreId? {
   }
 
   best
+}
+
+spec fn needs_extra(machine: Machine, needs: Features) -> Bool {
+  any feature in 0..64 { needs.has(feature) and machine.extras.has(feature) }
 }
 
 // Whether each feature that an instruction needs is either in the core or can be emulated.

@@ -11,7 +11,13 @@ const headset = Machine(
 )
 
 // A fault and its emulation cost 10, so three of them cost as much as a move.
-const settings = Policy { fault_ticks: 2, move_ticks: 30, slice_ticks: 20, half_life_ticks: 100 }
+const settings = Policy {
+  fault_ticks: 2,
+  move_ticks: 30,
+  slice_ticks: 20,
+  half_life_ticks: 100,
+  quiet_ticks: 50,
+}
 
 fn on_core(core: CoreId, allowed: [CoreId] = [0, 1, 2, 3]) -> Placement {
   Placement { allowed: CoreSet.of(allowed), core }
@@ -64,4 +70,47 @@ test "a core and emulation can serve an instruction together" {
 test "a capable core that isn't allowed is no help" {
   var placement = on_core(0, allowed: [0, 2])
   expect placement.on_fault(headset, settings, [1, 0, 0, 0], matrix) == :give_up
+}
+
+test "a task is kept on a capable core until the quiet period's last tick" {
+  var placement = on_core(2)
+  placement.ran(headset, Features.empty(), 49)
+  placement.ran(headset, vector, 1)
+  placement.ran(headset, Features.empty(), 40)
+  placement.slept(9)
+  expect placement.review(headset, settings, [0, 0, 1, 0]) == :keep
+  placement.slept(1)
+  expect placement.review(headset, settings, [9, 8, 1, 0]) == :drift_back
+  expect placement.core == 1
+}
+
+test "a feature that no core has doesn't hold a task on a capable core" {
+  var placement = on_core(2)
+  for _ in 0..5 {
+    _ = placement.on_fault(headset, settings, [0, 0, 1, 0], legacy)
+  }
+
+  expect placement.review(headset, settings, [0, 0, 1, 0]) == :drift_back
+}
+
+test "a task that isn't allowed a small core stays where it is" {
+  var placement = on_core(2, allowed: [2, 3])
+  placement.slept(999)
+  expect placement.review(headset, settings, [0, 0, 1, 0]) == :stay
+}
+
+test "balancing stays among the small cores, and only moves to a shorter queue" {
+  var placement = on_core(0)
+  expect placement.review(headset, settings, [2, 1, 0, 0]) == :stay
+  expect placement.review(headset, settings, [3, 1, 0, 0]) == :balance
+  expect placement.core == 1
+}
+
+test "balancing doesn't take away a feature in use" {
+  var placement = on_core(3)
+  placement.ran(headset, vector, 1)
+  var with_matrices = copy placement
+  with_matrices.ran(headset, matrix, 1)
+  expect placement.review(headset, settings, [0, 0, 0, 2]) == :balance and placement.core == 2
+  expect with_matrices.review(headset, settings, [0, 0, 0, 2]) == :keep
 }

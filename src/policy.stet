@@ -15,6 +15,9 @@ pub data Policy {
   // The cost of past faults is halved each time that a task has run or slept this long, not
   // counting the time in faults.
   half_life_ticks: PositiveTicks = 20_000,
+
+  // How long a task has to run or sleep without needing a capable core before it's sent back.
+  quiet_ticks: Ticks = 50_000,
 }
 
 // Returns how much a task has to have spent on emulation before it's worth moving: the move itself,
