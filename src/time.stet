@@ -7,3 +7,8 @@ pub const max_ticks = 1 << 48
 
 pub type Ticks = Int where 0 <= it <= max_ticks
 pub type PositiveTicks = Int where 1 <= it <= max_ticks
+
+pub const end_of_time = 1 << 56
+
+// A time that the kernel can be run to. Work that begins before it may end a little after it.
+pub type Time = Int where 0 <= it <= end_of_time
