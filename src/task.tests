@@ -1,0 +1,30 @@
+import ./machine { Core, CoreSet, Emulator }
+
+const vector = Features.of([0])
+
+const pair = Machine(
+  [Core { ticks_per_instruction: 2 }, Core { features: vector }],
+  [Emulator { feature: 0, ticks: 8 }],
+)
+
+fn task_with(script: [Phase]) -> Task {
+  Task(script, Placement.start(pair, CoreSet.full(), [0, 0]) else panic("the machine has cores"))
+}
+
+test "an instruction that begins before the stop is finished" {
+  var task = task_with([Phase { mix: [:run(Features.empty(), 10)] }])
+  expect task.run(pair, 100, 105, (_, _, _) => {}) == (106, false)
+  expect task.cursor.position == 3
+}
+
+test "a faulting instruction is either emulated or retried" {
+  policy = Policy { fault_ticks: 2, move_ticks: 10 }
+  var task = task_with([Phase { mix: [:run(Features.empty(), 1), :run(vector, 2)] }])
+  expect task.run(pair, 0, 99, (_, _, _) => {}) == (2, true)
+  expect task.on_fault(pair, policy, [1, 0]) == :emulated(10)
+  expect task.on_fault(pair, policy, [1, 0]) == :moved
+  expect task.warm_up(policy) == 10
+  expect task.warm_up(policy) == 0
+  expect task.run(pair, 0, 99, (_, _, _) => {}) == (1, false)
+  expect task.tally == Tally { native: 2, emulated: 1, faults: 2, fault_moves: 1 }
+}
