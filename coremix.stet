@@ -1,13 +1,22 @@
 // A simulated kernel for cores that don't all understand the same instructions.
+//
+// Describe a Machine, give it to a Kernel, spawn tasks from scripts, and run them for a Report.
 
 pub module
 
+import ./src/crowding
+import ./src/event
+import ./src/kernel
 import ./src/machine
+import ./src/policy
+import ./src/report
 import ./src/script
+import ./src/task
 import ./src/time
 
 pub type Ticks = time.Ticks
 pub type PositiveTicks = time.PositiveTicks
+pub type Time = time.Time
 
 pub type Feature = machine.Feature
 pub type Features = machine.Features
@@ -20,3 +29,23 @@ pub type BadMachine = machine.BadMachine
 
 pub type Step = script.Step
 pub type Phase = script.Phase
+
+pub type Policy = policy.Policy
+pub type Kernel = kernel.Kernel
+pub type NoAllowedCore = kernel.NoAllowedCore
+pub type OutOfTime = kernel.OutOfTime
+
+pub type TaskId = event.TaskId
+pub type Event = event.Event
+pub type Action = event.Action
+pub type Instructions = event.Instructions
+pub type Move = event.Move
+pub type MoveReason = event.MoveReason
+pub type Unserved = event.Unserved
+
+pub type Report = report.Report
+pub type TaskReport = report.TaskReport
+pub type CoreReport = report.CoreReport
+pub type Status = report.Status
+pub type Tally = task.Tally
+pub type Crowding = crowding.Crowding

@@ -1,0 +1,266 @@
+// The scheduler: a round-robin queue on each core, driven by a loop over timed events.
+//
+// What a task does between faults, sleeps and slice ends can't affect any other task, so a core
+// runs all of that at once, ahead of the others. Whatever reads or changes a load waits its turn in
+// the agenda, and so happens in order of time. At the same tick, sleepers wake first, lowest task
+// first, and then cores act, lowest core first.
+
+import ./agenda { Agenda }
+import ./crowding { Gauge }
+import ./event { Action, Event, Instructions, Move, MoveReason, TaskId }
+import ./machine { CoreId, CoreSet, Machine }
+import ./placement { Placement }
+import ./policy { Policy }
+import ./report { CoreReport, Report, Status, TaskReport }
+import ./script { Phase }
+import ./task { Task }
+import ./time { Time, end_of_time }
+
+pub data NoAllowedCore { task: Text }
+pub data OutOfTime {}
+
+pub NoAllowedCore is Shown {
+  fn text(self) -> Text { "the machine has none of the cores that {@task} is allowed" }
+}
+
+pub OutOfTime is Shown {
+  fn text(self) -> Text {
+    "some tasks hadn't ended after 2^56 ticks, where the clock stops"
+  }
+}
+
+type Process { name: Text, task: Task, status: Status = :active }
+type Sleeper { wakes_at: Int, id: TaskId }
+
+type RunQueue {
+  running: TaskId? = none,
+  waiting: Deque<TaskId> = Deque(),
+  slice_end: Int = 0,
+
+  // Whether the running task has faulted, so that the core's next event is the decision about it.
+  is_in_fault: Bool = false,
+  gauge: Gauge = Gauge(),
+}
+
+pub type Kernel {
+  machine: Machine,
+  policy: Policy,
+  pub readonly now: Int = 0,
+  processes: List<Process> = [],
+  sleepers: Heap<Sleeper> = Heap(),
+  agenda: Agenda,
+  capable_gauge: Gauge = Gauge(),
+
+  // These two are indexed by core. The loads are apart so that a search of them is short.
+  queues: List<RunQueue>,
+  loads: List<Size>,
+}
+
+pub fn Kernel.new(take machine: Machine, policy: Policy = Policy {}) -> Kernel {
+  count = machine.cores.size
+  Kernel {
+    machine,
+    policy,
+    agenda: Agenda(count),
+    queues: List.filled(count, RunQueue {}),
+    loads: List.filled(count, 0),
+  }
+}
+
+// Adds a task that's ready to run now. Allowed cores that the machine doesn't have are ignored.
+pub fn Kernel.spawn(
+  edit self,
+  name: Str,
+  script: [Phase],
+  allowed: CoreSet = CoreSet.full(),
+) -> ignorable TaskId fails NoAllowedCore {
+  placement = Placement.start(@machine, allowed, @loads) else fail NoAllowedCore { task: name }
+  id = @processes.size
+  @processes.push(Process { name, task: Task(script, placement) })
+  @add_load(placement.core, 1)
+  @enqueue(id, placement.core)
+  id
+}
+
+// Runs until every task has finished or failed.
+pub fn Kernel.run(edit self) -> Report fails OutOfTime {
+  @watch(_ => {})
+}
+
+// Does everything that begins before this time. Pausing never changes how a run turns out.
+pub fn Kernel.run_until(edit self, time: Time) {
+  @watch_until(time, _ => {})
+}
+
+// These two are `run` and `run_until` with an observer, which is told of each event.
+pub fn Kernel.watch(edit self, observe: fn(Event)) -> Report fails OutOfTime {
+  @handle_events(end_of_time, observe)
+  if @agenda.first() is not none or not @sleepers.is_empty() { fail OutOfTime {} }
+  @report()
+}
+
+pub fn Kernel.watch_until(edit self, time: Time, observe: fn(Event)) {
+  @handle_events(time, observe)
+  @now = max(@now, time)
+}
+
+// Reports on the run so far. An instruction that has begun may already be counted.
+pub fn Kernel.report(self) -> Report {
+  Report {
+    ticks: @now,
+    tasks: @processes.map(process => TaskReport {
+      name: process.name,
+      status: process.status,
+      core: process.task.placement.core,
+      tally: process.task.tally,
+    }),
+    cores: List.filled_by(@queues.size, core => CoreReport {
+      is_small: @machine.small_cores.has(core),
+      crowding: @queues[core].gauge.read(@now),
+    }),
+    capable: @capable_gauge.read(@now),
+  }
+}
+
+fn Kernel.handle_events(edit self, limit: Time, observe: fn(Event)) {
+  loop {
+    (due, core) = @agenda.first() else (Int.max_value(), 0)
+    wakes_at = @sleepers.peek()?.wakes_at else Int.max_value()
+    time = min(due, wakes_at)
+    if time >= limit { return }
+
+    @now = time
+    if wakes_at <= due { @wake_first(observe) } else { @serve(core, limit, observe) }
+  }
+}
+
+fn Kernel.wake_first(edit self, observe: fn(Event)) {
+  Sleeper { id, .. } = @sleepers.pop(wakes_before) else panic("a sleeper is due")
+  @processes[id].task.wake()
+  core = @processes[id].task.placement.core
+  @add_load(core, 1)
+  @review(id, core, observe)
+}
+
+fn wakes_before(a: Sleeper, b: Sleeper) -> Bool { (a.wakes_at, a.id) < (b.wakes_at, b.id) }
+
+// Deals with whatever stopped a core's task, and then runs that task or the next.
+fn Kernel.serve(edit self, core: CoreId, limit: Time, observe: fn(Event)) {
+  if @queues[core].running is some(id) {
+    if @resume_time(id, core, observe) is some(time) {
+      return @run_from(time, id, core, limit, observe)
+    }
+  }
+
+  edit queue = @queues[core]
+  queue.running = queue.waiting.pop_front()
+  id = queue.running else return @agenda.set_idle(core)
+
+  // The slice begins after the warm-up, so that even a costly move is followed by some progress.
+  start = @now + @processes[id].task.warm_up(@policy)
+  queue.slice_end = start + @policy.slice_ticks
+  @run_from(start, id, core, limit, observe)
+}
+
+// Deals with whatever stopped the running task. Returns when it goes on, or none if its turn is
+// over.
+fn Kernel.resume_time(edit self, id: TaskId, core: CoreId, observe: fn(Event)) -> Int? {
+  if replace(edit @queues[core].is_in_fault, false) { return @handle_fault(id, core, observe) }
+
+  match @processes[id].task.cursor.next {
+    none => @end(id, core, :finished(@now), :finished, observe)
+    some(:sleep(ticks)) => {
+      observe(Event { task: id, core, start: @now, end: @now + ticks, action: :slept })
+      @add_load(core, -1)
+      @sleepers.push(Sleeper { wakes_at: @now + ticks, id }, wakes_before)
+    }
+    some(:run(_, _)) if @now < @queues[core].slice_end => return @now
+    some(:run(_, _)) => @review(id, core, observe)
+  }
+
+  none
+}
+
+fn Kernel.handle_fault(edit self, id: TaskId, core: CoreId, observe: fn(Event)) -> Int? {
+  first = @processes[id].task.cursor.position
+  match @processes[id].task.on_fault(@machine, @policy, @loads) {
+    :emulated(ticks) => {
+      start = @now - @policy.fault_ticks
+      action = Action.emulated(Instructions { first, count: 1 })
+      observe(Event { task: id, core, start, end: start + ticks, action })
+      return start + ticks
+    }
+    :moved => @move(id, core, :fault, observe)
+    :failed(unserved) => @end(id, core, :failed(unserved), :failed(unserved), observe)
+  }
+
+  none
+}
+
+fn Kernel.run_from(
+  edit self,
+  from: Int,
+  id: TaskId,
+  core: CoreId,
+  limit: Time,
+  observe: fn(Event),
+) {
+  edit queue = @queues[core]
+  (reached, has_faulted) = @processes[id].task.run(
+    @machine,
+    from,
+    min(queue.slice_end, limit),
+    (start, end, action) => observe(Event { task: id, core, start, end, action }),
+  )
+
+  queue.is_in_fault = has_faulted
+  @agenda.set(core, if has_faulted { reached + @policy.fault_ticks } else { reached })
+}
+
+// Queues a task whose slice or sleep has ended, on whichever core it should now be on.
+fn Kernel.review(edit self, id: TaskId, core: CoreId, observe: fn(Event)) {
+  match @processes[id].task.review(@machine, @policy, @loads) {
+    some(reason) => @move(id, core, reason, observe)
+    none => @enqueue(id, core)
+  }
+}
+
+// Brings the queues into line with a move that the task's placement has decided on.
+fn Kernel.move(edit self, id: TaskId, from: CoreId, reason: MoveReason, observe: fn(Event)) {
+  to = @processes[id].task.placement.core
+  observe(Event {
+    task: id,
+    core: from,
+    start: @now,
+    end: @now,
+    action: :moved(Move { to, reason }),
+  })
+
+  @add_load(from, -1)
+  @add_load(to, 1)
+  @enqueue(id, to)
+}
+
+fn Kernel.end(
+  edit self,
+  id: TaskId,
+  core: CoreId,
+  status: Status,
+  action: Action,
+  observe: fn(Event),
+) {
+  observe(Event { task: id, core, start: @now, end: @now, action })
+  @processes[id].status = status
+  @add_load(core, -1)
+}
+
+fn Kernel.enqueue(edit self, id: TaskId, core: CoreId) {
+  @queues[core].waiting.push_back(id)
+  if @agenda.is_idle(core) { @agenda.set(core, @now) }
+}
+
+fn Kernel.add_load(edit self, core: CoreId, change: Int) {
+  @loads[core] += change
+  @queues[core].gauge.add(change, @now)
+  if not @machine.small_cores.has(core) { @capable_gauge.add(change, @now) }
+}

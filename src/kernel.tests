@@ -1,0 +1,76 @@
+import ./crowding { Crowding }
+import ./machine { Core, Emulator, Features }
+import ./task { Tally }
+import ./time { max_ticks }
+
+const plain = Features.empty()
+const vector = Features.of([0])
+const matrix = Features.of([1])
+
+// Core 0 is small and core 1 is capable. Only vectors can be emulated.
+fn small_and_large() -> Kernel {
+  cores = [Core { ticks_per_instruction: 2 }, Core { features: vector.union(matrix) }]
+  policy = Policy { fault_ticks: 2, move_ticks: 20, slice_ticks: 10, quiet_ticks: 15 }
+  Kernel(Machine(cores, [Emulator { feature: 0, ticks: 8 }]), policy)
+}
+
+test "a task is emulated, moved, kept and sent back" {
+  var kernel = small_and_large(), moves = List<(Int, Action)>()
+  kernel.spawn("hands", [
+    Phase { mix: [:run(vector, 5), :run(plain, 16)] },
+    Phase { mix: [:sleep(7)] },
+  ])
+  report =
+    kernel.watch(event => if event.action is :moved(_) { moves.push((event.start, event.action)) })
+
+  // Two emulations use up a slice each, and the third fault ends at 22. After warming up, the task
+  // runs from 42 to 61, and is kept at 52. It's quiet when it wakes at 68.
+  expect moves
+    == [(22, :moved(Move { to: 1, reason: :fault })), (68, :moved(Move { to: 0, reason: :quiet }))]
+  expect report.tasks[0].status == :finished(88)
+  expect report.tasks[0].tally
+    == Tally { native: 19, emulated: 2, faults: 3, fault_moves: 1, quiet_moves: 1, keeps: 1 }
+}
+
+test "tasks that need the same core take turns, and crowd it" {
+  var kernel = small_and_large()
+  for name in ["left", "right"] { kernel.spawn(name, [Phase { mix: [:run(matrix, 15)] }]) }
+  report = kernel.run()
+  expect report.tasks.map(task => task.status) == [:finished(67), :finished(72)]
+  expect report.capable
+    == Crowding { peak_tasks: 2, task_ticks: 133, busy_ticks: 70, shared_ticks: 63 }
+  expect report.cores[1].crowding == report.capable
+}
+
+test "a task that nothing can serve fails, and the others go on" {
+  var kernel = small_and_large()
+  script = [Phase { mix: [:run(plain, 3), :run(vector.union(matrix), 1)] }]
+  kernel.spawn("pinned", script, allowed: CoreSet.of([0]))
+  kernel.spawn("free", script)
+  report = kernel.run()
+  :failed(unserved) = report.tasks[0].status else panic("it should have failed")
+  expect "{unserved}"
+    == "instruction 3 needs features [1], which can't be emulated, and no allowed core has them"
+  expect report.tasks[1].status is :finished(_)
+}
+
+test "a task needs an allowed core that exists" {
+  var kernel = small_and_large()
+  expect kernel.spawn("lost", [], allowed: CoreSet.of([2])) fails NoAllowedCore { task: "lost" }
+  expect kernel.run().tasks.is_empty()
+}
+
+test "a task can join partway through" {
+  var kernel = small_and_large()
+  kernel.run_until(100)
+  kernel.run_until(50)
+  kernel.spawn("late", [Phase { mix: [:run(plain, 4)] }])
+  expect kernel.report().tasks[0].status == :active
+  expect kernel.run().tasks[0].status == :finished(108)
+}
+
+test "a run that outlasts the clock says so" {
+  var kernel = small_and_large()
+  kernel.spawn("hibernator", [Phase { mix: [:sleep(max_ticks)], rounds: 300 }])
+  expect kernel.run() fails OutOfTime {}
+}
