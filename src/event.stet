@@ -5,8 +5,8 @@ import ./machine { CoreId, Features }
 // Tasks are numbered from 0, in the order they were spawned.
 pub type TaskId = Size
 
-// Each task's events come in order, and so do each core's, but cores aren't in step with each
-// other.
+// Each task's events come in order of time, and so do each core's instructions. The cores aren't in
+// step with each other.
 pub data Event { task: TaskId, core: CoreId, start: Int, end: Int, action: Action }
 
 // An instruction takes effect in exactly one `ran` or `emulated`. The time of an `emulated`

@@ -1,0 +1,109 @@
+// Checks the rules in NOTES.md against the events of whole runs, knowing nothing of the policy.
+
+import coremix { Event, Features, Tally, TaskReport }
+import ./worlds { World, WorldTask, word }
+
+test "every rule holds in a random world" (seed: u64) { check_rules(World.from_seed(seed)) }
+
+test "every rule holds in 500 fixed worlds, where everything happens many times" {
+  var tasks = List<TaskReport>()
+  for seed in 0..500 {
+    world = World.from_seed(u64(seed))
+    check_rules(world)
+    var kernel = world.kernel()
+    tasks.append(kernel.run().tasks)
+  }
+
+  expect tasks.count(task => task.status is :failed(_)) > 50
+  expect tasks.count(task => task.tally.emulated > 0 and task.tally.fault_moves > 0) > 50
+  expect tasks.count(task => task.tally.quiet_moves > 0) > 50
+  expect tasks.count(task => task.tally.balance_moves > 0) > 50
+  expect tasks.count(task => task.tally.keeps > 0) > 50
+}
+
+test "pausing doesn't change how a run turns out" (seed: u64, stride: u8) {
+  var whole = World.from_seed(seed).kernel(), paused = copy whole
+  report = whole.run()
+  for time in 0..report.ticks by Int(stride) + 1 { paused.run_until(time) }
+  expect paused.run() == report
+}
+
+fn check_rules(world: World) {
+  var kernel = world.kernel(), events = List<Event>()
+  report = kernel.watch(event => events.push(event))
+  for id, task in world.tasks {
+    check_task(world, task, events.filter(event => event.task == id), report.tasks[id])
+  }
+
+  // A core does one thing at a time. A sleep doesn't use it, and nor does a move on waking.
+  var was_asleep = List.filled(world.tasks.size, false), on_cores = List<Event>()
+  for event in events {
+    is_waking_move = was_asleep[event.task] and event.action is :moved(_)
+    was_asleep[event.task] = event.action is :slept
+    if not is_waking_move and event.action is not :slept { on_cores.push(event) }
+  }
+
+  for core in 0..world.cores.size {
+    expect_in_order(on_cores.filter(event => event.core == core))
+  }
+}
+
+fn expect_in_order(events: [Event]) {
+  for at in 1..events.size { expect events[at - 1].end <= events[at].start }
+}
+
+fn check_task(world: World, task: WorldTask, events: [Event], report: TaskReport) {
+  program = task.unrolled().filter_map(step => if step is :run(needs, _) { needs } else { none })
+  var done = 0, core = events[0].core, quiet_since = 0, is_retrying = false, tally = Tally {}
+  expect_in_order(events)
+  for event in events {
+    expect event.core == core and task.allowed.has(core)
+    match event.action {
+      :ran(batch) | :emulated(batch) => {
+        expect batch.first == done and batch.count > 0
+        is_native = event.action is :ran(_)
+        for at, needs in program[done..done + batch.count] {
+          expect world.can_serve(core, needs) and world.missing(core, needs).is_empty() == is_native
+          if world.needs_extra(needs) {
+            quiet_since = event.start + (event.end - event.start) / batch.count * (at + 1)
+          }
+        }
+
+        done += batch.count
+        is_retrying = false
+        if is_native { tally.native += batch.count } else { tally.emulated += batch.count }
+      }
+      :moved(move) => {
+        // A task that was moved for an instruction gets past it before it's moved again.
+        expect move.to != core and not is_retrying
+        is_retrying = move.reason is :fault
+        is_return = world.is_small(move.to) and not world.is_small(core)
+        expect is_return == (move.reason is :quiet)
+        if is_return { expect event.start - quiet_since >= world.policy.quiet_ticks }
+        core = move.to
+        match move.reason {
+          :fault => tally.fault_moves += 1
+          :quiet => tally.quiet_moves += 1
+          :balance => tally.balance_moves += 1
+        }
+      }
+      :slept => {}
+      :finished => expect event == events.last() and report.status == :finished(event.start)
+      :failed(unserved) => {
+        expect event == events.last() and report.status == :failed(unserved)
+        expect unserved.instruction == done
+        expect unserved.needs == Features.of_bits(word(program[done]))
+        tally.faults += 1
+      }
+    }
+  }
+
+  // It gets as far as its first instruction that nothing can serve, and no further.
+  hopeless = program.find_where(needs => not task.allowed.any(id => world.can_serve(id, needs)))
+  expect done == (hopeless else program.size)
+  expect if hopeless is none { report.status is :finished(_) } else { report.status is :failed(_) }
+
+  // A keep has no event, so it's left to the model.
+  tally.faults += tally.emulated + tally.fault_moves
+  expect report.core == core and report.tally == Tally { ..tally, keeps: report.tally.keeps }
+}

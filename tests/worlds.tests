@@ -1,0 +1,134 @@
+// Small random worlds for the other tests. They have three features and a few cores, so that tasks
+// often get in each other's way. Features and cores are plain numbers here, not the package's
+// masks.
+
+import coremix { Core, CoreSet, Emulator, Features, Kernel, Machine, Phase, Policy, Step }
+import random
+
+pub data WorldCore { features: List<Int>, ticks: Int }
+pub type WorldStep = run(List<Int>, Int) | sleep(Int)
+pub data WorldPhase { mix: List<WorldStep>, rounds: Int }
+pub data WorldTask { allowed: List<Int>, script: List<WorldPhase> }
+
+pub data World {
+  cores: List<WorldCore>,
+  emulators: Map<Int, Int>,
+  policy: Policy,
+  tasks: List<WorldTask>,
+}
+
+pub fn World.from_seed(seed: u64) -> World {
+  var rng = random.new(seed), cores = List<WorldCore>(), emulators = Map<Int, Int>()
+  for _ in 0..=rng.below(6) {
+    features = if rng.below(3) == 0 { [] } else { some_features(edit rng, percent: 65) }
+    cores.push(WorldCore { features, ticks: 1 + rng.below(3) })
+  }
+
+  for feature in some_features(edit rng, percent: 70) { emulators[feature] = 1 + rng.below(8) }
+  policy = Policy {
+    fault_ticks: rng.below(4),
+    move_ticks: rng.below(4) * rng.below(12),
+    slice_ticks: 1 + rng.below(3) * rng.below(30),
+    half_life_ticks: 1 + rng.below(30),
+    quiet_ticks: rng.below(40),
+  }
+
+  var tasks = List<WorldTask>()
+  for _ in 0..=rng.below(7) { tasks.push(random_task(edit rng, cores.size)) }
+  World { cores, emulators, policy, tasks }
+}
+
+fn some_features(edit rng: random.Rng, percent: Int) -> List<Int> {
+  var features = List<Int>()
+  for feature in [0, 1, 63] {
+    if rng.below(100) < percent { features.push(feature) }
+  }
+
+  features
+}
+
+fn random_task(edit rng: random.Rng, core_count: Int) -> WorldTask {
+  var allowed: List<Int> = [rng.below(core_count)], script = List<WorldPhase>()
+  for core in 0..core_count {
+    if rng.below(4) > 0 { allowed.push_unique(core) }
+  }
+
+  for _ in 0..rng.below(4) {
+    var mix = List<WorldStep>()
+    for _ in 0..rng.below(5) {
+      mix.push(match rng.below(6) {
+        0 => :sleep(rng.below(25))
+        1 | 2 => :run([], rng.below(12))
+        else => :run(some_features(edit rng, percent: 40), rng.below(7))
+      })
+    }
+
+    script.push(WorldPhase { mix, rounds: rng.below(3) * rng.below(5) })
+  }
+
+  WorldTask { allowed: allowed.sorted(), script }
+}
+
+// Returns the script with its rounds written out, and each instruction as a step of its own.
+pub fn WorldTask.unrolled(self) -> List<WorldStep> {
+  var steps = List<WorldStep>()
+  for phase in @script {
+    for _ in 0..phase.rounds {
+      for step in phase.mix {
+        match step {
+          :run(needs, count) => steps.grow_by(count, :run(needs, 1))
+          :sleep(ticks) => if ticks > 0 { steps.push(step) }
+        }
+      }
+    }
+  }
+
+  steps
+}
+
+pub fn World.is_small(self, core: Int) -> Bool {
+  @cores[core].features.all(feature => @cores.all(other => other.features.has(feature)))
+}
+
+// Whether an instruction needs a feature that only some of the cores have.
+pub fn World.needs_extra(self, needs: [Int]) -> Bool {
+  needs.any(feature => 0 < @cores.count(core => core.features.has(feature)) < @cores.size)
+}
+
+pub fn World.missing(self, core: Int, needs: [Int]) -> List<Int> {
+  needs.filter(feature => not @cores[core].features.has(feature))
+}
+
+pub fn World.can_serve(self, core: Int, needs: [Int]) -> Bool {
+  @missing(core, needs).all(feature => @emulators.has(feature))
+}
+
+// Returns the real kernel for this world, with its tasks spawned.
+pub fn World.kernel(self) -> Kernel {
+  cores = @cores.map(core => Core {
+    features: Features.of_bits(word(core.features)),
+    ticks_per_instruction: core.ticks,
+  })
+
+  emulators = @emulators.map((feature, ticks) => Emulator { feature, ticks })
+  var kernel = Kernel(Machine(cores, emulators), @policy)
+  for task in @tasks {
+    script = task.script.map(phase => Phase { mix: phase.mix.map(real_step), rounds: phase.rounds })
+    kernel.spawn("task", script, CoreSet.of_bits(word(task.allowed)))
+  }
+
+  kernel
+}
+
+fn real_step(step: WorldStep) -> Step {
+  match step {
+    :run(needs, count) => :run(Features.of_bits(word(needs)), count)
+    :sleep(ticks) => :sleep(ticks)
+  }
+}
+
+pub fn word(members: [Int]) -> u64 {
+  var bits: u64 = 0
+  for member in members { bits |= u64(1) << member }
+  bits
+}
