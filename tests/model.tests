@@ -1,0 +1,259 @@
+// A plain version of the kernel, to compare the real one with. It steps the clock one tick at a
+// time and runs one instruction at a time, with lists in place of masks. It calls nothing of the
+// package's.
+
+import coremix { Crowding, Tally }
+import ./worlds { World, WorldStep }
+
+// One instruction taking effect.
+data Effect { core: Int, start: Int, is_emulated: Bool }
+
+data ModelTask {
+  steps: List<WorldStep>,
+  allowed: List<Int>,
+  core: Int,
+  at: Int = 0,
+  wakes_at: Int? = none,
+  has_ended: Bool = false,
+  has_moved: Bool = false,
+  quiet: Int = 0,
+  recent: List<Int> = [],
+  cost: Int = 0,
+  calm: Int = 0,
+  tally: Tally = Tally {},
+  effects: List<Effect> = [],
+}
+
+// The first task in the queue is the one that's running, if a turn has begun.
+data ModelCore {
+  queue: List<Int> = [],
+  slice_end: Int? = none,
+  busy_until: Int = 0,
+  is_in_fault: Bool = false,
+  crowding: Crowding = Crowding {},
+}
+
+data Model {
+  world: World,
+  cores: List<ModelCore>,
+  tasks: List<ModelTask> = [],
+  capable: Crowding = Crowding {},
+  now: Int = 0,
+}
+
+fn run_model(world: World) -> Model {
+  var model = Model { world, cores: List.filled(world.cores.size, ModelCore {}) }
+  for id, task in world.tasks {
+    small = task.allowed.filter(core => world.is_small(core))
+    core = model.least_loaded(if small.is_empty() { task.allowed } else { small })
+    model.tasks.push(ModelTask { steps: task.unrolled(), allowed: task.allowed, core })
+    model.cores[core].queue.push(id)
+  }
+
+  loop {
+    for id in 0..model.tasks.size {
+      if model.tasks[id].wakes_at == model.now { model.wake(id) }
+    }
+
+    while model.ready_core() is some(core) { model.step(core) }
+    if model.tasks.all(task => task.has_ended) { return model }
+    model.tick()
+  }
+}
+
+fn Model.ready_core(self) -> Int? {
+  @cores.find_where(core => not core.queue.is_empty() and core.busy_until <= @now)
+}
+
+fn Model.tick(edit self) {
+  var on_capable = 0
+  for id, edit core in @cores {
+    count_tick(edit core.crowding, core.queue.size)
+    if not @world.is_small(id) { on_capable += core.queue.size }
+  }
+
+  count_tick(edit @capable, on_capable)
+  @now += 1
+}
+
+fn count_tick(edit crowding: Crowding, tasks: Size) {
+  crowding.peak_tasks = max(crowding.peak_tasks, tasks)
+  crowding.task_ticks += tasks
+  if tasks >= 1 { crowding.busy_ticks += 1 }
+  if tasks >= 2 { crowding.shared_ticks += 1 }
+}
+
+fn Model.step(edit self, core: Int) {
+  id = @cores[core].queue[0]
+  slice_end = @cores[core].slice_end else {
+    start = @now + if @tasks[id].has_moved { @world.policy.move_ticks } else { 0 }
+    @tasks[id].has_moved = false
+    @cores[core].busy_until = start
+    @cores[core].slice_end = start + @world.policy.slice_ticks
+    return
+  }
+
+  match copy @tasks[id].steps.get(@tasks[id].at) {
+    none => {
+      @end_turn(core)
+      @tasks[id].has_ended = true
+    }
+    some(:sleep(ticks)) => {
+      @end_turn(core)
+      @tasks[id].wakes_at = @now + ticks
+    }
+    some(:run(needs, _)) => if @cores[core].is_in_fault {
+      @cores[core].is_in_fault = false
+      @handle_fault(id, core, needs)
+    } else if @now >= slice_end {
+      @end_turn(core)
+      @review(id)
+    } else if @world.missing(core, needs).is_empty() {
+      ticks = @world.cores[core].ticks
+      @tasks[id].tally.native += 1
+      @pass_calm(id, ticks)
+      @take_effect(id, needs, Effect { core, start: @now, is_emulated: false }, ticks)
+    } else {
+      @cores[core].is_in_fault = true
+      @cores[core].busy_until = @now + @world.policy.fault_ticks
+    }
+  }
+}
+
+fn Model.end_turn(edit self, core: Int) {
+  _ = @cores[core].queue.remove(0)
+  @cores[core].slice_end = none
+}
+
+fn Model.take_effect(edit self, id: Int, needs: [Int], effect: Effect, ticks: Int) {
+  edit task = @tasks[id]
+  task.effects.push(effect)
+  task.at += 1
+  task.quiet = if @world.needs_extra(needs) { 0 } else { task.quiet + ticks }
+  task.recent.append(needs.filter(feature => @world.needs_extra([feature])))
+  @cores[effect.core].busy_until = effect.start + ticks
+}
+
+fn Model.pass_calm(edit self, id: Int, ticks: Int) {
+  edit task = @tasks[id]
+  for _ in 0..ticks {
+    task.calm += 1
+    if task.calm % @world.policy.half_life_ticks == 0 { task.cost /= 2 }
+  }
+}
+
+fn Model.handle_fault(edit self, id: Int, core: Int, needs: [Int]) {
+  policy = @world.policy
+  @tasks[id].tally.faults += 1
+  servers = @tasks[id].allowed.filter(other => @world.can_serve(other, needs))
+  native = servers.filter(other => @world.missing(other, needs).is_empty())
+  if servers.is_empty() {
+    @end_turn(core)
+    @tasks[id].has_ended = true
+    return
+  }
+
+  if not servers.has(core) {
+    return @move_for_fault(id, @best_for(id, if native.is_empty() { servers } else { native }))
+  }
+
+  ticks = policy.fault_ticks + @world.missing(core, needs).sum(feature => @world.emulators[feature])
+  if not native.is_empty() {
+    target = @best_for(id, native)
+    extra_ahead = max(@cores[target].queue.size - (@cores[core].queue.size - 1), 0)
+    @tasks[id].cost += ticks
+    if @tasks[id].cost > policy.move_ticks + extra_ahead * policy.slice_ticks {
+      return @move_for_fault(id, target)
+    }
+  }
+
+  @tasks[id].tally.emulated += 1
+  @take_effect(
+    id,
+    needs,
+    Effect { core, start: @now - policy.fault_ticks, is_emulated: true },
+    ticks,
+  )
+}
+
+fn Model.best_for(self, id: Int, cores: [Int]) -> Int {
+  with_recent = cores.filter(core => @world.missing(core, @tasks[id].recent).is_empty())
+  @least_loaded(if with_recent.is_empty() { cores } else { with_recent })
+}
+
+fn Model.least_loaded(self, cores: [Int]) -> Int {
+  cores.min_by(core => (@cores[core].queue.size, core)) else panic("there's a core to choose")
+}
+
+fn Model.move_for_fault(edit self, id: Int, target: Int) {
+  @end_turn(@tasks[id].core)
+  @tasks[id].cost = 0
+  @tasks[id].tally.fault_moves += 1
+  @join(id, target)
+}
+
+fn Model.join(edit self, id: Int, core: Int) {
+  if core != @tasks[id].core { @tasks[id].has_moved = true }
+  @tasks[id].core = core
+  @cores[core].queue.push(id)
+}
+
+fn Model.wake(edit self, id: Int) {
+  :sleep(ticks) = @tasks[id].steps[@tasks[id].at] else panic("it was asleep")
+  @pass_calm(id, ticks)
+  @tasks[id].quiet += ticks
+  @tasks[id].at += 1
+  @review(id)
+}
+
+// Chooses a queue for a task that's in none.
+fn Model.review(edit self, id: Int) {
+  here = @tasks[id].core
+  is_quiet = @tasks[id].quiet >= @world.policy.quiet_ticks
+  if is_quiet { @tasks[id].recent.clear() }
+  small = @tasks[id].allowed.filter(core => @world.is_small(core))
+  may_return = not small.is_empty() and not small.has(here)
+  if may_return and is_quiet {
+    @tasks[id].tally.quiet_moves += 1
+    return @join(id, @least_loaded(small))
+  }
+
+  in_use = @tasks[id].recent.filter(feature => @world.cores[here].features.has(feature))
+  target = @least_loaded(@tasks[id].allowed.filter(core => {
+    small.has(core) == small.has(here) and @world.missing(core, in_use).is_empty()
+  }))
+
+  if @cores[target].queue.size < @cores[here].queue.size {
+    @tasks[id].tally.balance_moves += 1
+    return @join(id, target)
+  }
+
+  if may_return { @tasks[id].tally.keeps += 1 }
+  @join(id, here)
+}
+
+fn expect_agreement(world: World) {
+  var kernel = world.kernel(), effects = List.filled(world.tasks.size, List<Effect>())
+  report = kernel.watch(event => if event.action is :ran(batch) | :emulated(batch) {
+    each_takes = (event.end - event.start) / batch.count
+    is_emulated = event.action is :emulated(_)
+    for at in 0..batch.count {
+      start = event.start + at * each_takes
+      effects[event.task].push(Effect { core: event.core, start, is_emulated })
+    }
+  })
+
+  model = run_model(world)
+  expect effects == model.tasks.map(task => task.effects)
+  expect report.tasks.map(task => task.tally) == model.tasks.map(task => task.tally)
+  expect report.cores.map(core => core.crowding) == model.cores.map(core => core.crowding)
+  expect report.capable == model.capable and report.ticks == model.now
+}
+
+test "the kernel agrees with the model in a random world" (seed: u64) {
+  expect_agreement(World.from_seed(seed))
+}
+
+test "the kernel agrees with the model in 500 fixed worlds" {
+  for seed in 0..500 { expect_agreement(World.from_seed(u64(seed))) }
+}
