@@ -1,0 +1,57 @@
+// Times the kernel on loads that each lean on a different part of it.
+
+import coremix { Core, Emulator, Features, Kernel, Machine, Phase, Step }
+
+const plain = Features.empty()
+const vector = Features.of([0])
+const legacy = Features.of([1])  // No core has this.
+
+data Load { name: Text, cores: Int, tasks: Int, mix: List<Step>, rounds: Size }
+
+const loads: List<Load> = [
+  Load {
+    name: "tight loops",
+    cores: 8,
+    tasks: 16,
+    mix: [:run(plain, 3), :run(vector, 1)],
+    rounds: 10_000_000,
+  },
+  Load { name: "long emulations", cores: 8, tasks: 16, mix: [:run(legacy, 1_000)], rounds: 2_000 },
+  Load {
+    name: "scattered faults",
+    cores: 8,
+    tasks: 16,
+    mix: [:run(plain, 50), :run(legacy, 1)],
+    rounds: 1_000_000,
+  },
+  Load { name: "frames", cores: 8, tasks: 32, mix: frame, rounds: 20_000 },
+  Load { name: "a crowd", cores: 64, tasks: 100_000, mix: frame, rounds: 5 },
+]
+
+const frame: List<Step> = [:run(vector, 4_000), :run(plain, 30_000), :sleep(100_000)]
+
+fn time(load: Load) {
+  cores = List.filled_by(load.cores, id => {
+    if id % 4 == 0 { Core { features: vector } } else { Core { ticks_per_instruction: 2 } }
+  })
+
+  emulators = [Emulator { feature: 0, ticks: 40 }, Emulator { feature: 1, ticks: 40 }]
+  start = Clock.monotonic()
+  var kernel = Kernel(Machine(cores, emulators))
+  for _ in 0..load.tasks {
+    kernel.spawn("task", [Phase { mix: load.mix, rounds: load.rounds }])
+  }
+
+  report = kernel.run()
+  elapsed = Clock.monotonic() - start
+
+  instructions = report.tasks.sum(task => task.tally.native + task.tally.emulated)
+  faults = report.tasks.sum(task => task.tally.faults)
+  Console.print(
+    "{load.name}: {instructions.with_commas()} instructions and {faults.with_commas()} faults over {report.ticks.with_commas()} ticks, in {elapsed.ms()} ms"
+  )
+}
+
+fn main() {
+  for load in loads { time(load) }
+}
