@@ -12,6 +12,10 @@ pub type Placement {
   pub readonly core: CoreId,
   history: History = History(),
 
+  // The price of a move when that was last looked up in this turn, or 0 if it hasn't been. Faults
+  // that cost less than this in all are emulated without a look at the other cores.
+  quote: i128 = 0,
+
   // How long the task has run or slept since it last needed one of the machine's extra features.
   pub readonly quiet_ticks: Int = 0,
 
@@ -92,10 +96,12 @@ pub fn Placement.on_fault(
   // Emulating until that has cost as much as moving would, and then moving, needs no guess about
   // how long the task will go on faulting.
   cost = policy.fault_ticks + machine.emulation_ticks(missing)
-  target = @best_of(native, machine, loads) else return @emulate(machine, needs, cost)
-  price = policy.price_of_move(others_here: loads[@core] - 1, others_there: loads[target])
-  if @history.recent_cost(policy.half_life_ticks) + cost > price {
-    return @move_for_fault(machine, needs, target)
+  if native.is_empty() { return @emulate(machine, needs, cost) }
+  spent = @history.recent_cost(policy.half_life_ticks) + cost
+  if spent > @quote {
+    target = @best_of(native, machine, loads) else panic("some core has the features")
+    @quote = policy.price_of_move(others_here: loads[@core] - 1, others_there: loads[target])
+    if spent > @quote { return @move_for_fault(machine, needs, target) }
   }
 
   @history.add_cost(cost)
@@ -118,6 +124,7 @@ pub fn Placement.review(edit self, machine: Machine, policy: Policy, loads: [Siz
   claim (result is :stay | :keep) == (@core == old @core)
   claim @quiet_ticks == old @quiet_ticks
 
+  @quote = 0
   is_quiet = @quiet_ticks >= policy.quiet_ticks
   if is_quiet { @recent = Features.empty() }
   small = @allowed.intersection(machine.small_cores)
@@ -172,6 +179,7 @@ fn Placement.move_for_fault(
   proved require @allowed.has(target)
 
   @core = target
+  @quote = 0
   @history.forget_cost()
   @note_needs(machine, needs, 0)
   :move

@@ -47,6 +47,23 @@ test "crowding there puts a move off, unless it's as crowded here" {
   expect crowded.emulations_before_move([3, 0, 2, 2]) == 3
 }
 
+test "a core that empties is noticed in the next turn" {
+  var placement = on_core(0)
+  for _ in 0..4 {
+    expect placement.on_fault(headset, settings, [1, 0, 9, 9], vector) is :emulate(_)
+  }
+
+  expect placement.on_fault(headset, settings, [1, 0, 0, 0], vector) is :emulate(_)
+  expect placement.review(headset, settings, [1, 0, 0, 0]) == :stay
+  expect placement.on_fault(headset, settings, [1, 0, 0, 0], vector) == :move
+}
+
+test "a core that fills up is noticed before a move" {
+  var placement = on_core(0)
+  expect placement.on_fault(headset, settings, [1, 0, 0, 0], vector) is :emulate(_)
+  expect placement.emulations_before_move([1, 0, 2, 2]) == 6
+}
+
 test "rare faults are emulated for good" {
   var placement = on_core(0)
   for _ in 0..100 {

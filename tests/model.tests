@@ -30,6 +30,7 @@ data ModelCore {
   slice_end: Int? = none,
   busy_until: Int = 0,
   is_in_fault: Bool = false,
+  price: Int? = none,
   crowding: Crowding = Crowding {},
 }
 
@@ -123,6 +124,7 @@ fn Model.step(edit self, core: Int) {
 fn Model.end_turn(edit self, core: Int) {
   _ = @cores[core].queue.remove(0)
   @cores[core].slice_end = none
+  @cores[core].price = none
 }
 
 fn Model.take_effect(edit self, id: Int, needs: [Int], effect: Effect, ticks: Int) {
@@ -162,8 +164,11 @@ fn Model.handle_fault(edit self, id: Int, core: Int, needs: [Int]) {
     target = @best_for(id, native)
     extra_ahead = max(@cores[target].queue.size - (@cores[core].queue.size - 1), 0)
     @tasks[id].cost += ticks
-    if @tasks[id].cost > policy.move_ticks + extra_ahead * policy.slice_ticks {
-      return @move_for_fault(id, target)
+    price_now = policy.move_ticks + extra_ahead * policy.slice_ticks
+    is_covered = @cores[core].price is some(price) and @tasks[id].cost <= price
+    if not is_covered {
+      @cores[core].price = price_now
+      if @tasks[id].cost > price_now { return @move_for_fault(id, target) }
     }
   }
 
