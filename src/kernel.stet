@@ -208,6 +208,7 @@ fn Kernel.run_from(
   edit queue = @queues[core]
   (reached, has_faulted) = @processes[id].task.run(
     @machine,
+    @policy,
     from,
     min(queue.slice_end, limit),
     (start, end, action) => observe(Event { task: id, core, start, end, action }),

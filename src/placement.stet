@@ -5,7 +5,7 @@
 import ./history { History }
 import ./machine { CoreId, CoreSet, Features, Machine }
 import ./policy { Policy }
-import ./time { Ticks }
+import ./time { Ticks, begun_within }
 
 pub type Placement {
   pub readonly allowed: CoreSet,
@@ -106,6 +106,41 @@ pub fn Placement.on_fault(
 
   @history.add_cost(cost)
   @emulate(machine, needs, cost)
+}
+
+// Emulates a run of faulting instructions in one go, for as long as `on_fault` would emulate each
+// of them without reading the loads. It takes at most `left`, and only those that begin in the time
+// that's available. Returns how many it took and their time, or none if `on_fault` has to decide.
+pub fn Placement.emulate_ahead(
+  edit self,
+  machine: Machine,
+  policy: Policy,
+  needs: Features,
+  left: Size,
+  available: Int,
+) -> (Int, Int)? {
+  claim @core == old @core
+  claim if result is not none { can_serve(machine, @core, needs) }
+  claim if result is some((_, ticks)) {
+    @quiet_ticks == if needs_extra(machine, needs) { 0 } else { old @quiet_ticks + ticks }
+  } else {
+    @quiet_ticks == old @quiet_ticks
+  }
+
+  missing = needs.difference(machine.cores[@core].features)
+  if not machine.emulable.has_all(missing) { return none }
+  cost = policy.fault_ticks + machine.emulation_ticks(missing)
+  var count = begun_within(available, left, cost)
+
+  if not @allowed.intersection(machine.cores_for(needs)).is_empty() {
+    spare = @quote - @history.recent_cost(policy.half_life_ticks)
+    if spare < cost { return none }
+    if spare < count * cost { count = Int(spare) / cost }
+    @history.add_cost(count * cost)
+  }
+
+  @note_needs(machine, needs, count * cost)
+  (count, count * cost)
 }
 
 // Decides where a task goes on from, when its slice ends or it wakes.

@@ -5,6 +5,7 @@ import ./machine { Features, Machine }
 import ./placement { Placement }
 import ./policy { Policy }
 import ./script { Cursor, Phase }
+import ./time { begun_within }
 
 pub data Tally {
   // The instructions that took effect on a core, and in an emulator.
@@ -44,11 +45,12 @@ pub fn Task.warm_up(edit self, policy: Policy) -> Int {
 }
 
 // Runs from `start` for as long as that involves no other task: until a sleep, the end of the
-// script or a fault. No instruction begins at `stop` or later. Returns the time that it reached,
-// and whether the next instruction faults then.
+// script, or a fault that takes a look at the other cores. No instruction begins at `stop` or
+// later. Returns the time that it reached, and whether the next instruction faults then.
 pub inline fn Task.run(
   edit self,
   machine: Machine,
+  policy: Policy,
   start: Int,
   stop: Int,
   observe: fn(Int, Int, Action),
@@ -56,24 +58,27 @@ pub inline fn Task.run(
   core = machine.cores[@placement.core]
   var now = start
   while now < stop and @cursor.next is some(:run(needs, left)) {
-    if not core.features.has_all(needs) { return (now, true) }
-
-    count = begun_within(stop - now, left, core.ticks_per_instruction)
-    ticks = count * core.ticks_per_instruction
-    observe(now, now + ticks, :ran(Instructions { first: @cursor.position, count }))
-    @cursor.retire(count)
-    @tally.native += count
-    @placement.ran(machine, needs, ticks)
-    now += ticks
+    first = @cursor.position
+    if core.features.has_all(needs) {
+      count = begun_within(stop - now, left, core.ticks_per_instruction)
+      ticks = count * core.ticks_per_instruction
+      observe(now, now + ticks, :ran(Instructions { first, count }))
+      @cursor.retire(count)
+      @tally.native += count
+      @placement.ran(machine, needs, ticks)
+      now += ticks
+    } else {
+      batch = @placement.emulate_ahead(machine, policy, needs, left, stop - now)
+      (count, ticks) = batch else return (now, true)
+      observe(now, now + ticks, :emulated(Instructions { first, count }))
+      @cursor.retire(count)
+      @tally.emulated += count
+      @tally.faults += count
+      now += ticks
+    }
   }
 
   (now, false)
-}
-
-// Returns how many of `count` instructions begin within this time, if each takes `each`.
-inline fn begun_within(ticks: Int, count: Int, each: Int) -> Int {
-  // Usually they all do, and a multiplication is much cheaper than the division.
-  if i128(count) * i128(each) <= ticks { count } else { ticks.ceil_div(each) }
 }
 
 // Handles the fault that `run` stopped at.

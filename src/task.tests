@@ -13,18 +13,27 @@ fn task_with(script: [Phase]) -> Task {
 
 test "an instruction that begins before the stop is finished" {
   var task = task_with([Phase { mix: [:run(Features.empty(), 10)] }])
-  expect task.run(pair, 100, 105, (_, _, _) => {}) == (106, false)
+  expect task.run(pair, Policy {}, 100, 105, (_, _, _) => {}) == (106, false)
   expect task.cursor.position == 3
 }
 
 test "a faulting instruction is either emulated or retried" {
   policy = Policy { fault_ticks: 2, move_ticks: 10 }
   var task = task_with([Phase { mix: [:run(Features.empty(), 1), :run(vector, 2)] }])
-  expect task.run(pair, 0, 99, (_, _, _) => {}) == (2, true)
+  expect task.run(pair, policy, 0, 99, (_, _, _) => {}) == (2, true)
   expect task.on_fault(pair, policy, [1, 0]) == :emulated(10)
   expect task.on_fault(pair, policy, [1, 0]) == :moved
   expect task.warm_up(policy) == 10
   expect task.warm_up(policy) == 0
-  expect task.run(pair, 0, 99, (_, _, _) => {}) == (1, false)
+  expect task.run(pair, policy, 0, 99, (_, _, _) => {}) == (1, false)
   expect task.tally == Tally { native: 2, emulated: 1, faults: 2, fault_moves: 1 }
+}
+
+test "a run of emulations is one event, and stops short of the price of a move" {
+  policy = Policy { fault_ticks: 2, move_ticks: 45 }
+  var task = task_with([Phase { mix: [:run(vector, 9)] }]), actions = List<Action>()
+  expect task.on_fault(pair, policy, [1, 0]) == :emulated(10)
+  expect task.run(pair, policy, 10, 99, (_, _, action) => actions.push(action)) == (40, true)
+  expect actions == [:emulated(Instructions { first: 1, count: 3 })]
+  expect task.on_fault(pair, policy, [1, 0]) == :moved
 }

@@ -12,3 +12,9 @@ pub const end_of_time = 1 << 56
 
 // A time that the kernel can be run to. Work that begins before it may end a little after it.
 pub type Time = Int where 0 <= it <= end_of_time
+
+// Returns how many of `count` instructions begin within this time, if each takes `each`.
+pub inline fn begun_within(ticks: Int, count: Int, each: Int) -> Int {
+  // Usually they all do, and a multiplication is much cheaper than the division.
+  if i128(count) * i128(each) <= ticks { count } else { ticks.ceil_div(each) }
+}
