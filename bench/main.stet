@@ -38,10 +38,8 @@ fn time(load: Load) {
   emulators = [Emulator { feature: 0, ticks: 40 }, Emulator { feature: 1, ticks: 40 }]
   start = Clock.monotonic()
   var kernel = Kernel(Machine(cores, emulators))
-  for _ in 0..load.tasks {
-    kernel.spawn("task", [Phase { mix: load.mix, rounds: load.rounds }])
-  }
-
+  script = [Phase { mix: load.mix, rounds: load.rounds }]
+  for _ in 0..load.tasks { kernel.spawn("task", script) }
   report = kernel.run()
   elapsed = Clock.monotonic() - start
 

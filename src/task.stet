@@ -1,7 +1,7 @@
 // A task: its place in its script, the core that it's on, and a count of what has happened to it.
 
 import ./event { Action, Instructions, MoveReason, Unserved }
-import ./machine { Features, Machine }
+import ./machine { Core, Features, Machine }
 import ./placement { Placement }
 import ./policy { Policy }
 import ./script { Cursor, Phase }
@@ -60,6 +60,13 @@ pub inline fn Task.run(
   while now < stop and @cursor.next is some(:run(needs, left)) {
     first = @cursor.position
     if core.features.has_all(needs) {
+      if @run_rounds(machine, core, stop - now) is some(count) {
+        ticks = count * core.ticks_per_instruction
+        observe(now, now + ticks, :ran(Instructions { first, count }))
+        now += ticks
+        continue
+      }
+
       count = begun_within(stop - now, left, core.ticks_per_instruction)
       ticks = count * core.ticks_per_instruction
       observe(now, now + ticks, :ran(Instructions { first, count }))
@@ -79,6 +86,21 @@ pub inline fn Task.run(
   }
 
   (now, false)
+}
+
+// Runs many rounds of a tight loop at once, if the core understands all of it, and returns the
+// number of instructions. It leaves time for one more round of the loop, whose steps then show
+// exactly when an extra feature was last needed.
+inline fn Task.run_rounds(edit self, machine: Machine, core: Core, available: Int) -> Int? {
+  (round, ahead) = try @cursor.rounds_ahead()
+  if ahead < 2 or not core.features.has_all(round.needs) { return none }
+  round_ticks = i128(round.instructions) * i128(core.ticks_per_instruction)
+  if 2 * round_ticks > available { return none }
+
+  count = @cursor.retire_rounds(min(ahead, available / Int(round_ticks)) - 1)
+  @tally.native += count
+  @placement.ran(machine, round.needs, count * core.ticks_per_instruction)
+  count
 }
 
 // Handles the fault that `run` stopped at.

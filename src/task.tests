@@ -1,4 +1,4 @@
-import ./machine { Core, CoreSet, Emulator }
+import ./machine { CoreSet, Emulator }
 
 const vector = Features.of([0])
 
@@ -36,4 +36,13 @@ test "a run of emulations is one event, and stops short of the price of a move" 
   expect task.run(pair, policy, 10, 99, (_, _, action) => actions.push(action)) == (40, true)
   expect actions == [:emulated(Instructions { first: 1, count: 3 })]
   expect task.on_fault(pair, policy, [1, 0]) == :moved
+}
+
+test "a tight loop takes a few events, and its quiet time is still exact" {
+  script = [Phase { mix: [:run(vector, 1), :run(Features.empty(), 9)], rounds: 1 << 40 }]
+  var task = task_with(script), events = 0
+  expect task.on_fault(pair, Policy { move_ticks: 0 }, [1, 0]) == :moved
+  expect task.run(pair, Policy {}, 0, 1_000_000_004, (_, _, _) => events += 1)
+    == (1_000_000_004, false)
+  expect events == 5 and task.placement.quiet_ticks == 3
 }
