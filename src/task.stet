@@ -22,6 +22,9 @@ pub data Tally {
   keeps: Int = 0,
 }
 
+pub fn Tally.instructions(self) -> Int { @native + @emulated }
+pub fn Tally.moves(self) -> Int { @fault_moves + @quiet_moves + @balance_moves }
+
 pub type Task {
   pub readonly cursor: Cursor,
   pub readonly placement: Placement,
