@@ -3,7 +3,7 @@
 // package's.
 
 import coremix { Crowding, Tally }
-import ./worlds { World, WorldStep }
+import ./worlds { World, WorldCore, WorldPhase, WorldStep, WorldTask }
 
 // One instruction taking effect.
 data Effect { core: Int, start: Int, is_emulated: Bool }
@@ -261,4 +261,20 @@ test "the kernel agrees with the model in a random world" (seed: u64) {
 
 test "the kernel agrees with the model in 500 fixed worlds" {
   for seed in 0..500 { expect_agreement(World.from_seed(u64(seed))) }
+}
+
+// Random worlds seldom end a slice just as a tight loop's round ends, with the quiet period at
+// stake.
+test "the kernel agrees with the model on tight loops, wherever their slices end" {
+  var world = World.from_seed(0)
+  world.cores = [
+    WorldCore { features: [], ticks: 1 },
+    WorldCore { features: [0], ticks: each(1, 2) },
+  ]
+  world.emulators = Map()
+  world.policy.slice_ticks = each(8..25)
+  world.policy.quiet_ticks = each(0..5)
+  script: List<WorldPhase> = [WorldPhase { mix: [:run([0], 1), :run([], 3)], rounds: 20 }]
+  world.tasks = [WorldTask { allowed: [0, 1], script }]
+  expect_agreement(world)
 }

@@ -1,0 +1,57 @@
+// The largest machine, costs and scripts, which random worlds don't reach.
+
+import coremix { Core, CoreSet, Emulator, Features, Kernel, Machine, OutOfTime, Phase, Policy }
+
+const most_ticks = 1 << 48
+const most = 1 << 56
+
+const dearest = Policy {
+  fault_ticks: most_ticks,
+  move_ticks: most_ticks,
+  slice_ticks: most_ticks,
+  half_life_ticks: most_ticks,
+  quiet_ticks: most_ticks,
+}
+
+// Has 64 cores, and only the last has any features. It has all 64, and each can be emulated.
+fn largest_machine(ticks: Int) -> Machine {
+  cores = List.filled_by(64, id => Core {
+    features: if id == 63 { Features.full() } else { Features.empty() },
+    ticks_per_instruction: ticks,
+  })
+
+  Machine(cores, List.filled_by(64, feature => Emulator { feature, ticks }))
+}
+
+test "the largest costs and counts run out of time, and don't overflow" {
+  policy = each(dearest, Policy { ..dearest, fault_ticks: 0 })
+  var kernel = Kernel(largest_machine(ticks: each(1, most_ticks)), policy)
+  script = [Phase { mix: List.filled(200, :run(Features.full(), most)), rounds: most }]
+  for id in 0..130 {
+    kernel.spawn("task", script, CoreSet.of([id % 64, 63 - id % 2]))
+  }
+
+  expect kernel.run() fails OutOfTime {}
+  report = kernel.report()
+  expect report.tasks.all(task => task.status is :active and task.tally.instructions() > 0)
+  expect "{report}".contains("The capable cores averaged")
+}
+
+test "ten thousand tasks compete for one core, and each finishes" {
+  var kernel = Kernel(largest_machine(ticks: 1_000))
+  for _ in 0..10_000 {
+    kernel.spawn("task", [Phase { mix: [:run(Features.full(), 30)] }])
+  }
+
+  report = kernel.run()
+  expect report.tasks.all(task => task.status is :finished(_) and task.tally.instructions() == 30)
+  expect report.capable.peak_tasks > 100
+}
+
+test "with no quiet period and the shortest slice, a task still gets past each fault" {
+  machine = Machine([Core {}, Core { features: Features.of([0]) }])
+  var kernel = Kernel(machine, Policy { slice_ticks: 1, quiet_ticks: 0 })
+  kernel.spawn("task", [Phase { mix: [:run(Features.of([0]), 5)] }])
+  tally = kernel.run().tasks[0].tally
+  expect tally.native == 5 and tally.fault_moves == 5 and tally.quiet_moves == 4
+}
