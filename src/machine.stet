@@ -146,6 +146,13 @@ pub fn Machine.cores_for(self, needs: Features) -> CoreSet {
   found
 }
 
+// Returns the cores that have all of these features, apart from any that can be emulated.
+pub fn Machine.servers_for(self, needs: Features) -> CoreSet {
+  claim every core in 0..64 { result.has(core) == can_serve(self, core, needs) }
+
+  @cores_for(needs.difference(@emulable))
+}
+
 // Returns how long it takes to emulate one instruction on a core that lacks these features.
 pub fn Machine.emulation_ticks(self, missing: Features) -> Int {
   require @emulable.has_all(missing)
@@ -171,4 +178,13 @@ spec fn is_small(cores: [Core], core: Int) -> Bool {
 spec fn is_extra(cores: [Core], feature: Bit) -> Bool {
   (any core in cores { core.features.has(feature) })
     and any core in cores { not core.features.has(feature) }
+}
+
+// Whether each feature that an instruction needs is either in the core or can be emulated.
+pub spec fn can_serve(machine: Machine, core: Int, needs: Features) -> Bool {
+  0 <= core < machine.cores.size and every feature in 0..64 {
+    if needs.has(feature) {
+      machine.cores[core].features.has(feature) or machine.emulable.has(feature)
+    }
+  }
 }

@@ -3,7 +3,7 @@
 // `loads` is always the number of tasks running or queued on each core, including this one.
 
 import ./history { History }
-import ./machine { CoreId, CoreSet, Features, Machine }
+import ./machine { CoreId, CoreSet, Features, Machine, can_serve }
 import ./policy { Policy }
 import ./time { Ticks, begun_within }
 
@@ -81,15 +81,18 @@ pub fn Placement.on_fault(
 
   missing = needs.difference(machine.cores[@core].features)
   native = @allowed.intersection(machine.cores_for(needs))
+  prove machine.emulable.has_all(missing) == can_serve(machine, @core, needs)
 
   if not machine.emulable.has_all(missing) {
-    // If no core has every feature, one may still have all of those that can't be emulated.
-    servers = @allowed.intersection(machine.cores_for(needs.difference(machine.emulable)))
-    prove every core in 0..64 {
+    // If no core has every feature, one may still serve it with emulation's help.
+    servers = @allowed.intersection(machine.servers_for(needs))
+    prove every core in 0..machine.cores.size {
       servers.has(core) == (@allowed.has(core) and can_serve(machine, core, needs))
     }
 
-    target = @best_of(prefer(servers, native), machine, loads) else return :give_up
+    if servers.is_empty() { return :give_up }
+    target = @best_of(prefer(servers, native), machine, loads)
+    prove not machine.cores[@core].features.has_all(machine.cores[target].features)
     return @move_for_fault(machine, needs, target)
   }
 
@@ -99,7 +102,8 @@ pub fn Placement.on_fault(
   if native.is_empty() { return @emulate(machine, needs, cost) }
   spent = @history.recent_cost(policy.half_life_ticks) + cost
   if spent > @quote {
-    target = @best_of(native, machine, loads) else panic("some core has the features")
+    target = @best_of(native, machine, loads)
+    prove not machine.cores[@core].features.has_all(machine.cores[target].features)
     @quote = policy.price_of_move(others_here: loads[@core] - 1, others_there: loads[target])
     if spent > @quote { return @move_for_fault(machine, needs, target) }
   }
@@ -195,6 +199,8 @@ pub fn Placement.slept(edit self, ticks: Ticks) {
 }
 
 fn Placement.note_needs(edit self, machine: Machine, needs: Features, ticks: Int) {
+  claim @quiet_ticks == if needs_extra(machine, needs) { 0 } else { old @quiet_ticks + ticks }
+
   extras = needs.intersection(machine.extras)
   @recent = @recent.union(extras)
   @quiet_ticks = if extras.is_empty() { @quiet_ticks + ticks } else { 0 }
@@ -233,12 +239,17 @@ fn Placement.balance(edit self, peers: CoreSet, loads: [Size]) -> Bool {
 }
 
 // Prefers a core that also has the task's other recent features, which would otherwise fault next.
-fn Placement.best_of(self, cores: CoreSet, machine: Machine, loads: [Size]) -> CoreId? {
-  least_loaded(prefer(cores, machine.cores_for(@recent)), loads)
+fn Placement.best_of(self, cores: CoreSet, machine: Machine, loads: [Size]) -> CoreId {
+  proved require not cores.is_empty()
+  claim cores.has(result)
+
+  least_loaded(prefer(cores, machine.cores_for(@recent)), loads) else panic("there's a core")
 }
 
 // Narrows the cores to the preferred ones, unless that would leave none.
 fn prefer(cores: CoreSet, preferred: CoreSet) -> CoreSet {
+  claim cores.has_all(result) and result.is_empty() == cores.is_empty()
+
   both = cores.intersection(preferred)
   if both.is_empty() { cores } else { both }
 }
@@ -260,13 +271,4 @@ fn least_loaded(cores: CoreSet, loads: [Size]) -> CoreId? {
 
 spec fn needs_extra(machine: Machine, needs: Features) -> Bool {
   any feature in 0..64 { needs.has(feature) and machine.extras.has(feature) }
-}
-
-// Whether each feature that an instruction needs is either in the core or can be emulated.
-spec fn can_serve(machine: Machine, core: Int, needs: Features) -> Bool {
-  0 <= core < machine.cores.size and every feature in 0..64 {
-    if needs.has(feature) {
-      machine.cores[core].features.has(feature) or machine.emulable.has(feature)
-    }
-  }
 }
