@@ -49,12 +49,21 @@ pub type Machine {
 
 pub fn Machine.new(cores: [Core], emulators: [Emulator] = []) -> Machine fails BadMachine {
   claim if succeeds { result.cores == cores }
+  claim if succeeds {
+    every bit in 0..64 {
+      result.emulable.has(bit) == any given in emulators { given.feature == bit }
+    }
+  }
 
   if cores.is_empty() { fail :no_cores }
   if cores.size > 64 { fail :too_many_cores(cores.size) }
 
   var emulable = Features.empty(), emulator_ticks: [PositiveTicks?; 64] = [none; 64]
-  for emulator in emulators {
+  for at, emulator in emulators {
+    invariant every bit in 0..64 {
+      emulable.has(bit) == any earlier in 0..at { emulators[earlier].feature == bit }
+    }
+
     if emulable.has(emulator.feature) { fail :two_emulators(emulator.feature) }
     emulable = emulable.plus(emulator.feature)
     emulator_ticks[emulator.feature] = emulator.ticks
