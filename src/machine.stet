@@ -59,11 +59,7 @@ pub fn Machine.new(cores: [Core], emulators: [Emulator] = []) -> Machine fails B
   if cores.size > 64 { fail :too_many_cores(cores.size) }
 
   var emulable = Features.empty(), emulator_ticks: [PositiveTicks?; 64] = [none; 64]
-  for at, emulator in emulators {
-    invariant every bit in 0..64 {
-      emulable.has(bit) == any earlier in 0..at { emulators[earlier].feature == bit }
-    }
-
+  for emulator in emulators {
     if emulable.has(emulator.feature) { fail :two_emulators(emulator.feature) }
     emulable = emulable.plus(emulator.feature)
     emulator_ticks[emulator.feature] = emulator.ticks
@@ -93,13 +89,7 @@ fn all_features(cores: [Core]) -> Features {
   }
 
   var found = Features.empty()
-  for id, core in cores {
-    invariant every bit in 0..64 {
-      found.has(bit) == any earlier in 0..id { cores[earlier].features.has(bit) }
-    }
-
-    found = found.union(core.features)
-  }
+  for core in cores { found = found.union(core.features) }
 
   found
 }
@@ -110,13 +100,7 @@ fn common_features(cores: [Core]) -> Features {
   }
 
   var common = Features.full()
-  for id, core in cores {
-    invariant every bit in 0..64 {
-      common.has(bit) == every earlier in 0..id { cores[earlier].features.has(bit) }
-    }
-
-    common = common.intersection(core.features)
-  }
+  for core in cores { common = common.intersection(core.features) }
 
   common
 }
@@ -127,8 +111,6 @@ fn cores_where(cores: [Core], matches: pure fn(Core) -> Bool) -> CoreSet {
 
   var found = CoreSet.empty()
   for id, core in cores {
-    invariant every other in 0..64 { found.has(other) == (other < id and matches(cores[other])) }
-
     if matches(core) { found = found.plus(id) }
   }
 

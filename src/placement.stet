@@ -91,7 +91,7 @@ pub fn Placement.on_fault(
     }
 
     if servers.is_empty() { return :give_up }
-    target = @best_of(prefer(servers, native), machine, loads)
+    target = @best_of(if native.is_empty() { servers } else { native }, machine, loads)
     prove not machine.cores[@core].features.has_all(machine.cores[target].features)
     return @move_for_fault(machine, needs, target)
   }
