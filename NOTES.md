@@ -8,7 +8,22 @@
 1. Every instruction takes effect exactly once and in order, whether it runs, is emulated or is retried on another core.
 2. A task is never on a core outside its allowed ones.
 3. A task fails exactly when no allowed core can serve its instruction, even with emulation's help. The failure says which instruction and which features, and the other tasks go on.
-4. A task returns to a small core only after the full quiet period, and then it does return.
+4. A task returns to a small core only after the full quiet period, and then it does return, when its slice or its sleep ends.
 5. No instruction runs on a core that lacks a feature it needs, unless that feature is emulated.
 6. No task is starved, or passed from core to core without getting on.
 7. The report tells what really happened.
+
+## Other rules
+- A feature that no core has is emulated wherever the task is, if it has an emulator. Such an instruction doesn't add to the history, and that feature doesn't hold the task on a capable core.
+- If an instruction can be emulated where it is, the task only moves for a core that can run all of it.
+- Emulating an instruction takes the fault's time and the time of each missing feature's emulator.
+- A move's price is looked up at a turn's first fault, and again whenever the history passes it. So a core that empties may not be noticed until the next turn.
+- A move for a fault clears the history. It prefers a core that also has the other features that the task has needed since it was last quiet.
+- The history fades while a task runs without faulting, or sleeps.
+- Every move costs `move_ticks` on the new core, before the task's slice begins.
+- A quiet task returns however crowded the small cores are, and a task never leaves them just because a capable core is idle.
+- An instruction that has begun isn't cut off by the end of a slice, or by `run_until`.
+- Ties go to the lowest core. At the same tick, sleepers wake first, lowest task first, and then cores act, lowest first.
+- Allowed cores that the machine doesn't have are ignored. If that leaves none, the task isn't spawned.
+- A step of no instructions, a sleep of no time and a phase of no rounds do nothing.
+- Crowding counts the tasks that are running or queued on a core, and not those asleep.
