@@ -69,6 +69,16 @@ test "a task can join partway through" {
   expect kernel.run().tasks[0].status == :finished(108)
 }
 
+test "a task that joins partway through is held to its allowed cores" {
+  var kernel = small_and_large()
+  kernel.run_until(100)
+  kernel.spawn("large only", [Phase { mix: [:run(plain, 40)] }], allowed: CoreSet.of([1]))
+  kernel.spawn("small only", [Phase { mix: [:run(matrix, 1)] }], allowed: CoreSet.of([0]))
+  expect kernel.spawn("lost", [], allowed: CoreSet.of([2])) fails NoAllowedCore { task: "lost" }
+  report = kernel.watch(event => expect event.core == 1 - event.task)
+  expect report.tasks[0].status == :finished(140) and report.tasks[1].status is :failed(_)
+}
+
 test "a run that outlasts the clock says so" {
   var kernel = small_and_large()
   kernel.spawn("hibernator", [Phase { mix: [:sleep(max_ticks)], rounds: 300 }])

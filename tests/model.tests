@@ -3,7 +3,7 @@
 // package's.
 
 import coremix { Crowding, Tally }
-import ./worlds { World, WorldCore, WorldPhase, WorldStep, WorldTask }
+import ./worlds { Run, World, WorldCore, WorldKind, WorldPhase, WorldStep, WorldTask }
 
 // One instruction taking effect.
 data Effect { core: Int, start: Int, is_emulated: Bool }
@@ -44,22 +44,26 @@ data Model {
 
 fn run_model(world: World) -> Model {
   var model = Model { world, cores: List.filled(world.cores.size, ModelCore {}) }
-  for id, task in world.tasks {
-    small = task.allowed.filter(core => world.is_small(core))
-    core = model.least_loaded(if small.is_empty() { task.allowed } else { small })
-    model.tasks.push(ModelTask { steps: task.unrolled(), allowed: task.allowed, core })
-    model.cores[core].queue.push(id)
-  }
-
   loop {
+    for task in world.tasks {
+      if task.joins_at == model.now { model.spawn(task) }
+    }
+
     for id in 0..model.tasks.size {
       if model.tasks[id].wakes_at == model.now { model.wake(id) }
     }
 
     while model.ready_core() is some(core) { model.step(core) }
-    if model.tasks.all(task => task.has_ended) { return model }
+    if model.tasks.count(task => task.has_ended) == world.tasks.size { return model }
     model.tick()
   }
+}
+
+fn Model.spawn(edit self, task: WorldTask) {
+  small = task.allowed.filter(core => @world.is_small(core))
+  core = @least_loaded(if small.is_empty() { task.allowed } else { small })
+  @cores[core].queue.push(@tasks.size)
+  @tasks.push(ModelTask { steps: task.unrolled(), allowed: task.allowed, core })
 }
 
 fn Model.ready_core(self) -> Int? {
@@ -238,15 +242,17 @@ fn Model.review(edit self, id: Int) {
 }
 
 fn expect_agreement(world: World) {
-  var kernel = world.kernel(), effects = List.filled(world.tasks.size, List<Effect>())
-  report = kernel.watch(event => if event.action is :ran(batch) | :emulated(batch) {
+  var run = Run(world), effects = List.filled(world.tasks.size, List<Effect>())
+  report = run.finish()
+  for event in run.events {
+    (:ran(batch) | :emulated(batch)) = event.action else continue
     each_takes = (event.end - event.start) / batch.count
     is_emulated = event.action is :emulated(_)
     for at in 0..batch.count {
       start = event.start + at * each_takes
       effects[event.task].push(Effect { core: event.core, start, is_emulated })
     }
-  })
+  }
 
   model = run_model(world)
   expect effects == model.tasks.map(task => task.effects)
@@ -255,12 +261,13 @@ fn expect_agreement(world: World) {
   expect report.capable == model.capable and report.ticks == model.now
 }
 
-test "the kernel agrees with the model in a random world" (seed: u64) {
-  expect_agreement(World.from_seed(seed))
+test "the kernel agrees with the model in a random world" (seed: u64, kind: WorldKind) {
+  expect_agreement(World.from_seed(seed, kind))
 }
 
 test "the kernel agrees with the model in 500 fixed worlds" {
-  for seed in 0..500 { expect_agreement(World.from_seed(u64(seed))) }
+  kind = each(WorldKind.together, :staggered)
+  for seed in 0..500 { expect_agreement(World.from_seed(u64(seed), kind)) }
 }
 
 // Random worlds seldom end a slice just as a tight loop's round ends, with the quiet period at

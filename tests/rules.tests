@@ -1,17 +1,17 @@
 // Checks the rules in NOTES.md against the events of whole runs, knowing nothing of the policy.
 
-import coremix { Event, Features, Tally, TaskReport }
-import ./worlds { World, WorldTask, word }
+import coremix { Event, Features, Report, Tally, TaskReport }
+import ./worlds { Run, World, WorldKind, WorldTask, word }
 
-test "every rule holds in a random world" (seed: u64) { check_rules(World.from_seed(seed)) }
+test "every rule holds in a random world" (seed: u64, kind: WorldKind) {
+  _ = check_rules(World.from_seed(seed, kind))
+}
 
 test "every rule holds in 500 fixed worlds, where everything happens many times" {
+  kind = each(WorldKind.together, :staggered)
   var tasks = List<TaskReport>()
   for seed in 0..500 {
-    world = World.from_seed(u64(seed))
-    check_rules(world)
-    var kernel = world.kernel()
-    tasks.append(kernel.run().tasks)
+    tasks.append(check_rules(World.from_seed(u64(seed), kind)).tasks)
   }
 
   expect tasks.count(task => task.status is :failed(_)) > 50
@@ -22,16 +22,20 @@ test "every rule holds in 500 fixed worlds, where everything happens many times"
 }
 
 test "pausing doesn't change how a run turns out" (seed: u64, stride: u8) {
-  var whole = World.from_seed(seed).kernel(), paused = copy whole
+  var run = Run(World.from_seed(seed))
+  run.spawn_before(1)
+  var whole = copy run.kernel, paused = copy run.kernel
   report = whole.run()
   for time in 0..report.ticks by Int(stride) + 1 { paused.run_until(time) }
   expect paused.run() == report
 }
 
-fn check_rules(world: World) {
-  var kernel = world.kernel(), events = List<Event>()
-  report = kernel.watch(event => events.push(event))
+fn check_rules(world: World) -> Report {
+  var run = Run(world)
+  report = run.finish()
+  events = run.events
   for id, task in world.tasks {
+    expect report.tasks[id].name == "task {id}"
     check_task(world, task, events.filter(event => event.task == id), report.tasks[id])
   }
 
@@ -46,6 +50,8 @@ fn check_rules(world: World) {
   for core in 0..world.cores.size {
     expect_in_order(on_cores.filter(event => event.core == core))
   }
+
+  report
 }
 
 fn expect_in_order(events: [Event]) {
@@ -55,6 +61,7 @@ fn expect_in_order(events: [Event]) {
 fn check_task(world: World, task: WorldTask, events: [Event], report: TaskReport) {
   program = task.unrolled().filter_map(step => if step is :run(needs, _) { needs } else { none })
   var done = 0, core = events[0].core, quiet_since = 0, is_retrying = false, tally = Tally {}
+  expect events[0].start >= task.joins_at
   expect_in_order(events)
   for event in events {
     expect event.core == core and task.allowed.has(core)

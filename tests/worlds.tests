@@ -2,22 +2,30 @@
 // often get in each other's way. Features and cores are plain numbers here, not the package's
 // masks.
 
-import coremix { Core, CoreSet, Emulator, Features, Kernel, Machine, Phase, Policy, Step }
+import coremix {
+  Core, CoreSet, Emulator, Event, Features, Kernel, Machine, Phase, Policy, Report, Step,
+}
 import random
 
 pub data WorldCore { features: List<Int>, ticks: Int }
 pub type WorldStep = run(List<Int>, Int) | sleep(Int)
 pub data WorldPhase { mix: List<WorldStep>, rounds: Int }
-pub data WorldTask { allowed: List<Int>, script: List<WorldPhase> }
+pub data WorldTask { allowed: List<Int>, script: List<WorldPhase>, joins_at: Int = 0 }
 
 pub data World {
   cores: List<WorldCore>,
   emulators: Map<Int, Int>,
   policy: Policy,
+
+  // These are in the order that they join.
   tasks: List<WorldTask>,
 }
 
-pub fn World.from_seed(seed: u64) -> World {
+// Tasks all start together, or else they join one after another, some while the machine is busy and
+// some after it has gone idle.
+pub type WorldKind = together | staggered
+
+pub fn World.from_seed(seed: u64, kind: WorldKind = :together) -> World {
   var rng = random.new(seed), cores = List<WorldCore>(), emulators = Map<Int, Int>()
   for _ in 0..=rng.below(6) {
     features = if rng.below(3) == 0 { [] } else { some_features(edit rng, percent: 65) }
@@ -35,6 +43,14 @@ pub fn World.from_seed(seed: u64) -> World {
 
   var tasks = List<WorldTask>()
   for _ in 0..=rng.below(7) { tasks.push(random_task(edit rng, cores.size)) }
+  if kind is :staggered {
+    var time = 0
+    for edit task in tasks {
+      time += rng.below(4) * rng.below(40)
+      task.joins_at = time
+    }
+  }
+
   World { cores, emulators, policy, tasks }
 }
 
@@ -103,21 +119,33 @@ pub fn World.can_serve(self, core: Int, needs: [Int]) -> Bool {
   @missing(core, needs).all(feature => @emulators.has(feature))
 }
 
-// Returns the real kernel for this world, with its tasks spawned.
-pub fn World.kernel(self) -> Kernel {
-  cores = @cores.map(core => Core {
+// A world on the real kernel, with all that its observer has been told.
+pub data Run { world: World, kernel: Kernel, spawned: Size = 0, events: List<Event> = [] }
+
+pub fn Run.new(world: World) -> Run {
+  cores = world.cores.map(core => Core {
     features: Features.of_bits(word(core.features)),
     ticks_per_instruction: core.ticks,
   })
 
-  emulators = @emulators.map((feature, ticks) => Emulator { feature, ticks })
-  var kernel = Kernel(Machine(cores, emulators), @policy)
-  for task in @tasks {
-    script = task.script.map(phase => Phase { mix: phase.mix.map(real_step), rounds: phase.rounds })
-    kernel.spawn("task", script, CoreSet.of_bits(word(task.allowed)))
-  }
+  emulators = world.emulators.map((feature, ticks) => Emulator { feature, ticks })
+  Run { world, kernel: Kernel(Machine(cores, emulators), world.policy) }
+}
 
-  kernel
+pub fn Run.finish(edit self) -> Report {
+  @spawn_before(Int.max_value())
+  @kernel.watch(event => @events.push(event))
+}
+
+// Spawns each task that joins before this time, once the kernel has run up to its moment.
+pub fn Run.spawn_before(edit self, time: Int) {
+  while @world.tasks.get(@spawned) is some(task) and task.joins_at < time {
+    @kernel.watch_until(task.joins_at, event => @events.push(event))
+    script = task.script.map(phase => Phase { mix: phase.mix.map(real_step), rounds: phase.rounds })
+    id = @kernel.spawn("task {@spawned}", script, CoreSet.of_bits(word(task.allowed)))
+    expect id == @spawned
+    @spawned += 1
+  }
 }
 
 fn real_step(step: WorldStep) -> Step {
