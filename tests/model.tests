@@ -270,6 +270,10 @@ test "the kernel agrees with the model in 500 fixed worlds" {
   for seed in 0..500 { expect_agreement(World.from_seed(u64(seed), kind)) }
 }
 
+test "the kernel agrees with the model in 50 large worlds" {
+  expect_agreement(World.from_seed(u64(each(0..50)), :large))
+}
+
 // Random worlds seldom end a slice just as a tight loop's round ends, with the quiet period at
 // stake.
 test "the kernel agrees with the model on tight loops, wherever their slices end" {

@@ -1,6 +1,6 @@
 // Checks the rules in NOTES.md against the events of whole runs, knowing nothing of the policy.
 
-import coremix { Event, Features, Report, Tally, TaskReport }
+import coremix { Event, Features, MoveReason, Tally, TaskReport }
 import ./worlds { Run, World, WorldKind, WorldTask, word }
 
 test "every rule holds in a random world" (seed: u64, kind: WorldKind) {
@@ -11,7 +11,7 @@ test "every rule holds in 500 fixed worlds, where everything happens many times"
   kind = each(WorldKind.together, :staggered)
   var tasks = List<TaskReport>()
   for seed in 0..500 {
-    tasks.append(check_rules(World.from_seed(u64(seed), kind)).tasks)
+    tasks.append(check_rules(World.from_seed(u64(seed), kind)).kernel.report().tasks)
   }
 
   expect tasks.count(task => task.status is :failed(_)) > 50
@@ -19,6 +19,17 @@ test "every rule holds in 500 fixed worlds, where everything happens many times"
   expect tasks.count(task => task.tally.quiet_moves > 0) > 50
   expect tasks.count(task => task.tally.balance_moves > 0) > 50
   expect tasks.count(task => task.tally.keeps > 0) > 50
+}
+
+test "every rule holds in 50 large worlds, where tasks reach the high cores for every reason" {
+  var reached = Set<(Int, MoveReason)>()
+  for seed in 0..50 {
+    for event in check_rules(World.from_seed(u64(seed), :large)).events {
+      if event.action is :moved(move) { reached.add((move.to / 8, move.reason)) }
+    }
+  }
+
+  expect reached.size == 8 * MoveReason.all.size
 }
 
 test "pausing doesn't change how a run turns out" (seed: u64, stride: u8) {
@@ -30,7 +41,8 @@ test "pausing doesn't change how a run turns out" (seed: u64, stride: u8) {
   expect paused.run() == report
 }
 
-fn check_rules(world: World) -> Report {
+// Returns the finished run.
+fn check_rules(world: World) -> Run {
   var run = Run(world)
   report = run.finish()
   events = run.events
@@ -51,7 +63,7 @@ fn check_rules(world: World) -> Report {
     expect_in_order(on_cores.filter(event => event.core == core))
   }
 
-  report
+  run
 }
 
 fn expect_in_order(events: [Event]) {

@@ -1,5 +1,5 @@
-// Small random worlds for the other tests. They have three features and a few cores, so that tasks
-// often get in each other's way. Features and cores are plain numbers here, not the package's
+// Random worlds for the other tests. They have three features and more tasks than room, so that
+// tasks often get in each other's way. Features and cores are plain numbers here, not the package's
 // masks.
 
 import coremix {
@@ -21,13 +21,15 @@ pub data World {
   tasks: List<WorldTask>,
 }
 
-// Tasks all start together, or else they join one after another, some while the machine is busy and
-// some after it has gone idle.
-pub type WorldKind = together | staggered
+// The first two kinds have up to six cores. Their tasks all start together, or else join one after
+// another, some while the machine is busy and some after it has gone idle. A large world has 7 to
+// 64 cores, and its tasks join quickly enough to load them all.
+pub type WorldKind = together | staggered | large
 
 pub fn World.from_seed(seed: u64, kind: WorldKind = :together) -> World {
   var rng = random.new(seed), cores = List<WorldCore>(), emulators = Map<Int, Int>()
-  for _ in 0..=rng.below(6) {
+  core_count = if kind is :large { min(7 + rng.below(80), 64) } else { 1 + rng.below(6) }
+  for _ in 0..core_count {
     features = if rng.below(3) == 0 { [] } else { some_features(edit rng, percent: 65) }
     cores.push(WorldCore { features, ticks: 1 + rng.below(3) })
   }
@@ -41,14 +43,17 @@ pub fn World.from_seed(seed: u64, kind: WorldKind = :together) -> World {
     quiet_ticks: rng.below(40),
   }
 
-  var tasks = List<WorldTask>()
-  for _ in 0..=rng.below(7) { tasks.push(random_task(edit rng, cores.size)) }
-  if kind is :staggered {
-    var time = 0
-    for edit task in tasks {
-      time += rng.below(4) * rng.below(40)
-      task.joins_at = time
+  var tasks = List<WorldTask>(), time = 0
+  task_count = if kind is :large { core_count + rng.below(core_count) } else { 1 + rng.below(7) }
+  for _ in 0..task_count { tasks.push(random_task(edit rng, core_count)) }
+  for edit task in tasks {
+    time += match kind {
+      :together => 0
+      :staggered => rng.below(4) * rng.below(40)
+      :large => rng.below(2)
     }
+
+    task.joins_at = time
   }
 
   World { cores, emulators, policy, tasks }
