@@ -1,12 +1,14 @@
 // A plain version of the kernel, to compare the real one with. It steps the clock one tick at a
-// time and runs one instruction at a time, with lists in place of masks. It calls nothing of the
-// package's.
+// time and runs one instruction at a time, with lists in place of masks. It uses the package's
+// types to write down what happens, and none of its logic.
 
-import coremix { Crowding, Tally }
-import ./worlds { Run, World, WorldCore, WorldKind, WorldPhase, WorldStep, WorldTask }
-
-// One instruction taking effect.
-data Effect { core: Int, start: Int, is_emulated: Bool }
+import coremix {
+  Action, CoreReport, Crowding, Event, Instructions, Move, MoveReason, Report, Status, Tally,
+  TaskReport, Unserved,
+}
+import ./worlds {
+  Run, World, WorldCore, WorldKind, WorldPhase, WorldStep, WorldTask, real_features,
+}
 
 data ModelTask {
   steps: List<WorldStep>,
@@ -14,14 +16,14 @@ data ModelTask {
   core: Int,
   at: Int = 0,
   wakes_at: Int? = none,
-  has_ended: Bool = false,
+  status: Status = :active,
   has_moved: Bool = false,
   quiet: Int = 0,
   recent: List<Int> = [],
   cost: Int = 0,
   calm: Int = 0,
   tally: Tally = Tally {},
-  effects: List<Effect> = [],
+  events: List<Event> = [],
 }
 
 // The first task in the queue is the one that's running, if a turn has begun.
@@ -54,7 +56,7 @@ fn run_model(world: World) -> Model {
     }
 
     while model.ready_core() is some(core) { model.step(core) }
-    if model.tasks.count(task => task.has_ended) == world.tasks.size { return model }
+    if model.tasks.count(task => task.status is not :active) == world.tasks.size { return model }
     model.tick()
   }
 }
@@ -100,10 +102,19 @@ fn Model.step(edit self, core: Int) {
 
   match copy @tasks[id].steps.get(@tasks[id].at) {
     none => {
+      @record(id, :finished)
       @end_turn(core)
-      @tasks[id].has_ended = true
+      @tasks[id].status = :finished(@now)
     }
     some(:sleep(ticks)) => {
+      @tasks[id].events.push(Event {
+        task: id,
+        core,
+        start: @now,
+        end: @now + ticks,
+        action: :slept,
+      })
+
       @end_turn(core)
       @tasks[id].wakes_at = @now + ticks
     }
@@ -115,9 +126,9 @@ fn Model.step(edit self, core: Int) {
       @review(id)
     } else if @world.missing(core, needs).is_empty() {
       ticks = @world.cores[core].ticks
-      @tasks[id].tally.native += 1
       @pass_calm(id, ticks)
-      @take_effect(id, needs, Effect { core, start: @now, is_emulated: false }, ticks)
+      @take_effect(id, needs, @now, ticks, :ran(@next_instruction(id)))
+      @tasks[id].tally.native += 1
     } else {
       @cores[core].is_in_fault = true
       @cores[core].busy_until = @now + @world.policy.fault_ticks
@@ -131,13 +142,22 @@ fn Model.end_turn(edit self, core: Int) {
   @cores[core].price = none
 }
 
-fn Model.take_effect(edit self, id: Int, needs: [Int], effect: Effect, ticks: Int) {
+// Records something that takes no time.
+fn Model.record(edit self, id: Int, action: Action) {
+  @tasks[id].events.push(Event { task: id, core: @tasks[id].core, start: @now, end: @now, action })
+}
+
+fn Model.next_instruction(self, id: Int) -> Instructions {
+  Instructions { first: @tasks[id].tally.native + @tasks[id].tally.emulated, count: 1 }
+}
+
+fn Model.take_effect(edit self, id: Int, needs: [Int], start: Int, ticks: Int, action: Action) {
   edit task = @tasks[id]
-  task.effects.push(effect)
+  task.events.push(Event { task: id, core: task.core, start, end: start + ticks, action })
   task.at += 1
   task.quiet = if @world.needs_extra(needs) { 0 } else { task.quiet + ticks }
   task.recent.append(needs.filter(feature => @world.needs_extra([feature])))
-  @cores[effect.core].busy_until = effect.start + ticks
+  @cores[task.core].busy_until = start + ticks
 }
 
 fn Model.pass_calm(edit self, id: Int, ticks: Int) {
@@ -154,8 +174,15 @@ fn Model.handle_fault(edit self, id: Int, core: Int, needs: [Int]) {
   servers = @tasks[id].allowed.filter(other => @world.can_serve(other, needs))
   native = servers.filter(other => @world.missing(other, needs).is_empty())
   if servers.is_empty() {
+    unserved = Unserved {
+      instruction: @next_instruction(id).first,
+      needs: real_features(needs),
+      not_emulable: real_features(needs.filter(feature => not @world.emulators.has(feature))),
+    }
+
+    @record(id, :failed(unserved))
     @end_turn(core)
-    @tasks[id].has_ended = true
+    @tasks[id].status = :failed(unserved)
     return
   }
 
@@ -176,13 +203,8 @@ fn Model.handle_fault(edit self, id: Int, core: Int, needs: [Int]) {
     }
   }
 
+  @take_effect(id, needs, @now - policy.fault_ticks, ticks, :emulated(@next_instruction(id)))
   @tasks[id].tally.emulated += 1
-  @take_effect(
-    id,
-    needs,
-    Effect { core, start: @now - policy.fault_ticks, is_emulated: true },
-    ticks,
-  )
 }
 
 fn Model.best_for(self, id: Int, cores: [Int]) -> Int {
@@ -198,13 +220,14 @@ fn Model.move_for_fault(edit self, id: Int, target: Int) {
   @end_turn(@tasks[id].core)
   @tasks[id].cost = 0
   @tasks[id].tally.fault_moves += 1
-  @join(id, target)
+  @move(id, target, :fault)
 }
 
-fn Model.join(edit self, id: Int, core: Int) {
-  if core != @tasks[id].core { @tasks[id].has_moved = true }
-  @tasks[id].core = core
-  @cores[core].queue.push(id)
+fn Model.move(edit self, id: Int, to: Int, reason: MoveReason) {
+  @record(id, :moved(Move { to, reason }))
+  @tasks[id].has_moved = true
+  @tasks[id].core = to
+  @cores[to].queue.push(id)
 }
 
 fn Model.wake(edit self, id: Int) {
@@ -224,7 +247,7 @@ fn Model.review(edit self, id: Int) {
   may_return = not small.is_empty() and not small.has(here)
   if may_return and is_quiet {
     @tasks[id].tally.quiet_moves += 1
-    return @join(id, @least_loaded(small))
+    return @move(id, @least_loaded(small), :quiet)
   }
 
   in_use = @tasks[id].recent.filter(feature => @world.cores[here].features.has(feature))
@@ -234,31 +257,36 @@ fn Model.review(edit self, id: Int) {
 
   if @cores[target].queue.size < @cores[here].queue.size {
     @tasks[id].tally.balance_moves += 1
-    return @join(id, target)
+    return @move(id, target, :balance)
   }
 
   if may_return { @tasks[id].tally.keeps += 1 }
-  @join(id, here)
+  @cores[here].queue.push(id)
+}
+
+fn Model.report(self) -> Report {
+  Report {
+    ticks: @now,
+    tasks: List.filled_by(@tasks.size, id => TaskReport {
+      name: "task {id}",
+      status: @tasks[id].status,
+      core: @tasks[id].core,
+      tally: @tasks[id].tally,
+    }),
+    cores: List.filled_by(@cores.size, id => CoreReport {
+      is_small: @world.is_small(id),
+      crowding: @cores[id].crowding,
+    }),
+    capable: @capable,
+  }
 }
 
 fn expect_agreement(world: World) {
-  var run = Run(world), effects = List.filled(world.tasks.size, List<Effect>())
+  var run = Run(world)
   report = run.finish()
-  for event in run.events {
-    (:ran(batch) | :emulated(batch)) = event.action else continue
-    each_takes = (event.end - event.start) / batch.count
-    is_emulated = event.action is :emulated(_)
-    for at in 0..batch.count {
-      start = event.start + at * each_takes
-      effects[event.task].push(Effect { core: event.core, start, is_emulated })
-    }
-  }
-
   model = run_model(world)
-  expect effects == model.tasks.map(task => task.effects)
-  expect report.tasks.map(task => task.tally) == model.tasks.map(task => task.tally)
-  expect report.cores.map(core => core.crowding) == model.cores.map(core => core.crowding)
-  expect report.capable == model.capable and report.ticks == model.now
+  for id, events in run.single_events() { expect events == model.tasks[id].events }
+  expect report == model.report()
 }
 
 test "the kernel agrees with the model in a random world" (seed: u64, kind: WorldKind) {

@@ -1,7 +1,7 @@
 // Checks the rules in NOTES.md against the events of whole runs, knowing nothing of the policy.
 
-import coremix { Event, Features, MoveReason, Tally, TaskReport }
-import ./worlds { Run, World, WorldKind, WorldTask, word }
+import coremix { Event, MoveReason, Tally, TaskReport }
+import ./worlds { Run, World, WorldKind, WorldTask, real_features }
 
 test "every rule holds in a random world" (seed: u64, kind: WorldKind) {
   _ = check_rules(World.from_seed(seed, kind))
@@ -111,7 +111,7 @@ fn check_task(world: World, task: WorldTask, events: [Event], report: TaskReport
       :failed(unserved) => {
         expect event == events.last() and report.status == :failed(unserved)
         expect unserved.instruction == done
-        expect unserved.needs == Features.of_bits(word(program[done]))
+        expect unserved.needs == real_features(program[done])
         tally.faults += 1
       }
     }

@@ -3,7 +3,8 @@
 // masks.
 
 import coremix {
-  Core, CoreSet, Emulator, Event, Features, Kernel, Machine, Phase, Policy, Report, Step,
+  Action, Core, CoreSet, Emulator, Event, Features, Instructions, Kernel, Machine, Phase, Policy,
+  Report, Step,
 }
 import random
 
@@ -129,7 +130,7 @@ pub data Run { world: World, kernel: Kernel, spawned: Size = 0, events: List<Eve
 
 pub fn Run.new(world: World) -> Run {
   cores = world.cores.map(core => Core {
-    features: Features.of_bits(word(core.features)),
+    features: real_features(core.features),
     ticks_per_instruction: core.ticks,
   })
 
@@ -153,14 +154,38 @@ pub fn Run.spawn_before(edit self, time: Int) {
   }
 }
 
+// Returns each task's events, with a batch of instructions split into an event for each.
+pub fn Run.single_events(self) -> List<List<Event>> {
+  var tasks = List.filled(@spawned, List<Event>())
+  for event in @events {
+    (:ran(batch) | :emulated(batch)) = event.action else {
+      tasks[event.task].push(event)
+      continue
+    }
+
+    ticks = (event.end - event.start) / batch.count
+    expect batch.count > 0 and event.end == event.start + batch.count * ticks
+    for at in 0..batch.count {
+      start = event.start + at * ticks
+      single = Instructions { first: batch.first + at, count: 1 }
+      action: Action = if event.action is :ran(_) { :ran(single) } else { :emulated(single) }
+      tasks[event.task].push(Event { ..event, start, end: start + ticks, action })
+    }
+  }
+
+  tasks
+}
+
 fn real_step(step: WorldStep) -> Step {
   match step {
-    :run(needs, count) => :run(Features.of_bits(word(needs)), count)
+    :run(needs, count) => :run(real_features(needs), count)
     :sleep(ticks) => :sleep(ticks)
   }
 }
 
-pub fn word(members: [Int]) -> u64 {
+pub fn real_features(features: [Int]) -> Features { Features.of_bits(word(features)) }
+
+fn word(members: [Int]) -> u64 {
   var bits: u64 = 0
   for member in members { bits |= u64(1) << member }
   bits
