@@ -79,6 +79,23 @@ test "a task that joins partway through is held to its allowed cores" {
   expect report.tasks[0].status == :finished(140) and report.tasks[1].status is :failed(_)
 }
 
+test "a pause tells of the instructions that have begun, and the next call goes on from there" {
+  var kernel = small_and_large(), actions = List<Action>()
+  kernel.spawn("task", [Phase { mix: [:run(plain, 4)] }])
+  for (time, begun) in [(0, 0), (3, 2), (4, 2), (1, 2), (5, 3)] {
+    kernel.watch_until(time, event => actions.push(event.action))
+    expect kernel.report().tasks[0].tally.native == begun
+  }
+
+  _ = kernel.watch(event => actions.push(event.action))
+  expect actions == [
+    :ran(Instructions { first: 0, count: 2 }),
+    :ran(Instructions { first: 2, count: 1 }),
+    :ran(Instructions { first: 3, count: 1 }),
+    :finished,
+  ]
+}
+
 test "a run that outlasts the clock says so" {
   var kernel = small_and_large()
   kernel.spawn("hibernator", [Phase { mix: [:sleep(max_ticks)], rounds: 300 }])

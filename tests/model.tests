@@ -44,21 +44,34 @@ data Model {
   now: Int = 0,
 }
 
+fn Model.new(world: World) -> Model {
+  Model { world, cores: List.filled(world.cores.size, ModelCore {}) }
+}
+
 fn run_model(world: World) -> Model {
-  var model = Model { world, cores: List.filled(world.cores.size, ModelCore {}) }
+  var model = Model(world)
   loop {
-    for task in world.tasks {
-      if task.joins_at == model.now { model.spawn(task) }
-    }
-
-    for id in 0..model.tasks.size {
-      if model.tasks[id].wakes_at == model.now { model.wake(id) }
-    }
-
-    while model.ready_core() is some(core) { model.step(core) }
+    model.act()
     if model.tasks.count(task => task.status is not :active) == world.tasks.size { return model }
     model.tick()
   }
+}
+
+fn Model.run_until(edit self, time: Int) {
+  while @now < time {
+    @act()
+    @tick()
+  }
+}
+
+// Does everything that happens at this tick.
+fn Model.act(edit self) {
+  for task in @world.tasks.filter(task => task.joins_at == @now) { @spawn(task) }
+  for id in 0..@tasks.size {
+    if @tasks[id].wakes_at == @now { @wake(id) }
+  }
+
+  while @ready_core() is some(core) { @step(core) }
 }
 
 fn Model.spawn(edit self, task: WorldTask) {
@@ -289,6 +302,32 @@ fn expect_agreement(world: World) {
   expect report == model.report()
 }
 
+// At each pause, the observer and the report have just what the model has done by then.
+fn expect_agreement_at_pauses(world: World, stride: Int) {
+  whole = run_model(world)
+  var run = Run(world), model = Model(world)
+  for time in 0..=whole.now by stride {
+    run.pause_at(time)
+    model.run_until(time)
+    var expected = model.report()
+    for id, events in run.single_events() {
+      done = model.tasks[id].events
+      if events == done { continue }
+
+      // The kernel may know that it will emulate an instruction whose fault is still being caught.
+      begun = whole.tasks[id].events[done.size]
+      expect events == done + [begun] and begun.action is :emulated(_) and begun.start < time
+      expected.tasks[id].tally.faults += 1
+      expected.tasks[id].tally.emulated += 1
+    }
+
+    expect run.kernel.report() == expected
+  }
+
+  expect run.finish() == whole.report()
+  expect run.single_events() == whole.tasks.map(task => task.events)
+}
+
 test "the kernel agrees with the model in a random world" (seed: u64, kind: WorldKind) {
   expect_agreement(World.from_seed(seed, kind))
 }
@@ -300,6 +339,22 @@ test "the kernel agrees with the model in 500 fixed worlds" {
 
 test "the kernel agrees with the model in 50 large worlds" {
   expect_agreement(World.from_seed(u64(each(0..50)), :large))
+}
+
+test "the kernel agrees with the model at each pause in a random world" (
+  seed: u64,
+  kind: WorldKind,
+  stride: u8,
+) {
+  expect_agreement_at_pauses(
+    World.from_seed(seed, kind),
+    Int(stride) + if kind is :large { 50 } else { 1 },
+  )
+}
+
+test "the kernel agrees with the model at each pause in 100 fixed worlds" {
+  seed = each(0..100)
+  expect_agreement_at_pauses(World.from_seed(u64(seed), :staggered), stride: 1 + seed % 20)
 }
 
 // Random worlds seldom end a slice just as a tight loop's round ends, with the quiet period at
@@ -316,4 +371,5 @@ test "the kernel agrees with the model on tight loops, wherever their slices end
   script: List<WorldPhase> = [WorldPhase { mix: [:run([0], 1), :run([], 3)], rounds: 20 }]
   world.tasks = [WorldTask { allowed: [0, 1], script }]
   expect_agreement(world)
+  expect_agreement_at_pauses(world, stride: 13)
 }

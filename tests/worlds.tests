@@ -138,6 +138,15 @@ pub fn Run.new(world: World) -> Run {
   Run { world, kernel: Kernel(Machine(cores, emulators), world.policy) }
 }
 
+// Also checks that a kernel with no observer gets just as far.
+pub fn Run.pause_at(edit self, time: Int) {
+  @spawn_before(time)
+  var unwatched = copy @kernel
+  unwatched.run_until(time)
+  @kernel.watch_until(time, event => @events.push(event))
+  expect unwatched.report() == @kernel.report()
+}
+
 pub fn Run.finish(edit self) -> Report {
   @spawn_before(Int.max_value())
   @kernel.watch(event => @events.push(event))
