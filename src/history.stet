@@ -8,7 +8,7 @@ pub type History {
   // Time outside faults that hasn't been applied to the cost yet. Putting that off until the next
   // fault keeps divisions out of the path that instructions normally take.
   calm_ticks: Int = 0,
-}
+} where cost >= 0 and calm_ticks >= 0
 
 pub fn History.new() -> History { History {} }
 
@@ -20,6 +20,10 @@ pub fn History.add_cost(edit self, ticks: Int) { @cost += ticks }
 pub fn History.forget_cost(edit self) { @cost = 0 }
 
 pub fn History.recent_cost(edit self, half_life: PositiveTicks) -> Int {
+  // Each full half-life halves the cost, and the time that's left over counts toward the next.
+  claim result == old @cost / (1 << (old @calm_ticks / half_life))
+  claim @cost == result and @calm_ticks == old @calm_ticks % half_life
+
   if @calm_ticks >= half_life {
     halvings = @calm_ticks / half_life
     @cost = if halvings < 63 { @cost >> halvings } else { 0 }

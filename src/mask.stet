@@ -23,6 +23,8 @@ pub fn Mask.full() -> Mask<Kind> {
 }
 
 pub fn Mask.of(members: [Bit]) -> Mask<Kind> {
+  claim every bit in 0..64 { result.has(bit) == members.has(bit) }
+
   var mask = Mask<Kind>.empty()
   for member in members { mask = mask.plus(member) }
   mask
@@ -73,6 +75,10 @@ pub fn Mask.difference(self, other: Mask<Kind>) -> Mask<Kind> {
 pub fn Mask.pop_lowest(edit self) -> Bit? {
   claim (result is none) == (old self).is_empty()
   claim if result is some(lowest) { (old self).has(lowest) }
+  claim if result is some(lowest) {
+    every bit in 0..lowest { not (old self).has(bit) }
+  }
+
   claim every bit in 0..64 { @has(bit) == ((old self).has(bit) and result != bit) }
 
   if @bits == 0 { return none }

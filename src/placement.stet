@@ -39,6 +39,10 @@ pub fn Placement.start(machine: Machine, allowed: CoreSet, loads: [Size]) -> Pla
     placement.allowed == allowed.intersection(machine.all_cores)
   }
 
+  claim if result is some(placement) {
+    is_least_loaded(placement.core, prefer(placement.allowed, machine.small_cores), loads)
+  }
+
   present = allowed.intersection(machine.all_cores)
   core = try least_loaded(prefer(present, machine.small_cores), loads)
   Placement { allowed: present, core }
@@ -158,6 +162,10 @@ pub fn Placement.review(edit self, machine: Machine, policy: Policy, loads: [Siz
       and old @quiet_ticks >= policy.quiet_ticks
       and any core in 0..64 { @allowed.has(core) and machine.small_cores.has(core) })
 
+  claim if result is :drift_back {
+    is_least_loaded(@core, @allowed.intersection(machine.small_cores), loads)
+  }
+
   // Only a fault takes it off the small cores.
   claim if was_small { machine.small_cores.has(@core) }
   claim (result is :stay | :keep) == (@core == old @core)
@@ -249,24 +257,48 @@ fn Placement.best_of(self, cores: CoreSet, machine: Machine, loads: [Size]) -> C
 // Narrows the cores to the preferred ones, unless that would leave none.
 fn prefer(cores: CoreSet, preferred: CoreSet) -> CoreSet {
   claim cores.has_all(result) and result.is_empty() == cores.is_empty()
+  claim every core in 0..64 {
+    if cores.has(core) and preferred.has(core) { result.has(core) and preferred.has_all(result) }
+  }
 
   both = cores.intersection(preferred)
   if both.is_empty() { cores } else { both }
 }
 
-// A tie goes to the lowest core.
 fn least_loaded(cores: CoreSet, loads: [Size]) -> CoreId? {
   claim (result is none) == cores.is_empty()
-  claim if result is some(core) { cores.has(core) }
+  claim if result is some(core) { is_least_loaded(core, cores, loads) }
 
   var rest = cores, best = try rest.pop_lowest()
   while loads[best] > 0 and rest.pop_lowest() is some(core) {
     invariant cores.has(best) and cores.has_all(rest)
+    invariant every other in 0..64 {
+      if rest.has(other) { best < other }
+    }
+
+    invariant every other in 0..64 {
+      if cores.has(other) and not rest.has(other) { goes_before(best, other, loads) }
+    }
 
     if loads[core] < loads[best] { best = core }
   }
 
   best
+}
+
+spec fn is_least_loaded(core: CoreId, cores: CoreSet, loads: [Size]) -> Bool {
+  cores.has(core) and every other in 0..64 {
+    if cores.has(other) { goes_before(core, other, loads) }
+  }
+}
+
+// A tie goes to the lowest core.
+spec fn goes_before(core: Int, other: Int, loads: [Size]) -> Bool {
+  if 0 <= core < loads.size and 0 <= other < loads.size {
+    loads[core] < loads[other] or loads[core] == loads[other] and core <= other
+  } else {
+    true
+  }
 }
 
 spec fn needs_extra(machine: Machine, needs: Features) -> Bool {
