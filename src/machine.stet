@@ -147,9 +147,12 @@ pub fn Machine.servers_for(self, needs: Features) -> CoreSet {
 // Returns how long it takes to emulate one instruction on a core that lacks these features.
 pub fn Machine.emulation_ticks(self, missing: Features) -> Int {
   require @emulable.has_all(missing)
+  claim result >= 1 or missing.is_empty()
 
   var total = 0, rest = missing
   while rest.pop_lowest() is some(feature) {
+    invariant total >= 1 or total == 0 and rest == missing
+
     total += @emulator_ticks[feature] else panic("an emulable feature has an emulator")
   }
 

@@ -129,6 +129,13 @@ pub fn Placement.emulate_ahead(
 ) -> (Int, Int)? {
   claim @core == old @core
   claim if result is not none { can_serve(machine, @core, needs) }
+  claim if result is some((count, _))
+      and left >= 1
+      and available >= 1
+      and not machine.cores[@core].features.has_all(needs) {
+    1 <= count <= left
+  }
+
   claim if result is some((_, ticks)) {
     @quiet_ticks == if needs_extra(machine, needs) { 0 } else { old @quiet_ticks + ticks }
   } else {

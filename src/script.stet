@@ -1,5 +1,7 @@
 // Scripted instruction mixes, and a task's place in one.
 
+part proofs/script
+
 import ./machine { Features }
 import ./time { Ticks, max_ticks }
 
@@ -9,8 +11,38 @@ pub type Step = run(Features, Size) | sleep(Ticks)
 // A mix of steps that's repeated. A script is a list of these.
 pub data Phase { mix: List<Step>, rounds: Size = 1 }
 
+// What a script means: the features that each of its instructions needs, in order.
+pub spec fn script_instructions(script: [Phase]) -> [Features] {
+  script.flat_map(phase => repeated(mix_instructions(phase.mix), phase.rounds))
+}
+
+spec fn mix_instructions(mix: [Step]) -> [Features] {
+  mix.flat_map(step => step_instructions(step))
+}
+
+spec fn step_instructions(step: Step) -> [Features] {
+  claim if step is :run(needs, count) {
+    result.size == count and every each in result { each == needs }
+  }
+
+  if step is :run(needs, count) { repeated([needs], count) } else { [] }
+}
+
+spec fn repeated(items: [Features], times: Int) -> [Features] {
+  claim result.size == items.size * max(times, 0)
+  claim every item in result { items.has(item) }
+
+  if times <= 0 { [] } else { items + repeated(items, times - 1) }
+}
+
 // A phase as the range of its steps in one flat list.
-type Loop { start: Size, end: Size, rounds: Size, whole_round: Round? }
+type Loop {
+  start: Size,
+  end: Size,
+  rounds: Size,
+  whole_round: Round?,
+  body: ProofOnly<List<Features>>,
+}
 
 // One round of a phase that never sleeps: all the features that it needs, and its instructions.
 pub data Round { needs: Features, instructions: Int } where 1 <= instructions <= max_ticks
@@ -29,32 +61,84 @@ pub type Cursor {
 
   // The number of instructions that have taken effect, which is also the number of the next one.
   pub readonly position: Int = 0,
+
+  // The whole script, written out.
+  pub readonly instructions: ProofOnly<List<Features>>,
 }
+  claim 0 <= @position <= @instructions.size
+
+  // The position is the place in the script: the instructions there are the ones in `next`.
+  claim if @next is none { @position == @instructions.size }
+  claim if @next is some(:run(needs, left)) {
+    1 <= left <= @instructions.size - @position
+      and every at in @position..@position + left { @instructions[at] == needs }
+  }
+
+  claim is_laid_out(@steps, @loops)
+  claim @is_in_a_loop() and @instructions[@position..] == @remaining()
+  claim every method { @instructions == old @instructions }
 
 // Empty steps and phases are dropped here, so that repeating nothing takes no time.
 pub fn Cursor.new(script: [Phase]) -> Cursor {
-  claim result.position == 0
+  claim result.position == 0 and result.instructions == script_instructions(script)
 
   var steps = List<Step>(), loops = List<Loop>()
-  for phase in script {
-    if phase.rounds == 0 { continue }
-    start = steps.size
-    for step in phase.mix {
-      if step is not (:run(_, 0) | :sleep(0)) { steps.push(step) }
-    }
+  for at, phase in script {
+    invariant is_laid_out(steps, loops)
+    invariant loop_instructions(loops) == script_instructions(script[..at])
 
-    if steps.size == start { continue }
-    whole_round = as_round(steps[start..])
-    loops.push(Loop { start, end: steps.size, rounds: phase.rounds, whole_round })
+    add_phase(edit steps, edit loops, phase)
   }
 
-  Cursor { next: steps.first(), steps, loops }
+  proof first_round(steps, loops, 0)
+  proof first_step(steps, loops, 0, 0, 0)
+  proof if steps.first() is some(step) {
+    begins_with(script_instructions(script), 0, step, onward(steps, loops, 0, 0, 1))
+  }
+
+  Cursor {
+    next: steps.first(),
+    steps,
+    loops,
+    instructions: proof_only(script_instructions(script)),
+  }
+}
+
+fn add_phase(edit steps: List<Step>, edit loops: List<Loop>, phase: Phase) {
+  proved require is_laid_out(steps, loops)
+  claim is_laid_out(steps, loops)
+  claim loop_instructions(loops)
+    == loop_instructions(old loops) + repeated(mix_instructions(phase.mix), phase.rounds)
+
+  if phase.rounds == 0 { return }
+  start = steps.size
+  for at, step in phase.mix {
+    invariant start <= steps.size and steps[..start] == old steps
+    invariant every each in steps { each is not :run(_, 0) }
+    invariant mix_instructions(steps[start..]) == mix_instructions(phase.mix[..at])
+
+    if step is not (:run(_, 0) | :sleep(0)) { steps.push(step) }
+  }
+
+  if steps.size == start { return }
+  loops.push(Loop {
+    start,
+    end: steps.size,
+    rounds: phase.rounds,
+    whole_round: as_round(steps[start..]),
+    body: proof_only(mix_instructions(phase.mix)),
+  })
 }
 
 // Returns none if the steps sleep, or are too many instructions to fit in any slice.
 fn as_round(steps: [Step]) -> Round? {
+  claim if result is some(round) { sums_up(round, mix_instructions(steps)) }
+
   var needs = Features.empty(), instructions = 0
-  for step in steps {
+  for at, step in steps {
+    invariant instructions == mix_instructions(steps[..at]).size
+    invariant every each in mix_instructions(steps[..at]) { needs.has_all(each) }
+
     :run(features, count) = step else return none
     needs = needs.union(features)
     instructions += count
@@ -73,32 +157,55 @@ pub inline fn Cursor.rounds_ahead(self) -> (Round, Int)? {
 // Moves to the same place in a later round, and returns the number of instructions passed.
 pub fn Cursor.retire_rounds(edit self, rounds: Int) -> Int {
   claim @position == old @position + result
+  claim if (old self).rounds_ahead() is some((round, _)) {
+    result == rounds * round.instructions
+      and every at in old @position..@position { round.needs.has_all(@instructions[at]) }
+  }
 
   (round, ahead) = @rounds_ahead() else panic("only rounds that never sleep can be retired")
   if not 0 <= rounds <= ahead { panic("only the current phase's rounds can be retired") }
+  proof skips_rounds(self, rounds)
   @round += rounds
   @position += rounds * round.instructions
+  proof if @next is some(step) {
+    begins_with(
+      @instructions,
+      @position,
+      step,
+      onward(@steps, @loops, @loop_index, @round, @step_index + 1),
+    )
+  }
+
   rounds * round.instructions
 }
 
 // Moves past instructions of the current step, which have now taken effect.
 pub inline fn Cursor.retire(edit self, count: Int) {
+  proved require @next is some(:run(_, most)) and 1 <= count <= most
   claim @position == old @position + count
 
   some(:run(needs, left)) = @next else panic("only instructions can be retired")
+  if count == left { return @finish_step(left) }
+  proof splits_run(needs, count, left - count)
   @position += count
-  if count == left { @start_next_step() } else { @next = :run(needs, left - count) }
+  @next = :run(needs, left - count)
 }
 
 pub fn Cursor.end_sleep(edit self) {
   require @next is some(:sleep(_))
   claim @position == old @position
 
-  @start_next_step()
+  @finish_step(left: 0)
 }
 
-inline fn Cursor.start_next_step(edit self) {
+// Moves past the instructions that are left of the current step, and starts the next one.
+inline fn Cursor.finish_step(edit self, left: Int) {
+  proved require @next is some(step) and left == step_instructions(step).size
+  claim @position == old @position + left
+
+  proof after_round(@steps, @loops, @loop_index, @round)
   current = @loops[@loop_index]
+  @position += left
   @step_index += 1
   if @step_index == current.end {
     @round += 1
@@ -110,5 +217,15 @@ inline fn Cursor.start_next_step(edit self) {
     }
   }
 
+  prove @instructions[@position..] == onward(@steps, @loops, @loop_index, @round, @step_index)
+  proof first_step(@steps, @loops, @loop_index, @round, @step_index)
   @next = @steps.get(@step_index)
+  proof if @next is some(step) {
+    begins_with(
+      @instructions,
+      @position,
+      step,
+      onward(@steps, @loops, @loop_index, @round, @step_index + 1),
+    )
+  }
 }

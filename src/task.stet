@@ -58,9 +58,14 @@ pub inline fn Task.run(
   stop: Int,
   observe: fn(Int, Int, Action),
 ) -> (Int, Bool) {
+  claim @cursor.instructions == old @cursor.instructions
+
   core = machine.cores[@placement.core]
   var now = start
   while now < stop and @cursor.next is some(:run(needs, left)) {
+    invariant @cursor.instructions == old @cursor.instructions
+    invariant @placement.core == old @placement.core
+
     first = @cursor.position
     if core.features.has_all(needs) {
       if @run_rounds(machine, core, stop - now) is some(count) {

@@ -15,6 +15,12 @@ pub type Time = Int where 0 <= it <= end_of_time
 
 // Returns how many of `count` instructions begin within this time, if each takes `each`.
 pub inline fn begun_within(ticks: Int, count: Int, each: Int) -> Int {
+  claim if ticks >= 1 and count >= 1 and each >= 1 {
+    1 <= result <= count
+      and (result - 1) * each < ticks
+      and (result == count or result * each >= ticks)
+  }
+
   // Usually they all do, and a multiplication is much cheaper than the division.
   if i128(count) * i128(each) <= ticks { count } else { ticks.ceil_div(each) }
 }

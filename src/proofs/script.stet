@@ -1,0 +1,161 @@
+// Why a cursor's position is its place in the script.
+
+part of script
+
+// The loops divide the steps between them, in order, and no step is an empty run.
+spec fn is_laid_out(steps: [Step], loops: [Loop]) -> Bool {
+  (every step in steps { step is not :run(_, 0) })
+    and steps.size == start_of(loops, loops.size)
+    and every index, each in loops {
+      each.start == start_of(loops, index) and describes(each, steps)
+    }
+}
+
+spec fn start_of(loops: [Loop], index: Int) -> Int {
+  if 1 <= index <= loops.size { loops[index - 1].end } else { 0 }
+}
+
+spec fn describes(each: Loop, steps: [Step]) -> Bool {
+  each.start < each.end <= steps.size
+    and each.rounds >= 1
+    and each.body == mix_instructions(steps[each.start..each.end])
+    and if each.whole_round is some(round) { sums_up(round, each.body) } else { true }
+}
+
+spec fn sums_up(round: Round, body: [Features]) -> Bool {
+  round.instructions == body.size and every needs in body { round.needs.has_all(needs) }
+}
+
+spec fn loop_instructions(loops: [Loop]) -> [Features] {
+  loops.flat_map(each => repeated(each.body, each.rounds))
+}
+
+// Until the script ends, the indexes are in range and `next` is the end of the step that they name.
+spec fn Cursor.is_in_a_loop(self) -> Bool {
+  next = @next else return @loop_index == @loops.size
+  current = @loops.get(@loop_index) else return false
+  current.start <= @step_index < current.end <= @steps.size
+    and @round < current.rounds
+    and if next is :run(needs, left) {
+      @steps[@step_index] is :run(whole, count) and whole == needs and left <= count
+    } else {
+      @steps[@step_index] == next
+    }
+}
+
+spec fn Cursor.remaining(self) -> [Features] {
+  next = @next else return []
+  step_instructions(next) + onward(@steps, @loops, @loop_index, @round, @step_index + 1)
+}
+
+// The instructions from this step on: the rest of its round and of its loop, and the later loops.
+spec fn onward(steps: [Step], loops: [Loop], index: Int, round: Int, step: Int) -> [Features] {
+  opaque
+  current = loops.get(index) else return []
+  if not 0 <= step <= current.end <= steps.size { return [] }
+  mix_instructions(steps[step..current.end])
+    + repeated(current.body, current.rounds - round - 1)
+    + loop_instructions(loops[index + 1..])
+}
+
+proof fn first_step(steps: [Step], loops: [Loop], index: Int, round: Int, step: Int) {
+  claim if loops.get(index) is some(current) and 0 <= step < current.end <= steps.size {
+    onward(steps, loops, index, round, step)
+      == step_instructions(steps[step]) + onward(steps, loops, index, round, step + 1)
+  }
+
+  if loops.get(index) is some(current) and 0 <= step < current.end <= steps.size {
+    prove steps[step..current.end] == [steps[step]] + steps[step + 1..current.end]
+    flat_map_join([steps[step]], steps[step + 1..current.end], each => step_instructions(each))
+  }
+}
+
+proof fn first_round(steps: [Step], loops: [Loop], index: Int) {
+  require is_laid_out(steps, loops), 0 <= index <= loops.size
+  claim loop_instructions(loops[index..]) == onward(steps, loops, index, 0, start_of(loops, index))
+
+  if index < loops.size {
+    prove loops[index..] == [loops[index]] + loops[index + 1..]
+    flat_map_join([loops[index]], loops[index + 1..], each => repeated(each.body, each.rounds))
+  }
+}
+
+// What follows a round's last step is the next round, or else the next loop.
+proof fn after_round(steps: [Step], loops: [Loop], index: Int, round: Int) {
+  require is_laid_out(steps, loops), 0 <= index < loops.size
+
+  spec current = loops[index]
+  claim onward(steps, loops, index, round, current.end)
+    == if round + 1 < current.rounds {
+      onward(steps, loops, index, round + 1, current.start)
+    } else {
+      onward(steps, loops, index + 1, 0, current.end)
+    }
+
+  first_round(steps, loops, index + 1)
+}
+
+// Going round from the middle of a round passes its end and then its beginning.
+proof fn rotates(head: [Features], tail: [Features], times: Int, ahead: Int) {
+  require 0 <= times <= ahead
+  claim tail + repeated(head + tail, ahead)
+    == repeated(tail + head, times) + tail + repeated(head + tail, ahead - times)
+
+  if times > 0 { rotates(head, tail, times - 1, ahead - 1) }
+}
+
+proof fn splits_run(needs: Features, first: Int, second: Int) {
+  require first >= 0, second >= 0
+  claim repeated([needs], first + second) == repeated([needs], first) + repeated([needs], second)
+}
+
+// Whole rounds from anywhere in a round hold only the loop's instructions, and end at the same
+// place.
+proof fn skips_rounds(cursor: Cursor, times: Int) {
+  require cursor.next is not none,
+    0 <= times < cursor.loops[cursor.loop_index].rounds - cursor.round
+
+  spec (steps, loops) = (cursor.steps, cursor.loops)
+  spec (loop_index, round, step_index) = (cursor.loop_index, cursor.round, cursor.step_index)
+  spec current = loops[loop_index]
+  spec passed = times * current.body.size
+  claim passed <= cursor.remaining().size
+  claim every needs in cursor.remaining()[..passed] { current.body.has(needs) }
+  claim if cursor.next is some(next) {
+    cursor.remaining()[passed..]
+      == step_instructions(next) + onward(steps, loops, loop_index, round + times, step_index + 1)
+  }
+
+  if cursor.next is some(next) {
+    tail = step_instructions(next) + mix_instructions(steps[step_index + 1..current.end])
+    prove steps[current.start..current.end]
+      == steps[current.start..step_index] + [steps[step_index]] + steps[step_index + 1..current.end]
+    prove current.body
+      == mix_instructions(steps[current.start..step_index])
+        + step_instructions(steps[step_index])
+        + mix_instructions(steps[step_index + 1..current.end])
+    if next is :run(needs, left) and steps[step_index] is :run(_, count) {
+      splits_run(needs, count - left, left)
+    }
+
+    head = current.body[..current.body.size - tail.size]
+    prove current.body == head + tail
+    rotates(head, tail, times, current.rounds - round - 1)
+    prove cursor.remaining()
+      == repeated(tail + head, times)
+        + step_instructions(next)
+        + onward(steps, loops, loop_index, round + times, step_index + 1)
+  }
+}
+
+// Shows the claim that callers use: what remains begins with the instructions of `next`.
+proof fn begins_with(all: [Features], position: Int, step: Step, rest: [Features]) {
+  require 0 <= position <= all.size, all[position..] == step_instructions(step) + rest
+  claim if step is :run(needs, count) {
+    position + count <= all.size and every at in position..position + count { all[at] == needs }
+  }
+
+  prove every at in position..position + step_instructions(step).size {
+    all[at] == all[position..][at - position] and all[at] == step_instructions(step)[at - position]
+  }
+}
