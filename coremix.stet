@@ -46,6 +46,6 @@ pub type Unserved = event.Unserved
 pub type Report = report.Report
 pub type TaskReport = report.TaskReport
 pub type CoreReport = report.CoreReport
-pub type Status = report.Status
+pub type Status = task.Status
 pub type Tally = task.Tally
 pub type Crowding = crowding.Crowding

@@ -7,11 +7,11 @@
 
 import ./agenda { Agenda }
 import ./crowding { Gauge }
-import ./event { Action, Event, Instructions, Move, MoveReason, TaskId }
+import ./event { Event, TaskId }
 import ./machine { CoreId, CoreSet, Machine }
 import ./placement { Placement }
 import ./policy { Policy }
-import ./report { CoreReport, Report, Status, TaskReport }
+import ./report { CoreReport, Report, TaskReport }
 import ./script { Phase }
 import ./task { Task }
 import ./time { Time, end_of_time }
@@ -29,7 +29,7 @@ pub OutOfTime is Shown {
   }
 }
 
-type Process { name: Text, task: Task, status: Status = :active }
+type Process { name: Text, task: Task }
 type Sleeper { wakes_at: Int, id: TaskId }
 
 type RunQueue {
@@ -76,7 +76,7 @@ pub fn Kernel.spawn(
 ) -> ignorable TaskId fails NoAllowedCore {
   placement = Placement.start(@machine, allowed, @loads) else fail NoAllowedCore { task: name }
   id = @processes.size
-  @processes.push(Process { name, task: Task(script, placement) })
+  @processes.push(Process { name, task: Task(id, script, placement) })
   @add_load(placement.core, 1)
   @enqueue(id, placement.core)
   id
@@ -110,7 +110,7 @@ pub fn Kernel.report(self) -> Report {
     ticks: @now,
     tasks: @processes.map(process => TaskReport {
       name: process.name,
-      status: process.status,
+      status: process.task.status,
       core: process.task.placement.core,
       tally: process.task.tally,
     }),
@@ -136,7 +136,6 @@ fn Kernel.handle_events(edit self, limit: Time, observe: fn(Event)) {
 
 fn Kernel.wake_first(edit self, observe: fn(Event)) {
   Sleeper { id, .. } = @sleepers.pop(wakes_before) else panic("a sleeper is due")
-  @processes[id].task.wake()
   core = @processes[id].task.placement.core
   @add_load(core, 1)
   @review(id, core, observe)
@@ -168,11 +167,14 @@ fn Kernel.resume_time(edit self, id: TaskId, core: CoreId, observe: fn(Event)) -
   if replace(edit @queues[core].is_in_fault, false) { return @handle_fault(id, core, observe) }
 
   match @processes[id].task.cursor.next {
-    none => @end(id, core, :finished(@now), :finished, observe)
-    some(:sleep(ticks)) => {
-      observe(Event { task: id, core, start: @now, end: @now + ticks, action: :slept })
+    none => {
+      @processes[id].task.finish(@now, observe)
       @add_load(core, -1)
-      @sleepers.push(Sleeper { wakes_at: @now + ticks, id }, wakes_before)
+    }
+    some(:sleep(_)) => {
+      wakes_at = @processes[id].task.sleep(@now, observe)
+      @add_load(core, -1)
+      @sleepers.push(Sleeper { wakes_at, id }, wakes_before)
     }
     some(:run(_, _)) if @now < @queues[core].slice_end => return @now
     some(:run(_, _)) => @review(id, core, observe)
@@ -182,16 +184,10 @@ fn Kernel.resume_time(edit self, id: TaskId, core: CoreId, observe: fn(Event)) -
 }
 
 fn Kernel.handle_fault(edit self, id: TaskId, core: CoreId, observe: fn(Event)) -> Int? {
-  first = @processes[id].task.cursor.position
-  match @processes[id].task.on_fault(@machine, @policy, @loads) {
-    :emulated(ticks) => {
-      start = @now - @policy.fault_ticks
-      action = Action.emulated(Instructions { first, count: 1 })
-      observe(Event { task: id, core, start, end: start + ticks, action })
-      return start + ticks
-    }
-    :moved => @move(id, core, :fault, observe)
-    :failed(unserved) => @end(id, core, :failed(unserved), :failed(unserved), observe)
+  match @processes[id].task.on_fault(@machine, @policy, @loads, @now, observe) {
+    :emulated(ticks) => return @now - @policy.fault_ticks + ticks
+    :moved => @requeue(id, core)
+    :failed => @add_load(core, -1)
   }
 
   none
@@ -206,53 +202,27 @@ fn Kernel.run_from(
   observe: fn(Event),
 ) {
   edit queue = @queues[core]
-  (reached, has_faulted) = @processes[id].task.run(
-    @machine,
-    @policy,
-    from,
-    min(queue.slice_end, limit),
-    (start, end, action) => observe(Event { task: id, core, start, end, action }),
-  )
-
+  stop = min(queue.slice_end, limit)
+  (reached, has_faulted) = @processes[id].task.run(@machine, @policy, from, stop, observe)
   queue.is_in_fault = has_faulted
   @agenda.set(core, if has_faulted { reached + @policy.fault_ticks } else { reached })
 }
 
 // Queues a task whose slice or sleep has ended, on whichever core it should now be on.
 fn Kernel.review(edit self, id: TaskId, core: CoreId, observe: fn(Event)) {
-  match @processes[id].task.review(@machine, @policy, @loads) {
-    some(reason) => @move(id, core, reason, observe)
-    none => @enqueue(id, core)
-  }
+  @processes[id].task.review(@machine, @policy, @loads, @now, observe)
+  @requeue(id, core)
 }
 
-// Brings the queues into line with a move that the task's placement has decided on.
-fn Kernel.move(edit self, id: TaskId, from: CoreId, reason: MoveReason, observe: fn(Event)) {
+// Queues a task on the core that its placement has chosen, and moves its load there if need be.
+fn Kernel.requeue(edit self, id: TaskId, from: CoreId) {
   to = @processes[id].task.placement.core
-  observe(Event {
-    task: id,
-    core: from,
-    start: @now,
-    end: @now,
-    action: :moved(Move { to, reason }),
-  })
+  if to != from {
+    @add_load(from, -1)
+    @add_load(to, 1)
+  }
 
-  @add_load(from, -1)
-  @add_load(to, 1)
   @enqueue(id, to)
-}
-
-fn Kernel.end(
-  edit self,
-  id: TaskId,
-  core: CoreId,
-  status: Status,
-  action: Action,
-  observe: fn(Event),
-) {
-  observe(Event { task: id, core, start: @now, end: @now, action })
-  @processes[id].status = status
-  @add_load(core, -1)
 }
 
 fn Kernel.enqueue(edit self, id: TaskId, core: CoreId) {

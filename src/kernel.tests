@@ -1,4 +1,5 @@
 import ./crowding { Crowding }
+import ./event { Action, Instructions, Move }
 import ./machine { Core, Emulator, Features }
 import ./task { Tally }
 import ./time { max_ticks }

@@ -4,10 +4,7 @@ import unicode { Align }
 import ./crowding { Crowding }
 import ./event { Unserved }
 import ./machine { CoreId }
-import ./task { Tally }
-
-// `finished` holds the time that the script ended.
-pub type Status = active | finished(Int) | failed(Unserved)
+import ./task { Status, Tally }
 
 pub data TaskReport { name: Text, status: Status, core: CoreId, tally: Tally }
 pub data CoreReport { is_small: Bool, crowding: Crowding }
@@ -33,16 +30,6 @@ pub fn Report.capable_load(self) -> F64? {
 
 fn Report.per_tick(self, total: i128) -> F64? {
   if @ticks == 0 { none } else { F64(total) / F64(@ticks) }
-}
-
-pub Status is Shown {
-  fn text(self) -> Text {
-    match self {
-      :active => "active"
-      :finished(time) => "finished at {time}"
-      :failed(unserved) => "failed: {unserved}"
-    }
-  }
 }
 
 pub Report is Shown {

@@ -1,6 +1,7 @@
 // A task: its place in its script, the core that it's on, and a count of what has happened to it.
+// Each method that does something to it tells the observer too.
 
-import ./event { Action, Instructions, MoveReason, Unserved }
+import ./event { Action, Event, Instructions, Move, MoveReason, TaskId, Unserved }
 import ./machine { Core, Features, Machine }
 import ./placement { Placement }
 import ./policy { Policy }
@@ -25,7 +26,22 @@ pub data Tally {
 pub fn Tally.instructions(self) -> Int { @native + @emulated }
 pub fn Tally.moves(self) -> Int { @fault_moves + @quiet_moves + @balance_moves }
 
+// `finished` holds the time that the script ended.
+pub type Status = active | finished(Int) | failed(Unserved)
+
+pub Status is Shown {
+  fn text(self) -> Text {
+    match self {
+      :active => "active"
+      :finished(time) => "finished at {time}"
+      :failed(unserved) => "failed: {unserved}"
+    }
+  }
+}
+
 pub type Task {
+  pub readonly id: TaskId,
+  pub readonly status: Status = :active,
   pub readonly cursor: Cursor,
   pub readonly placement: Placement,
   pub readonly tally: Tally = Tally {},
@@ -36,10 +52,10 @@ pub type Task {
   claim @tally.native + @tally.emulated == @cursor.position
 
 // `emulated` holds the time for the fault and the emulation together.
-pub type Outcome = emulated(Int) | moved | failed(Unserved)
+pub type Outcome = emulated(Int) | moved | failed
 
-pub fn Task.new(script: [Phase], placement: Placement) -> Task {
-  Task { cursor: Cursor(script), placement }
+pub fn Task.new(id: TaskId, script: [Phase], placement: Placement) -> Task {
+  Task { id, cursor: Cursor(script), placement }
 }
 
 // Returns the time that the task needs before it can run its first instruction of this turn.
@@ -56,28 +72,29 @@ pub inline fn Task.run(
   policy: Policy,
   start: Int,
   stop: Int,
-  observe: fn(Int, Int, Action),
+  observe: fn(Event),
 ) -> (Int, Bool) {
   claim @cursor.instructions == old @cursor.instructions
 
-  core = machine.cores[@placement.core]
+  task = @id
+  core = @placement.core
+  hardware = machine.cores[core]
   var now = start
   while now < stop and @cursor.next is some(:run(needs, left)) {
     invariant @cursor.instructions == old @cursor.instructions
     invariant @placement.core == old @placement.core
 
     first = @cursor.position
-    if core.features.has_all(needs) {
-      if @run_rounds(machine, core, stop - now) is some(count) {
-        ticks = count * core.ticks_per_instruction
-        observe(now, now + ticks, :ran(Instructions { first, count }))
-        now += ticks
+    if hardware.features.has_all(needs) {
+      if @run_rounds(machine, hardware, now, stop, observe) is some(end) {
+        now = end
         continue
       }
 
-      count = begun_within(stop - now, left, core.ticks_per_instruction)
-      ticks = count * core.ticks_per_instruction
-      observe(now, now + ticks, :ran(Instructions { first, count }))
+      count = begun_within(stop - now, left, hardware.ticks_per_instruction)
+      ticks = count * hardware.ticks_per_instruction
+      action = Action.ran(Instructions { first, count })
+      observe(Event { task, core, start: now, end: now + ticks, action })
       @cursor.retire(count)
       @tally.native += count
       @placement.ran(machine, needs, ticks)
@@ -85,7 +102,8 @@ pub inline fn Task.run(
     } else {
       batch = @placement.emulate_ahead(machine, policy, needs, left, stop - now)
       (count, ticks) = batch else return (now, true)
-      observe(now, now + ticks, :emulated(Instructions { first, count }))
+      action = Action.emulated(Instructions { first, count })
+      observe(Event { task, core, start: now, end: now + ticks, action })
       @cursor.retire(count)
       @tally.emulated += count
       @tally.faults += count
@@ -96,23 +114,42 @@ pub inline fn Task.run(
   (now, false)
 }
 
-// Runs many rounds of a tight loop at once, if the core understands all of it, and returns the
-// number of instructions. It leaves time for one more round of the loop, whose steps then show
-// exactly when an extra feature was last needed.
-inline fn Task.run_rounds(edit self, machine: Machine, core: Core, available: Int) -> Int? {
+// Runs many rounds of a tight loop at once, if the core understands all of it, and returns the time
+// that they end. It leaves time for one more round of the loop, whose steps then show exactly when
+// an extra feature was last needed.
+inline fn Task.run_rounds(
+  edit self,
+  machine: Machine,
+  hardware: Core,
+  start: Int,
+  stop: Int,
+  observe: fn(Event),
+) -> Int? {
   (round, ahead) = try @cursor.rounds_ahead()
-  if ahead < 2 or not core.features.has_all(round.needs) { return none }
-  round_ticks = i128(round.instructions) * i128(core.ticks_per_instruction)
+  if ahead < 2 or not hardware.features.has_all(round.needs) { return none }
+  round_ticks = i128(round.instructions) * i128(hardware.ticks_per_instruction)
+  available = stop - start
   if 2 * round_ticks > available { return none }
 
+  first = @cursor.position
   count = @cursor.retire_rounds(min(ahead, available / Int(round_ticks)) - 1)
+  ticks = count * hardware.ticks_per_instruction
+  action = Action.ran(Instructions { first, count })
+  observe(Event { task: @id, core: @placement.core, start, end: start + ticks, action })
   @tally.native += count
-  @placement.ran(machine, round.needs, count * core.ticks_per_instruction)
-  count
+  @placement.ran(machine, round.needs, ticks)
+  start + ticks
 }
 
-// Handles the fault that `run` stopped at.
-pub fn Task.on_fault(edit self, machine: Machine, policy: Policy, loads: [Size]) -> Outcome {
+// Handles the fault that `run` stopped at, which has been caught by `now`.
+pub fn Task.on_fault(
+  edit self,
+  machine: Machine,
+  policy: Policy,
+  loads: [Size],
+  now: Int,
+  observe: fn(Event),
+) -> Outcome {
   // An emulated instruction is passed, so it won't run as well. Any other is still the next one.
   claim if result is :emulated(_) {
     @cursor.position == old @cursor.position + 1
@@ -121,51 +158,81 @@ pub fn Task.on_fault(edit self, machine: Machine, policy: Policy, loads: [Size])
   }
 
   some(:run(needs, _)) = @cursor.next else panic("only an instruction can fault")
+  task = @id
+  core = @placement.core
   @tally.faults += 1
   match @placement.on_fault(machine, policy, loads, needs) {
     :emulate(ticks) => {
+      start = now - policy.fault_ticks
+      action = Action.emulated(Instructions { first: @cursor.position, count: 1 })
+      observe(Event { task, core, start, end: start + ticks, action })
       @cursor.retire(1)
       @tally.emulated += 1
       :emulated(ticks)
     }
     :move => {
+      action = Action.moved(Move { to: @placement.core, reason: :fault })
+      observe(Event { task, core, start: now, end: now, action })
       @tally.fault_moves += 1
       @is_cold = true
       :moved
     }
     :give_up => {
       not_emulable = needs.difference(machine.emulable)
-      :failed(Unserved { instruction: @cursor.position, needs, not_emulable })
+      unserved = Unserved { instruction: @cursor.position, needs, not_emulable }
+      observe(Event { task, core, start: now, end: now, action: :failed(unserved) })
+      @status = :failed(unserved)
+      :failed
     }
   }
 }
 
-// Decides where the task goes on from when its slice ends or it wakes. Returns why it moved, if it
-// did.
-pub fn Task.review(edit self, machine: Machine, policy: Policy, loads: [Size]) -> MoveReason? {
+// Decides where the task goes on from when its slice ends or it wakes.
+pub fn Task.review(
+  edit self,
+  machine: Machine,
+  policy: Policy,
+  loads: [Size],
+  now: Int,
+  observe: fn(Event),
+) {
   claim identical(@cursor, old @cursor)
 
-  match @placement.review(machine, policy, loads) {
-    :stay => none
+  core = @placement.core
+  reason: MoveReason = match @placement.review(machine, policy, loads) {
+    :stay => return
     :keep => {
       @tally.keeps += 1
-      none
+      return
     }
     :balance => {
       @tally.balance_moves += 1
-      @is_cold = true
       :balance
     }
     :drift_back => {
       @tally.quiet_moves += 1
-      @is_cold = true
       :quiet
     }
   }
+
+  action = Action.moved(Move { to: @placement.core, reason })
+  observe(Event { task: @id, core, start: now, end: now, action })
+  @is_cold = true
 }
 
-pub fn Task.wake(edit self) {
-  some(:sleep(ticks)) = @cursor.next else panic("only a sleeping task can wake")
+// Begins the sleep that's next in the script, and returns when it ends. The whole sleep is counted
+// at once, since nothing is decided about a task until it wakes.
+pub fn Task.sleep(edit self, now: Int, observe: fn(Event)) -> Int {
+  some(:sleep(ticks)) = @cursor.next else panic("the next step is a sleep")
+  observe(Event { task: @id, core: @placement.core, start: now, end: now + ticks, action: :slept })
   @placement.slept(ticks)
   @cursor.end_sleep()
+  now + ticks
+}
+
+pub fn Task.finish(edit self, now: Int, observe: fn(Event)) {
+  require @cursor.next is none
+
+  observe(Event { task: @id, core: @placement.core, start: now, end: now, action: :finished })
+  @status = :finished(now)
 }

@@ -8,41 +8,40 @@ const pair = Machine(
 )
 
 fn task_with(script: [Phase]) -> Task {
-  Task(script, Placement.start(pair, CoreSet.full(), [0, 0]) else panic("the machine has cores"))
+  Task(0, script, Placement.start(pair, CoreSet.full(), [0, 0]) else panic("the machine has cores"))
 }
 
 test "an instruction that begins before the stop is finished" {
   var task = task_with([Phase { mix: [:run(Features.empty(), 10)] }])
-  expect task.run(pair, Policy {}, 100, 105, (_, _, _) => {}) == (106, false)
+  expect task.run(pair, Policy {}, 100, 105, _ => {}) == (106, false)
   expect task.cursor.position == 3
 }
 
 test "a faulting instruction is either emulated or retried" {
   policy = Policy { fault_ticks: 2, move_ticks: 10 }
   var task = task_with([Phase { mix: [:run(Features.empty(), 1), :run(vector, 2)] }])
-  expect task.run(pair, policy, 0, 99, (_, _, _) => {}) == (2, true)
-  expect task.on_fault(pair, policy, [1, 0]) == :emulated(10)
-  expect task.on_fault(pair, policy, [1, 0]) == :moved
+  expect task.run(pair, policy, 0, 99, _ => {}) == (2, true)
+  expect task.on_fault(pair, policy, [1, 0], 0, _ => {}) == :emulated(10)
+  expect task.on_fault(pair, policy, [1, 0], 0, _ => {}) == :moved
   expect task.warm_up(policy) == 10
   expect task.warm_up(policy) == 0
-  expect task.run(pair, policy, 0, 99, (_, _, _) => {}) == (1, false)
+  expect task.run(pair, policy, 0, 99, _ => {}) == (1, false)
   expect task.tally == Tally { native: 2, emulated: 1, faults: 2, fault_moves: 1 }
 }
 
 test "a run of emulations is one event, and stops short of the price of a move" {
   policy = Policy { fault_ticks: 2, move_ticks: 45 }
   var task = task_with([Phase { mix: [:run(vector, 9)] }]), actions = List<Action>()
-  expect task.on_fault(pair, policy, [1, 0]) == :emulated(10)
-  expect task.run(pair, policy, 10, 99, (_, _, action) => actions.push(action)) == (40, true)
+  expect task.on_fault(pair, policy, [1, 0], 0, _ => {}) == :emulated(10)
+  expect task.run(pair, policy, 10, 99, event => actions.push(event.action)) == (40, true)
   expect actions == [:emulated(Instructions { first: 1, count: 3 })]
-  expect task.on_fault(pair, policy, [1, 0]) == :moved
+  expect task.on_fault(pair, policy, [1, 0], 0, _ => {}) == :moved
 }
 
 test "a tight loop takes a few events, and its quiet time is still exact" {
   script = [Phase { mix: [:run(vector, 1), :run(Features.empty(), 9)], rounds: 1 << 40 }]
   var task = task_with(script), events = 0
-  expect task.on_fault(pair, Policy { move_ticks: 0 }, [1, 0]) == :moved
-  expect task.run(pair, Policy {}, 0, 1_000_000_004, (_, _, _) => events += 1)
-    == (1_000_000_004, false)
+  expect task.on_fault(pair, Policy { move_ticks: 0 }, [1, 0], 0, _ => {}) == :moved
+  expect task.run(pair, Policy {}, 0, 1_000_000_004, _ => events += 1) == (1_000_000_004, false)
   expect events == 5 and task.placement.quiet_ticks == 3
 }
