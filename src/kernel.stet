@@ -12,9 +12,10 @@ import ./machine { CoreId, CoreSet, Machine }
 import ./placement { Placement }
 import ./policy { Policy }
 import ./report { CoreReport, Report, TaskReport }
-import ./script { Phase }
+import ./script { Phase, script_instructions }
 import ./task { Task }
 import ./time { Time, end_of_time }
+import ./trail { Terms }
 
 pub data NoAllowedCore { task: Text }
 pub data OutOfTime {}
@@ -55,6 +56,9 @@ pub type Kernel {
   queues: List<RunQueue>,
   loads: List<Size>,
 }
+  claim every id, process in @processes {
+    process.task.id == id and process.task.is_on(@machine, @policy)
+  }
 
 pub fn Kernel.new(take machine: Machine, policy: Policy = Policy {}) -> Kernel {
   count = machine.cores.size
@@ -76,10 +80,25 @@ pub fn Kernel.spawn(
 ) -> ignorable TaskId fails NoAllowedCore {
   placement = Placement.start(@machine, allowed, @loads) else fail NoAllowedCore { task: name }
   id = @processes.size
-  @processes.push(Process { name, task: Task(id, script, placement) })
+  @processes.push(Process {
+    name,
+    task: Task(id, script, placement, proof_only(@terms_for(script, allowed))),
+  })
+
   @add_load(placement.core, 1)
   @enqueue(id, placement.core)
   id
+}
+
+// What the next task's events will be held to.
+spec fn Kernel.terms_for(self, script: [Phase], allowed: CoreSet) -> Terms {
+  Terms {
+    task: @processes.size,
+    machine: @machine,
+    policy: @policy,
+    allowed: allowed.intersection(@machine.all_cores),
+    instructions: script_instructions(script),
+  }
 }
 
 // Runs until every task has finished or failed.

@@ -182,3 +182,8 @@ pub spec fn can_serve(machine: Machine, core: Int, needs: Features) -> Bool {
     }
   }
 }
+
+// Whether an instruction needs a feature that only some of the cores have.
+pub spec fn needs_extra(machine: Machine, needs: Features) -> Bool {
+  any feature in 0..64 { needs.has(feature) and machine.extras.has(feature) }
+}

@@ -3,7 +3,7 @@
 // `loads` is always the number of tasks running or queued on each core, including this one.
 
 import ./history { History }
-import ./machine { CoreId, CoreSet, Features, Machine, can_serve }
+import ./machine { CoreId, CoreSet, Features, Machine, can_serve, needs_extra }
 import ./policy { Policy }
 import ./time { Ticks, begun_within }
 
@@ -36,7 +36,7 @@ pub type Review = stay | keep | balance | drift_back
 pub fn Placement.start(machine: Machine, allowed: CoreSet, loads: [Size]) -> Placement? {
   claim (result is none) == every core in 0..machine.cores.size { not allowed.has(core) }
   claim if result is some(placement) {
-    placement.allowed == allowed.intersection(machine.all_cores)
+    placement.allowed == allowed.intersection(machine.all_cores) and placement.quiet_ticks == 0
   }
 
   claim if result is some(placement) {
@@ -79,6 +79,14 @@ pub fn Placement.on_fault(
     not (@allowed.intersection(machine.cores_for(needs)).is_empty()
       and can_serve(machine, old @core, needs))
   }
+
+  claim if result is :emulate(ticks) {
+    ticks >= 0
+      and @quiet_ticks == if needs_extra(machine, needs) { 0 } else { old @quiet_ticks + ticks }
+  }
+
+  claim if result is :move { needs_extra(machine, needs) }
+  claim if result is :give_up { @quiet_ticks == old @quiet_ticks }
 
   // Needing an extra feature starts the quiet period again, even if it's emulated.
   claim if result is not :give_up and needs_extra(machine, needs) { @quiet_ticks == 0 }
@@ -129,11 +137,11 @@ pub fn Placement.emulate_ahead(
 ) -> (Int, Int)? {
   claim @core == old @core
   claim if result is not none { can_serve(machine, @core, needs) }
-  claim if result is some((count, _))
+  claim if result is some((count, ticks))
       and left >= 1
       and available >= 1
       and not machine.cores[@core].features.has_all(needs) {
-    1 <= count <= left
+    1 <= count <= left and ticks >= 0
   }
 
   claim if result is some((_, ticks)) {
@@ -306,8 +314,4 @@ spec fn goes_before(core: Int, other: Int, loads: [Size]) -> Bool {
   } else {
     true
   }
-}
-
-spec fn needs_extra(machine: Machine, needs: Features) -> Bool {
-  any feature in 0..64 { needs.has(feature) and machine.extras.has(feature) }
 }

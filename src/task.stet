@@ -5,8 +5,9 @@ import ./event { Action, Event, Instructions, Move, MoveReason, TaskId, Unserved
 import ./machine { Core, Features, Machine }
 import ./placement { Placement }
 import ./policy { Policy }
-import ./script { Cursor, Phase }
+import ./script { Cursor, Phase, script_instructions }
 import ./time { begun_within }
+import ./trail { Terms, Trail, tell }
 
 pub data Tally {
   // The instructions that took effect on a core, and in an emulator.
@@ -48,14 +49,44 @@ pub type Task {
 
   // Whether it has moved since its last turn, and so has yet to pay for the move.
   is_cold: Bool = false,
+  pub readonly trail: ProofOnly<Trail>,
 }
   claim @tally.native + @tally.emulated == @cursor.position
+
+  // The observer has been told just what has happened, so no change is left out or made up.
+  claim @trail.named == @cursor.position and @trail.core == @placement.core
+  claim @trail.has_ended == (@status is not :active)
+  claim if @status is :finished(_) { @trail.named == @trail.terms.instructions.size }
+  claim 0 <= @placement.quiet_ticks <= @trail.quiet_ticks
+
+  // The task goes by the same terms as the rules, and they never change.
+  claim @trail.terms.task == @id and @trail.terms.allowed == @placement.allowed
+  claim @trail.terms.instructions == @cursor.instructions
+  claim every method { identical(@trail.terms, old @trail.terms) }
+
+pub spec fn Task.is_on(self, machine: Machine, policy: Policy) -> Bool {
+  identical(@trail.terms.machine, machine) and @trail.terms.policy == policy
+}
 
 // `emulated` holds the time for the fault and the emulation together.
 pub type Outcome = emulated(Int) | moved | failed
 
-pub fn Task.new(id: TaskId, script: [Phase], placement: Placement) -> Task {
-  Task { id, cursor: Cursor(script), placement }
+pub fn Task.new(
+  id: TaskId,
+  script: [Phase],
+  placement: Placement,
+  terms: ProofOnly<Terms>,
+) -> Task {
+  proved require terms.task == id and terms.instructions == script_instructions(script)
+  proved require terms.allowed == placement.allowed and placement.quiet_ticks == 0
+  claim identical(result.trail, Trail { terms, core: placement.core })
+
+  Task {
+    id,
+    cursor: Cursor(script),
+    placement,
+    trail: proof_only(Trail { terms, core: placement.core }),
+  }
 }
 
 // Returns the time that the task needs before it can run its first instruction of this turn.
@@ -74,15 +105,17 @@ pub inline fn Task.run(
   stop: Int,
   observe: fn(Event),
 ) -> (Int, Bool) {
-  claim @cursor.instructions == old @cursor.instructions
+  require @status is :active
+  proved require @is_on(machine, policy)
+  claim @status is :active and @placement.core == old @placement.core
 
   task = @id
   core = @placement.core
   hardware = machine.cores[core]
   var now = start
   while now < stop and @cursor.next is some(:run(needs, left)) {
-    invariant @cursor.instructions == old @cursor.instructions
-    invariant @placement.core == old @placement.core
+    invariant @status is :active and @placement.core == old @placement.core
+    invariant identical(@trail.terms, old @trail.terms)
 
     first = @cursor.position
     if hardware.features.has_all(needs) {
@@ -94,7 +127,7 @@ pub inline fn Task.run(
       count = begun_within(stop - now, left, hardware.ticks_per_instruction)
       ticks = count * hardware.ticks_per_instruction
       action = Action.ran(Instructions { first, count })
-      observe(Event { task, core, start: now, end: now + ticks, action })
+      tell(edit @trail, Event { task, core, start: now, end: now + ticks, action }, observe)
       @cursor.retire(count)
       @tally.native += count
       @placement.ran(machine, needs, ticks)
@@ -103,7 +136,7 @@ pub inline fn Task.run(
       batch = @placement.emulate_ahead(machine, policy, needs, left, stop - now)
       (count, ticks) = batch else return (now, true)
       action = Action.emulated(Instructions { first, count })
-      observe(Event { task, core, start: now, end: now + ticks, action })
+      tell(edit @trail, Event { task, core, start: now, end: now + ticks, action }, observe)
       @cursor.retire(count)
       @tally.emulated += count
       @tally.faults += count
@@ -125,6 +158,11 @@ inline fn Task.run_rounds(
   stop: Int,
   observe: fn(Event),
 ) -> Int? {
+  proved require @status is :active and identical(@trail.terms.machine, machine)
+  proved require machine.cores.get(@placement.core) == hardware
+  claim @status is :active and @placement.core == old @placement.core
+  claim if result is none { identical(self, old self) }
+
   (round, ahead) = try @cursor.rounds_ahead()
   if ahead < 2 or not hardware.features.has_all(round.needs) { return none }
   round_ticks = i128(round.instructions) * i128(hardware.ticks_per_instruction)
@@ -135,7 +173,11 @@ inline fn Task.run_rounds(
   count = @cursor.retire_rounds(min(ahead, available / Int(round_ticks)) - 1)
   ticks = count * hardware.ticks_per_instruction
   action = Action.ran(Instructions { first, count })
-  observe(Event { task: @id, core: @placement.core, start, end: start + ticks, action })
+  tell(
+    edit @trail,
+    Event { task: @id, core: @placement.core, start, end: start + ticks, action },
+    observe,
+  )
   @tally.native += count
   @placement.ran(machine, round.needs, ticks)
   start + ticks
@@ -150,6 +192,11 @@ pub fn Task.on_fault(
   now: Int,
   observe: fn(Event),
 ) -> Outcome {
+  require @status is :active
+  proved require @is_on(machine, policy)
+  claim (@status is :active) == (result is not :failed)
+  claim (@placement.core != old @placement.core) == (result is :moved)
+
   // An emulated instruction is passed, so it won't run as well. Any other is still the next one.
   claim if result is :emulated(_) {
     @cursor.position == old @cursor.position + 1
@@ -165,14 +212,14 @@ pub fn Task.on_fault(
     :emulate(ticks) => {
       start = now - policy.fault_ticks
       action = Action.emulated(Instructions { first: @cursor.position, count: 1 })
-      observe(Event { task, core, start, end: start + ticks, action })
+      tell(edit @trail, Event { task, core, start, end: start + ticks, action }, observe)
       @cursor.retire(1)
       @tally.emulated += 1
       :emulated(ticks)
     }
     :move => {
       action = Action.moved(Move { to: @placement.core, reason: :fault })
-      observe(Event { task, core, start: now, end: now, action })
+      tell(edit @trail, Event { task, core, start: now, end: now, action }, observe)
       @tally.fault_moves += 1
       @is_cold = true
       :moved
@@ -180,7 +227,11 @@ pub fn Task.on_fault(
     :give_up => {
       not_emulable = needs.difference(machine.emulable)
       unserved = Unserved { instruction: @cursor.position, needs, not_emulable }
-      observe(Event { task, core, start: now, end: now, action: :failed(unserved) })
+      tell(
+        edit @trail,
+        Event { task, core, start: now, end: now, action: :failed(unserved) },
+        observe,
+      )
       @status = :failed(unserved)
       :failed
     }
@@ -196,7 +247,9 @@ pub fn Task.review(
   now: Int,
   observe: fn(Event),
 ) {
-  claim identical(@cursor, old @cursor)
+  require @status is :active
+  proved require @is_on(machine, policy)
+  claim @status is :active and identical(@cursor, old @cursor)
 
   core = @placement.core
   reason: MoveReason = match @placement.review(machine, policy, loads) {
@@ -216,23 +269,35 @@ pub fn Task.review(
   }
 
   action = Action.moved(Move { to: @placement.core, reason })
-  observe(Event { task: @id, core, start: now, end: now, action })
+  tell(edit @trail, Event { task: @id, core, start: now, end: now, action }, observe)
   @is_cold = true
 }
 
 // Begins the sleep that's next in the script, and returns when it ends. The whole sleep is counted
 // at once, since nothing is decided about a task until it wakes.
 pub fn Task.sleep(edit self, now: Int, observe: fn(Event)) -> Int {
+  require @status is :active
+  claim @status is :active and @placement.core == old @placement.core
+
   some(:sleep(ticks)) = @cursor.next else panic("the next step is a sleep")
-  observe(Event { task: @id, core: @placement.core, start: now, end: now + ticks, action: :slept })
+  tell(
+    edit @trail,
+    Event { task: @id, core: @placement.core, start: now, end: now + ticks, action: :slept },
+    observe,
+  )
   @placement.slept(ticks)
   @cursor.end_sleep()
   now + ticks
 }
 
 pub fn Task.finish(edit self, now: Int, observe: fn(Event)) {
-  require @cursor.next is none
+  require @status is :active and @cursor.next is none
+  claim @status == :finished(now)
 
-  observe(Event { task: @id, core: @placement.core, start: now, end: now, action: :finished })
+  tell(
+    edit @trail,
+    Event { task: @id, core: @placement.core, start: now, end: now, action: :finished },
+    observe,
+  )
   @status = :finished(now)
 }

@@ -8,7 +8,21 @@ const pair = Machine(
 )
 
 fn task_with(script: [Phase]) -> Task {
-  Task(0, script, Placement.start(pair, CoreSet.full(), [0, 0]) else panic("the machine has cores"))
+  placement = Placement.start(pair, CoreSet.full(), [0, 0]) else panic("the machine has cores")
+  Task(
+    0,
+    script,
+    placement,
+    proof_only(
+      Terms {
+        task: 0,
+        machine: pair,
+        policy: Policy {},
+        allowed: placement.allowed,
+        instructions: script_instructions(script),
+      }
+    ),
+  )
 }
 
 test "an instruction that begins before the stop is finished" {

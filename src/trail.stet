@@ -1,0 +1,96 @@
+// The rules for one task, stated over the events that its observer is told.
+//
+// A Trail is what anyone could work out from those events and from what the kernel was given. It
+// knows nothing of how the kernel decides, and it only exists in proofs.
+
+import ./event { Event, Instructions }
+import ./machine { CoreSet, Features, Machine, can_serve, needs_extra }
+import ./policy { Policy }
+
+// What a task was spawned with.
+pub spec data Terms {
+  task: Int,
+  machine: Machine,
+  policy: Policy,
+  allowed: CoreSet,
+  instructions: List<Features>,
+}
+
+pub spec data Trail {
+  terms: Terms,
+
+  // Where its last move took it, or else where it started.
+  core: Int,
+
+  // The number of instructions that have been named in a `ran` or an `emulated`.
+  named: Int = 0,
+
+  // The length of its events since the last one that needed an extra feature.
+  quiet_ticks: Int = 0,
+  has_ended: Bool = false,
+}
+
+// Every event goes through here, so every caller has to prove that its event keeps the rules.
+pub inline fn tell(edit trail: ProofOnly<Trail>, event: Event, observe: fn(Event)) {
+  proved require trail.allows(event)
+  claim identical(trail, (old trail).after(event))
+
+  observe(event)
+  trail = proof_only(trail.after(event))
+}
+
+pub spec fn Trail.allows(self, event: Event) -> Bool {
+  Terms { task, machine, policy, allowed, instructions } = @terms
+  if @has_ended or event.task != task { return false }
+  if event.core != @core or not allowed.has(event.core) { return false }
+  match event.action {
+    :ran(batch) => @is_next(batch)
+      and every at in @named..@named + batch.count { understands(machine, @core, instructions[at]) }
+    :emulated(batch) => @is_next(batch) and every at in @named..@named + batch.count {
+      can_serve(machine, @core, instructions[at])
+        and not understands(machine, @core, instructions[at])
+    }
+    :moved(move) => {
+      is_return = machine.small_cores.has(move.to) and not machine.small_cores.has(event.core)
+      move.to != @core
+        and allowed.has(move.to)
+        and (not is_return or @quiet_ticks >= policy.quiet_ticks)
+    }
+    :slept => true
+    :finished => @named == instructions.size
+    :failed(unserved) => unserved.instruction == @named
+      and instructions.get(@named) == unserved.needs
+      and every core in 0..machine.cores.size {
+        not (allowed.has(core) and can_serve(machine, core, unserved.needs))
+      }
+  }
+}
+
+pub spec fn Trail.after(self, event: Event) -> Trail {
+  longer = @quiet_ticks + event.end - event.start
+  match event.action {
+    :ran(batch) | :emulated(batch) => Trail {
+      ..self,
+      named: @named + batch.count,
+      quiet_ticks: if @terms.any_needs_extra(batch) { 0 } else { longer },
+    }
+    :moved(move) => Trail { ..self, core: move.to }
+    :slept => Trail { ..self, quiet_ticks: longer }
+    :finished | :failed(_) => Trail { ..self, has_ended: true }
+  }
+}
+
+// No instruction is skipped, named twice or made up.
+spec fn Trail.is_next(self, batch: Instructions) -> Bool {
+  0 <= batch.first == @named and 1 <= batch.count <= @terms.instructions.size - @named
+}
+
+spec fn Terms.any_needs_extra(self, batch: Instructions) -> Bool {
+  any at in batch.first..batch.first + batch.count {
+    @instructions.get(at) is some(needs) and needs_extra(@machine, needs)
+  }
+}
+
+spec fn understands(machine: Machine, core: Int, needs: Features) -> Bool {
+  0 <= core < machine.cores.size and machine.cores[core].features.has_all(needs)
+}
