@@ -60,6 +60,43 @@ pub type Kernel {
     process.task.id == id and process.task.is_on(@machine, @policy)
   }
 
+  // A task is in one place at most, and that's never another core's queue. One that has ended is in
+  // none.
+  claim @queues.size == @machine.cores.size
+  claim every core, queue in @queues {
+    every id: TaskId {
+      queue.copies(id) == 0 or queue.copies(id) == 1 and @belongs_on(id, core) and @asleep(id) == 0
+    }
+  }
+
+  claim every id: TaskId { @asleep(id) == 0 or @asleep(id) == 1 and @is_active(id) }
+
+  // What a task was spawned with is never changed.
+  claim every method {
+    @processes.size >= old @processes.size and every id, process in old @processes {
+      identical(@processes[id].task.trail.terms, process.task.trail.terms)
+    }
+  }
+
+spec fn RunQueue.copies(self, id: Int) -> Int {
+  @waiting.items().count(each => each == id) + Int(@running == id)
+}
+
+spec fn Kernel.asleep(self, id: Int) -> Int { @sleepers.items().count(sleeper => sleeper.id == id) }
+
+spec fn Kernel.is_active(self, id: Int) -> Bool {
+  0 <= id < @processes.size and @processes[id].task.status is :active
+}
+
+spec fn Kernel.belongs_on(self, id: Int, core: Int) -> Bool {
+  @is_active(id) and @processes[id].task.placement.core == core
+}
+
+// Whether the kernel is dealing with this task, and has yet to put it back.
+spec fn Kernel.is_in_hand(self, id: Int) -> Bool {
+  @is_active(id) and @asleep(id) == 0 and every queue in @queues { queue.copies(id) == 0 }
+}
+
 pub fn Kernel.new(take machine: Machine, policy: Policy = Policy {}) -> Kernel {
   count = machine.cores.size
   Kernel {
@@ -78,6 +115,14 @@ pub fn Kernel.spawn(
   script: [Phase],
   allowed: CoreSet = CoreSet.full(),
 ) -> ignorable TaskId fails NoAllowedCore {
+  claim fails == every core in 0..@machine.cores.size { not allowed.has(core) }
+  claim if fails { identical(self, old self) }
+  claim if succeeds {
+    result == old @processes.size
+      and @processes.size == result + 1
+      and identical(@processes[result].task.trail.terms, (old self).terms_for(script, allowed))
+  }
+
   placement = Placement.start(@machine, allowed, @loads) else fail NoAllowedCore { task: name }
   id = @processes.size
   @processes.push(Process {
@@ -125,6 +170,16 @@ pub fn Kernel.watch_until(edit self, time: Time, observe: fn(Event)) {
 
 // Reports on the run so far. An instruction that has begun may already be counted.
 pub fn Kernel.report(self) -> Report {
+  // It agrees with what the observer has been told.
+  claim result.tasks.size == @processes.size
+  claim every id, task in result.tasks {
+    trail = @processes[id].task.trail
+    task.core == trail.core
+      and task.tally.native + task.tally.emulated == trail.named
+      and (task.status is :active) != trail.has_ended
+      and (task.status is not :finished(_) or trail.named == trail.terms.instructions.size)
+  }
+
   Report {
     ticks: @now,
     tasks: @processes.map(process => TaskReport {
@@ -143,6 +198,10 @@ pub fn Kernel.report(self) -> Report {
 
 fn Kernel.handle_events(edit self, limit: Time, observe: fn(Event)) {
   loop {
+    invariant @processes.size == old @processes.size and every id, process in old @processes {
+      identical(@processes[id].task.trail.terms, process.task.trail.terms)
+    }
+
     (due, core) = @agenda.first() else (Int.max_value(), 0)
     wakes_at = @sleepers.peek()?.wakes_at else Int.max_value()
     time = min(due, wakes_at)
@@ -164,15 +223,14 @@ fn wakes_before(a: Sleeper, b: Sleeper) -> Bool { (a.wakes_at, a.id) < (b.wakes_
 
 // Deals with whatever stopped a core's task, and then runs that task or the next.
 fn Kernel.serve(edit self, core: CoreId, limit: Time, observe: fn(Event)) {
-  if @queues[core].running is some(id) {
+  if @queues[core].running.take() is some(id) {
     if @resume_time(id, core, observe) is some(time) {
       return @run_from(time, id, core, limit, observe)
     }
   }
 
   edit queue = @queues[core]
-  queue.running = queue.waiting.pop_front()
-  id = queue.running else return @agenda.set_idle(core)
+  id = queue.waiting.pop_front() else return @agenda.set_idle(core)
 
   // The slice begins after the warm-up, so that even a costly move is followed by some progress.
   start = @now + @processes[id].task.warm_up(@policy)
@@ -183,6 +241,9 @@ fn Kernel.serve(edit self, core: CoreId, limit: Time, observe: fn(Event)) {
 // Deals with whatever stopped the running task. Returns when it goes on, or none if its turn is
 // over.
 fn Kernel.resume_time(edit self, id: TaskId, core: CoreId, observe: fn(Event)) -> Int? {
+  proved require @is_in_hand(id) and @belongs_on(id, core)
+  claim if result is not none { @is_in_hand(id) and @belongs_on(id, core) }
+
   if replace(edit @queues[core].is_in_fault, false) { return @handle_fault(id, core, observe) }
 
   match @processes[id].task.cursor.next {
@@ -203,6 +264,9 @@ fn Kernel.resume_time(edit self, id: TaskId, core: CoreId, observe: fn(Event)) -
 }
 
 fn Kernel.handle_fault(edit self, id: TaskId, core: CoreId, observe: fn(Event)) -> Int? {
+  proved require @is_in_hand(id) and @belongs_on(id, core)
+  claim if result is not none { @is_in_hand(id) and @belongs_on(id, core) }
+
   match @processes[id].task.on_fault(@machine, @policy, @loads, @now, observe) {
     :emulated(ticks) => return @now - @policy.fault_ticks + ticks
     :moved => @requeue(id, core)
@@ -220,7 +284,10 @@ fn Kernel.run_from(
   limit: Time,
   observe: fn(Event),
 ) {
+  proved require @is_in_hand(id) and @belongs_on(id, core)
+
   edit queue = @queues[core]
+  queue.running = id
   stop = min(queue.slice_end, limit)
   (reached, has_faulted) = @processes[id].task.run(@machine, @policy, from, stop, observe)
   queue.is_in_fault = has_faulted
@@ -229,12 +296,16 @@ fn Kernel.run_from(
 
 // Queues a task whose slice or sleep has ended, on whichever core it should now be on.
 fn Kernel.review(edit self, id: TaskId, core: CoreId, observe: fn(Event)) {
+  proved require @is_in_hand(id) and @belongs_on(id, core)
+
   @processes[id].task.review(@machine, @policy, @loads, @now, observe)
   @requeue(id, core)
 }
 
 // Queues a task on the core that its placement has chosen, and moves its load there if need be.
 fn Kernel.requeue(edit self, id: TaskId, from: CoreId) {
+  proved require @is_in_hand(id)
+
   to = @processes[id].task.placement.core
   if to != from {
     @add_load(from, -1)
@@ -245,6 +316,8 @@ fn Kernel.requeue(edit self, id: TaskId, from: CoreId) {
 }
 
 fn Kernel.enqueue(edit self, id: TaskId, core: CoreId) {
+  proved require @is_in_hand(id) and @belongs_on(id, core)
+
   @queues[core].waiting.push_back(id)
   if @agenda.is_idle(core) { @agenda.set(core, @now) }
 }

@@ -105,8 +105,7 @@ pub inline fn Task.run(
   stop: Int,
   observe: fn(Event),
 ) -> (Int, Bool) {
-  require @status is :active
-  proved require @is_on(machine, policy)
+  proved require @status is :active and @is_on(machine, policy)
   claim @status is :active and @placement.core == old @placement.core
 
   task = @id
@@ -192,8 +191,7 @@ pub fn Task.on_fault(
   now: Int,
   observe: fn(Event),
 ) -> Outcome {
-  require @status is :active
-  proved require @is_on(machine, policy)
+  proved require @status is :active and @is_on(machine, policy)
   claim (@status is :active) == (result is not :failed)
   claim (@placement.core != old @placement.core) == (result is :moved)
 
@@ -247,8 +245,7 @@ pub fn Task.review(
   now: Int,
   observe: fn(Event),
 ) {
-  require @status is :active
-  proved require @is_on(machine, policy)
+  proved require @status is :active and @is_on(machine, policy)
   claim @status is :active and identical(@cursor, old @cursor)
 
   core = @placement.core
@@ -276,7 +273,7 @@ pub fn Task.review(
 // Begins the sleep that's next in the script, and returns when it ends. The whole sleep is counted
 // at once, since nothing is decided about a task until it wakes.
 pub fn Task.sleep(edit self, now: Int, observe: fn(Event)) -> Int {
-  require @status is :active
+  proved require @status is :active
   claim @status is :active and @placement.core == old @placement.core
 
   some(:sleep(ticks)) = @cursor.next else panic("the next step is a sleep")
@@ -291,7 +288,8 @@ pub fn Task.sleep(edit self, now: Int, observe: fn(Event)) -> Int {
 }
 
 pub fn Task.finish(edit self, now: Int, observe: fn(Event)) {
-  require @status is :active and @cursor.next is none
+  require @cursor.next is none
+  proved require @status is :active
   claim @status == :finished(now)
 
   tell(
