@@ -15,7 +15,7 @@ import ./report { CoreReport, Report, TaskReport }
 import ./script { Phase, script_instructions }
 import ./task { Task }
 import ./time { Time, end_of_time }
-import ./trail { Terms }
+import ./trail { Terms, last_start, tell }
 
 pub data NoAllowedCore { task: Text }
 pub data OutOfTime {}
@@ -164,6 +164,9 @@ pub fn Kernel.watch(edit self, observe: fn(Event)) -> Report fails OutOfTime {
 }
 
 pub fn Kernel.watch_until(edit self, time: Time, observe: fn(Event)) {
+  claim @now >= time
+  claim before tell(_, event, _) { last_start(event) < time }
+
   @handle_events(time, observe)
   @now = max(@now, time)
 }
@@ -197,6 +200,8 @@ pub fn Kernel.report(self) -> Report {
 }
 
 fn Kernel.handle_events(edit self, limit: Time, observe: fn(Event)) {
+  claim before tell(_, event, _) { last_start(event) < limit }
+
   loop {
     invariant @processes.size == old @processes.size and every id, process in old @processes {
       identical(@processes[id].task.trail.terms, process.task.trail.terms)
@@ -213,6 +218,8 @@ fn Kernel.handle_events(edit self, limit: Time, observe: fn(Event)) {
 }
 
 fn Kernel.wake_first(edit self, observe: fn(Event)) {
+  claim before tell(_, event, _) { last_start(event) <= old @now }
+
   Sleeper { id, .. } = @sleepers.pop(wakes_before) else panic("a sleeper is due")
   core = @processes[id].task.placement.core
   @add_load(core, 1)
@@ -223,6 +230,9 @@ fn wakes_before(a: Sleeper, b: Sleeper) -> Bool { (a.wakes_at, a.id) < (b.wakes_
 
 // Deals with whatever stopped a core's task, and then runs that task or the next.
 fn Kernel.serve(edit self, core: CoreId, limit: Time, observe: fn(Event)) {
+  proved require @now < limit
+  claim before tell(_, event, _) { last_start(event) < limit }
+
   if @queues[core].running.take() is some(id) {
     if @resume_time(id, core, observe) is some(time) {
       return @run_from(time, id, core, limit, observe)
@@ -243,6 +253,7 @@ fn Kernel.serve(edit self, core: CoreId, limit: Time, observe: fn(Event)) {
 fn Kernel.resume_time(edit self, id: TaskId, core: CoreId, observe: fn(Event)) -> Int? {
   proved require @is_in_hand(id) and @belongs_on(id, core)
   claim if result is not none { @is_in_hand(id) and @belongs_on(id, core) }
+  claim before tell(_, event, _) { last_start(event) <= old @now }
 
   if replace(edit @queues[core].is_in_fault, false) { return @handle_fault(id, core, observe) }
 
@@ -266,6 +277,7 @@ fn Kernel.resume_time(edit self, id: TaskId, core: CoreId, observe: fn(Event)) -
 fn Kernel.handle_fault(edit self, id: TaskId, core: CoreId, observe: fn(Event)) -> Int? {
   proved require @is_in_hand(id) and @belongs_on(id, core)
   claim if result is not none { @is_in_hand(id) and @belongs_on(id, core) }
+  claim before tell(_, event, _) { last_start(event) <= old @now }
 
   match @processes[id].task.on_fault(@machine, @policy, @loads, @now, observe) {
     :emulated(ticks) => return @now - @policy.fault_ticks + ticks
@@ -285,6 +297,7 @@ fn Kernel.run_from(
   observe: fn(Event),
 ) {
   proved require @is_in_hand(id) and @belongs_on(id, core)
+  claim before tell(_, event, _) { last_start(event) < limit }
 
   edit queue = @queues[core]
   queue.running = id
@@ -297,6 +310,7 @@ fn Kernel.run_from(
 // Queues a task whose slice or sleep has ended, on whichever core it should now be on.
 fn Kernel.review(edit self, id: TaskId, core: CoreId, observe: fn(Event)) {
   proved require @is_in_hand(id) and @belongs_on(id, core)
+  claim before tell(_, event, _) { last_start(event) <= old @now }
 
   @processes[id].task.review(@machine, @policy, @loads, @now, observe)
   @requeue(id, core)

@@ -5,7 +5,7 @@
 import ./history { History }
 import ./machine { CoreId, CoreSet, Features, Machine, can_serve, needs_extra }
 import ./policy { Policy }
-import ./time { Ticks, begun_within }
+import ./time { Ticks, all_but_last, begun_within, shared_equally }
 
 pub type Placement {
   pub readonly allowed: CoreSet,
@@ -141,7 +141,7 @@ pub fn Placement.emulate_ahead(
       and left >= 1
       and available >= 1
       and not machine.cores[@core].features.has_all(needs) {
-    1 <= count <= left and ticks >= 0
+    1 <= count <= left and ticks >= 0 and all_but_last(ticks, count) < available
   }
 
   claim if result is some((_, ticks)) {
@@ -162,6 +162,7 @@ pub fn Placement.emulate_ahead(
     @history.add_cost(count * cost)
   }
 
+  proof if count >= 1 and cost >= 0 { shared_equally(count, cost) }
   @note_needs(machine, needs, count * cost)
   (count, count * cost)
 }

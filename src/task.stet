@@ -6,8 +6,8 @@ import ./machine { Core, Features, Machine }
 import ./placement { Placement }
 import ./policy { Policy }
 import ./script { Cursor, Phase, script_instructions }
-import ./time { begun_within }
-import ./trail { Terms, Trail, tell }
+import ./time { begun_within, shared_equally }
+import ./trail { Terms, Trail, last_start, tell }
 
 pub data Tally {
   // The instructions that took effect on a core, and in an emulator.
@@ -107,6 +107,15 @@ pub inline fn Task.run(
 ) -> (Int, Bool) {
   proved require @status is :active and @is_on(machine, policy)
   claim @status is :active and @placement.core == old @placement.core
+  claim before tell(_, event, _) { last_start(event) < stop }
+
+  // It only stops early for a fault, a sleep or the end of the script.
+  spec reached = result.0
+  spec has_faulted = result.1
+  claim has_faulted == (reached < stop and @cursor.next is some(:run(_, _)))
+  claim if has_faulted and @cursor.next is some(:run(needs, _)) {
+    not machine.cores[@placement.core].features.has_all(needs)
+  }
 
   task = @id
   core = @placement.core
@@ -125,6 +134,7 @@ pub inline fn Task.run(
 
       count = begun_within(stop - now, left, hardware.ticks_per_instruction)
       ticks = count * hardware.ticks_per_instruction
+      proof shared_equally(count, hardware.ticks_per_instruction)
       action = Action.ran(Instructions { first, count })
       tell(edit @trail, Event { task, core, start: now, end: now + ticks, action }, observe)
       @cursor.retire(count)
@@ -161,6 +171,7 @@ inline fn Task.run_rounds(
   proved require machine.cores.get(@placement.core) == hardware
   claim @status is :active and @placement.core == old @placement.core
   claim if result is none { identical(self, old self) }
+  claim before tell(_, event, _) { last_start(event) < stop }
 
   (round, ahead) = try @cursor.rounds_ahead()
   if ahead < 2 or not hardware.features.has_all(round.needs) { return none }
@@ -169,8 +180,11 @@ inline fn Task.run_rounds(
   if 2 * round_ticks > available { return none }
 
   first = @cursor.position
-  count = @cursor.retire_rounds(min(ahead, available / Int(round_ticks)) - 1)
+  rounds = min(ahead, available / Int(round_ticks)) - 1
+  count = @cursor.retire_rounds(rounds)
   ticks = count * hardware.ticks_per_instruction
+  prove ticks == rounds * round_ticks and rounds * round_ticks < available
+  proof shared_equally(count, hardware.ticks_per_instruction)
   action = Action.ran(Instructions { first, count })
   tell(
     edit @trail,
@@ -194,6 +208,7 @@ pub fn Task.on_fault(
   proved require @status is :active and @is_on(machine, policy)
   claim (@status is :active) == (result is not :failed)
   claim (@placement.core != old @placement.core) == (result is :moved)
+  claim before tell(_, event, _) { last_start(event) <= now }
 
   // An emulated instruction is passed, so it won't run as well. Any other is still the next one.
   claim if result is :emulated(_) {
@@ -247,6 +262,7 @@ pub fn Task.review(
 ) {
   proved require @status is :active and @is_on(machine, policy)
   claim @status is :active and identical(@cursor, old @cursor)
+  claim before tell(_, event, _) { last_start(event) <= now }
 
   core = @placement.core
   reason: MoveReason = match @placement.review(machine, policy, loads) {
@@ -275,6 +291,7 @@ pub fn Task.review(
 pub fn Task.sleep(edit self, now: Int, observe: fn(Event)) -> Int {
   proved require @status is :active
   claim @status is :active and @placement.core == old @placement.core
+  claim before tell(_, event, _) { last_start(event) <= now }
 
   some(:sleep(ticks)) = @cursor.next else panic("the next step is a sleep")
   tell(
@@ -291,6 +308,7 @@ pub fn Task.finish(edit self, now: Int, observe: fn(Event)) {
   require @cursor.next is none
   proved require @status is :active
   claim @status == :finished(now)
+  claim before tell(_, event, _) { last_start(event) <= now }
 
   tell(
     edit @trail,

@@ -24,3 +24,17 @@ pub inline fn begun_within(ticks: Int, count: Int, each: Int) -> Int {
   // Usually they all do, and a multiplication is much cheaper than the division.
   if i128(count) * i128(each) <= ticks { count } else { ticks.ceil_div(each) }
 }
+
+// If `count` instructions share this time equally, this is how long all but the last of them take.
+pub spec fn all_but_last(ticks: Int, count: Int) -> Int {
+  opaque
+
+  claim if count == 1 { result == 0 }
+
+  if count < 1 { 0 } else { ticks - ticks / count }
+}
+
+pub proof fn shared_equally(count: Int, each: Int) {
+  require count >= 1, each >= 0
+  claim all_but_last(count * each, count) == (count - 1) * each
+}

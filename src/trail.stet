@@ -6,6 +6,7 @@
 import ./event { Event, Instructions }
 import ./machine { CoreSet, Features, Machine, can_serve, needs_extra }
 import ./policy { Policy }
+import ./time { all_but_last }
 
 // What a task was spawned with.
 pub spec data Terms {
@@ -78,6 +79,12 @@ pub spec fn Trail.after(self, event: Event) -> Trail {
     :slept => Trail { ..self, quiet_ticks: longer }
     :finished | :failed(_) => Trail { ..self, has_ended: true }
   }
+}
+
+// When an event began, or the last instruction of a batch did.
+pub spec fn last_start(event: Event) -> Int {
+  (:ran(batch) | :emulated(batch)) = event.action else return event.start
+  event.start + all_but_last(event.end - event.start, batch.count)
 }
 
 // No instruction is skipped, named twice or made up.
