@@ -71,6 +71,15 @@ pub type Kernel {
 
   claim every id: TaskId { @asleep(id) == 0 or @asleep(id) == 1 and @is_active(id) }
 
+  // No task is lost between calls, and a core with a task is never left out of the agenda.
+  claim every pub method {
+    if (old self).holds_all() { @holds_all() }
+  }
+  claim @agenda.has_room_for(@queues.size)
+  claim every core, queue in @queues {
+    if @agenda.is_idle(core) { queue.running is none and queue.waiting.size == 0 }
+  }
+
   // What a task was spawned with is never changed.
   claim every method {
     @processes.size >= old @processes.size and every id, process in old @processes {
@@ -97,7 +106,21 @@ spec fn Kernel.is_in_hand(self, id: Int) -> Bool {
   @is_active(id) and @asleep(id) == 0 and every queue in @queues { queue.copies(id) == 0 }
 }
 
+// Whether each task that hasn't ended is asleep or on a core.
+spec fn Kernel.holds_all(self) -> Bool {
+  every id: TaskId { not @is_in_hand(id) }
+}
+
+// Whether no other task has been taken from its place and left in hand.
+spec fn Kernel.keeps_others(self, before: Kernel, id: Int) -> Bool {
+  every other: TaskId {
+    if other != id and @is_in_hand(other) { before.is_in_hand(other) }
+  }
+}
+
 pub fn Kernel.new(take machine: Machine, policy: Policy = Policy {}) -> Kernel {
+  claim result.holds_all()
+
   count = machine.cores.size
   Kernel {
     machine,
@@ -148,6 +171,10 @@ spec fn Kernel.terms_for(self, script: [Phase], allowed: CoreSet) -> Terms {
 
 // Runs until every task has finished or failed.
 pub fn Kernel.run(edit self) -> Report fails OutOfTime {
+  claim if (old self).holds_all() and succeeds {
+    every task in result.tasks { task.status is not :active }
+  }
+
   @watch(_ => {})
 }
 
@@ -158,6 +185,10 @@ pub fn Kernel.run_until(edit self, time: Time) {
 
 // These two are `run` and `run_until` with an observer, which is told of each event.
 pub fn Kernel.watch(edit self, observe: fn(Event)) -> Report fails OutOfTime {
+  claim if (old self).holds_all() and succeeds {
+    every task in result.tasks { task.status is not :active }
+  }
+
   @handle_events(end_of_time, observe)
   if @agenda.first() is not none or not @sleepers.is_empty() { fail OutOfTime {} }
   @report()
@@ -201,8 +232,10 @@ pub fn Kernel.report(self) -> Report {
 
 fn Kernel.handle_events(edit self, limit: Time, observe: fn(Event)) {
   claim before tell(_, event, _) { last_start(event) < limit }
+  claim if (old self).holds_all() { @holds_all() }
 
   loop {
+    invariant if (old self).holds_all() { @holds_all() }
     invariant @processes.size == old @processes.size and every id, process in old @processes {
       identical(@processes[id].task.trail.terms, process.task.trail.terms)
     }
@@ -219,6 +252,7 @@ fn Kernel.handle_events(edit self, limit: Time, observe: fn(Event)) {
 
 fn Kernel.wake_first(edit self, observe: fn(Event)) {
   claim before tell(_, event, _) { last_start(event) <= old @now }
+  claim if (old self).holds_all() { @holds_all() }
 
   Sleeper { id, .. } = @sleepers.pop(wakes_before) else panic("a sleeper is due")
   core = @processes[id].task.placement.core
@@ -232,6 +266,7 @@ fn wakes_before(a: Sleeper, b: Sleeper) -> Bool { (a.wakes_at, a.id) < (b.wakes_
 fn Kernel.serve(edit self, core: CoreId, limit: Time, observe: fn(Event)) {
   proved require @now < limit
   claim before tell(_, event, _) { last_start(event) < limit }
+  claim if (old self).holds_all() { @holds_all() }
 
   if @queues[core].running.take() is some(id) {
     if @resume_time(id, core, observe) is some(time) {
@@ -252,7 +287,9 @@ fn Kernel.serve(edit self, core: CoreId, limit: Time, observe: fn(Event)) {
 // over.
 fn Kernel.resume_time(edit self, id: TaskId, core: CoreId, observe: fn(Event)) -> Int? {
   proved require @is_in_hand(id) and @belongs_on(id, core)
-  claim if result is not none { @is_in_hand(id) and @belongs_on(id, core) }
+  claim if result is none { not @is_in_hand(id) } else { @is_in_hand(id) and @belongs_on(id, core) }
+  claim @keeps_others(old self, id)
+  claim @queues[core].running == old @queues[core].running
   claim before tell(_, event, _) { last_start(event) <= old @now }
 
   if replace(edit @queues[core].is_in_fault, false) { return @handle_fault(id, core, observe) }
@@ -262,11 +299,7 @@ fn Kernel.resume_time(edit self, id: TaskId, core: CoreId, observe: fn(Event)) -
       @processes[id].task.finish(@now, observe)
       @add_load(core, -1)
     }
-    some(:sleep(_)) => {
-      wakes_at = @processes[id].task.sleep(@now, observe)
-      @add_load(core, -1)
-      @sleepers.push(Sleeper { wakes_at, id }, wakes_before)
-    }
+    some(:sleep(_)) => @put_to_sleep(id, core, observe)
     some(:run(_, _)) if @now < @queues[core].slice_end => return @now
     some(:run(_, _)) => @review(id, core, observe)
   }
@@ -274,9 +307,22 @@ fn Kernel.resume_time(edit self, id: TaskId, core: CoreId, observe: fn(Event)) -
   none
 }
 
+fn Kernel.put_to_sleep(edit self, id: TaskId, core: CoreId, observe: fn(Event)) {
+  proved require @is_in_hand(id)
+  claim not @is_in_hand(id) and @keeps_others(old self, id)
+  claim before tell(_, event, _) { last_start(event) <= old @now }
+  claim @queues[core].running == old @queues[core].running
+
+  wakes_at = @processes[id].task.sleep(@now, observe)
+  @sleepers.push(Sleeper { wakes_at, id }, wakes_before)
+  @add_load(core, -1)
+}
+
 fn Kernel.handle_fault(edit self, id: TaskId, core: CoreId, observe: fn(Event)) -> Int? {
   proved require @is_in_hand(id) and @belongs_on(id, core)
-  claim if result is not none { @is_in_hand(id) and @belongs_on(id, core) }
+  claim if result is none { not @is_in_hand(id) } else { @is_in_hand(id) and @belongs_on(id, core) }
+  claim @keeps_others(old self, id)
+  claim @queues[core].running == old @queues[core].running
   claim before tell(_, event, _) { last_start(event) <= old @now }
 
   match @processes[id].task.on_fault(@machine, @policy, @loads, @now, observe) {
@@ -296,8 +342,9 @@ fn Kernel.run_from(
   limit: Time,
   observe: fn(Event),
 ) {
-  proved require @is_in_hand(id) and @belongs_on(id, core)
+  proved require @is_in_hand(id) and @belongs_on(id, core) and @queues[core].running is none
   claim before tell(_, event, _) { last_start(event) < limit }
+  claim not @is_in_hand(id) and @keeps_others(old self, id)
 
   edit queue = @queues[core]
   queue.running = id
@@ -311,6 +358,7 @@ fn Kernel.run_from(
 fn Kernel.review(edit self, id: TaskId, core: CoreId, observe: fn(Event)) {
   proved require @is_in_hand(id) and @belongs_on(id, core)
   claim before tell(_, event, _) { last_start(event) <= old @now }
+  claim not @is_in_hand(id) and @keeps_others(old self, id)
 
   @processes[id].task.review(@machine, @policy, @loads, @now, observe)
   @requeue(id, core)
@@ -319,6 +367,7 @@ fn Kernel.review(edit self, id: TaskId, core: CoreId, observe: fn(Event)) {
 // Queues a task on the core that its placement has chosen, and moves its load there if need be.
 fn Kernel.requeue(edit self, id: TaskId, from: CoreId) {
   proved require @is_in_hand(id)
+  claim not @is_in_hand(id) and @keeps_others(old self, id)
 
   to = @processes[id].task.placement.core
   if to != from {
@@ -331,12 +380,15 @@ fn Kernel.requeue(edit self, id: TaskId, from: CoreId) {
 
 fn Kernel.enqueue(edit self, id: TaskId, core: CoreId) {
   proved require @is_in_hand(id) and @belongs_on(id, core)
+  claim not @is_in_hand(id) and @keeps_others(old self, id)
 
   @queues[core].waiting.push_back(id)
   if @agenda.is_idle(core) { @agenda.set(core, @now) }
 }
 
 fn Kernel.add_load(edit self, core: CoreId, change: Int) {
+  claim every id: TaskId { @is_in_hand(id) == (old self).is_in_hand(id) }
+
   @loads[core] += change
   @queues[core].gauge.add(change, @now)
   if not @machine.small_cores.has(core) { @capable_gauge.add(change, @now) }
