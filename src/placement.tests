@@ -64,6 +64,26 @@ test "a core that fills up is noticed before a move" {
   expect placement.emulations_before_move([1, 0, 2, 2]) == 6
 }
 
+test "a price holds until the history passes it, and not just reaches it" {
+  var placement = on_core(0)
+  expect placement.on_fault(headset, settings, [1, 0, 0, 0], vector) is :emulate(_)
+  for _ in 0..2 {
+    expect placement.on_fault(headset, settings, [1, 0, 9, 9], vector) is :emulate(_)
+  }
+
+  expect placement.on_fault(headset, settings, [1, 0, 0, 0], vector) == :move
+}
+
+test "a price from before a move isn't used on the new core" {
+  cores = [Core {}, Core { features: matrix }, Core { features: vector }]
+  machine = Machine(cores, [Emulator { feature: 0, ticks: 8 }])
+  var placement = on_core(0, allowed: [0, 1, 2]), emulations = 0
+  expect placement.on_fault(machine, settings, [1, 0, 9], vector) is :emulate(_)
+  expect placement.on_fault(machine, settings, [1, 0, 9], matrix) == :move
+  while placement.on_fault(machine, settings, [0, 1, 0], vector) is :emulate(_) { emulations += 1 }
+  expect emulations == 3
+}
+
 test "rare faults are emulated for good" {
   var placement = on_core(0)
   for _ in 0..100 {

@@ -368,7 +368,10 @@ test "the kernel agrees with the model on tight loops, wherever their slices end
   world.emulators = Map()
   world.policy.slice_ticks = each(8..25)
   world.policy.quiet_ticks = each(0..5)
-  script: List<WorldPhase> = [WorldPhase { mix: [:run([0], 1), :run([], 3)], rounds: 20 }]
+  var script: List<WorldPhase> = [WorldPhase { mix: [:run([0], 1), :run([], 3)], rounds: 20 }]
+
+  // Waking just after the loop shows the quiet time that its last round left.
+  if each(false, true) { script.push(WorldPhase { mix: [:sleep(1)], rounds: 1 }) }
   world.tasks = [WorldTask { allowed: [0, 1], script }]
   expect_agreement(world)
   expect_agreement_at_pauses(world, stride: 13)
