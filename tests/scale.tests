@@ -1,0 +1,47 @@
+// The model can only follow short runs. But a tick has no set length, so a world with every time
+// multiplied has to turn out the same, and that carries the model's word over to large numbers.
+
+import coremix { Event, Policy }
+import ./worlds { Run, World, WorldKind }
+
+// A history is rounded down when it's halved, which doesn't scale, so here it never fades.
+const longest_half_life = 1 << 48
+
+fn scaled(take world: World, factor: Int) -> World {
+  for edit core in world.cores { core.ticks *= factor }
+  for _, edit ticks in world.emulators { ticks *= factor }
+  for edit task in world.tasks {
+    task.joins_at *= factor
+    for edit phase in task.script {
+      for edit step in phase.mix {
+        if step is :sleep(ticks) { step = :sleep(ticks * factor) }
+      }
+    }
+  }
+
+  world.policy = Policy {
+    fault_ticks: world.policy.fault_ticks * factor,
+    move_ticks: world.policy.move_ticks * factor,
+    slice_ticks: world.policy.slice_ticks * factor,
+    half_life_ticks: longest_half_life,
+    quiet_ticks: world.policy.quiet_ticks * factor,
+  }
+
+  world
+}
+
+test "a world turns out the same when every time is billions of times longer" {
+  factor = 10_000_000_019
+  world = World.from_seed(u64(each(0..60)), each(WorldKind.all))
+  var short = Run(scaled(world, 1)), long = Run(scaled(world, factor))
+  expected = short.finish()
+  report = long.finish()
+  expect long.events.size == short.events.size
+  for at, event in short.events {
+    expect long.events[at]
+      == Event { ..event, start: event.start * factor, end: event.end * factor }
+  }
+
+  expect report.tasks.map(task => task.tally) == expected.tasks.map(task => task.tally)
+  expect report.capable.task_ticks == expected.capable.task_ticks * i128(factor)
+}
