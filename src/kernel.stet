@@ -80,7 +80,8 @@ pub type Kernel {
     if @agenda.is_idle(core) { queue.running is none and queue.waiting.size == 0 }
   }
 
-  // What a task was spawned with is never changed.
+  // What the kernel was made with, and what a task was spawned with, are never changed.
+  claim every method { identical(@machine, old @machine) and @policy == old @policy }
   claim every method {
     @processes.size >= old @processes.size and every id, process in old @processes {
       identical(@processes[id].task.trail.terms, process.task.trail.terms)
@@ -119,7 +120,7 @@ spec fn Kernel.keeps_others(self, before: Kernel, id: Int) -> Bool {
 }
 
 pub fn Kernel.new(take machine: Machine, policy: Policy = Policy {}) -> Kernel {
-  claim result.holds_all()
+  claim identical(result.machine, old machine) and result.policy == policy and result.holds_all()
 
   count = machine.cores.size
   Kernel {
@@ -180,6 +181,9 @@ pub fn Kernel.run(edit self) -> Report fails OutOfTime {
 
 // Does everything that begins before this time. Pausing never changes how a run turns out.
 pub fn Kernel.run_until(edit self, time: Time) {
+  claim @now >= time
+  claim before tell(_, event, _) { last_start(event) < time }
+
   @watch_until(time, _ => {})
 }
 
