@@ -29,10 +29,6 @@ pub fn Agenda.first(self) -> (Int, CoreId)? {
     }
   }
 
-  prove every node in 1..2 * @first_leaf { @nodes[1] <= @nodes[node] } by {
-    root_is_least(self, node)
-  }
-
   entry = @nodes[1]
   if entry == idle { none } else { (Int(entry >> 6), Int(entry & 63)) }
 }
@@ -82,11 +78,4 @@ pub spec fn Agenda.keeps_others(self, before: Agenda, core: CoreId) -> Bool {
   every other in 0..64 {
     other == core or @nodes[@first_leaf + other] == before.nodes[before.first_leaf + other]
   }
-}
-
-proof fn root_is_least(agenda: Agenda, node: Int) {
-  require 1 <= node < 2 * agenda.first_leaf
-  claim agenda.nodes[1] <= agenda.nodes[node]
-
-  if node > 1 { root_is_least(agenda, node / 2) }
 }

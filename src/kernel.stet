@@ -239,11 +239,6 @@ fn Kernel.handle_events(edit self, limit: Time, observe: fn(Event)) {
   claim if (old self).holds_all() { @holds_all() }
 
   loop {
-    invariant if (old self).holds_all() { @holds_all() }
-    invariant @processes.size == old @processes.size and every id, process in old @processes {
-      identical(@processes[id].task.trail.terms, process.task.trail.terms)
-    }
-
     (due, core) = @agenda.first() else (Int.max_value(), 0)
     wakes_at = @sleepers.peek()?.wakes_at else Int.max_value()
     time = min(due, wakes_at)

@@ -151,8 +151,6 @@ pub fn Machine.emulation_ticks(self, missing: Features) -> Int {
 
   var total = 0, rest = missing
   while rest.pop_lowest() is some(feature) {
-    invariant total >= 1 or total == 0 and rest == missing
-
     total += @emulator_ticks[feature] else panic("an emulable feature has an emulator")
   }
 

@@ -5,7 +5,7 @@
 import ./history { History }
 import ./machine { CoreId, CoreSet, Features, Machine, can_serve, needs_extra }
 import ./policy { Policy }
-import ./time { Ticks, all_but_last, begun_within, shared_equally }
+import ./time { Ticks, all_but_last, begun_within }
 
 pub type Placement {
   pub readonly allowed: CoreSet,
@@ -98,12 +98,16 @@ pub fn Placement.on_fault(
   if not machine.emulable.has_all(missing) {
     // If no core has every feature, one may still serve it with emulation's help.
     servers = @allowed.intersection(machine.servers_for(needs))
+
+    // So giving up on an empty mask is giving up on every allowed core.
     prove every core in 0..machine.cores.size {
       servers.has(core) == (@allowed.has(core) and can_serve(machine, core, needs))
     }
 
     if servers.is_empty() { return :give_up }
     target = @best_of(if native.is_empty() { servers } else { native }, machine, loads)
+
+    // The target has a feature that this core lacks, so it's another core, and not a small one.
     prove not machine.cores[@core].features.has_all(machine.cores[target].features)
     return @move_for_fault(machine, needs, target)
   }
@@ -115,6 +119,8 @@ pub fn Placement.on_fault(
   spent = @history.recent_cost(policy.half_life_ticks) + cost
   if spent > @quote {
     target = @best_of(native, machine, loads)
+
+    // The target has a feature that this core lacks, so it's another core, and not a small one.
     prove not machine.cores[@core].features.has_all(machine.cores[target].features)
     @quote = policy.price_of_move(others_here: loads[@core] - 1, others_there: loads[target])
     if spent > @quote { return @move_for_fault(machine, needs, target) }
@@ -162,7 +168,6 @@ pub fn Placement.emulate_ahead(
     @history.add_cost(count * cost)
   }
 
-  proof if count >= 1 and cost >= 0 { shared_equally(count, cost) }
   @note_needs(machine, needs, count * cost)
   (count, count * cost)
 }

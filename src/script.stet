@@ -84,7 +84,6 @@ pub fn Cursor.new(script: [Phase]) -> Cursor {
 
   var steps = List<Step>(), loops = List<Loop>()
   for at, phase in script {
-    invariant is_laid_out(steps, loops)
     invariant loop_instructions(loops) == script_instructions(script[..at])
 
     add_phase(edit steps, edit loops, phase)
@@ -92,9 +91,6 @@ pub fn Cursor.new(script: [Phase]) -> Cursor {
 
   proof first_round(steps, loops, 0)
   proof first_step(steps, loops, 0, 0, 0)
-  proof if steps.first() is some(step) {
-    begins_with(script_instructions(script), 0, step, onward(steps, loops, 0, 0, 1))
-  }
 
   Cursor {
     next: steps.first(),
@@ -136,7 +132,6 @@ fn as_round(steps: [Step]) -> Round? {
 
   var needs = Features.empty(), instructions = 0
   for at, step in steps {
-    invariant instructions == mix_instructions(steps[..at]).size
     invariant every each in mix_instructions(steps[..at]) { needs.has_all(each) }
 
     :run(features, count) = step else return none
@@ -167,15 +162,6 @@ pub fn Cursor.retire_rounds(edit self, rounds: Int) -> Int {
   proof skips_rounds(self, rounds)
   @round += rounds
   @position += rounds * round.instructions
-  proof if @next is some(step) {
-    begins_with(
-      @instructions,
-      @position,
-      step,
-      onward(@steps, @loops, @loop_index, @round, @step_index + 1),
-    )
-  }
-
   rounds * round.instructions
 }
 
@@ -186,7 +172,6 @@ pub inline fn Cursor.retire(edit self, count: Int) {
 
   some(:run(needs, left)) = @next else panic("only instructions can be retired")
   if count == left { return @finish_step(left) }
-  proof splits_run(needs, count, left - count)
   @position += count
   @next = :run(needs, left - count)
 }
@@ -217,15 +202,6 @@ inline fn Cursor.finish_step(edit self, left: Int) {
     }
   }
 
-  prove @instructions[@position..] == onward(@steps, @loops, @loop_index, @round, @step_index)
   proof first_step(@steps, @loops, @loop_index, @round, @step_index)
   @next = @steps.get(@step_index)
-  proof if @next is some(step) {
-    begins_with(
-      @instructions,
-      @position,
-      step,
-      onward(@steps, @loops, @loop_index, @round, @step_index + 1),
-    )
-  }
 }

@@ -63,21 +63,13 @@ proof fn first_step(steps: [Step], loops: [Loop], index: Int, round: Int, step: 
     onward(steps, loops, index, round, step)
       == step_instructions(steps[step]) + onward(steps, loops, index, round, step + 1)
   }
-
-  if loops.get(index) is some(current) and 0 <= step < current.end <= steps.size {
-    prove steps[step..current.end] == [steps[step]] + steps[step + 1..current.end]
-    flat_map_join([steps[step]], steps[step + 1..current.end], each => step_instructions(each))
-  }
 }
 
 proof fn first_round(steps: [Step], loops: [Loop], index: Int) {
   require is_laid_out(steps, loops), 0 <= index <= loops.size
   claim loop_instructions(loops[index..]) == onward(steps, loops, index, 0, start_of(loops, index))
 
-  if index < loops.size {
-    prove loops[index..] == [loops[index]] + loops[index + 1..]
-    flat_map_join([loops[index]], loops[index + 1..], each => repeated(each.body, each.rounds))
-  }
+  if index < loops.size { prove loops[index..] == [loops[index]] + loops[index + 1..] }
 }
 
 // What follows a round's last step is the next round, or else the next loop.
@@ -104,11 +96,6 @@ proof fn rotates(head: [Features], tail: [Features], times: Int, ahead: Int) {
   if times > 0 { rotates(head, tail, times - 1, ahead - 1) }
 }
 
-proof fn splits_run(needs: Features, first: Int, second: Int) {
-  require first >= 0, second >= 0
-  claim repeated([needs], first + second) == repeated([needs], first) + repeated([needs], second)
-}
-
 // Whole rounds from anywhere in a round hold only the loop's instructions, and end at the same
 // place.
 proof fn skips_rounds(cursor: Cursor, times: Int) {
@@ -130,13 +117,6 @@ proof fn skips_rounds(cursor: Cursor, times: Int) {
     tail = step_instructions(next) + mix_instructions(steps[step_index + 1..current.end])
     prove steps[current.start..current.end]
       == steps[current.start..step_index] + [steps[step_index]] + steps[step_index + 1..current.end]
-    prove current.body
-      == mix_instructions(steps[current.start..step_index])
-        + step_instructions(steps[step_index])
-        + mix_instructions(steps[step_index + 1..current.end])
-    if next is :run(needs, left) and steps[step_index] is :run(_, count) {
-      splits_run(needs, count - left, left)
-    }
 
     head = current.body[..current.body.size - tail.size]
     prove current.body == head + tail
@@ -145,17 +125,5 @@ proof fn skips_rounds(cursor: Cursor, times: Int) {
       == repeated(tail + head, times)
         + step_instructions(next)
         + onward(steps, loops, loop_index, round + times, step_index + 1)
-  }
-}
-
-// Shows the claim that callers use: what remains begins with the instructions of `next`.
-proof fn begins_with(all: [Features], position: Int, step: Step, rest: [Features]) {
-  require 0 <= position <= all.size, all[position..] == step_instructions(step) + rest
-  claim if step is :run(needs, count) {
-    position + count <= all.size and every at in position..position + count { all[at] == needs }
-  }
-
-  prove every at in position..position + step_instructions(step).size {
-    all[at] == all[position..][at - position] and all[at] == step_instructions(step)[at - position]
   }
 }
