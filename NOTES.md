@@ -23,6 +23,8 @@
 - Every move costs `move_ticks` on the new core, before the task's slice begins.
 - A quiet task returns however crowded the small cores are, and a task never leaves them just because a capable core is idle.
 - An instruction that has begun isn't cut off by the end of a slice, or by `run_until`.
+- At a pause, an instruction whose fault is still being caught may or may not have been reported as emulated yet. Either way it's reported once.
+- A task that's spawned at a pause is placed before anything else happens at that tick.
 - Ties go to the lowest core. At the same tick, sleepers wake first, lowest task first, and then cores act, lowest first.
 - Allowed cores that the machine doesn't have are ignored. If that leaves none, the task isn't spawned.
 - A step of no instructions, a sleep of no time and a phase of no rounds do nothing.

@@ -66,14 +66,32 @@ A *small* core has only the features that every core has, and the others are *ca
 NOTES.md has the finer points.
 
 ## What's proved, and what's tested
-These are proved for every machine, policy and load:
-- The core that's chosen for a task is always one of its allowed cores.
-- Feature masks find exactly the cores that have the features, and exactly the small cores.
-- At a fault, the kernel gives up exactly when no allowed core can serve the instruction, even with emulation. Otherwise the task is left on a core that can. If it was moved, the same fault there won't move it again.
-- The decision on a fault passes over exactly one instruction if it emulates it, and otherwise leaves the task's place in its script alone. A task's native and emulated counts add up to the instructions that it has passed.
-- A fault never moves a task to a small core. When a slice or a sleep ends, a task that's allowed a small core returns to one exactly when its quiet time has reached the full period. Recording an instruction that needs a feature that only some cores have sets that time to zero.
+The spec's rules are stated over a task's events (src/trail.stet), and each event is proved to keep them. That holds for every machine, policy and script, whenever tasks are spawned and wherever the run is paused:
+- **Allowed cores.** A task only runs on, or moves to, a core in the mask that you gave `spawn`. Its events are on the core that its last move took it to, and it's never queued on another core or in two places at once. `spawn` fails exactly when the machine has none of the allowed cores.
+- **Exactly once.** Its `ran` and `emulated` events name the instructions of the script that you gave, in order, with none skipped or repeated. An instruction only runs on a core with all of its features. It's only emulated on a core that lacks some, and only if those have emulators. A task only finishes once all of them have been named.
+- **Failing.** A task only fails at an instruction that no allowed core can serve, even with emulation, and it never gets past one. The failure has that instruction's number and features. Nothing happens to a task once it has failed or finished.
+- **The quiet period.** A task only returns to a small core if its events since it last needed a feature that only some cores have add up to the full period.
+- **Pausing.** During `run_until` or `watch_until`, no event or instruction begins at the given time or later.
+- **No task is lost.** If `run` or `watch` returns a report, every task in it has finished or failed.
+- **The report** agrees with a task's events on its core, its total of instructions and whether it has ended.
 
-The loop that puts those decisions together is only tested: its queues and clock, walking a script, running many instructions in one step, the times that it records, its events and its report. So are the weighing of emulation against a move, and the choice of the least loaded core. Random runs are checked against the rules in NOTES.md (tests/rules.tests), and compared instruction by instruction with a plain tick-by-tick kernel (tests/model.tests). Indexes and overflow are checked at run time, and tested at the largest costs (tests/limits.tests).
+These are proved of the single decisions:
+- Masks find exactly the cores that have the features, and exactly the small cores.
+- A fault never moves a task to a small core, and the same fault on the new core won't move it again.
+- When a task is reviewed, after a slice or a sleep, it returns to a small core exactly when it's allowed one and its recorded quiet time has reached the period.
+- A task starts on, and returns to, the least loaded of the cores that it chooses among, by the loads that the kernel has counted. A tie goes to the lowest.
+- The history's cost is halved exactly once for each full half-life that's recorded.
+
+The proofs stop short of these, which are only tested:
+- **Handing events to your closure.** The proofs follow each event as far as the one function that calls the observer. They don't show that it's given your closure, or that nothing else calls it.
+- **Time.** That covers the clock, the order of turns, how long each event is, and that a task's events don't overlap. It also covers sleeps coming where the script has them, a quiet task returning as soon as it should, and a pause leaving nothing earlier undone and changing nothing later.
+- **Progress.** No proof says that a run ends, or that each task gets its turn.
+- **The policy.** That's the weighing of emulation against a move, the counting of loads, and which core a fault or balancing chooses.
+- **The rest of the report,** such as its other counts, its crowding and its text.
+
+Random worlds of up to 64 cores, with tasks joining at any time, are checked against the rules in NOTES.md (tests/rules.tests). They're compared event by event with a plain tick-by-tick kernel, at the end and at pauses (tests/model.tests), and with themselves at far longer times (tests/scale.tests).
+
+Indexes and overflow are checked at run time, and tested at the largest costs (tests/limits.tests). So are a few things that the kernel takes for granted, such as that a fault it's handling is at an instruction which the core can't run. A failed check panics, and the proofs don't rule that out.
 
 ## Speed
 A run's time grows with its slices, moves, sleeps and script steps, and not with its instructions, since a stretch of them is run or emulated in one step. On one core of a server, bench/main.stet ran 32 tasks on 8 cores, with 22 billion instructions and 270 million faults, in about half a second. With 100,000 tasks on 64 cores, about as much work took 2 to 3 seconds and 60 MB.
