@@ -102,3 +102,20 @@ test "a run that outlasts the clock says so" {
   kernel.spawn("hibernator", [Phase { mix: [:sleep(max_ticks)], rounds: 300 }])
   expect kernel.run() fails OutOfTime {}
 }
+
+test "a crowd on one feature's core doesn't keep a task from another feature's idle core" {
+  cores = [Core {}, Core { features: vector }, Core { features: matrix }]
+  emulators = [Emulator { feature: 0, ticks: 50 }, Emulator { feature: 1, ticks: 50 }]
+  var kernel = Kernel(Machine(cores, emulators))
+  kernel.spawn("hands", [
+    Phase { mix: [:run(matrix, 1), :run(vector, 38), :sleep(10_000)], rounds: 100 },
+  ])
+
+  for _ in 0..5 {
+    kernel.spawn("crowd", [Phase { mix: [:run(matrix, 1_000_000)] }], allowed: CoreSet.of([2]))
+  }
+
+  // Twenty faults cost as much as a move to core 1. After it, only the matrices are emulated.
+  hands = kernel.run().tasks[0]
+  expect (hands.core, hands.tally.fault_moves, hands.tally.emulated) == (1, 1, 20 + 99)
+}
