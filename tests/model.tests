@@ -42,6 +42,7 @@ data Model {
   tasks: List<ModelTask> = [],
   capable: Crowding = Crowding {},
   now: Int = 0,
+  remembers_prices: Bool = true,
 }
 
 fn Model.new(world: World) -> Model {
@@ -210,7 +211,7 @@ fn Model.handle_fault(edit self, id: Int, core: Int, needs: [Int]) {
     @tasks[id].cost += ticks
     price_now = policy.move_ticks + extra_ahead * policy.slice_ticks
     is_covered = @cores[core].price is some(price) and @tasks[id].cost <= price
-    if not is_covered {
+    if not (is_covered and @remembers_prices) {
       @cores[core].price = price_now
       if @tasks[id].cost > price_now { return @move_for_fault(id, target) }
     }
@@ -355,6 +356,25 @@ test "the kernel agrees with the model at each pause in a random world" (
 test "the kernel agrees with the model at each pause in 100 fixed worlds" {
   seed = each(0..100)
   expect_agreement_at_pauses(World.from_seed(u64(seed), :staggered), stride: 1 + seed % 20)
+}
+
+// A price is only remembered to save a look at the loads, so it can only matter if they change.
+fn expect_fresh_prices(seed: u64) {
+  until = 500
+  world = World.with_steady_loads(seed, until)
+  var run = Run(world), model = Model { ..Model(world), remembers_prices: false }
+  run.pause_at(until)
+  model.run_until(until)
+  expect run.single_events()[0].filter(event => event.end < until)
+    == model.tasks[0].events.filter(event => event.end < until)
+}
+
+test "under steady loads, each fault is weighed at its own price in a random world" (seed: u64) {
+  expect_fresh_prices(seed)
+}
+
+test "under steady loads, each fault is weighed at its own price in 500 fixed worlds" {
+  expect_fresh_prices(u64(each(0..500)))
 }
 
 // Random worlds seldom end a slice just as a tight loop's round ends, with the quiet period at

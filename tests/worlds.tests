@@ -60,6 +60,39 @@ pub fn World.from_seed(seed: u64, kind: WorldKind = :together) -> World {
   World { cores, emulators, policy, tasks }
 }
 
+// A world where prices matter: every feature can be emulated, a turn has room for many faults, and
+// some cores are crowded. Only task 0 can move. The others stay busy until the given time, so the
+// loads around it don't change.
+pub fn World.with_steady_loads(seed: u64, until: Int) -> World {
+  var rng = random.new(seed), cores = List<WorldCore>(), emulators = Map<Int, Int>()
+  for _ in 0..3 + rng.below(4) {
+    cores.push(WorldCore { features: some_features(edit rng, percent: 40), ticks: 1 })
+  }
+
+  for feature in some_features(edit rng, percent: 100) { emulators[feature] = 1 + rng.below(4) }
+  policy = Policy {
+    fault_ticks: rng.below(2),
+    move_ticks: rng.below(20),
+    slice_ticks: 20 + rng.below(40),
+    half_life_ticks: 1 + rng.below(30),
+    quiet_ticks: rng.below(40),
+  }
+
+  var mix: List<WorldStep> = [:sleep(rng.below(60))]
+  for _ in 0..2 + rng.below(4) {
+    mix.push(:run(some_features(edit rng, percent: 35), 1 + rng.below(4)))
+  }
+
+  allowed = List.filled_by(cores.size, core => core)
+  var tasks: List<WorldTask> = [WorldTask { allowed, script: [WorldPhase { mix, rounds: 20 }] }]
+  for core in allowed {
+    busy = WorldTask { allowed: [core], script: [WorldPhase { mix: [:run([], until)], rounds: 1 }] }
+    tasks.grow_by(rng.below(2) * (1 + rng.below(3)), busy)
+  }
+
+  World { cores, emulators, policy, tasks }
+}
+
 fn some_features(edit rng: random.Rng, percent: Int) -> List<Int> {
   var features = List<Int>()
   for feature in [0, 1, 63] {
