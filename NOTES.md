@@ -17,7 +17,7 @@
 - A feature that no core has is emulated wherever the task is, if it has an emulator. Such an instruction doesn't add to the history, and that feature doesn't hold the task on a capable core.
 - If an instruction can be emulated where it is, the task only moves for a core that can run all of it.
 - Emulating an instruction takes the fault's time and the time of each missing feature's emulator.
-- A move's price is looked up at a turn's first fault, and again whenever the history passes it. So a core that empties may not be noticed until the next turn.
+- A move's price is looked up at a turn's first fault, and again whenever the history passes it or a fault would move the task to different cores. So a core that empties may not be noticed until the next turn.
 - A move for a fault clears the history. It prefers a core that also has the other features that the task has needed since it was last quiet.
 - The history fades while a task runs without faulting, or sleeps.
 - Every move costs `move_ticks` on the new core, before the task's slice begins.

@@ -12,9 +12,9 @@ pub type Placement {
   pub readonly core: CoreId,
   history: History = History(),
 
-  // The price of a move when that was last looked up in this turn, or 0 if it hasn't been. Faults
-  // that cost less than this in all are emulated without a look at the other cores.
-  quote: i128 = 0,
+  // The price that was last looked up in this turn. Faults that would move the task to the same
+  // cores, and cost no more than that in all, are emulated without another look at the loads.
+  quote: Quote = Quote {},
 
   // How long the task has run or slept since it last needed one of the machine's extra features.
   pub readonly quiet_ticks: Int = 0,
@@ -24,6 +24,14 @@ pub type Placement {
 }
   claim @allowed.has(@core)
   claim every method { @allowed == old @allowed }
+
+// The price of a move to the least loaded of some cores.
+type Quote { targets: CoreSet = CoreSet.empty(), price: i128 = 0 }
+
+// A price says nothing about a move to other cores, which might be free.
+fn Quote.price_for(self, targets: CoreSet) -> i128 {
+  if targets == @targets { @price } else { 0 }
+}
 
 // `emulate` holds the time for the fault and the emulation together.
 pub type Remedy = emulate(Int) | move | give_up
@@ -105,7 +113,8 @@ pub fn Placement.on_fault(
     }
 
     if servers.is_empty() { return :give_up }
-    target = @best_of(if native.is_empty() { servers } else { native }, machine, loads)
+    targets = @targets_among(if native.is_empty() { servers } else { native }, machine)
+    target = best_of(targets, loads)
 
     // The target has a feature that this core lacks, so it's another core, and not a small one.
     prove not machine.cores[@core].features.has_all(machine.cores[target].features)
@@ -117,13 +126,15 @@ pub fn Placement.on_fault(
   cost = policy.fault_ticks + machine.emulation_ticks(missing)
   if native.is_empty() { return @emulate(machine, needs, cost) }
   spent = @history.recent_cost(policy.half_life_ticks) + cost
-  if spent > @quote {
-    target = @best_of(native, machine, loads)
+  targets = @targets_among(native, machine)
+  if spent > @quote.price_for(targets) {
+    target = best_of(targets, loads)
 
     // The target has a feature that this core lacks, so it's another core, and not a small one.
     prove not machine.cores[@core].features.has_all(machine.cores[target].features)
-    @quote = policy.price_of_move(others_here: loads[@core] - 1, others_there: loads[target])
-    if spent > @quote { return @move_for_fault(machine, needs, target) }
+    price = policy.price_of_move(others_here: loads[@core] - 1, others_there: loads[target])
+    if spent > price { return @move_for_fault(machine, needs, target) }
+    @quote = Quote { targets, price }
   }
 
   @history.add_cost(cost)
@@ -161,8 +172,10 @@ pub fn Placement.emulate_ahead(
   cost = policy.fault_ticks + machine.emulation_ticks(missing)
   var count = begun_within(available, left, cost)
 
-  if not @allowed.intersection(machine.cores_for(needs)).is_empty() {
-    spare = @quote - @history.recent_cost(policy.half_life_ticks)
+  native = @allowed.intersection(machine.cores_for(needs))
+  if not native.is_empty() {
+    price = @quote.price_for(@targets_among(native, machine))
+    spare = price - @history.recent_cost(policy.half_life_ticks)
     if spare < cost { return none }
     if spare < count * cost { count = Int(spare) / cost }
     @history.add_cost(count * cost)
@@ -192,7 +205,7 @@ pub fn Placement.review(edit self, machine: Machine, policy: Policy, loads: [Siz
   claim (result is :stay | :keep) == (@core == old @core)
   claim @quiet_ticks == old @quiet_ticks
 
-  @quote = 0
+  @quote = Quote {}
   is_quiet = @quiet_ticks >= policy.quiet_ticks
   if is_quiet { @recent = Features.empty() }
   small = @allowed.intersection(machine.small_cores)
@@ -249,7 +262,7 @@ fn Placement.move_for_fault(
   proved require @allowed.has(target)
 
   @core = target
-  @quote = 0
+  @quote = Quote {}
   @history.forget_cost()
   @note_needs(machine, needs, 0)
   :move
@@ -267,12 +280,19 @@ fn Placement.balance(edit self, peers: CoreSet, loads: [Size]) -> Bool {
   true
 }
 
-// Prefers a core that also has the task's other recent features, which would otherwise fault next.
-fn Placement.best_of(self, cores: CoreSet, machine: Machine, loads: [Size]) -> CoreId {
-  proved require not cores.is_empty()
-  claim cores.has(result)
+// Prefers the cores that also have the task's other recent features, which would otherwise fault
+// next.
+fn Placement.targets_among(self, cores: CoreSet, machine: Machine) -> CoreSet {
+  claim cores.has_all(result) and result.is_empty() == cores.is_empty()
 
-  least_loaded(prefer(cores, machine.cores_for(@recent)), loads) else panic("there's a core")
+  prefer(cores, machine.cores_for(@recent))
+}
+
+fn best_of(targets: CoreSet, loads: [Size]) -> CoreId {
+  proved require not targets.is_empty()
+  claim targets.has(result)
+
+  least_loaded(targets, loads) else panic("there's a core")
 }
 
 // Narrows the cores to the preferred ones, unless that would leave none.

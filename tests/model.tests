@@ -32,7 +32,9 @@ data ModelCore {
   slice_end: Int? = none,
   busy_until: Int = 0,
   is_in_fault: Bool = false,
-  price: Int? = none,
+
+  // The last price that was looked up in this turn, and the cores that it was for.
+  price: (Int, List<Int>)? = none,
   crowding: Crowding = Crowding {},
 }
 
@@ -201,18 +203,21 @@ fn Model.handle_fault(edit self, id: Int, core: Int, needs: [Int]) {
   }
 
   if not servers.has(core) {
-    return @move_for_fault(id, @best_for(id, if native.is_empty() { servers } else { native }))
+    targets = @targets_among(id, if native.is_empty() { servers } else { native })
+    return @move_for_fault(id, @least_loaded(targets))
   }
 
   ticks = policy.fault_ticks + @world.missing(core, needs).sum(feature => @world.emulators[feature])
   if not native.is_empty() {
-    target = @best_for(id, native)
+    targets = @targets_among(id, native)
+    target = @least_loaded(targets)
     extra_ahead = max(@cores[target].queue.size - (@cores[core].queue.size - 1), 0)
     @tasks[id].cost += ticks
     price_now = policy.move_ticks + extra_ahead * policy.slice_ticks
-    is_covered = @cores[core].price is some(price) and @tasks[id].cost <= price
+    is_covered =
+      @cores[core].price is some((price, cores)) and cores == targets and @tasks[id].cost <= price
     if not (is_covered and @remembers_prices) {
-      @cores[core].price = price_now
+      @cores[core].price = (price_now, targets)
       if @tasks[id].cost > price_now { return @move_for_fault(id, target) }
     }
   }
@@ -221,9 +226,9 @@ fn Model.handle_fault(edit self, id: Int, core: Int, needs: [Int]) {
   @tasks[id].tally.emulated += 1
 }
 
-fn Model.best_for(self, id: Int, cores: [Int]) -> Int {
+fn Model.targets_among(self, id: Int, cores: [Int]) -> List<Int> {
   with_recent = cores.filter(core => @world.missing(core, @tasks[id].recent).is_empty())
-  @least_loaded(if with_recent.is_empty() { cores } else { with_recent })
+  if with_recent.is_empty() { cores } else { with_recent }
 }
 
 fn Model.least_loaded(self, cores: [Int]) -> Int {
