@@ -119,3 +119,13 @@ test "a crowd on one feature's core doesn't keep a task from another feature's i
   hands = kernel.run().tasks[0]
   expect (hands.core, hands.tally.fault_moves, hands.tally.emulated) == (1, 1, 20 + 99)
 }
+
+test "a run that outlasts the clock reports all of its time" {
+  var kernel = small_and_large()
+  kernel.run_until(end_of_time - 10)
+  kernel.spawn("late", [Phase { mix: [:run(plain, 100)] }])
+  expect kernel.run() fails OutOfTime {}
+  report = kernel.report()
+  expect report.tasks[0].tally.native == 5
+  expect report.cores[0].crowding.busy_ticks == 10 and report.ticks == end_of_time
+}
