@@ -176,6 +176,8 @@ pub fn Kernel.run(edit self) -> Report fails OutOfTime {
     every task in result.tasks { task.status is not :active }
   }
 
+  claim if fails { @now >= end_of_time }
+
   @watch(_ => {})
 }
 
@@ -192,6 +194,8 @@ pub fn Kernel.watch(edit self, observe: fn(Event)) -> Report fails OutOfTime {
   claim if (old self).holds_all() and succeeds {
     every task in result.tasks { task.status is not :active }
   }
+
+  claim if fails { @now >= end_of_time }
 
   @handle_events(end_of_time, observe)
   if @agenda.first() is not none or not @sleepers.is_empty() { fail OutOfTime {} }

@@ -1,6 +1,7 @@
 // The largest machine, costs and scripts, which random worlds don't reach.
 
 import coremix { Core, CoreSet, Emulator, Features, Kernel, Machine, OutOfTime, Phase, Policy }
+import ./worlds { Run, World, WorldKind }
 
 const most_ticks = 1 << 48
 const most = 1 << 56
@@ -54,4 +55,24 @@ test "with no quiet period and the shortest slice, a task still gets past each f
   kernel.spawn("task", [Phase { mix: [:run(Features.of([0]), 5)] }])
   tally = kernel.run().tasks[0].tally
   expect tally.native == 5 and tally.fault_moves == 5 and tally.quiet_moves == 4
+}
+
+test "a run that runs out of time is just like one that's paused there" (
+  seed: u64,
+  kind: WorldKind,
+  spare: u8,
+) {
+  var world = World.from_seed(seed, kind)
+  start = most - Int(spare) - world.tasks[world.tasks.size - 1].joins_at
+  for edit task in world.tasks { task.joins_at += start }
+  var run = Run(world)
+  run.spawn_before(most + 1)
+  var paused = copy run.kernel
+  paused.run_until(most)
+  if paused.report().tasks.any(task => task.status is :active) {
+    expect run.kernel.run() fails OutOfTime {}
+    expect run.kernel.report() == paused.report()
+  } else {
+    expect run.kernel.run().tasks == paused.report().tasks
+  }
 }
