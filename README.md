@@ -53,7 +53,7 @@ demo/main.stet is a fuller headset, with a timeline of where each task ran. Buil
 | `run_until(time)`, `report()` | Run part of the way, and report on the run so far. |
 | `watch(observe)`, `watch_until(time, observe)` | Run, and pass each Event to a closure (src/event.stet). To give instructions an effect of your own, apply it on `ran` and `emulated`, which name each instruction once. |
 
-Time is in ticks of any length. A cost or a sleep can be up to 2^48 of them, and a run up to 2^56.
+Time is in ticks of any length. A cost or a sleep can be up to 2^48 of them. The clock stops at 2^56: if a task hasn't ended before then, `run` fails with OutOfTime, and `report()` tells of the run that far.
 
 ## How it decides
 A *small* core has only the features that every core has, and the others are *capable*. Each core runs its queue round robin. A task starts on the least loaded small core that it's allowed, or on a capable one if it's allowed no small one.

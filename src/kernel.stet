@@ -198,7 +198,11 @@ pub fn Kernel.watch(edit self, observe: fn(Event)) -> Report fails OutOfTime {
   claim if fails { @now >= end_of_time }
 
   @handle_events(end_of_time, observe)
-  if @agenda.first() is not none or not @sleepers.is_empty() { fail OutOfTime {} }
+  if @agenda.first() is not none or not @sleepers.is_empty() {
+    @now = end_of_time
+    fail OutOfTime {}
+  }
+
   @report()
 }
 
