@@ -129,3 +129,11 @@ test "a run that outlasts the clock reports all of its time" {
   expect report.tasks[0].tally.native == 5
   expect report.cores[0].crowding.busy_ticks == 10 and report.ticks == end_of_time
 }
+
+test "a failure doesn't say that the allowed cores lack a feature which they have" {
+  var kernel = Kernel(Machine([Core { features: vector }]))
+  kernel.spawn("task", [Phase { mix: [:run(vector.union(matrix), 1)] }])
+  expect "{kernel.run().tasks[0].status}"
+    == "failed: instruction 0 needs features [0, 1], which can't be emulated, "
+      + "and no allowed core has them all"
+}
