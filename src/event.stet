@@ -32,6 +32,6 @@ pub data Unserved { instruction: Int, needs: Features, not_emulable: Features }
 pub Unserved is Shown {
   fn text(self) -> Text {
     "instruction {@instruction} needs features {@not_emulable}, which can't be emulated, "
-      + "and no allowed core has them"
+      + "and no allowed core has them all"
   }
 }

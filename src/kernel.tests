@@ -51,7 +51,7 @@ test "a task that nothing can serve fails, and the others go on" {
   report = kernel.run()
   :failed(unserved) = report.tasks[0].status else panic("it should have failed")
   expect "{unserved}"
-    == "instruction 3 needs features [1], which can't be emulated, and no allowed core has them"
+    == "instruction 3 needs features [1], which can't be emulated, and no allowed core has them all"
   expect report.tasks[1].status is :finished(_)
 }
 
