@@ -69,11 +69,11 @@ NOTES.md has the finer points.
 The spec's rules are stated over a task's events (src/trail.stet), and each event is proved to keep them. That holds for every machine, policy and script, whenever tasks are spawned and wherever the run is paused:
 - **Allowed cores.** A task only runs on, or moves to, a core in the mask that you gave `spawn`. Its events are on the core that its last move took it to, and it's never queued on another core or in two places at once. `spawn` fails exactly when the machine has none of the allowed cores.
 - **Exactly once.** Its `ran` and `emulated` events name the instructions of the script that you gave, in order, with none skipped or repeated. An instruction only runs on a core with all of its features. It's only emulated on a core that lacks some, and only if those have emulators. A task only finishes once all of them have been named.
-- **Failing.** A task only fails at an instruction that no allowed core can serve, even with emulation, and it never gets past one. The failure has that instruction's number and features. Nothing happens to a task once it has failed or finished.
-- **The quiet period.** A task only returns to a small core if its events since it last needed a feature that only some cores have add up to the full period.
+- **Failing.** A task only fails at an instruction that no allowed core can serve, even with emulation, and it never gets past one. The failure has that instruction's number, its features, and which of those can't be emulated. Nothing happens to a task once it has failed or finished.
+- **The quiet period.** A task only returns to a small core if its events since it last needed a feature that only some cores have add up to the full period. A move's reason is `quiet` exactly when it's such a return.
 - **Pausing.** During `run_until` or `watch_until`, no event or instruction begins at the given time or later.
 - **No task is lost.** If `run` or `watch` returns a report, every task in it has finished or failed.
-- **The report** agrees with a task's events on its core, its total of instructions and whether it has ended.
+- **The report** agrees with a task's events on its core, its total of instructions, whether it has ended, and its failure if it has one.
 
 These are proved of the single decisions:
 - Masks find exactly the cores that have the features, and exactly the small cores.

@@ -30,6 +30,10 @@ pub fn Tally.moves(self) -> Int { @fault_moves + @quiet_moves + @balance_moves }
 // `finished` holds the time that the script ended.
 pub type Status = active | finished(Int) | failed(Unserved)
 
+pub spec fn Status.failure(self) -> Unserved? {
+  if self is :failed(unserved) { unserved } else { none }
+}
+
 pub Status is Shown {
   fn text(self) -> Text {
     match self {
@@ -56,6 +60,7 @@ pub type Task {
   // The observer has been told just what has happened, so no change is left out or made up.
   claim @trail.named == @cursor.position and @trail.core == @placement.core
   claim @trail.has_ended == (@status is not :active)
+  claim @trail.failure == @status.failure()
   claim if @status is :finished(_) { @trail.named == @trail.terms.instructions.size }
   claim 0 <= @placement.quiet_ticks <= @trail.quiet_ticks
 

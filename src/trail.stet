@@ -3,7 +3,7 @@
 // A Trail is what anyone could work out from those events and from what the kernel was given. It
 // knows nothing of how the kernel decides, and it only exists in proofs.
 
-import ./event { Event, Instructions }
+import ./event { Event, Instructions, Unserved }
 import ./machine { CoreSet, Features, Machine, can_serve, needs_extra }
 import ./policy { Policy }
 import ./time { all_but_last }
@@ -29,6 +29,7 @@ pub spec data Trail {
   // The length of its events since the last one that needed an extra feature.
   quiet_ticks: Int = 0,
   has_ended: Bool = false,
+  failure: Unserved? = none,
 }
 
 // Every event goes through here, so every caller has to prove that its event keeps the rules.
@@ -55,12 +56,14 @@ pub spec fn Trail.allows(self, event: Event) -> Bool {
       is_return = machine.small_cores.has(move.to) and not machine.small_cores.has(event.core)
       move.to != @core
         and allowed.has(move.to)
+        and is_return == (move.reason is :quiet)
         and (not is_return or @quiet_ticks >= policy.quiet_ticks)
     }
     :slept => true
     :finished => @named == instructions.size
     :failed(unserved) => unserved.instruction == @named
       and instructions.get(@named) == unserved.needs
+      and unserved.not_emulable == unserved.needs.difference(machine.emulable)
       and every core in 0..machine.cores.size {
         not (allowed.has(core) and can_serve(machine, core, unserved.needs))
       }
@@ -77,7 +80,8 @@ pub spec fn Trail.after(self, event: Event) -> Trail {
     }
     :moved(move) => Trail { ..self, core: move.to }
     :slept => Trail { ..self, quiet_ticks: longer }
-    :finished | :failed(_) => Trail { ..self, has_ended: true }
+    :finished => Trail { ..self, has_ended: true }
+    :failed(unserved) => Trail { ..self, has_ended: true, failure: unserved }
   }
 }
 
