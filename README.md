@@ -72,20 +72,21 @@ The spec's rules are stated over a task's events (src/trail.stet), and each even
 - **Failing.** A task only fails at an instruction that no allowed core can serve, even with emulation, and it never gets past one. The failure has that instruction's number, its features, and which of those can't be emulated. Nothing happens to a task once it has failed or finished.
 - **The quiet period.** A task only returns to a small core if its events since it last needed a feature that only some cores have add up to the full period. A move's reason is `quiet` exactly when it's such a return.
 - **Pausing.** During `run_until` or `watch_until`, no event or instruction begins at the given time or later.
-- **No task is lost.** If `run` or `watch` returns a report, every task in it has finished or failed.
+- **No task is lost.** If `run` or `watch` returns a report, it has every task that was spawned, and each has finished or failed. If the call fails instead, the clock is at the end of time.
 - **The report** agrees with a task's events on its core, its total of instructions, whether it has ended, and its failure if it has one.
 
 These are proved of the single decisions:
+- A machine is accepted exactly when it has 1 to 64 cores and no feature has two emulators.
 - Masks find exactly the cores that have the features, and exactly the small cores.
 - A fault never moves a task to a small core, and the same fault on the new core won't move it again.
 - When a task is reviewed, after a slice or a sleep, it returns to a small core exactly when it's allowed one and its recorded quiet time has reached the period.
-- A task starts on, and returns to, the least loaded of the cores that it chooses among, by the loads that the kernel has counted. A tie goes to the lowest.
+- A task starts on, and returns to, the least loaded small core that it's allowed, by the loads that the kernel has counted. If it's allowed none, it starts on the least loaded of its cores. A tie goes to the lowest.
 - The history's cost is halved exactly once for each full half-life that's recorded.
 
 The proofs stop short of these, which are only tested:
 - **Handing events to your closure.** The proofs follow each event as far as the one function that calls the observer. They don't show that it's given your closure, or that nothing else calls it.
 - **Time.** That covers the clock, the order of turns, how long each event is, and that a task's events don't overlap. It also covers sleeps coming where the script has them, a quiet task returning as soon as it should, and a pause leaving nothing earlier undone and changing nothing later.
-- **Progress.** No proof says that a run ends, or that each task gets its turn.
+- **Progress.** No proof says that a run ends, that it only fails with OutOfTime if a task is still going, or that each task gets its turn.
 - **The policy.** That's the weighing of emulation against a move, the counting of loads, and which core a fault or balancing chooses.
 - **The rest of the report,** such as its other counts, its crowding and its text.
 

@@ -176,6 +176,7 @@ pub fn Kernel.run(edit self) -> Report fails OutOfTime {
     every task in result.tasks { task.status is not :active }
   }
 
+  claim if succeeds { identical(result, @report()) }
   claim if fails { @now >= end_of_time }
 
   @watch(_ => {})
@@ -195,6 +196,7 @@ pub fn Kernel.watch(edit self, observe: fn(Event)) -> Report fails OutOfTime {
     every task in result.tasks { task.status is not :active }
   }
 
+  claim if succeeds { identical(result, @report()) }
   claim if fails { @now >= end_of_time }
 
   @handle_events(end_of_time, observe)

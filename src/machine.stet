@@ -48,6 +48,11 @@ pub type Machine {
   claim every feature in 0..64 { @extras.has(feature) == is_extra(@cores, feature) }
 
 pub fn Machine.new(cores: [Core], emulators: [Emulator] = []) -> Machine fails BadMachine {
+  claim succeeds
+    == (1 <= cores.size <= 64 and every at, emulator in emulators {
+      every earlier in emulators[..at] { earlier.feature != emulator.feature }
+    })
+
   claim if succeeds { result.cores == cores }
   claim if succeeds {
     every bit in 0..64 {

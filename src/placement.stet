@@ -298,6 +298,7 @@ fn best_of(targets: CoreSet, loads: [Size]) -> CoreId {
 // Narrows the cores to the preferred ones, unless that would leave none.
 fn prefer(cores: CoreSet, preferred: CoreSet) -> CoreSet {
   claim cores.has_all(result) and result.is_empty() == cores.is_empty()
+  claim if cores.intersection(preferred).is_empty() { result == cores }
   claim every core in 0..64 {
     if cores.has(core) and preferred.has(core) { result.has(core) and preferred.has_all(result) }
   }
