@@ -58,10 +58,10 @@ Time is in ticks of any length. A cost or a sleep can be up to 2^48 of them. The
 ## How it decides
 A *small* core has only the features that every core has, and the others are *capable*. Each core runs its queue round robin. A task starts on the least loaded small core that it's allowed, or on a capable one if it's allowed no small one.
 
-- **Emulate or move.** A fault is emulated until the task's recent emulation, counting this one, would cost more than a move. Then it moves to the least loaded core that has the features, and retries the instruction there. A move's price is `move_ticks`, plus a slice for each extra task that it would wait behind. Past emulation counts half as much after each `half_life_ticks`, so a task whose faults are rare and cheap stays where it is.
+- **Emulate or move.** A fault is emulated until the task's recent emulation, counting this one, would cost more than a move. Then it moves to the least loaded core that has the features, and retries the instruction there. If some of those cores also have every feature that the task has needed since it was last quiet, it only chooses among them. A move's price is `move_ticks`, plus a slice for each extra task that it would wait behind. Past emulation counts half as much after each `half_life_ticks`, so a task whose faults are rare and cheap stays where it is.
 - **No choice.** What can't be emulated moves at once. If no allowed core has every feature, one that has those that can't be emulated will do, and the rest are emulated there. If there's none, the task fails, with the instruction's number and its features.
 - **Keep or return.** When its slice ends or it wakes, a task on a capable core returns to a small one if it has gone `quiet_ticks` without needing a feature that only some cores have. Otherwise it's kept.
-- **Balance.** At those same times, a task may move to a less loaded core of the same kind, if that has the features that it's using.
+- **Balance.** At those same times, a task may move to a less loaded core of the same kind, if that has each feature that it has needed since it was last quiet and that its own core has.
 
 NOTES.md has the finer points.
 
@@ -72,7 +72,7 @@ The spec's rules are stated over a task's events (src/trail.stet), and each even
 - **Failing.** A task only fails at an instruction that no allowed core can serve, even with emulation, and it never gets past one. The failure has that instruction's number, its features, and which of those can't be emulated. Nothing happens to a task once it has failed or finished.
 - **The quiet period.** A task only returns to a small core if its events since it last needed a feature that only some cores have add up to the full period. A move's reason is `quiet` exactly when it's such a return.
 - **Pausing.** During `run_until` or `watch_until`, no event or instruction begins at the given time or later.
-- **No task is lost.** If `run` or `watch` returns a report, it has every task that was spawned, and each has finished or failed. If the call fails instead, the clock is at the end of time.
+- **No task is lost.** If `run` or `watch` returns a report, it has every task that was spawned, and each has finished or failed. If the call fails instead, the clock has reached 2^56.
 - **The report** agrees with a task's events on its core, its total of instructions, whether it has ended, and its failure if it has one.
 
 These are proved of the single decisions:
@@ -90,9 +90,9 @@ The proofs stop short of these, which are only tested:
 - **The policy.** That's the weighing of emulation against a move, the counting of loads, and which core a fault or balancing chooses.
 - **The rest of the report,** such as its other counts, its crowding and its text.
 
-Random worlds of up to 64 cores, with tasks joining at any time, are checked against the rules in NOTES.md (tests/rules.tests). They're compared event by event with a plain tick-by-tick kernel, at the end and at pauses (tests/model.tests), and with themselves at far longer times (tests/scale.tests).
+Random worlds of up to 64 cores, with tasks joining at any time, are checked against the rules in NOTES.md (tests/rules.tests). They're compared event by event with a plain tick-by-tick kernel, at the end and at pauses (tests/model.tests), and with themselves at far longer times (tests/scale.tests). Where the loads stay the same, they're also compared with a kernel that looks up the price of a move at every fault.
 
-Indexes and overflow are checked at run time, and tested at the largest costs (tests/limits.tests). So are a few things that the kernel takes for granted, such as that a fault it's handling is at an instruction which the core can't run. A failed check panics, and the proofs don't rule that out.
+Indexes and overflow are checked at run time, and tested at the largest costs and the end of time (tests/limits.tests). So are a few things that the kernel takes for granted, such as that a fault it's handling is at an instruction which the core can't run. A failed check panics, and the proofs don't rule that out.
 
 ## Speed
-A run's time grows with its slices, moves, sleeps and script steps, and not with its instructions, since a stretch of them is run or emulated in one step. On one core of a server, bench/main.stet ran 32 tasks on 8 cores, with 22 billion instructions and 270 million faults, in about half a second. With 100,000 tasks on 64 cores, about as much work took 2 to 3 seconds and 60 MB.
+A run's time grows with its slices, moves, sleeps and script steps, and not with its instructions, since a stretch of them is run or emulated in one step. A phase's steps count again in each round, unless it never sleeps and its core can run all of it. On one core of a server, bench/main.stet ran 32 tasks on 8 cores, with 22 billion instructions and 270 million faults, in about half a second. With 100,000 tasks on 64 cores, about as much work took 2 to 3 seconds and 60 MB.

@@ -27,7 +27,7 @@ pub data Tally {
 pub fn Tally.instructions(self) -> Int { @native + @emulated }
 pub fn Tally.moves(self) -> Int { @fault_moves + @quiet_moves + @balance_moves }
 
-// `finished` holds the time that the script ended.
+// `finished` holds the time that the task ended, which takes a turn on a core.
 pub type Status = active | finished(Int) | failed(Unserved)
 
 pub spec fn Status.failure(self) -> Unserved? {
