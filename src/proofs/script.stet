@@ -121,6 +121,8 @@ proof fn skips_rounds(cursor: Cursor, times: Int) {
     head = current.body[..current.body.size - tail.size]
     prove current.body == head + tail
     rotates(head, tail, times, current.rounds - round - 1)
+
+    // So what remains is some whole turns of the rotated round, and then the same place again.
     prove cursor.remaining()
       == repeated(tail + head, times)
         + step_instructions(next)
