@@ -5,6 +5,7 @@
 import ./history { History }
 import ./machine { CoreId, CoreSet, Features, Machine, can_serve, needs_extra }
 import ./policy { Policy }
+import ./recent { Recent }
 import ./time { Ticks, all_but_last, begun_within }
 
 pub type Placement {
@@ -19,8 +20,8 @@ pub type Placement {
   // How long the task has run or slept since it last needed one of the machine's extra features.
   pub readonly quiet_ticks: Int = 0,
 
-  // The extra features that it has needed since it was last found to be quiet.
-  recent: Features = Features.empty(),
+  // The extra features that it has needed, and hasn't forgotten yet.
+  recent: Recent = Recent(),
 }
   claim @allowed.has(@core)
   claim every method { @allowed == old @allowed }
@@ -206,8 +207,8 @@ pub fn Placement.review(edit self, machine: Machine, policy: Policy, loads: [Siz
   claim @quiet_ticks == old @quiet_ticks
 
   @quote = Quote {}
+  @recent.forget_after(policy.quiet_ticks)
   is_quiet = @quiet_ticks >= policy.quiet_ticks
-  if is_quiet { @recent = Features.empty() }
   small = @allowed.intersection(machine.small_cores)
   if small.has(@core) {
     return if @balance(small, loads) { :balance } else { :stay }
@@ -219,7 +220,7 @@ pub fn Placement.review(edit self, machine: Machine, policy: Policy, loads: [Siz
   }
 
   // Evening out the load mustn't take away a feature that the task is using.
-  in_use = @recent.intersection(machine.cores[@core].features)
+  in_use = @recent.features.intersection(machine.cores[@core].features)
   peers = @allowed.difference(small).intersection(machine.cores_for(in_use))
   if @balance(peers, loads) { :balance } else if small.is_empty() { :stay } else { :keep }
 }
@@ -237,6 +238,7 @@ pub fn Placement.slept(edit self, ticks: Ticks) {
   claim @core == old @core and @quiet_ticks == old @quiet_ticks + ticks
 
   @history.add_calm(ticks)
+  @recent.note(Features.empty(), ticks)
   @quiet_ticks += ticks
 }
 
@@ -244,7 +246,7 @@ fn Placement.note_needs(edit self, machine: Machine, needs: Features, ticks: Int
   claim @quiet_ticks == if needs_extra(machine, needs) { 0 } else { old @quiet_ticks + ticks }
 
   extras = needs.intersection(machine.extras)
-  @recent = @recent.union(extras)
+  @recent.note(extras, ticks)
   @quiet_ticks = if extras.is_empty() { @quiet_ticks + ticks } else { 0 }
 }
 
@@ -285,7 +287,7 @@ fn Placement.balance(edit self, peers: CoreSet, loads: [Size]) -> Bool {
 fn Placement.targets_among(self, cores: CoreSet, machine: Machine) -> CoreSet {
   claim cores.has_all(result) and result.is_empty() == cores.is_empty()
 
-  prefer(cores, machine.cores_for(@recent))
+  prefer(cores, machine.cores_for(@recent.features))
 }
 
 fn best_of(targets: CoreSet, loads: [Size]) -> CoreId {

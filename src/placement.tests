@@ -151,3 +151,37 @@ test "balancing doesn't take away a feature in use" {
   expect placement.review(headset, settings, [0, 0, 0, 2]) == :balance and placement.core == 2
   expect with_matrices.review(headset, settings, [0, 0, 0, 2]) == :keep
 }
+
+test "balancing ignores a feature from the moment that it's forgotten, until it's needed again" {
+  var placement = on_core(3)
+  placement.ran(headset, matrix, 1)
+  placement.ran(headset, vector, 40)
+  placement.slept(9)
+  expect placement.review(headset, settings, [0, 0, 0, 2]) == :keep
+  placement.ran(headset, vector, 1)
+  var needing_again = copy placement
+  expect placement.review(headset, settings, [0, 0, 0, 2]) == :balance and placement.core == 2
+
+  expect needing_again.review(headset, settings, [0, 0, 0, 1]) == :keep
+  needing_again.ran(headset, matrix, 1)
+  expect needing_again.review(headset, settings, [0, 0, 0, 2]) == :keep
+}
+
+// Every core here but the first has matrices, which can't be emulated. The last has vectors too.
+const matrix_cores = Machine(
+  [Core {}, Core { features: matrix }, Core { features: vector.union(matrix) }],
+  [Emulator { feature: 0, ticks: 8 }],
+)
+
+test "a feature narrows a fault's choice of core until a review forgets it" {
+  (asleep, is_reviewed, chosen) = each((49, true, 2), (50, true, 1), (50, false, 2))
+  var placement = on_core(0, allowed: [0, 1, 2])
+  expect placement.on_fault(matrix_cores, settings, [1, 0, 1], vector) is :emulate(_)
+  placement.slept(asleep)
+  if is_reviewed {
+    expect placement.review(matrix_cores, settings, [1, 0, 1]) == :stay
+  }
+
+  expect placement.on_fault(matrix_cores, settings, [1, 0, 1], matrix) == :move
+  expect placement.core == chosen
+}

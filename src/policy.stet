@@ -17,6 +17,7 @@ pub data Policy {
   half_life_ticks: PositiveTicks = 20_000,
 
   // How long a task has to run or sleep without needing a capable core before it's sent back.
+  // It also forgets each feature that it hasn't needed for this long.
   quiet_ticks: Ticks = 50_000,
 }
 

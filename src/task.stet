@@ -163,7 +163,7 @@ pub inline fn Task.run(
 
 // Runs many rounds of a tight loop at once, if the core understands all of it, and returns the time
 // that they end. It leaves time for one more round of the loop, whose steps then show exactly when
-// an extra feature was last needed.
+// each feature was last needed.
 inline fn Task.run_rounds(
   edit self,
   machine: Machine,

@@ -19,7 +19,9 @@ data ModelTask {
   status: Status = :active,
   has_moved: Bool = false,
   quiet: Int = 0,
-  recent: List<Int> = [],
+
+  // How long it is since each feature that it remembers was needed.
+  unneeded_for: Map<Int, Int> = Map(),
   cost: Int = 0,
   calm: Int = 0,
   tally: Tally = Tally {},
@@ -172,7 +174,11 @@ fn Model.take_effect(edit self, id: Int, needs: [Int], start: Int, ticks: Int, a
   task.events.push(Event { task: id, core: task.core, start, end: start + ticks, action })
   task.at += 1
   task.quiet = if @world.needs_extra(needs) { 0 } else { task.quiet + ticks }
-  task.recent.append(needs.filter(feature => @world.needs_extra([feature])))
+  for _, edit age in task.unneeded_for { age += ticks }
+  for feature in needs {
+    if @world.needs_extra([feature]) { task.unneeded_for[feature] = 0 }
+  }
+
   @cores[task.core].busy_until = start + ticks
 }
 
@@ -227,7 +233,8 @@ fn Model.handle_fault(edit self, id: Int, core: Int, needs: [Int]) {
 }
 
 fn Model.targets_among(self, id: Int, cores: [Int]) -> List<Int> {
-  with_recent = cores.filter(core => @world.missing(core, @tasks[id].recent).is_empty())
+  recent = @tasks[id].unneeded_for.keys()
+  with_recent = cores.filter(core => @world.missing(core, recent).is_empty())
   if with_recent.is_empty() { cores } else { with_recent }
 }
 
@@ -253,6 +260,7 @@ fn Model.wake(edit self, id: Int) {
   :sleep(ticks) = @tasks[id].steps[@tasks[id].at] else panic("it was asleep")
   @pass_calm(id, ticks)
   @tasks[id].quiet += ticks
+  for _, edit age in @tasks[id].unneeded_for { age += ticks }
   @tasks[id].at += 1
   @review(id)
 }
@@ -261,7 +269,8 @@ fn Model.wake(edit self, id: Int) {
 fn Model.review(edit self, id: Int) {
   here = @tasks[id].core
   is_quiet = @tasks[id].quiet >= @world.policy.quiet_ticks
-  if is_quiet { @tasks[id].recent.clear() }
+  period = @world.policy.quiet_ticks
+  @tasks[id].unneeded_for.retain((_, age) => age < period)
   small = @tasks[id].allowed.filter(core => @world.is_small(core))
   may_return = not small.is_empty() and not small.has(here)
   if may_return and is_quiet {
@@ -269,7 +278,8 @@ fn Model.review(edit self, id: Int) {
     return @move(id, @least_loaded(small), :quiet)
   }
 
-  in_use = @tasks[id].recent.filter(feature => @world.cores[here].features.has(feature))
+  in_use =
+    @tasks[id].unneeded_for.keys().filter(feature => @world.cores[here].features.has(feature))
   target = @least_loaded(@tasks[id].allowed.filter(core => {
     small.has(core) == small.has(here) and @world.missing(core, in_use).is_empty()
   }))
@@ -398,6 +408,24 @@ test "the kernel agrees with the model on tight loops, wherever their slices end
   // Waking just after the loop shows the quiet time that its last round left.
   if each(false, true) { script.push(WorldPhase { mix: [:sleep(1)], rounds: 1 }) }
   world.tasks = [WorldTask { allowed: [0, 1], script }]
+  expect_agreement(world)
+  expect_agreement_at_pauses(world, stride: 13)
+}
+
+test "the kernel agrees with the model on when a tight loop's features are forgotten" {
+  var world = World.from_seed(0)
+  world.cores = [WorldCore { features: [0, 1], ticks: 1 }, WorldCore { features: [0], ticks: 1 }]
+  world.emulators = Map()
+  world.policy.slice_ticks = each(8..25)
+  world.policy.quiet_ticks = each(0..6)
+
+  // The second task crowds core 0, so the first is balanced as soon as it forgets feature 1.
+  tight = WorldPhase { mix: [:run([1], 1), :run([0], 3)], rounds: 20 }
+  busy = WorldPhase { mix: [:run([], 200)], rounds: 1 }
+  world.tasks = [
+    WorldTask { allowed: [0, 1], script: [tight] },
+    WorldTask { allowed: [0], script: [busy] },
+  ]
   expect_agreement(world)
   expect_agreement_at_pauses(world, stride: 13)
 }
