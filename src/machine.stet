@@ -186,7 +186,9 @@ pub spec fn can_serve(machine: Machine, core: Int, needs: Features) -> Bool {
   }
 }
 
-// Whether an instruction needs a feature that only some of the cores have.
-pub spec fn needs_extra(machine: Machine, needs: Features) -> Bool {
-  any feature in 0..64 { needs.has(feature) and machine.extras.has(feature) }
+// Whether an instruction needs a feature that this core has and the small cores lack.
+pub spec fn uses_extra(machine: Machine, core: Int, needs: Features) -> Bool {
+  0 <= core < machine.cores.size and any feature in 0..64 {
+    needs.has(feature) and machine.extras.has(feature) and machine.cores[core].features.has(feature)
+  }
 }

@@ -3,7 +3,7 @@
 // `loads` is always the number of tasks running or queued on each core, including this one.
 
 import ./history { History }
-import ./machine { CoreId, CoreSet, Features, Machine, can_serve, needs_extra }
+import ./machine { CoreId, CoreSet, Features, Machine, can_serve, uses_extra }
 import ./policy { Policy }
 import ./recent { Recent }
 import ./time { Ticks, all_but_last, begun_within }
@@ -17,7 +17,7 @@ pub type Placement {
   // cores, and cost no more than that in all, are emulated without another look at the loads.
   quote: Quote = Quote {},
 
-  // How long the task has run or slept since it last needed one of the machine's extra features.
+  // How long the task has run or slept since it last used an extra feature of the core it was on.
   pub readonly quiet_ticks: Int = 0,
 
   // The extra features that it has needed, and hasn't forgotten yet.
@@ -91,14 +91,16 @@ pub fn Placement.on_fault(
 
   claim if result is :emulate(ticks) {
     ticks >= 0
-      and @quiet_ticks == if needs_extra(machine, needs) { 0 } else { old @quiet_ticks + ticks }
+      and @quiet_ticks
+        == if uses_extra(machine, @core, needs) { 0 } else { old @quiet_ticks + ticks }
   }
 
-  claim if result is :move { needs_extra(machine, needs) }
+  claim if result is :move { uses_extra(machine, @core, needs) }
   claim if result is :give_up { @quiet_ticks == old @quiet_ticks }
 
-  // Needing an extra feature starts the quiet period again, even if it's emulated.
-  claim if result is not :give_up and needs_extra(machine, needs) { @quiet_ticks == 0 }
+  // Using one of the core's extra features starts the quiet period again, even if the rest of the
+  // instruction is emulated.
+  claim if result is not :give_up and uses_extra(machine, @core, needs) { @quiet_ticks == 0 }
 
   missing = needs.difference(machine.cores[@core].features)
   native = @allowed.intersection(machine.cores_for(needs))
@@ -163,7 +165,7 @@ pub fn Placement.emulate_ahead(
   }
 
   claim if result is some((_, ticks)) {
-    @quiet_ticks == if needs_extra(machine, needs) { 0 } else { old @quiet_ticks + ticks }
+    @quiet_ticks == if uses_extra(machine, @core, needs) { 0 } else { old @quiet_ticks + ticks }
   } else {
     @quiet_ticks == old @quiet_ticks
   }
@@ -228,7 +230,7 @@ pub fn Placement.review(edit self, machine: Machine, policy: Policy, loads: [Siz
 // Records that the task ran instructions without a fault.
 pub fn Placement.ran(edit self, machine: Machine, needs: Features, ticks: Int) {
   claim @core == old @core
-  claim @quiet_ticks == if needs_extra(machine, needs) { 0 } else { old @quiet_ticks + ticks }
+  claim @quiet_ticks == if uses_extra(machine, @core, needs) { 0 } else { old @quiet_ticks + ticks }
 
   @history.add_calm(ticks)
   @note_needs(machine, needs, ticks)
@@ -243,11 +245,12 @@ pub fn Placement.slept(edit self, ticks: Ticks) {
 }
 
 fn Placement.note_needs(edit self, machine: Machine, needs: Features, ticks: Int) {
-  claim @quiet_ticks == if needs_extra(machine, needs) { 0 } else { old @quiet_ticks + ticks }
+  claim @quiet_ticks == if uses_extra(machine, @core, needs) { 0 } else { old @quiet_ticks + ticks }
 
   extras = needs.intersection(machine.extras)
   @recent.note(extras, ticks)
-  @quiet_ticks = if extras.is_empty() { @quiet_ticks + ticks } else { 0 }
+  used = extras.intersection(machine.cores[@core].features)
+  @quiet_ticks = if used.is_empty() { @quiet_ticks + ticks } else { 0 }
 }
 
 fn Placement.emulate(edit self, machine: Machine, needs: Features, cost: Int) -> Remedy {

@@ -185,3 +185,16 @@ test "a feature narrows a fault's choice of core until a review forgets it" {
   expect placement.on_fault(matrix_cores, settings, [1, 0, 1], matrix) == :move
   expect placement.core == chosen
 }
+
+test "emulating another core's feature counts as quiet, and a return doesn't forget it" {
+  var placement = on_core(1, allowed: [0, 1, 2])
+  placement.ran(matrix_cores, matrix, 1)
+  for _ in 0..5 {
+    expect placement.review(matrix_cores, settings, [0, 1, 9]) == :keep
+    expect placement.on_fault(matrix_cores, settings, [0, 1, 9], vector) == :emulate(10)
+  }
+
+  expect placement.review(matrix_cores, settings, [0, 1, 9]) == :drift_back
+  expect placement.on_fault(matrix_cores, settings, [1, 0, 9], matrix) == :move
+  expect placement.core == 2
+}

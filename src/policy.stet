@@ -16,8 +16,8 @@ pub data Policy {
   // counting the time in faults.
   half_life_ticks: PositiveTicks = 20_000,
 
-  // How long a task has to run or sleep without needing a capable core before it's sent back.
-  // It also forgets each feature that it hasn't needed for this long.
+  // How long a task has to run or sleep without using its core's extra features before it's sent
+  // back. It also forgets each feature that it hasn't needed for this long.
   quiet_ticks: Ticks = 50_000,
 }
 

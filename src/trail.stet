@@ -4,7 +4,7 @@
 // knows nothing of how the kernel decides, and it only exists in proofs.
 
 import ./event { Event, Instructions, Unserved }
-import ./machine { CoreSet, Features, Machine, can_serve, needs_extra }
+import ./machine { CoreSet, Features, Machine, can_serve, uses_extra }
 import ./policy { Policy }
 import ./time { all_but_last }
 
@@ -26,7 +26,7 @@ pub spec data Trail {
   // The number of instructions that have been named in a `ran` or an `emulated`.
   named: Int = 0,
 
-  // The length of its events since the last one that needed an extra feature.
+  // The length of its events since the last one that used an extra feature of its core.
   quiet_ticks: Int = 0,
   has_ended: Bool = false,
   failure: Unserved? = none,
@@ -76,7 +76,7 @@ pub spec fn Trail.after(self, event: Event) -> Trail {
     :ran(batch) | :emulated(batch) => Trail {
       ..self,
       named: @named + batch.count,
-      quiet_ticks: if @terms.any_needs_extra(batch) { 0 } else { longer },
+      quiet_ticks: if @terms.any_uses_extra(event.core, batch) { 0 } else { longer },
     }
     :moved(move) => Trail { ..self, core: move.to }
     :slept => Trail { ..self, quiet_ticks: longer }
@@ -96,9 +96,9 @@ spec fn Trail.is_next(self, batch: Instructions) -> Bool {
   0 <= batch.first == @named and 1 <= batch.count <= @terms.instructions.size - @named
 }
 
-spec fn Terms.any_needs_extra(self, batch: Instructions) -> Bool {
+spec fn Terms.any_uses_extra(self, core: Int, batch: Instructions) -> Bool {
   any at in batch.first..batch.first + batch.count {
-    @instructions.get(at) is some(needs) and needs_extra(@machine, needs)
+    @instructions.get(at) is some(needs) and uses_extra(@machine, core, needs)
   }
 }
 

@@ -7,6 +7,7 @@ import coremix {
 const plain = Features.empty()
 const vector = Features.of([0])
 const matrix = Features.of([1])
+const legacy = Features.of([2])  // No core has this.
 
 // What became of task 0. Each move has its tick, its new core and its reason.
 data Outcome { moves: List<(Int, Int, MoveReason)>, status: Status, tally: Tally }
@@ -53,4 +54,29 @@ test "a task that keeps needing matrices stays on their crowded core" {
     beside_a_matrix_crowd(Phase { mix: [:run(matrix, 1), :run(vector, 30_000)], rounds: 10 })
   expect outcome.moves == [(200, 2, :fault)]
   expect outcome.status == :finished(1_545_010)
+}
+
+test "emulating matrices doesn't keep a task on a vector core, whether or not it may use theirs" {
+  var kernel = kernel_with([plain, vector, matrix], [(1, 50)])
+  script = [
+    Phase { mix: [:run(vector, 1)] },
+    Phase { mix: [:run(plain, 20_000), :run(matrix, 1)], rounds: 10 },
+  ]
+
+  kernel.spawn("task", script, allowed: each(CoreSet.full(), CoreSet.of([0, 1])))
+  Outcome { moves, status, tally } = outcome_of(kernel)
+  expect moves == [(200, 1, :fault), (65_200, 0, :quiet)]
+  expect status == :finished(212_701)
+  expect (tally.keeps, tally.faults, tally.emulated) == (5, 11, 10)
+}
+
+test "an instruction that's partly emulated keeps a task on the core that runs the rest" {
+  var kernel = kernel_with([plain, vector], [(2, 50)])
+  kernel.spawn("task", [
+    Phase { mix: [:run(vector.union(legacy), 1), :run(plain, 20_000)], rounds: 10 },
+  ])
+
+  outcome = outcome_of(kernel)
+  expect outcome.moves == [(200, 1, :fault)]
+  expect outcome.status == :finished(207_700)
 }

@@ -173,7 +173,7 @@ fn Model.take_effect(edit self, id: Int, needs: [Int], start: Int, ticks: Int, a
   edit task = @tasks[id]
   task.events.push(Event { task: id, core: task.core, start, end: start + ticks, action })
   task.at += 1
-  task.quiet = if @world.needs_extra(needs) { 0 } else { task.quiet + ticks }
+  task.quiet = if @world.uses_extra(task.core, needs) { 0 } else { task.quiet + ticks }
   for _, edit age in task.unneeded_for { age += ticks }
   for feature in needs {
     if @world.needs_extra([feature]) { task.unneeded_for[feature] = 0 }

@@ -83,7 +83,7 @@ fn check_task(world: World, task: WorldTask, events: [Event], report: TaskReport
         is_native = event.action is :ran(_)
         for at, needs in program[done..done + batch.count] {
           expect world.can_serve(core, needs) and world.missing(core, needs).is_empty() == is_native
-          if world.needs_extra(needs) {
+          if world.uses_extra(core, needs) {
             quiet_since = event.start + (event.end - event.start) / batch.count * (at + 1)
           }
         }

@@ -150,6 +150,11 @@ pub fn World.needs_extra(self, needs: [Int]) -> Bool {
   needs.any(feature => 0 < @cores.count(core => core.features.has(feature)) < @cores.size)
 }
 
+// Whether an instruction needs a feature that this core has and the small cores lack.
+pub fn World.uses_extra(self, core: Int, needs: [Int]) -> Bool {
+  @needs_extra(needs.filter(feature => @cores[core].features.has(feature)))
+}
+
 pub fn World.missing(self, core: Int, needs: [Int]) -> List<Int> {
   needs.filter(feature => not @cores[core].features.has(feature))
 }
