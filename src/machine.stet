@@ -162,6 +162,42 @@ pub fn Machine.emulation_ticks(self, missing: Features) -> Int {
   total
 }
 
+// The cores that would spend least on emulating an instruction, and how long that is.
+internal data Cheapest { cores: CoreSet, ticks: Int }
+
+// Finds the cheapest of the allowed cores that can serve an instruction, or none if none can. If
+// any of them has all of its features, those are the cheapest, and take no ticks.
+internal fn Machine.cheapest_for(self, needs: Features, allowed: CoreSet) -> Cheapest? {
+  native = allowed.intersection(@cores_for(needs))
+  if not native.is_empty() { return Cheapest { cores: native, ticks: 0 } }
+
+  // Cores that lack the same features cost the same, so this takes one pass for each kind of core.
+  var rest = allowed.intersection(@servers_for(needs)), best: Cheapest? = none
+  while rest.pop_lowest() is some(core) {
+    alike = rest.intersection(@cores_like(core, needs)).plus(core)
+    rest = rest.difference(alike)
+    ticks = @emulation_ticks(needs.difference(@cores[core].features))
+    best = match best {
+      some(found) if found.ticks < ticks => found
+      some(found) if found.ticks == ticks => Cheapest { cores: found.cores.union(alike), ticks }
+      else => Cheapest { cores: alike, ticks }
+    }
+  }
+
+  best
+}
+
+// Returns the cores that have just the same ones of these features as the given core.
+fn Machine.cores_like(self, core: CoreId, needs: Features) -> CoreSet {
+  var found = @all_cores, rest = needs
+  while rest.pop_lowest() is some(feature) {
+    having = @cores_with[feature]
+    found = if having.has(core) { found.intersection(having) } else { found.difference(having) }
+  }
+
+  found
+}
+
 spec fn lists_cores_with(found: CoreSet, cores: [Core], feature: Bit) -> Bool {
   every core in 0..64 {
     found.has(core) == (core < cores.size and cores[core].features.has(feature))
