@@ -1,6 +1,7 @@
 import ./crowding { Crowding }
 import ./event { Action, Instructions, Move }
 import ./machine { Core, Emulator, Features }
+import ./script { Step }
 import ./task { Tally }
 import ./time { max_ticks }
 
@@ -136,4 +137,24 @@ test "a failure doesn't say that the allowed cores lack a feature which they hav
   expect "{kernel.run().tasks[0].status}"
     == "failed: instruction 0 needs features [0, 1], which can't be emulated, "
       + "and no allowed core has them all"
+}
+
+test "a price isn't reused once an instruction has changed which cores the task prefers" {
+  // Feature 2 is only on a core that the task isn't allowed. Core 2 is crowded.
+  cores = [plain, vector, vector.union(matrix), Features.of([2])]
+  emulators = List.filled_by(3, feature => Emulator { feature, ticks: 100 })
+  policy = Policy { move_ticks: 1_000, slice_ticks: 100_000 }
+  var kernel = Kernel(Machine(cores.map(features => Core { features }), emulators), policy)
+  mix: List<Step> = [:run(matrix, 1), :run(Features.of([0, 2]), 100)]
+  kernel.spawn("task", [Phase { mix }], allowed: CoreSet.of([0, 1, 2]))
+  kernel.spawn("crowd", [Phase { mix: [:run(plain, 1_000_000)] }], allowed: CoreSet.of([2]))
+
+  // The matrix makes it prefer core 2, but only until it has needed feature 2, which that lacks.
+  // Then the matrix's 300 ticks and seven savings of 100 come to the price of a move to core 1.
+  var moves = List<(Int, Action)>()
+  _ = kernel.watch(event => if event.action is :moved(_) {
+    moves.push((event.start, event.action))
+  })
+
+  expect moves == [(300 + 7 * 400 + 200, :moved(Move { to: 1, reason: :fault }))]
 }

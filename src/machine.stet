@@ -222,6 +222,30 @@ pub spec fn can_serve(machine: Machine, core: Int, needs: Features) -> Bool {
   }
 }
 
+// Whether this is an allowed core that can serve an instruction, and no other would emulate less.
+pub spec fn is_cheapest(machine: Machine, core: Int, needs: Features, allowed: CoreSet) -> Bool {
+  can_serve(machine, core, needs) and allowed.has(core) and every other in 0..64 {
+    if allowed.has(other) and can_serve(machine, other, needs) {
+      machine.emulation_on(core, needs) <= machine.emulation_on(other, needs)
+    }
+  }
+}
+
+spec fn Machine.emulation_on(self, core: CoreId, needs: Features) -> Int {
+  if core < @cores.size {
+    @emulation_below(64, needs.difference(@cores[core].features))
+  } else {
+    0
+  }
+}
+
+// The total time of the emulators for those of these features that are below `end`.
+spec fn Machine.emulation_below(self, end: Int, missing: Features) -> Int {
+  if not 1 <= end <= 64 { return 0 }
+  last = if missing.has(end - 1) { @emulator_ticks[end - 1] else 0 } else { 0 }
+  @emulation_below(end - 1, missing) + last
+}
+
 // Whether an instruction needs a feature that this core has and the small cores lack.
 pub spec fn uses_extra(machine: Machine, core: Int, needs: Features) -> Bool {
   0 <= core < machine.cores.size and any feature in 0..64 {

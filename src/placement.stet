@@ -3,7 +3,9 @@
 // `loads` is always the number of tasks running or queued on each core, including this one.
 
 import ./history { History }
-import ./machine { CoreId, CoreSet, Features, Machine, can_serve, uses_extra }
+import ./machine {
+  Cheapest, CoreId, CoreSet, Features, Machine, can_serve, is_cheapest, uses_extra,
+}
 import ./policy { Policy }
 import ./recent { Recent }
 import ./time { Ticks, all_but_last, begun_within }
@@ -79,14 +81,11 @@ pub fn Placement.on_fault(
   // A fault is never a way back to a small core.
   claim if result is :move { not machine.small_cores.has(@core) }
 
-  // An instruction never causes a second move: it will run, or else no core could run it.
-  claim if result is :move and not machine.cores[@core].features.has_all(needs) {
-    @allowed.intersection(machine.cores_for(needs)).is_empty()
-  }
-
+  // An instruction never causes a second move: it only moves a task to one of its cheapest cores,
+  // and never from one.
   claim if result is :move {
-    not (@allowed.intersection(machine.cores_for(needs)).is_empty()
-      and can_serve(machine, old @core, needs))
+    is_cheapest(machine, @core, needs, @allowed)
+      and not is_cheapest(machine, old @core, needs, @allowed)
   }
 
   claim if result is :emulate(ticks) {
@@ -102,46 +101,35 @@ pub fn Placement.on_fault(
   // instruction is emulated.
   claim if result is not :give_up and uses_extra(machine, @core, needs) { @quiet_ticks == 0 }
 
+  cheapest = machine.cheapest_for(needs, @allowed) else return :give_up
   missing = needs.difference(machine.cores[@core].features)
-  native = @allowed.intersection(machine.cores_for(needs))
-  prove machine.emulable.has_all(missing) == can_serve(machine, @core, needs)
-
   if not machine.emulable.has_all(missing) {
-    // If no core has every feature, one may still serve it with emulation's help.
-    servers = @allowed.intersection(machine.servers_for(needs))
-
-    // So giving up on an empty mask is giving up on every allowed core.
-    prove every core in 0..machine.cores.size {
-      servers.has(core) == (@allowed.has(core) and can_serve(machine, core, needs))
-    }
-
-    if servers.is_empty() { return :give_up }
-    targets = @targets_among(if native.is_empty() { servers } else { native }, machine)
-    target = best_of(targets, loads)
-
-    // The target has a feature that this core lacks, so it's another core, and not a small one.
-    prove not machine.cores[@core].features.has_all(machine.cores[target].features)
+    target = best_of(@targets_among(cheapest.cores, machine), loads)
     return @move_for_fault(machine, needs, target)
   }
 
-  // Emulating until that has cost as much as moving would, and then moving, needs no guess about
-  // how long the task will go on faulting.
+  // Emulating until that has wasted as much as moving would cost, and then moving, needs no guess
+  // about how long the task will go on faulting.
   cost = policy.fault_ticks + machine.emulation_ticks(missing)
-  if native.is_empty() { return @emulate(machine, needs, cost) }
-  spent = @history.recent_cost(policy.half_life_ticks) + cost
-  targets = @targets_among(native, machine)
+  if cheapest.cores.has(@core) { return @emulate(machine, needs, cost) }
+  saving = saving_on(cheapest, policy, cost)
+  spent = @history.recent_cost(policy.half_life_ticks) + saving
+  targets = @targets_among(cheapest.cores, machine)
   if spent > @quote.price_for(targets) {
     target = best_of(targets, loads)
-
-    // The target has a feature that this core lacks, so it's another core, and not a small one.
-    prove not machine.cores[@core].features.has_all(machine.cores[target].features)
     price = policy.price_of_move(others_here: loads[@core] - 1, others_there: loads[target])
     if spent > price { return @move_for_fault(machine, needs, target) }
     @quote = Quote { targets, price }
   }
 
-  @history.add_cost(cost)
+  @history.add_cost(saving)
   @emulate(machine, needs, cost)
+}
+
+// Returns how much of an emulation's cost the cheapest cores would save. Unless they can run the
+// whole instruction, it would fault there too.
+fn saving_on(cheapest: Cheapest, policy: Policy, cost: Int) -> Int {
+  if cheapest.ticks == 0 { cost } else { cost - policy.fault_ticks - cheapest.ticks }
 }
 
 // Emulates a run of faulting instructions in one go, for as long as `on_fault` would emulate each
@@ -175,13 +163,19 @@ pub fn Placement.emulate_ahead(
   cost = policy.fault_ticks + machine.emulation_ticks(missing)
   var count = begun_within(available, left, cost)
 
-  native = @allowed.intersection(machine.cores_for(needs))
-  if not native.is_empty() {
-    price = @quote.price_for(@targets_among(native, machine))
+  cheapest = machine.cheapest_for(needs, @allowed) else panic("this core can serve it")
+  if not cheapest.cores.has(@core) {
+    // If the first one makes the task remember a feature that the cheapest cores lack, the rest may
+    // have other targets.
+    is_remembered = @recent.features.has_all(needs.intersection(machine.extras))
+    if cheapest.ticks > 0 and not is_remembered { return none }
+
+    saving = saving_on(cheapest, policy, cost)
+    price = @quote.price_for(@targets_among(cheapest.cores, machine))
     spare = price - @history.recent_cost(policy.half_life_ticks)
-    if spare < cost { return none }
-    if spare < count * cost { count = Int(spare) / cost }
-    @history.add_cost(count * cost)
+    if spare < saving { return none }
+    if spare < count * saving { count = Int(spare) / saving }
+    @history.add_cost(count * saving)
   }
 
   @note_needs(machine, needs, count * cost)

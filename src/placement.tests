@@ -198,3 +198,26 @@ test "emulating another core's feature counts as quiet, and a return doesn't for
   expect placement.on_fault(matrix_cores, settings, [1, 0, 9], matrix) == :move
   expect placement.core == 2
 }
+
+test "emulating on one of the cheapest cores adds nothing to the history" {
+  var placement = on_core(1, allowed: [0, 1])
+  needs = vector.union(matrix)
+  for _ in 0..9 {
+    expect placement.on_fault(matrix_cores, settings, [0, 1, 0], needs) == :emulate(10)
+  }
+
+  expect placement.emulate_ahead(matrix_cores, settings, needs, 9, 999) == (9, 90)
+  expect placement.history == History()
+}
+
+test "a move that saves part of an emulation has the same price as any other" {
+  (here, there, expected) = each((1, 0, 3), (1, 2, 8), (3, 2, 3))
+  loads: List<Size> = [here, 0, there, there]
+  var placement = on_core(0), count = 0
+  while placement.on_fault(headset, settings, loads, vector.union(legacy)) == :emulate(18) {
+    count += 1
+  }
+
+  // Each would save 8, and the price is 30, or 70 with two more tasks to wait behind.
+  expect count == expected
+}

@@ -7,8 +7,8 @@ const pair = Machine(
   [Emulator { feature: 0, ticks: 8 }],
 )
 
-fn task_with(script: [Phase]) -> Task {
-  placement = Placement.start(pair, CoreSet.full(), [0, 0]) else panic("the machine has cores")
+fn task_with(script: [Phase], machine: Machine = pair) -> Task {
+  placement = Placement.start(machine, CoreSet.full(), [0, 0]) else panic("the machine has cores")
   Task(
     0,
     script,
@@ -16,7 +16,7 @@ fn task_with(script: [Phase]) -> Task {
     proof_only(
       Terms {
         task: 0,
-        machine: pair,
+        machine,
         policy: Policy {},
         allowed: placement.allowed,
         instructions: script_instructions(script),
@@ -58,4 +58,17 @@ test "a tight loop takes a few events, and its quiet time is still exact" {
   expect task.on_fault(pair, Policy { move_ticks: 0 }, [1, 0], 0, _ => {}) == :moved
   expect task.run(pair, Policy {}, 0, 1_000_000_004, _ => events += 1) == (1_000_000_004, false)
   expect events == 5 and task.placement.quiet_ticks == 3
+}
+
+test "a run of emulations that a move would partly save is one event too" {
+  machine =
+    Machine(pair.cores, [Emulator { feature: 0, ticks: 8 }, Emulator { feature: 1, ticks: 90 }])
+  policy = Policy { fault_ticks: 2, move_ticks: 8_000_000_000 }
+  var task = task_with([Phase { mix: [:run(Features.of([0, 1]), 1 << 40)] }], machine)
+  var actions = List<Action>()
+  expect task.on_fault(machine, policy, [1, 0], 2, _ => {}) == :emulated(100)
+  expect task.run(machine, policy, 100, 1 << 48, event => actions.push(event.action))
+    == (100_000_000_000, true)
+  expect actions == [:emulated(Instructions { first: 1, count: 999_999_999 })]
+  expect task.on_fault(machine, policy, [1, 0], 100_000_000_002, _ => {}) == :moved
 }

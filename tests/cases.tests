@@ -80,3 +80,30 @@ test "an instruction that's partly emulated keeps a task on the core that runs t
   expect outcome.moves == [(200, 1, :fault)]
   expect outcome.status == :finished(207_700)
 }
+
+fn alone_with(take kernel: Kernel, needs: Features, count: Size) -> Outcome {
+  kernel.spawn("task", [Phase { mix: [:run(needs, count)] }])
+  outcome_of(kernel)
+}
+
+test "a task moves at once to save the slow part of an emulation" {
+  kernel = kernel_with([plain, vector], [(0, 5_800), (2, 50)])
+  Outcome { moves, status, tally } = alone_with(kernel, vector.union(legacy), 1_000)
+  expect moves == [(200, 1, :fault)]
+  expect status == :finished(255_200)
+  expect (tally.faults, tally.emulated) == (1_001, 1_000)
+}
+
+test "only the ticks that a move would save count toward it" {
+  kernel = kernel_with([plain, vector], [(0, 100), (2, 5_000)])
+  outcome = alone_with(kernel, vector.union(legacy), 100)
+  expect outcome.moves == [(265_200, 1, :fault)]
+  expect outcome.status == :finished(530_200)
+}
+
+test "a task that has to move goes straight to the core that emulates least" {
+  kernel = kernel_with([plain, matrix, vector.union(matrix)], [(0, 1_000), (2, 50)])
+  outcome = alone_with(kernel, vector.union(matrix).union(legacy), 100)
+  expect outcome.moves == [(200, 2, :fault)]
+  expect outcome.status == :finished(30_200)
+}

@@ -194,7 +194,6 @@ fn Model.handle_fault(edit self, id: Int, core: Int, needs: [Int]) {
   policy = @world.policy
   @tasks[id].tally.faults += 1
   servers = @tasks[id].allowed.filter(other => @world.can_serve(other, needs))
-  native = servers.filter(other => @world.missing(other, needs).is_empty())
   if servers.is_empty() {
     unserved = Unserved {
       instruction: @next_instruction(id).first,
@@ -208,17 +207,17 @@ fn Model.handle_fault(edit self, id: Int, core: Int, needs: [Int]) {
     return
   }
 
-  if not servers.has(core) {
-    targets = @targets_among(id, if native.is_empty() { servers } else { native })
-    return @move_for_fault(id, @least_loaded(targets))
-  }
+  native = servers.filter(other => @world.missing(other, needs).is_empty())
+  least = servers.map(other => @emulation(other, needs)).min() else panic("there's a server")
+  cheapest = servers.filter(other => @emulation(other, needs) == least)
+  targets = @targets_among(id, if native.is_empty() { cheapest } else { native })
+  if not servers.has(core) { return @move_for_fault(id, @least_loaded(targets)) }
 
-  ticks = policy.fault_ticks + @world.missing(core, needs).sum(feature => @world.emulators[feature])
-  if not native.is_empty() {
-    targets = @targets_among(id, native)
+  ticks = policy.fault_ticks + @emulation(core, needs)
+  if not cheapest.has(core) {
     target = @least_loaded(targets)
     extra_ahead = max(@cores[target].queue.size - (@cores[core].queue.size - 1), 0)
-    @tasks[id].cost += ticks
+    @tasks[id].cost += if native.is_empty() { @emulation(core, needs) - least } else { ticks }
     price_now = policy.move_ticks + extra_ahead * policy.slice_ticks
     is_covered =
       @cores[core].price is some((price, cores)) and cores == targets and @tasks[id].cost <= price
@@ -230,6 +229,10 @@ fn Model.handle_fault(edit self, id: Int, core: Int, needs: [Int]) {
 
   @take_effect(id, needs, @now - policy.fault_ticks, ticks, :emulated(@next_instruction(id)))
   @tasks[id].tally.emulated += 1
+}
+
+fn Model.emulation(self, core: Int, needs: [Int]) -> Int {
+  @world.missing(core, needs).sum(feature => @world.emulators[feature])
 }
 
 fn Model.targets_among(self, id: Int, cores: [Int]) -> List<Int> {
