@@ -163,8 +163,10 @@ pub fn Placement.emulate_ahead(
   cost = policy.fault_ticks + machine.emulation_ticks(missing)
   var count = begun_within(available, left, cost)
 
-  cheapest = machine.cheapest_for(needs, @allowed) else panic("this core can serve it")
-  if not cheapest.cores.has(@core) {
+  // No core is cheaper unless some core has a feature that this one lacks.
+  if not missing.intersection(machine.extras).is_empty()
+      and machine.cheapest_for(needs, @allowed) is some(cheapest)
+      and not cheapest.cores.has(@core) {
     // If the first one makes the task remember a feature that the cheapest cores lack, the rest may
     // have other targets.
     is_remembered = @recent.features.has_all(needs.intersection(machine.extras))
@@ -238,7 +240,7 @@ pub fn Placement.slept(edit self, ticks: Ticks) {
   @quiet_ticks += ticks
 }
 
-fn Placement.note_needs(edit self, machine: Machine, needs: Features, ticks: Int) {
+inline fn Placement.note_needs(edit self, machine: Machine, needs: Features, ticks: Int) {
   claim @quiet_ticks == if uses_extra(machine, @core, needs) { 0 } else { old @quiet_ticks + ticks }
 
   extras = needs.intersection(machine.extras)

@@ -10,17 +10,26 @@ pub type Recent {
   // The task's own time, which only passes while it runs or sleeps.
   clock: Int = 0,
 
-  // When each feature was last needed, by that clock. It only goes as far as the highest one that
-  // has been needed, since room for all 64 would double the size of a task.
-  needed_at: List<Int> = [],
+  // The features that were needed last, and when. Most tasks need the same ones each time, and so
+  // never touch the list below.
+  latest: Features = Features.empty(),
+  latest_at: Int = 0,
+
+  // When each other feature was last needed. It only goes as far as it has to, since room for all
+  // 64 would double the size of a task.
+  earlier_at: List<Int> = [],
 }
   claim every feature in 0..64 {
-    if @features.has(feature) { feature < @needed_at.size }
+    if @features.has(feature) { @latest.has(feature) or feature < @earlier_at.size }
   }
 
 // How long it is since a feature was needed, or none if it isn't remembered.
 pub spec fn Recent.age(self, feature: Bit) -> Int? {
-  if @features.has(feature) { @clock - @needed_at[feature] } else { none }
+  if @features.has(feature) { @clock - @needed_at(feature) } else { none }
+}
+
+fn Recent.needed_at(self, feature: Bit) -> Int {
+  if @latest.has(feature) { @latest_at } else { @earlier_at[feature] }
 }
 
 pub fn Recent.new() -> Recent {
@@ -30,19 +39,22 @@ pub fn Recent.new() -> Recent {
 }
 
 // Records that some time has passed, and that these features were needed up to the end of it.
-pub fn Recent.note(edit self, needs: Features, ticks: Int) {
+pub inline fn Recent.note(edit self, needs: Features, ticks: Int) {
   claim every feature in 0..64 {
     @age(feature)
       == if needs.has(feature) { 0 } else { (old self).age(feature).map(age => age + ticks) }
   }
 
   @clock += ticks
-  var rest = needs
+  if needs.is_empty() { return }
+  var rest = @latest.difference(needs)
   while rest.pop_lowest() is some(feature) {
-    @needed_at.grow_to(feature + 1, 0)
-    @needed_at[feature] = @clock
+    @earlier_at.grow_to(feature + 1, 0)
+    @earlier_at[feature] = @latest_at
   }
 
+  @latest = needs
+  @latest_at = @clock
   @features = @features.union(needs)
 }
 
@@ -54,7 +66,7 @@ pub fn Recent.forget_after(edit self, period: Ticks) {
 
   var rest = copy @features, kept = Features.empty()
   while rest.pop_lowest() is some(feature) {
-    if @clock - @needed_at[feature] < period { kept = kept.plus(feature) }
+    if @clock - @needed_at(feature) < period { kept = kept.plus(feature) }
   }
 
   @features = kept
