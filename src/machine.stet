@@ -1,5 +1,7 @@
 // The cores, what each of them understands, and what the kernel can emulate.
 
+part proofs/machine
+
 import ./mask { Bit, Mask }
 import ./time { PositiveTicks }
 
@@ -46,6 +48,9 @@ pub type Machine {
   claim every feature in 0..64 { lists_cores_with(@cores_with[feature], @cores, feature) }
   claim every core in 0..64 { @small_cores.has(core) == is_small(@cores, core) }
   claim every feature in 0..64 { @extras.has(feature) == is_extra(@cores, feature) }
+  claim every feature in 0..64 {
+    @emulable.has(feature) == (@emulator_ticks[feature] is not none)
+  }
 
 pub fn Machine.new(cores: [Core], emulators: [Emulator] = []) -> Machine fails BadMachine {
   claim succeeds
@@ -58,6 +63,10 @@ pub fn Machine.new(cores: [Core], emulators: [Emulator] = []) -> Machine fails B
     every bit in 0..64 {
       result.emulable.has(bit) == any given in emulators { given.feature == bit }
     }
+  }
+
+  claim if succeeds {
+    every given in emulators { result.emulator_ticks[given.feature] == given.ticks }
   }
 
   if cores.is_empty() { fail :no_cores }
@@ -153,9 +162,13 @@ pub fn Machine.servers_for(self, needs: Features) -> CoreSet {
 pub fn Machine.emulation_ticks(self, missing: Features) -> Int {
   require @emulable.has_all(missing)
   claim result >= 1 or missing.is_empty()
+  claim result == @emulation_below(64, missing)
 
   var total = 0, rest = missing
   while rest.pop_lowest() is some(feature) {
+    invariant total + @emulation_below(64, rest) == @emulation_below(64, missing)
+
+    proof adds_one_emulator(self, 64, rest, feature)
     total += @emulator_ticks[feature] else panic("an emulable feature has an emulator")
   }
 
@@ -168,12 +181,45 @@ internal data Cheapest { cores: CoreSet, ticks: Int }
 // Finds the cheapest of the allowed cores that can serve an instruction, or none if none can. If
 // any of them has all of its features, those are the cheapest, and take no ticks.
 internal fn Machine.cheapest_for(self, needs: Features, allowed: CoreSet) -> Cheapest? {
+  claim (result is none)
+    == every core in 0..@cores.size { not (allowed.has(core) and can_serve(self, core, needs)) }
+
+  claim if result is some(found) {
+    not found.cores.is_empty() and every core in 0..64 {
+      found.cores.has(core) == is_cheapest(self, core, needs, allowed)
+    }
+  }
+
+  claim if result is some(found) {
+    every core in 0..64 {
+      if found.cores.has(core) { @emulation_on(core, needs) == found.ticks }
+    }
+  }
+
   native = allowed.intersection(@cores_for(needs))
-  if not native.is_empty() { return Cheapest { cores: native, ticks: 0 } }
+  if not native.is_empty() {
+    proof only_native_is_free(self, needs)
+    return Cheapest { cores: native, ticks: 0 }
+  }
 
   // Cores that lack the same features cost the same, so this takes one pass for each kind of core.
-  var rest = allowed.intersection(@servers_for(needs)), best: Cheapest? = none
+  servers = allowed.intersection(@servers_for(needs))
+  var rest = copy servers, best: Cheapest? = none
   while rest.pop_lowest() is some(core) {
+    invariant servers.has_all(rest)
+    invariant if best is some(found) {
+      not found.cores.is_empty() and every other in 0..64 {
+        if servers.has(other) and not rest.has(other) {
+          found.ticks <= @emulation_on(other, needs)
+            and found.cores.has(other) == (found.ticks == @emulation_on(other, needs))
+        } else {
+          not found.cores.has(other)
+        }
+      }
+    } else {
+      rest == servers
+    }
+
     alike = rest.intersection(@cores_like(core, needs)).plus(core)
     rest = rest.difference(alike)
     ticks = @emulation_ticks(needs.difference(@cores[core].features))
@@ -189,8 +235,27 @@ internal fn Machine.cheapest_for(self, needs: Features, allowed: CoreSet) -> Che
 
 // Returns the cores that have just the same ones of these features as the given core.
 fn Machine.cores_like(self, core: CoreId, needs: Features) -> CoreSet {
+  proved require core < @cores.size
+  claim every other in 0..64 {
+    if result.has(other) { @emulation_on(other, needs) == @emulation_on(core, needs) }
+  } by {
+    if result.has(other) {
+      more_features_cost_no_more(self, other, core, needs)
+      more_features_cost_no_more(self, core, other, needs)
+    }
+  }
+
   var found = @all_cores, rest = needs
   while rest.pop_lowest() is some(feature) {
+    invariant @all_cores.has_all(found)
+    invariant every other in 0..64 {
+      every bit in 0..64 {
+        if found.has(other) and needs.has(bit) and not rest.has(bit) {
+          @cores[other].features.has(bit) == @cores[core].features.has(bit)
+        }
+      }
+    }
+
     having = @cores_with[feature]
     found = if having.has(core) { found.intersection(having) } else { found.difference(having) }
   }
@@ -241,6 +306,9 @@ spec fn Machine.emulation_on(self, core: CoreId, needs: Features) -> Int {
 
 // The total time of the emulators for those of these features that are below `end`.
 spec fn Machine.emulation_below(self, end: Int, missing: Features) -> Int {
+  claim result >= 0
+  claim if missing.is_empty() { result == 0 }
+
   if not 1 <= end <= 64 { return 0 }
   last = if missing.has(end - 1) { @emulator_ticks[end - 1] else 0 } else { 0 }
   @emulation_below(end - 1, missing) + last

@@ -4,11 +4,12 @@
 
 import ./history { History }
 import ./machine {
-  Cheapest, CoreId, CoreSet, Features, Machine, can_serve, is_cheapest, uses_extra,
+  Cheapest, CoreId, CoreSet, Features, Machine, can_serve, cheaper_core_has_more, is_cheapest,
+  uses_extra,
 }
 import ./policy { Policy }
 import ./recent { Recent }
-import ./time { Ticks, all_but_last, begun_within }
+import ./time { Ticks, all_but_last, begun_within, shared_equally }
 
 pub type Placement {
   pub readonly allowed: CoreSet,
@@ -88,6 +89,10 @@ pub fn Placement.on_fault(
       and not is_cheapest(machine, old @core, needs, @allowed)
   }
 
+  claim if result is :move and not machine.cores[@core].features.has_all(needs) {
+    @allowed.intersection(machine.cores_for(needs)).is_empty()
+  }
+
   claim if result is :emulate(ticks) {
     ticks >= 0
       and @quiet_ticks
@@ -103,8 +108,10 @@ pub fn Placement.on_fault(
 
   cheapest = machine.cheapest_for(needs, @allowed) else return :give_up
   missing = needs.difference(machine.cores[@core].features)
+  prove machine.emulable.has_all(missing) == can_serve(machine, @core, needs)
   if not machine.emulable.has_all(missing) {
     target = best_of(@targets_among(cheapest.cores, machine), loads)
+    proof cheaper_core_has_more(machine, @core, target, needs, @allowed)
     return @move_for_fault(machine, needs, target)
   }
 
@@ -117,6 +124,7 @@ pub fn Placement.on_fault(
   targets = @targets_among(cheapest.cores, machine)
   if spent > @quote.price_for(targets) {
     target = best_of(targets, loads)
+    proof cheaper_core_has_more(machine, @core, target, needs, @allowed)
     price = policy.price_of_move(others_here: loads[@core] - 1, others_there: loads[target])
     if spent > price { return @move_for_fault(machine, needs, target) }
     @quote = Quote { targets, price }
@@ -180,6 +188,14 @@ pub fn Placement.emulate_ahead(
     @history.add_cost(count * saving)
   }
 
+  prove if left >= 1 and available >= 1 and cost >= 1 {
+    1 <= count <= left and (count - 1) * cost < available
+  }
+
+  prove if count >= 1 { all_but_last(count * cost, count) == (count - 1) * cost } by {
+    shared_equally(count, cost)
+  }
+
   @note_needs(machine, needs, count * cost)
   (count, count * cost)
 }
@@ -203,6 +219,17 @@ pub fn Placement.review(edit self, machine: Machine, policy: Policy, loads: [Siz
   claim if was_small { machine.small_cores.has(@core) }
   claim (result is :stay | :keep) == (@core == old @core)
   claim @quiet_ticks == old @quiet_ticks
+
+  // It forgets each feature by itself, and balancing takes away none that it still remembers.
+  claim every feature in 0..64 {
+    @recent.features.has(feature)
+      == ((old @recent).features.has(feature) and (old @recent).age(feature) < policy.quiet_ticks)
+  }
+
+  claim if result is :balance and not was_small {
+    in_use = @recent.features.intersection(machine.cores[old @core].features)
+    machine.cores[@core].features.has_all(in_use)
+  }
 
   @quote = Quote {}
   @recent.forget_after(policy.quiet_ticks)

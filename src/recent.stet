@@ -23,9 +23,9 @@ pub type Recent {
     if @features.has(feature) { @latest.has(feature) or feature < @earlier_at.size }
   }
 
-// How long it is since a feature was needed, or none if it isn't remembered.
-pub spec fn Recent.age(self, feature: Bit) -> Int? {
-  if @features.has(feature) { @clock - @needed_at(feature) } else { none }
+// How long it is since a feature that's remembered was needed.
+pub spec fn Recent.age(self, feature: Bit) -> Int {
+  if @features.has(feature) { @clock - @needed_at(feature) } else { 0 }
 }
 
 fn Recent.needed_at(self, feature: Bit) -> Int {
@@ -40,15 +40,24 @@ pub fn Recent.new() -> Recent {
 
 // Records that some time has passed, and that these features were needed up to the end of it.
 pub inline fn Recent.note(edit self, needs: Features, ticks: Int) {
+  claim @features == (old @features).union(needs)
   claim every feature in 0..64 {
-    @age(feature)
-      == if needs.has(feature) { 0 } else { (old self).age(feature).map(age => age + ticks) }
+    if @features.has(feature) {
+      @age(feature) == if needs.has(feature) { 0 } else { (old self).age(feature) + ticks }
+    }
   }
 
   @clock += ticks
   if needs.is_empty() { return }
   var rest = @latest.difference(needs)
   while rest.pop_lowest() is some(feature) {
+    invariant @latest.has_all(rest) and @earlier_at.size >= old @earlier_at.size
+    invariant every other in 0..64 {
+      if @features.has(other) and not needs.has(other) and not rest.has(other) {
+        @earlier_at.get(other) == (old self).needed_at(other)
+      }
+    }
+
     @earlier_at.grow_to(feature + 1, 0)
     @earlier_at[feature] = @latest_at
   }
@@ -61,11 +70,18 @@ pub inline fn Recent.note(edit self, needs: Features, ticks: Int) {
 // Forgets each feature that hasn't been needed for this long.
 pub fn Recent.forget_after(edit self, period: Ticks) {
   claim every feature in 0..64 {
-    @age(feature) == if (old self).age(feature) is some(age) and age < period { age } else { none }
+    @features.has(feature) == ((old @features).has(feature) and (old self).age(feature) < period)
   }
+
+  claim identical(self, Recent { ..old self, features: @features })
 
   var rest = copy @features, kept = Features.empty()
   while rest.pop_lowest() is some(feature) {
+    invariant @features.has_all(rest)
+    invariant every other in 0..64 {
+      kept.has(other) == (@features.has(other) and not rest.has(other) and @age(other) < period)
+    }
+
     if @clock - @needed_at(feature) < period { kept = kept.plus(feature) }
   }
 
