@@ -57,6 +57,7 @@ pub spec fn Trail.allows(self, event: Event) -> Bool {
       move.to != @core
         and allowed.has(move.to)
         and is_return == (move.reason is :quiet)
+        and not (move.reason is :fault and machine.small_cores.has(move.to))
         and (not is_return or @quiet_ticks >= policy.quiet_ticks)
     }
     :slept => true

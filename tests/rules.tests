@@ -96,6 +96,13 @@ fn check_task(world: World, task: WorldTask, events: [Event], report: TaskReport
         // A task that was moved for an instruction gets past it before it's moved again.
         expect move.to != core and not is_retrying
         is_retrying = move.reason is :fault
+        if is_retrying {
+          // A move for a fault is never wasted: the new core has something that the old one lacked.
+          expect not world.is_small(move.to)
+          expect world.missing(core, program[done])
+            .any(feature => { world.cores[move.to].features.has(feature) })
+        }
+
         is_return = world.is_small(move.to) and not world.is_small(core)
         expect is_return == (move.reason is :quiet)
         if is_return { expect event.start - quiet_since >= world.policy.quiet_ticks }
