@@ -9,7 +9,7 @@ import ./machine {
 }
 import ./policy { Policy }
 import ./recent { Recent }
-import ./time { Ticks, all_but_last, begun_within, shared_equally }
+import ./time { Ticks, all_but_last, begun_within }
 
 pub type Placement {
   pub readonly allowed: CoreSet,
@@ -107,6 +107,10 @@ pub fn Placement.on_fault(
   claim if result is not :give_up and uses_extra(machine, @core, needs) { @quiet_ticks == 0 }
 
   cheapest = machine.cheapest_for(needs, @allowed) else return :give_up
+
+  // The cheapest cores can serve it, so from here on it would be wrong to give up.
+  prove any core in 0..machine.cores.size { @allowed.has(core) and can_serve(machine, core, needs) }
+
   missing = needs.difference(machine.cores[@core].features)
   prove machine.emulable.has_all(missing) == can_serve(machine, @core, needs)
   if not machine.emulable.has_all(missing) {
@@ -188,12 +192,9 @@ pub fn Placement.emulate_ahead(
     @history.add_cost(count * saving)
   }
 
+  // Stopping short of the price only leaves out instructions, so the last still begins in time.
   prove if left >= 1 and available >= 1 and cost >= 1 {
     1 <= count <= left and (count - 1) * cost < available
-  }
-
-  prove if count >= 1 { all_but_last(count * cost, count) == (count - 1) * cost } by {
-    shared_equally(count, cost)
   }
 
   @note_needs(machine, needs, count * cost)

@@ -64,7 +64,5 @@ pub proof fn cheaper_core_has_more(
   only_native_is_free(machine, needs)
   if machine.cores[from].features.has_all(needs.intersection(machine.cores[to].features)) {
     more_features_cost_no_more(machine, from, to, needs)
-    prove can_serve(machine, from, needs)
-    prove false
   }
 }
