@@ -58,19 +58,27 @@ Time is in ticks of any length. A cost or a sleep can be up to 2^48 of them. The
 ## How it decides
 A *small* core has only the features that every core has, and the others are *capable*. Each core runs its queue round robin. A task starts on the least loaded small core that it's allowed, or on a capable one if it's allowed no small one.
 
-- **Emulate or move.** A fault is emulated until the task's recent emulation, counting this one, would cost more than a move. Then it moves to the least loaded core that has the features, and retries the instruction there. If some of those cores also have every feature that the task has needed since it was last quiet, it only chooses among them. A move's price is `move_ticks`, plus a slice for each extra task that it would wait behind. Past emulation counts half as much after each `half_life_ticks`, so a task whose faults are rare and cheap stays where it is.
-- **No choice.** What can't be emulated moves at once. If no allowed core has every feature, one that has those that can't be emulated will do, and the rest are emulated there. If there's none, the task fails, with the instruction's number and its features.
-- **Keep or return.** When its slice ends or it wakes, a task on a capable core returns to a small one if it has gone `quiet_ticks` without needing a feature that only some cores have. Otherwise it's kept.
-- **Balance.** At those same times, a task may move to a less loaded core of the same kind, if that has each feature that it has needed since it was last quiet and that its own core has.
+- **Emulate or move.** A fault is emulated until the task's recent emulation, counting this one, would cost more than a move. Then it moves to the least loaded core that has the features, and retries the instruction there. If some of those cores also have every feature that the task remembers needing, it only chooses among them. A move's price is `move_ticks`, plus a slice for each extra task that it would wait behind. Past emulation counts half as much after each `half_life_ticks`, so a task whose faults are rare and cheap stays where it is.
+- **Part of an instruction.** If no allowed core has every feature, the *cheapest* cores are the allowed ones that can serve it with the least emulation time. On one of those it's emulated, and adds nothing to the history. Elsewhere a move to them is weighed in the same way, counting only the ticks that it would save.
+- **No choice.** What can't be emulated moves at once, to a core with every feature, or else to one of the cheapest. If no allowed core can serve it, the task fails, with the instruction's number and its features.
+- **Keep or return.** When its slice ends or it wakes, a task on a capable core returns to a small one if it has gone `quiet_ticks` without using a feature that its core has and the small cores lack. Otherwise it's kept.
+- **Forget.** At those same times, a task forgets each feature that it hasn't needed for `quiet_ticks`, whatever else it has needed.
+- **Balance.** Then it may move to a less loaded core of the same kind, if that has each feature that it still remembers and that its own core has.
 
 NOTES.md has the finer points.
+
+## Limits
+Each of these has an example in tests/costs.tests.
+- **A machine may have no small cores.** They're worked out from the features, and you can't name them. If each core has a feature that another lacks, no task ever drifts back. One that needed a scarce core once stays there, in the way of those that still need it, until balancing finds it a shorter queue. Tasks also start on any core, and the report's crowding of the capable cores covers the whole machine.
+- **A task has one history for all of its features.** What it spent on one can pay for a move that only helps with another, and the move clears the history. A task whose main feature's core was crowded made 2,000 moves for two rare features. It took 3.6 times as long as when it wasn't allowed their cores.
+- **A small saving pays for any move in the end,** if a task never stops faulting, since its history doesn't fade then. Four such tasks all moved to the one core that saved 50 of their 300 ticks an instruction, and took 3.3 times as long as on a machine without it.
 
 ## What's proved, and what's tested
 The spec's rules are stated over a task's events (src/trail.stet), and each event is proved to keep them. That holds for every machine, policy and script, whenever tasks are spawned and wherever the run is paused:
 - **Allowed cores.** A task only runs on, or moves to, a core in the mask that you gave `spawn`. Its events are on the core that its last move took it to, and it's never queued on another core or in two places at once. `spawn` fails exactly when the machine has none of the allowed cores.
 - **Exactly once.** Its `ran` and `emulated` events name the instructions of the script that you gave, in order, with none skipped or repeated. An instruction only runs on a core with all of its features. It's only emulated on a core that lacks some, and only if those have emulators. A task only finishes once all of them have been named.
 - **Failing.** A task only fails at an instruction that no allowed core can serve, even with emulation, and it never gets past one. The failure has that instruction's number, its features, and which of those can't be emulated. Nothing happens to a task once it has failed or finished.
-- **The quiet period.** A task only returns to a small core if its events since it last needed a feature that only some cores have add up to the full period. A move's reason is `quiet` exactly when it's such a return.
+- **The quiet period.** A task only returns to a small core if its events add up to the full period since it last used a feature that its core had and the small cores lack. A move's reason is `quiet` exactly when it's such a return, and a fault never moves it to a small core.
 - **Pausing.** During `run_until` or `watch_until`, no event or instruction begins at the given time or later.
 - **No task is lost.** If `run` or `watch` returns a report, it has every task that was spawned, and each has finished or failed. If the call fails instead, the clock has reached 2^56.
 - **The report** agrees with a task's events on its core, its total of instructions, whether it has ended, and its failure if it has one.
@@ -78,8 +86,11 @@ The spec's rules are stated over a task's events (src/trail.stet), and each even
 These are proved of the single decisions:
 - A machine is accepted exactly when it has 1 to 64 cores and no feature has two emulators.
 - Masks find exactly the cores that have the features, and exactly the small cores.
-- A fault never moves a task to a small core, and the same fault on the new core won't move it again.
+- The cheapest cores are exactly the allowed ones that can serve an instruction with the least emulation time, by the emulators that you gave.
+- A fault only moves a task to one of those, and never from one, so the same fault on the new core won't move it again.
+- An instruction sets the task's recorded quiet time to 0 if it uses a feature that its core has and the small cores lack. Any other adds its time.
 - When a task is reviewed, after a slice or a sleep, it returns to a small core exactly when it's allowed one and its recorded quiet time has reached the period.
+- At a review, a task forgets exactly the features whose recorded time since they were needed has reached the period. Balancing among the capable cores takes away none that it still remembers.
 - A task starts on, and returns to, the least loaded small core that it's allowed, by the loads that the kernel has counted. If it's allowed none, it starts on the least loaded of its cores. A tie goes to the lowest.
 - The history's cost is halved exactly once for each full half-life that's recorded.
 
@@ -87,12 +98,14 @@ The proofs stop short of these, which are only tested:
 - **Handing events to your closure.** The proofs follow each event as far as the one function that calls the observer. They don't show that it's given your closure, or that nothing else calls it.
 - **Time.** That covers the clock, the order of turns, how long each event is, and that a task's events don't overlap. It also covers sleeps coming where the script has them, a quiet task returning as soon as it should, and a pause leaving nothing earlier undone and changing nothing later.
 - **Progress.** No proof says that a run ends, that it only fails with OutOfTime if a task is still going, or that each task gets its turn.
-- **The policy.** That's the weighing of emulation against a move, the counting of loads, and which core a fault or balancing chooses.
+- **The policy.** That's the weighing of emulation against a move, the counting of loads, recording when each feature was needed, and which of the eligible cores a fault or balancing chooses. It's also only tested that no review comes between a fault's move and its instruction.
 - **The rest of the report,** such as its other counts, its crowding and its text.
 
-Random worlds of up to 64 cores, with tasks joining at any time, are checked against the rules in NOTES.md (tests/rules.tests). They're compared event by event with a plain tick-by-tick kernel, at the end and at pauses (tests/model.tests), and with themselves at far longer times (tests/scale.tests). Where the loads stay the same, they're also compared with a kernel that looks up the price of a move at every fault.
+The owner's worked cases are in tests/cases.tests. Random worlds of up to 64 cores, with tasks joining at any time, are checked against the rules in NOTES.md (tests/rules.tests). They're compared event by event with a plain tick-by-tick kernel, at the end and at pauses (tests/model.tests), and with themselves at far longer times (tests/scale.tests). Where the loads stay the same, they're also compared with a kernel that looks up the price of a move at every fault.
 
 Indexes and overflow are checked at run time, and tested at the largest costs and the end of time (tests/limits.tests). So are a few things that the kernel takes for granted, such as that a fault it's handling is at an instruction which the core can't run. A failed check panics, and the proofs don't rule that out.
 
 ## Speed
-A run's time grows with its slices, moves, sleeps and script steps, and not with its instructions, since a stretch of them is run or emulated in one step. A phase's steps count again in each round, unless it never sleeps and its core can run all of it. On one core of a server, bench/main.stet ran 32 tasks on 8 cores, with 22 billion instructions and 270 million faults, in about half a second. With 100,000 tasks on 64 cores, about as much work took 2 to 3 seconds and 60 MB.
+A run's time grows with its slices, moves, sleeps and script steps, and not with its instructions, since a stretch of them is run or emulated in one step. A phase's steps count again in each round, unless it never sleeps and its core can run all of it. On one core of a server, bench/main.stet ran 32 tasks on 8 cores, with 22 billion instructions and 270 million faults, in about a second. With 100,000 tasks on 64 cores, about as much work took 3 to 4 seconds and 65 MB. A task that needs different features at different times takes up to 512 bytes more.
+
+For an instruction that no allowed core runs whole, each step looks at every kind of core to find the cheapest. At worst, with 64 unlike cores and an instruction that needs all 64 features, that takes about 5 microseconds.

@@ -1,0 +1,45 @@
+// The poor answers that README.md gives as the policy's limits.
+
+import coremix { Core, CoreSet, Emulator, Features, Kernel, Machine, Phase, Step }
+
+const plain = Features.empty()
+const vector = Features.of([0])
+const matrix = Features.of([1])
+const crypto = Features.of([2])
+
+fn kernel_with(cores: [Features]) -> Kernel {
+  emulators = List.filled_by(3, feature => Emulator { feature, ticks: 50 })
+  Kernel(Machine(cores.map(features => Core { features }), emulators))
+}
+
+test "with no small cores, a quiet task stays on the core that it once needed" {
+  var kernel = kernel_with([vector, matrix])
+  kernel.spawn("task", [Phase { mix: [:run(matrix, 100), :run(plain, 1_000_000)] }])
+  report = kernel.run()
+  expect report.cores.all(core => not core.is_small)
+  expect (report.tasks[0].core, report.tasks[0].tally.moves()) == (1, 1)
+}
+
+test "one feature's history pays for moves that only help with others" {
+  (allowed, moves, end) =
+    each((CoreSet.full(), 2_000, 50_402_000), (CoreSet.of([0, 1]), 1, 13_861_680))
+  var kernel = kernel_with([plain, vector, matrix, crypto])
+  mix: List<Step> = [:run(vector, 80), :run(matrix, 1), :run(vector, 80), :run(crypto, 1)]
+  kernel.spawn("task", [Phase { mix, rounds: 1_000 }], allowed)
+  for _ in 0..20 {
+    kernel.spawn("crowd", [Phase { mix: [:run(vector, 3_000_000)] }], CoreSet.of([1]))
+  }
+
+  task = kernel.run().tasks[0]
+  expect (task.tally.moves(), task.status) == (moves, :finished(end))
+}
+
+test "tasks that never stop faulting all crowd onto the cheapest core" {
+  (first_core, end) = each((vector, 99_650_200), (plain, 30_000_000))
+  var kernel = kernel_with([first_core, plain, plain, plain, plain])
+  for _ in 0..4 {
+    kernel.spawn("task", [Phase { mix: [:run(vector.union(crypto), 100_000)] }])
+  }
+
+  expect kernel.run().ticks == end
+}
