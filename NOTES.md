@@ -6,9 +6,12 @@
 3. A task fails exactly when no allowed core can serve its instruction, even with emulation's help. The failure says which instruction and which features, and the other tasks go on.
 4. A task returns to a small core only after a full quiet period in which it used nothing that its core has and the small cores lack. Then it does return, when its slice or its sleep ends.
 5. No instruction runs on a core that lacks a feature it needs, unless that feature is emulated.
-6. No task is starved, or passed from core to core without getting on.
+6. No task is starved, whatever the priorities, or passed from core to core without getting on.
 7. The report tells what really happened.
 8. One instruction moves a task at most once, and never to a small core.
+9. Every frame begins on a beat, however late earlier ones were. Once it ends it's reported once, with exactly the beats it missed.
+
+These hold for every task, however urgent or late.
 
 ## Other rules
 - The small cores are the ones with only the features that every core has, so a machine may have none.
@@ -29,8 +32,25 @@
 - An instruction that has begun isn't cut off by the end of a slice, or by `run_until`.
 - At a pause, an instruction whose fault is still being caught may or may not have been reported as emulated yet. Either way it's reported once.
 - A task that's spawned at a pause is placed before anything else happens at that tick.
-- Ties go to the lowest core. At the same tick, sleepers wake first, lowest task first, and then cores act, lowest first.
+- At the same tick, sleepers wake first, lowest task first, and then cores act, lowest first. A core that ends a turn chooses its next task before another core acts.
 - Allowed cores that the machine doesn't have are ignored. If that leaves none, the task isn't spawned.
-- A task needs a turn on a core to begin a sleep or to finish. So one whose script ends with a sleep wakes, may be moved, and waits in a queue before it finishes.
+- A task needs a turn on a core to begin a sleep, to end a frame or to finish. So if its frame or its script ends with a sleep, it wakes, may be moved, and waits in a queue first. If it ends with an instruction, it ends with that instruction, even when the slice is over.
 - A step of no instructions, a sleep of no time and a phase of no rounds do nothing.
-- Crowding counts the tasks that are running or queued on a core, and not those asleep.
+- Crowding counts the tasks that are running or queued on a core, whatever their priorities, and not those asleep.
+
+### Frames
+- Each round of a phase with a period is a frame. A phase whose steps all do nothing has no frames, and no effect on the next phase's beat.
+- A phase's first beat is when the task's previous instruction, sleep or frame ended, or else when it was spawned. Its first frame begins then, even if the task is queued.
+- A frame misses each beat strictly between its beginning and its end, and is late if it misses any. Its work is never dropped.
+- After each frame, even the phase's last, the task sleeps until the next beat. That's an ordinary sleep, with a `slept` event. A frame that ends exactly on a beat has no sleep, and the turn goes on with what's left of its slice.
+- A frame's event has no length and comes before that sleep. Frames are numbered from 0 through the whole script. A frame in which the task fails never ends, and isn't reported.
+
+### Priorities
+- A task joins the back of a queue, and no turn is cut short. The next turn goes to the most urgent waiting task, and among equals to the one nearest the front.
+- Once the task at the front has been passed over `max_passes` times, it goes next. Only passes since it reached the front count. With 0, turns are plain round robin, but priorities still decide who is a rival.
+- A task's rivals on a core are the other tasks running or queued there with its priority or higher. The least loaded of some cores is the one with the fewest rivals, then the fewest tasks in all, then the lowest.
+- A move's price counts only rivals, and balancing moves a task only to a core with fewer rivals.
+
+### The report
+- A wait lasts from joining a queue until the turn begins, so a move's cost isn't in it. Frames and waits count once they've ended. One that would end at the very tick of a pause hasn't ended yet.
+- The text has its table of frames and waits if any task has a priority above 0, or a period on any phase of its script, even a phase that hasn't begun or has no frames.
