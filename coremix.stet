@@ -39,6 +39,7 @@ pub type TaskId = event.TaskId
 pub type Event = event.Event
 pub type Action = event.Action
 pub type Instructions = event.Instructions
+pub type Frame = event.Frame
 pub type Move = event.Move
 pub type MoveReason = event.MoveReason
 pub type Unserved = event.Unserved

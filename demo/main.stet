@@ -41,7 +41,7 @@ fn timeline(report: Report, events: [Event]) -> Text {
       :ran(_) => if report.cores[event.core].is_small { '-' } else { '#' }
       :emulated(_) => 'e'
       :failed(_) => 'X'
-      :moved(_) | :slept | :finished => continue
+      :moved(_) | :ended_frame(_) | :slept | :finished => continue
     }
 
     for column in column_at(event.start, report)..=column_at(event.end, report) {

@@ -15,12 +15,17 @@ pub type Action =
   | ran(Instructions)
   | emulated(Instructions)
   | moved(Move)
+  | ended_frame(Frame)
   | slept
   | finished
   | failed(Unserved)
 
 // Consecutive instructions of one task, which numbers its instructions from 0.
 pub data Instructions { first: Int, count: Int }
+
+// A task numbers its frames from 0, through its whole script. `beat` is when the frame began, and
+// `missed` counts the beats strictly between then and its end. It was late if there were any.
+pub data Frame { number: Int, beat: Int, missed: Int }
 
 pub data Move { to: CoreId, reason: MoveReason }
 pub type MoveReason = fault | quiet | balance

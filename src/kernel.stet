@@ -151,7 +151,7 @@ pub fn Kernel.spawn(
   id = @processes.size
   @processes.push(Process {
     name,
-    task: Task(id, script, placement, proof_only(@terms_for(script, allowed))),
+    task: Task(id, script, placement, @now, proof_only(@terms_for(script, allowed))),
   })
 
   @add_load(placement.core, 1)
@@ -308,6 +308,10 @@ fn Kernel.resume_time(edit self, id: TaskId, core: CoreId, observe: fn(Event)) -
     none => {
       @processes[id].task.finish(@now, observe)
       @add_load(core, -1)
+    }
+    some(:end_frame(_)) => {
+      @processes[id].task.end_frame(@now, observe)
+      return @now
     }
     some(:sleep(_)) => @put_to_sleep(id, core, observe)
     some(:run(_, _)) if @now < @queues[core].slice_end => return @now

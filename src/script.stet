@@ -3,13 +3,18 @@
 part proofs/script
 
 import ./machine { Features }
-import ./time { Ticks, max_ticks }
+import ./time { PositiveTicks, Ticks, max_ticks }
 
 // `run` is a number of instructions in a row that each need the same features.
 pub type Step = run(Features, Size) | sleep(Ticks)
 
-// A mix of steps that's repeated. A script is a list of these.
-pub data Phase { mix: List<Step>, rounds: Size = 1 }
+// A mix of steps that's repeated. A script is a list of these. If it has a period, each round is a
+// frame, which begins on a beat and is followed by a sleep until the next one.
+pub data Phase { mix: List<Step>, rounds: Size = 1, period: PositiveTicks? = none }
+
+// A step as a cursor holds it. In a phase with a period, one more ends each round, and has that
+// period.
+pub type Op = run(Features, Size) | sleep(Ticks) | end_frame(PositiveTicks)
 
 // What a script means: the features that each of its instructions needs, in order.
 pub spec fn script_instructions(script: [Phase]) -> [Features] {
@@ -17,10 +22,14 @@ pub spec fn script_instructions(script: [Phase]) -> [Features] {
 }
 
 spec fn mix_instructions(mix: [Step]) -> [Features] {
-  mix.flat_map(step => step_instructions(step))
+  mix.flat_map(step => if step is :run(needs, count) { repeated([needs], count) } else { [] })
 }
 
-spec fn step_instructions(step: Step) -> [Features] {
+spec fn op_instructions(steps: [Op]) -> [Features] {
+  steps.flat_map(step => step_instructions(step))
+}
+
+spec fn step_instructions(step: Op) -> [Features] {
   claim if step is :run(needs, count) {
     result.size == count and every each in result { each == needs }
   }
@@ -40,24 +49,26 @@ type Loop {
   start: Size,
   end: Size,
   rounds: Size,
+  has_period: Bool,
   whole_round: Round?,
   body: ProofOnly<List<Features>>,
 }
 
-// One round of a phase that never sleeps: all the features that it needs, and its instructions.
+// One round of a phase with no sleep or period: all the features that it needs, and its
+// instructions.
 pub data Round { needs: Features, instructions: Int } where 1 <= instructions <= max_ticks
 
 // The program counter of a task. Only retiring an instruction moves it past, so an instruction that
 // faults is still the next one wherever the task resumes.
 pub type Cursor {
-  steps: List<Step>,
+  steps: List<Op>,
   loops: List<Loop>,
   loop_index: Size = 0,
   step_index: Size = 0,
   round: Size = 0,
 
   // What's left of the current step, or none at the end of the script.
-  pub readonly next: Step?,
+  pub readonly next: Op?,
 
   // The number of instructions that have taken effect, which is also the number of the next one.
   pub readonly position: Int = 0,
@@ -82,7 +93,7 @@ pub type Cursor {
 pub fn Cursor.new(script: [Phase]) -> Cursor {
   claim result.position == 0 and result.instructions == script_instructions(script)
 
-  var steps = List<Step>(), loops = List<Loop>()
+  var steps = List<Op>(), loops = List<Loop>()
   for at, phase in script {
     invariant loop_instructions(loops) == script_instructions(script[..at])
 
@@ -100,7 +111,7 @@ pub fn Cursor.new(script: [Phase]) -> Cursor {
   }
 }
 
-fn add_phase(edit steps: List<Step>, edit loops: List<Loop>, phase: Phase) {
+fn add_phase(edit steps: List<Op>, edit loops: List<Loop>, phase: Phase) {
   proved require is_laid_out(steps, loops)
   claim is_laid_out(steps, loops)
   claim loop_instructions(loops)
@@ -111,28 +122,34 @@ fn add_phase(edit steps: List<Step>, edit loops: List<Loop>, phase: Phase) {
   for at, step in phase.mix {
     invariant start <= steps.size and steps[..start] == old steps
     invariant every each in steps { each is not :run(_, 0) }
-    invariant mix_instructions(steps[start..]) == mix_instructions(phase.mix[..at])
+    invariant op_instructions(steps[start..]) == mix_instructions(phase.mix[..at])
 
-    if step is not (:run(_, 0) | :sleep(0)) { steps.push(step) }
+    match step {
+      :run(_, 0) | :sleep(0) => {}
+      :run(needs, count) => steps.push(:run(needs, count))
+      :sleep(ticks) => steps.push(:sleep(ticks))
+    }
   }
 
   if steps.size == start { return }
+  if phase.period is some(period) { steps.push(:end_frame(period)) }
   loops.push(Loop {
     start,
     end: steps.size,
     rounds: phase.rounds,
+    has_period: phase.period is not none,
     whole_round: as_round(steps[start..]),
     body: proof_only(mix_instructions(phase.mix)),
   })
 }
 
-// Returns none if the steps sleep, or are too many instructions to fit in any slice.
-fn as_round(steps: [Step]) -> Round? {
-  claim if result is some(round) { sums_up(round, mix_instructions(steps)) }
+// Returns none if the steps sleep, end a frame, or are too many instructions to fit in any slice.
+fn as_round(steps: [Op]) -> Round? {
+  claim if result is some(round) { sums_up(round, op_instructions(steps)) }
 
   var needs = Features.empty(), instructions = 0
   for at, step in steps {
-    invariant every each in mix_instructions(steps[..at]) { needs.has_all(each) }
+    invariant every each in op_instructions(steps[..at]) { needs.has_all(each) }
 
     :run(features, count) = step else return none
     needs = needs.union(features)
@@ -143,7 +160,11 @@ fn as_round(steps: [Step]) -> Round? {
   Round { needs, instructions }
 }
 
-// If the current phase never sleeps, returns its round, and how many whole ones follow this one.
+// Whether the next step belongs to a phase with a period.
+pub inline fn Cursor.has_period(self) -> Bool { @loops.get(@loop_index)?.has_period else false }
+
+// If the current phase has no sleep or period, returns its round, and how many whole ones follow
+// this one.
 pub inline fn Cursor.rounds_ahead(self) -> (Round, Int)? {
   current = try @loops.get(@loop_index)
   (try current.whole_round, current.rounds - @round - 1)
@@ -181,6 +202,14 @@ pub fn Cursor.end_sleep(edit self) {
   claim @position == old @position
 
   @finish_step(left: 0)
+}
+
+// Moves past the end of a frame. If there's time until the next beat, a sleep takes its place.
+pub fn Cursor.end_frame(edit self, until_beat: Ticks) {
+  require @next is some(:end_frame(_))
+  claim @position == old @position
+
+  if until_beat == 0 { @finish_step(left: 0) } else { @next = :sleep(until_beat) }
 }
 
 // Moves past the instructions that are left of the current step, and starts the next one.

@@ -1,7 +1,8 @@
 // A task: its place in its script, the core that it's on, and a count of what has happened to it.
 // Each method that does something to it tells the observer too.
 
-import ./event { Action, Event, Instructions, Move, MoveReason, TaskId, Unserved }
+import ./beat { missed_beats, next_beat }
+import ./event { Action, Event, Frame, Instructions, Move, MoveReason, TaskId, Unserved }
 import ./machine { Core, Features, Machine }
 import ./placement { Placement }
 import ./policy { Policy }
@@ -51,6 +52,11 @@ pub type Task {
   pub readonly placement: Placement,
   pub readonly tally: Tally = Tally {},
 
+  // When its current frame began. Outside a phase with a period, it's when the last step ended,
+  // which would be the first beat of one that came next.
+  beat: Int,
+  frames: Int = 0,
+
   // Whether it has moved since its last turn, and so has yet to pay for the move.
   is_cold: Bool = false,
   pub readonly trail: ProofOnly<Trail>,
@@ -80,6 +86,7 @@ pub fn Task.new(
   id: TaskId,
   script: [Phase],
   placement: Placement,
+  now: Int,
   terms: ProofOnly<Terms>,
 ) -> Task {
   proved require terms.task == id and terms.instructions == script_instructions(script)
@@ -90,6 +97,7 @@ pub fn Task.new(
     id,
     cursor: Cursor(script),
     placement,
+    beat: now,
     trail: proof_only(Trail { terms, core: placement.core }),
   }
 }
@@ -99,9 +107,9 @@ pub fn Task.warm_up(edit self, policy: Policy) -> Int {
   if replace(edit @is_cold, false) { policy.move_ticks } else { 0 }
 }
 
-// Runs from `start` for as long as that involves no other task: until a sleep, the end of the
-// script, or a fault that takes a look at the other cores. No instruction begins at `stop` or
-// later. Returns the time that it reached, and whether the next instruction faults then.
+// Runs from `start` for as long as that involves no other task: until a sleep, the end of a frame
+// or of the script, or a fault that takes a look at the other cores. No instruction begins at
+// `stop` or later. Returns the time that it reached, and whether the next instruction faults then.
 pub inline fn Task.run(
   edit self,
   machine: Machine,
@@ -114,7 +122,7 @@ pub inline fn Task.run(
   claim @status is :active and @placement.core == old @placement.core
   claim before tell(_, event, _) { last_start(event) < stop }
 
-  // It only stops early for a fault, a sleep or the end of the script.
+  // It only stops early for a fault, a sleep, or the end of a frame or of the script.
   spec reached = result.0
   spec has_faulted = result.1
   claim has_faulted == (reached < stop and @cursor.next is some(:run(_, _)))
@@ -142,6 +150,7 @@ pub inline fn Task.run(
       proof shared_equally(count, hardware.ticks_per_instruction)
       action = Action.ran(Instructions { first, count })
       tell(edit @trail, Event { task, core, start: now, end: now + ticks, action }, observe)
+      note_step_end(edit @beat, @cursor, now + ticks)
       @cursor.retire(count)
       @tally.native += count
       @placement.ran(machine, needs, ticks)
@@ -151,6 +160,7 @@ pub inline fn Task.run(
       (count, ticks) = batch else return (now, true)
       action = Action.emulated(Instructions { first, count })
       tell(edit @trail, Event { task, core, start: now, end: now + ticks, action }, observe)
+      note_step_end(edit @beat, @cursor, now + ticks)
       @cursor.retire(count)
       @tally.emulated += count
       @tally.faults += count
@@ -163,7 +173,7 @@ pub inline fn Task.run(
 
 // Runs many rounds of a tight loop at once, if the core understands all of it, and returns the time
 // that they end. It leaves time for one more round of the loop, whose steps then show exactly when
-// each feature was last needed.
+// each feature was last needed, and when the phase ends.
 inline fn Task.run_rounds(
   edit self,
   machine: Machine,
@@ -231,6 +241,7 @@ pub fn Task.on_fault(
       start = now - policy.fault_ticks
       action = Action.emulated(Instructions { first: @cursor.position, count: 1 })
       tell(edit @trail, Event { task, core, start, end: start + ticks, action }, observe)
+      note_step_end(edit @beat, @cursor, start + ticks)
       @cursor.retire(1)
       @tally.emulated += 1
       :emulated(ticks)
@@ -305,8 +316,33 @@ pub fn Task.sleep(edit self, now: Int, observe: fn(Event)) -> Int {
     observe,
   )
   @placement.slept(ticks)
+  note_step_end(edit @beat, @cursor, now + ticks)
   @cursor.end_sleep()
   now + ticks
+}
+
+// Call this before the cursor moves past the step. In a phase with a period, only the end of a
+// frame changes the beat.
+inline fn note_step_end(edit beat: Int, cursor: Cursor, end: Int) {
+  if not cursor.has_period() { beat = end }
+}
+
+// Ends the frame whose steps are done. Unless that's on a beat, the task's next step is a sleep.
+pub fn Task.end_frame(edit self, now: Int, observe: fn(Event)) {
+  proved require @status is :active
+  claim @status is :active and @placement.core == old @placement.core
+  claim before tell(_, event, _) { last_start(event) <= now }
+
+  some(:end_frame(period)) = @cursor.next else panic("the next step ends a frame")
+  frame = Frame { number: @frames, beat: @beat, missed: missed_beats(@beat, now, period) }
+  tell(
+    edit @trail,
+    Event { task: @id, core: @placement.core, start: now, end: now, action: :ended_frame(frame) },
+    observe,
+  )
+  @frames += 1
+  @beat = next_beat(@beat, now, period)
+  @cursor.end_frame(until_beat: @beat - now)
 }
 
 pub fn Task.finish(edit self, now: Int, observe: fn(Event)) {

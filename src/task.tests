@@ -13,6 +13,7 @@ fn task_with(script: [Phase], machine: Machine = pair) -> Task {
     0,
     script,
     placement,
+    0,
     proof_only(
       Terms {
         task: 0,

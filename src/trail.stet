@@ -60,7 +60,7 @@ pub spec fn Trail.allows(self, event: Event) -> Bool {
         and not (move.reason is :fault and machine.small_cores.has(move.to))
         and (not is_return or @quiet_ticks >= policy.quiet_ticks)
     }
-    :slept => true
+    :ended_frame(_) | :slept => true
     :finished => @named == instructions.size
     :failed(unserved) => unserved.instruction == @named
       and instructions.get(@named) == unserved.needs
@@ -80,6 +80,7 @@ pub spec fn Trail.after(self, event: Event) -> Trail {
       quiet_ticks: if @terms.any_uses_extra(event.core, batch) { 0 } else { longer },
     }
     :moved(move) => Trail { ..self, core: move.to }
+    :ended_frame(_) => self
     :slept => Trail { ..self, quiet_ticks: longer }
     :finished => Trail { ..self, has_ended: true }
     :failed(unserved) => Trail { ..self, has_ended: true, failure: unserved }

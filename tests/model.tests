@@ -3,11 +3,11 @@
 // types to write down what happens, and none of its logic.
 
 import coremix {
-  Action, CoreReport, Crowding, Event, Instructions, Move, MoveReason, Report, Status, Tally,
+  Action, CoreReport, Crowding, Event, Frame, Instructions, Move, MoveReason, Report, Status, Tally,
   TaskReport, Unserved,
 }
 import ./worlds {
-  Run, World, WorldCore, WorldKind, WorldPhase, WorldStep, WorldTask, real_features,
+  Run, World, WorldCore, WorldFrame, WorldKind, WorldPhase, WorldStep, WorldTask, real_features,
 }
 
 data ModelTask {
@@ -16,6 +16,12 @@ data ModelTask {
   core: Int,
   at: Int = 0,
   wakes_at: Int? = none,
+  frames: List<WorldFrame>,
+  frames_ended: Int = 0,
+
+  // The latest beat that a frame began on, and the first beat of its phase.
+  frame_start: Int = 0,
+  first_beat: Int = 0,
   status: Status = :active,
   has_moved: Bool = false,
   quiet: Int = 0,
@@ -83,7 +89,22 @@ fn Model.spawn(edit self, task: WorldTask) {
   small = task.allowed.filter(core => @world.is_small(core))
   core = @least_loaded(if small.is_empty() { task.allowed } else { small })
   @cores[core].queue.push(@tasks.size)
-  @tasks.push(ModelTask { steps: task.unrolled(), allowed: task.allowed, core })
+  @tasks.push(ModelTask {
+    steps: task.unrolled(),
+    frames: task.frames(),
+    allowed: task.allowed,
+    core,
+  })
+
+  @tasks[@tasks.size - 1].reach_step(@now)
+}
+
+// Notes when the task came to its next step, in case that's the first of a frame.
+fn ModelTask.reach_step(edit self, time: Int) {
+  if @frames.get(@frames_ended) is some(frame) and frame.first == @at {
+    @frame_start = time
+    if frame.opens_phase { @first_beat = time }
+  }
 }
 
 fn Model.ready_core(self) -> Int? {
@@ -118,6 +139,10 @@ fn Model.step(edit self, core: Int) {
     return
   }
 
+  if @tasks[id].frames.get(@tasks[id].frames_ended) is some(frame) and frame.end == @tasks[id].at {
+    return @end_frame(id, frame.period)
+  }
+
   match copy @tasks[id].steps.get(@tasks[id].at) {
     none => {
       @record(id, :finished)
@@ -125,16 +150,8 @@ fn Model.step(edit self, core: Int) {
       @tasks[id].status = :finished(@now)
     }
     some(:sleep(ticks)) => {
-      @tasks[id].events.push(Event {
-        task: id,
-        core,
-        start: @now,
-        end: @now + ticks,
-        action: :slept,
-      })
-
-      @end_turn(core)
-      @tasks[id].wakes_at = @now + ticks
+      @tasks[id].at += 1
+      @sleep(id, ticks)
     }
     some(:run(needs, _)) => if @cores[core].is_in_fault {
       @cores[core].is_in_fault = false
@@ -152,6 +169,26 @@ fn Model.step(edit self, core: Int) {
       @cores[core].busy_until = @now + @world.policy.fault_ticks
     }
   }
+}
+
+fn Model.end_frame(edit self, id: Int, period: Int) {
+  ModelTask { first_beat, frame_start, frames_ended, .. } = @tasks[id]
+  var missed = 0, next = @now
+  for time in frame_start + 1..@now {
+    if (time - first_beat) % period == 0 { missed += 1 }
+  }
+
+  while (next - first_beat) % period != 0 { next += 1 }
+  @record(id, :ended_frame(Frame { number: frames_ended, beat: frame_start, missed }))
+  @tasks[id].frames_ended += 1
+  if next > @now { @sleep(id, next - @now) } else { @tasks[id].reach_step(@now) }
+}
+
+fn Model.sleep(edit self, id: Int, ticks: Int) {
+  core = @tasks[id].core
+  @tasks[id].events.push(Event { task: id, core, start: @now, end: @now + ticks, action: :slept })
+  @end_turn(core)
+  @tasks[id].wakes_at = @now + ticks
 }
 
 fn Model.end_turn(edit self, core: Int) {
@@ -173,6 +210,7 @@ fn Model.take_effect(edit self, id: Int, needs: [Int], start: Int, ticks: Int, a
   edit task = @tasks[id]
   task.events.push(Event { task: id, core: task.core, start, end: start + ticks, action })
   task.at += 1
+  task.reach_step(start + ticks)
   task.quiet = if @world.uses_extra(task.core, needs) { 0 } else { task.quiet + ticks }
   for _, edit age in task.unneeded_for { age += ticks }
   for feature in needs {
@@ -260,11 +298,11 @@ fn Model.move(edit self, id: Int, to: Int, reason: MoveReason) {
 }
 
 fn Model.wake(edit self, id: Int) {
-  :sleep(ticks) = @tasks[id].steps[@tasks[id].at] else panic("it was asleep")
+  ticks = @now - (@tasks[id].events.last()?.start else panic("it was asleep"))
   @pass_calm(id, ticks)
   @tasks[id].quiet += ticks
   for _, edit age in @tasks[id].unneeded_for { age += ticks }
-  @tasks[id].at += 1
+  @tasks[id].reach_step(@now)
   @review(id)
 }
 
@@ -352,12 +390,12 @@ test "the kernel agrees with the model in a random world" (seed: u64, kind: Worl
 }
 
 test "the kernel agrees with the model in 500 fixed worlds" {
-  kind = each(WorldKind.together, :staggered)
+  kind = each(WorldKind.together, :staggered, :paced)
   for seed in 0..500 { expect_agreement(World.from_seed(u64(seed), kind)) }
 }
 
 test "the kernel agrees with the model in 50 large worlds" {
-  expect_agreement(World.from_seed(u64(each(0..50)), :large))
+  expect_agreement(World.from_seed(u64(each(0..50)), each(WorldKind.large, :large_paced)))
 }
 
 test "the kernel agrees with the model at each pause in a random world" (
@@ -367,13 +405,14 @@ test "the kernel agrees with the model at each pause in a random world" (
 ) {
   expect_agreement_at_pauses(
     World.from_seed(seed, kind),
-    Int(stride) + if kind is :large { 50 } else { 1 },
+    Int(stride) + if kind.is_large() { 50 } else { 1 },
   )
 }
 
 test "the kernel agrees with the model at each pause in 100 fixed worlds" {
   seed = each(0..100)
-  expect_agreement_at_pauses(World.from_seed(u64(seed), :staggered), stride: 1 + seed % 20)
+  kind = each(WorldKind.staggered, :paced)
+  expect_agreement_at_pauses(World.from_seed(u64(seed), kind), stride: 1 + seed % 20)
 }
 
 // A price is only remembered to save a look at the loads, so it can only matter if they change.

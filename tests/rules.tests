@@ -8,7 +8,7 @@ test "every rule holds in a random world" (seed: u64, kind: WorldKind) {
 }
 
 test "every rule holds in 500 fixed worlds, where everything happens many times" {
-  kind = each(WorldKind.together, :staggered)
+  kind = each(WorldKind.together, :staggered, :paced)
   var tasks = List<TaskReport>()
   for seed in 0..500 {
     tasks.append(check_rules(World.from_seed(u64(seed), kind)).kernel.report().tasks)
@@ -113,7 +113,7 @@ fn check_task(world: World, task: WorldTask, events: [Event], report: TaskReport
           :balance => tally.balance_moves += 1
         }
       }
-      :slept => {}
+      :ended_frame(_) | :slept => {}
       :finished => expect event == events.last() and report.status == :finished(event.start)
       :failed(unserved) => {
         expect event == events.last() and report.status == :failed(unserved)

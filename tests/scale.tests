@@ -1,7 +1,7 @@
 // The model can only follow short runs. But a tick has no set length, so a world with every time
 // multiplied has to turn out the same, and that carries the model's word over to large numbers.
 
-import coremix { Event, Policy }
+import coremix { Event, Frame, Policy }
 import ./worlds { Run, World, WorldKind }
 
 // A history is rounded down when it's halved, which doesn't scale, so here it never fades.
@@ -13,6 +13,7 @@ fn scaled(take world: World, factor: Int) -> World {
   for edit task in world.tasks {
     task.joins_at *= factor
     for edit phase in task.script {
+      phase.period = phase.period.map(period => period * factor)
       for edit step in phase.mix {
         if step is :sleep(ticks) { step = :sleep(ticks * factor) }
       }
@@ -38,8 +39,12 @@ test "a world turns out the same when every time is billions of times longer" {
   report = long.finish()
   expect long.events.size == short.events.size
   for at, event in short.events {
-    expect long.events[at]
-      == Event { ..event, start: event.start * factor, end: event.end * factor }
+    var longer = Event { ..event, start: event.start * factor, end: event.end * factor }
+    if event.action is :ended_frame(frame) {
+      longer.action = :ended_frame(Frame { ..frame, beat: frame.beat * factor })
+    }
+
+    expect long.events[at] == longer
   }
 
   expect report.tasks.map(task => task.tally) == expected.tasks.map(task => task.tally)

@@ -10,7 +10,7 @@ import random
 
 pub data WorldCore { features: List<Int>, ticks: Int }
 pub type WorldStep = run(List<Int>, Int) | sleep(Int)
-pub data WorldPhase { mix: List<WorldStep>, rounds: Int }
+pub data WorldPhase { mix: List<WorldStep>, rounds: Int, period: Int? = none }
 pub data WorldTask { allowed: List<Int>, script: List<WorldPhase>, joins_at: Int = 0 }
 
 pub data World {
@@ -24,12 +24,15 @@ pub data World {
 
 // The first two kinds have up to six cores. Their tasks all start together, or else join one after
 // another, some while the machine is busy and some after it has gone idle. A large world has 7 to
-// 64 cores, and its tasks join quickly enough to load them all.
-pub type WorldKind = together | staggered | large
+// 64 cores, and its tasks join quickly enough to load them all. Only the paced kinds, a small one
+// and a large one, have periods.
+pub type WorldKind = together | staggered | large | paced | large_paced
+
+pub fn WorldKind.is_large(self) -> Bool { self is :large | :large_paced }
 
 pub fn World.from_seed(seed: u64, kind: WorldKind = :together) -> World {
   var rng = random.new(seed), cores = List<WorldCore>(), emulators = Map<Int, Int>()
-  core_count = if kind is :large { min(7 + rng.below(80), 64) } else { 1 + rng.below(6) }
+  core_count = if kind.is_large() { min(7 + rng.below(80), 64) } else { 1 + rng.below(6) }
   for _ in 0..core_count {
     features = if rng.below(3) == 0 { [] } else { some_features(edit rng, percent: 65) }
     cores.push(WorldCore { features, ticks: 1 + rng.below(3) })
@@ -45,19 +48,31 @@ pub fn World.from_seed(seed: u64, kind: WorldKind = :together) -> World {
   }
 
   var tasks = List<WorldTask>(), time = 0
-  task_count = if kind is :large { core_count + rng.below(core_count) } else { 1 + rng.below(7) }
+  task_count = if kind.is_large() { core_count + rng.below(core_count) } else { 1 + rng.below(7) }
   for _ in 0..task_count { tasks.push(random_task(edit rng, core_count)) }
   for edit task in tasks {
     time += match kind {
       :together => 0
       :staggered => rng.below(4) * rng.below(40)
-      :large => rng.below(2)
+      :paced => rng.below(2) * rng.below(30)
+      :large | :large_paced => rng.below(2)
     }
 
     task.joins_at = time
   }
 
-  World { cores, emulators, policy, tasks }
+  var world = World { cores, emulators, policy, tasks }
+  if kind is :paced | :large_paced { world.add_pace(edit rng) }
+  world
+}
+
+// Short periods make frames that end exactly on a beat, and long ones make frames that are on time.
+fn World.add_pace(edit self, edit rng: random.Rng) {
+  for edit task in @tasks {
+    for edit phase in task.script {
+      if rng.below(3) > 0 { phase.period = 1 + rng.below(3) * rng.below(40) }
+    }
+  }
 }
 
 // A world where prices matter: every feature can be emulated, a turn has room for many faults, and
@@ -141,6 +156,30 @@ pub fn WorldTask.unrolled(self) -> List<WorldStep> {
   steps
 }
 
+// A frame that a script asks for. Its steps are those from `first` up to `end` in the unrolled
+// script.
+pub data WorldFrame { first: Int, end: Int, period: Int, opens_phase: Bool }
+
+pub fn WorldTask.frames(self) -> List<WorldFrame> {
+  var frames = List<WorldFrame>(), first = 0
+  for phase in @script {
+    size = phase.mix.sum(step => match step {
+      :run(_, count) => count
+      :sleep(ticks) => min(ticks, 1)
+    })
+
+    for round in 0..phase.rounds {
+      if size > 0 and phase.period is some(period) {
+        frames.push(WorldFrame { first, end: first + size, period, opens_phase: round == 0 })
+      }
+
+      first += size
+    }
+  }
+
+  frames
+}
+
 pub fn World.is_small(self, core: Int) -> Bool {
   @cores[core].features.all(feature => @cores.all(other => other.features.has(feature)))
 }
@@ -194,7 +233,7 @@ pub fn Run.finish(edit self) -> Report {
 pub fn Run.spawn_before(edit self, time: Int) {
   while @world.tasks.get(@spawned) is some(task) and task.joins_at < time {
     @kernel.watch_until(task.joins_at, event => @events.push(event))
-    script = task.script.map(phase => Phase { mix: phase.mix.map(real_step), rounds: phase.rounds })
+    script = task.script.map(real_phase)
     id = @kernel.spawn("task {@spawned}", script, CoreSet.of_bits(word(task.allowed)))
     expect id == @spawned
     @spawned += 1
@@ -221,6 +260,10 @@ pub fn Run.single_events(self) -> List<List<Event>> {
   }
 
   tasks
+}
+
+fn real_phase(phase: WorldPhase) -> Phase {
+  Phase { mix: phase.mix.map(real_step), rounds: phase.rounds, period: phase.period }
 }
 
 fn real_step(step: WorldStep) -> Step {

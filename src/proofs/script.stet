@@ -3,7 +3,7 @@
 part of script
 
 // The loops divide the steps between them, in order, and no step is an empty run.
-spec fn is_laid_out(steps: [Step], loops: [Loop]) -> Bool {
+spec fn is_laid_out(steps: [Op], loops: [Loop]) -> Bool {
   (every step in steps { step is not :run(_, 0) })
     and steps.size == start_of(loops, loops.size)
     and every index, each in loops {
@@ -15,10 +15,10 @@ spec fn start_of(loops: [Loop], index: Int) -> Int {
   if 1 <= index <= loops.size { loops[index - 1].end } else { 0 }
 }
 
-spec fn describes(each: Loop, steps: [Step]) -> Bool {
+spec fn describes(each: Loop, steps: [Op]) -> Bool {
   each.start < each.end <= steps.size
     and each.rounds >= 1
-    and each.body == mix_instructions(steps[each.start..each.end])
+    and each.body == op_instructions(steps[each.start..each.end])
     and if each.whole_round is some(round) { sums_up(round, each.body) } else { true }
 }
 
@@ -39,7 +39,7 @@ spec fn Cursor.is_in_a_loop(self) -> Bool {
     and if next is :run(needs, left) {
       @steps[@step_index] is :run(whole, count) and whole == needs and left <= count
     } else {
-      @steps[@step_index] == next
+      @steps[@step_index] == next or @steps[@step_index] is :end_frame(_) and next is :sleep(_)
     }
 }
 
@@ -49,23 +49,23 @@ spec fn Cursor.remaining(self) -> [Features] {
 }
 
 // The instructions from this step on: the rest of its round and of its loop, and the later loops.
-spec fn onward(steps: [Step], loops: [Loop], index: Int, round: Int, step: Int) -> [Features] {
+spec fn onward(steps: [Op], loops: [Loop], index: Int, round: Int, step: Int) -> [Features] {
   opaque
   current = loops.get(index) else return []
   if not 0 <= step <= current.end <= steps.size { return [] }
-  mix_instructions(steps[step..current.end])
+  op_instructions(steps[step..current.end])
     + repeated(current.body, current.rounds - round - 1)
     + loop_instructions(loops[index + 1..])
 }
 
-proof fn first_step(steps: [Step], loops: [Loop], index: Int, round: Int, step: Int) {
+proof fn first_step(steps: [Op], loops: [Loop], index: Int, round: Int, step: Int) {
   claim if loops.get(index) is some(current) and 0 <= step < current.end <= steps.size {
     onward(steps, loops, index, round, step)
       == step_instructions(steps[step]) + onward(steps, loops, index, round, step + 1)
   }
 }
 
-proof fn first_round(steps: [Step], loops: [Loop], index: Int) {
+proof fn first_round(steps: [Op], loops: [Loop], index: Int) {
   require is_laid_out(steps, loops), 0 <= index <= loops.size
   claim loop_instructions(loops[index..]) == onward(steps, loops, index, 0, start_of(loops, index))
 
@@ -73,7 +73,7 @@ proof fn first_round(steps: [Step], loops: [Loop], index: Int) {
 }
 
 // What follows a round's last step is the next round, or else the next loop.
-proof fn after_round(steps: [Step], loops: [Loop], index: Int, round: Int) {
+proof fn after_round(steps: [Op], loops: [Loop], index: Int, round: Int) {
   require is_laid_out(steps, loops), 0 <= index < loops.size
 
   spec current = loops[index]
@@ -114,7 +114,7 @@ proof fn skips_rounds(cursor: Cursor, times: Int) {
   }
 
   if cursor.next is some(next) {
-    tail = step_instructions(next) + mix_instructions(steps[step_index + 1..current.end])
+    tail = step_instructions(next) + op_instructions(steps[step_index + 1..current.end])
     prove steps[current.start..current.end]
       == steps[current.start..step_index] + [steps[step_index]] + steps[step_index + 1..current.end]
 
