@@ -31,6 +31,7 @@ pub type Step = script.Step
 pub type Phase = script.Phase
 
 pub type Policy = policy.Policy
+pub type Priority = policy.Priority
 pub type Kernel = kernel.Kernel
 pub type NoAllowedCore = kernel.NoAllowedCore
 pub type OutOfTime = kernel.OutOfTime

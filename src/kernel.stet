@@ -1,4 +1,4 @@
-// The scheduler: a round-robin queue on each core, driven by a loop over timed events.
+// The scheduler: a queue on each core, driven by a loop over timed events.
 //
 // What a task does between faults, sleeps and slice ends can't affect any other task, so a core
 // runs all of that at once, ahead of the others. Whatever reads or changes a load waits its turn in
@@ -10,7 +10,8 @@ import ./crowding { Gauge }
 import ./event { Event, TaskId }
 import ./machine { CoreId, CoreSet, Machine }
 import ./placement { Placement }
-import ./policy { Policy }
+import ./policy { Policy, Priority }
+import ./queue { Queue }
 import ./report { CoreReport, Report, TaskReport }
 import ./script { Phase, script_instructions }
 import ./task { Task }
@@ -35,7 +36,7 @@ type Sleeper { wakes_at: Int, id: TaskId }
 
 type RunQueue {
   running: TaskId? = none,
-  waiting: Deque<TaskId> = Deque(),
+  waiting: Queue,
   slice_end: Int = 0,
 
   // Whether the running task has faulted, so that the core's next event is the decision about it.
@@ -77,7 +78,7 @@ pub type Kernel {
   }
   claim @agenda.has_room_for(@queues.size)
   claim every core, queue in @queues {
-    if @agenda.is_idle(core) { queue.running is none and queue.waiting.size == 0 }
+    if @agenda.is_idle(core) { queue.running is none and queue.waiting.is_empty() }
   }
 
   // What the kernel was made with, and what a task was spawned with, are never changed.
@@ -88,9 +89,7 @@ pub type Kernel {
     }
   }
 
-spec fn RunQueue.copies(self, id: Int) -> Int {
-  @waiting.items().count(each => each == id) + Int(@running == id)
-}
+spec fn RunQueue.copies(self, id: Int) -> Int { @waiting.copies(id) + Int(@running == id) }
 
 spec fn Kernel.asleep(self, id: Int) -> Int { @sleepers.items().count(sleeper => sleeper.id == id) }
 
@@ -127,7 +126,7 @@ pub fn Kernel.new(take machine: Machine, policy: Policy = Policy {}) -> Kernel {
     machine,
     policy,
     agenda: Agenda(count),
-    queues: List.filled(count, RunQueue {}),
+    queues: List.filled(count, RunQueue { waiting: Queue(policy.max_passes) }),
     loads: List.filled(count, 0),
   }
 }
@@ -138,6 +137,7 @@ pub fn Kernel.spawn(
   name: Str,
   script: [Phase],
   allowed: CoreSet = CoreSet.full(),
+  priority: Priority = 0,
 ) -> ignorable TaskId fails NoAllowedCore {
   claim fails == every core in 0..@machine.cores.size { not allowed.has(core) }
   claim if fails { identical(self, old self) }
@@ -147,7 +147,8 @@ pub fn Kernel.spawn(
       and identical(@processes[result].task.trail.terms, (old self).terms_for(script, allowed))
   }
 
-  placement = Placement.start(@machine, allowed, @loads) else fail NoAllowedCore { task: name }
+  placement = Placement.start(@machine, allowed, @loads, priority)
+    else fail NoAllowedCore { task: name }
   id = @processes.size
   @processes.push(Process {
     name,
@@ -285,7 +286,7 @@ fn Kernel.serve(edit self, core: CoreId, limit: Time, observe: fn(Event)) {
   }
 
   edit queue = @queues[core]
-  id = queue.waiting.pop_front() else return @agenda.set_idle(core)
+  id = queue.waiting.pop()?.id else return @agenda.set_idle(core)
 
   // The slice begins after the warm-up, so that even a costly move is followed by some progress.
   start = @now + @processes[id].task.warm_up(@policy)
@@ -396,7 +397,7 @@ fn Kernel.enqueue(edit self, id: TaskId, core: CoreId) {
   proved require @is_in_hand(id) and @belongs_on(id, core)
   claim not @is_in_hand(id) and @keeps_others(old self, id)
 
-  @queues[core].waiting.push_back(id)
+  @queues[core].waiting.push(id, @processes[id].task.placement.priority)
   if @agenda.is_idle(core) { @agenda.set(core, @now) }
 }
 

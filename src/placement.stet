@@ -7,12 +7,13 @@ import ./machine {
   Cheapest, CoreId, CoreSet, Features, Machine, can_serve, cheaper_core_has_more, is_cheapest,
   uses_extra,
 }
-import ./policy { Policy }
+import ./policy { Policy, Priority }
 import ./recent { Recent }
 import ./time { Ticks, all_but_last, begun_within }
 
 pub type Placement {
   pub readonly allowed: CoreSet,
+  pub readonly priority: Priority = 0,
   pub readonly core: CoreId,
   history: History = History(),
 
@@ -27,7 +28,7 @@ pub type Placement {
   recent: Recent = Recent(),
 }
   claim @allowed.has(@core)
-  claim every method { @allowed == old @allowed }
+  claim every method { @allowed == old @allowed and @priority == old @priority }
 
 // The price of a move to the least loaded of some cores.
 type Quote { targets: CoreSet = CoreSet.empty(), price: i128 = 0 }
@@ -45,7 +46,12 @@ pub type Review = stay | keep | balance | drift_back
 
 // Starts a task on a small core if it may use one, since nothing says yet that it needs more.
 // Returns none if the machine has none of the allowed cores.
-pub fn Placement.start(machine: Machine, allowed: CoreSet, loads: [Size]) -> Placement? {
+pub fn Placement.start(
+  machine: Machine,
+  allowed: CoreSet,
+  loads: [Size],
+  priority: Priority = 0,
+) -> Placement? {
   claim (result is none) == every core in 0..machine.cores.size { not allowed.has(core) }
   claim if result is some(placement) {
     placement.allowed == allowed.intersection(machine.all_cores) and placement.quiet_ticks == 0
@@ -57,7 +63,7 @@ pub fn Placement.start(machine: Machine, allowed: CoreSet, loads: [Size]) -> Pla
 
   present = allowed.intersection(machine.all_cores)
   core = try least_loaded(prefer(present, machine.small_cores), loads)
-  Placement { allowed: present, core }
+  Placement { allowed: present, priority, core }
 }
 
 // Decides what to do about an instruction that the task's core doesn't understand. If the answer is

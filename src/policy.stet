@@ -2,6 +2,11 @@
 
 import ./time { PositiveTicks, Ticks }
 
+pub const priority_count = 4
+
+// The higher it is, the more urgent the task.
+pub type Priority = Int where 0 <= it < priority_count
+
 pub data Policy {
   // The time to catch a fault and decide what to do about it.
   fault_ticks: Ticks = 200,
@@ -19,6 +24,10 @@ pub data Policy {
   // How long a task has to run or sleep without using its core's extra features before it's sent
   // back. It also forgets each feature that it hasn't needed for this long.
   quiet_ticks: Ticks = 50_000,
+
+  // How many times the task at the front of a queue can be passed over for more urgent ones. With
+  // 0, turns are plain round robin.
+  max_passes: Size = 8,
 }
 
 // Returns how much a task has to have spent on emulation before it's worth moving: the move itself,

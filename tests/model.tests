@@ -13,6 +13,7 @@ import ./worlds {
 data ModelTask {
   steps: List<WorldStep>,
   allowed: List<Int>,
+  priority: Int,
   core: Int,
   at: Int = 0,
   wakes_at: Int? = none,
@@ -40,6 +41,9 @@ data ModelCore {
   slice_end: Int? = none,
   busy_until: Int = 0,
   is_in_fault: Bool = false,
+
+  // How often each task has been passed over while at the front, since its last turn.
+  passes: Map<Int, Int> = Map(),
 
   // The last price that was looked up in this turn, and the cores that it was for.
   price: (Int, List<Int>)? = none,
@@ -82,7 +86,10 @@ fn Model.act(edit self) {
     if @tasks[id].wakes_at == @now { @wake(id) }
   }
 
-  while @ready_core() is some(core) { @step(core) }
+  while @ready_core() is some(core) {
+    @step(core)
+    if @cores[core].slice_end is none and not @cores[core].queue.is_empty() { @begin_turn(core) }
+  }
 }
 
 fn Model.spawn(edit self, task: WorldTask) {
@@ -93,6 +100,7 @@ fn Model.spawn(edit self, task: WorldTask) {
     steps: task.unrolled(),
     frames: task.frames(),
     allowed: task.allowed,
+    priority: task.priority,
     core,
   })
 
@@ -129,16 +137,26 @@ fn count_tick(edit crowding: Crowding, tasks: Size) {
   if tasks >= 2 { crowding.shared_ticks += 1 }
 }
 
-fn Model.step(edit self, core: Int) {
-  id = @cores[core].queue[0]
-  slice_end = @cores[core].slice_end else {
-    start = @now + if @tasks[id].has_moved { @world.policy.move_ticks } else { 0 }
-    @tasks[id].has_moved = false
-    @cores[core].busy_until = start
-    @cores[core].slice_end = start + @world.policy.slice_ticks
-    return
-  }
+fn Model.begin_turn(edit self, core: Int) {
+  queue = copy @cores[core].queue
+  front = queue[0]
+  highest = queue.map(other => @tasks[other].priority).max()
+  var id =
+    queue.first_where(other => @tasks[other].priority == highest) else panic("one is highest")
+  if (@cores[core].passes.get(front) else 0) >= @world.policy.max_passes { id = front }
+  @cores[core].passes.increment(front)
+  @cores[core].passes[id] = 0
+  @cores[core].queue = [id] + queue.filter(other => other != id)
 
+  start = @now + if @tasks[id].has_moved { @world.policy.move_ticks } else { 0 }
+  @tasks[id].has_moved = false
+  @cores[core].busy_until = start
+  @cores[core].slice_end = start + @world.policy.slice_ticks
+}
+
+fn Model.step(edit self, core: Int) {
+  slice_end = @cores[core].slice_end else return
+  id = @cores[core].queue[0]
   if @tasks[id].frames.get(@tasks[id].frames_ended) is some(frame) and frame.end == @tasks[id].at {
     return @end_frame(id, frame.period)
   }

@@ -21,6 +21,7 @@ fn scaled(take world: World, factor: Int) -> World {
   }
 
   world.policy = Policy {
+    ..world.policy,
     fault_ticks: world.policy.fault_ticks * factor,
     move_ticks: world.policy.move_ticks * factor,
     slice_ticks: world.policy.slice_ticks * factor,

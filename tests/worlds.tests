@@ -11,7 +11,13 @@ import random
 pub data WorldCore { features: List<Int>, ticks: Int }
 pub type WorldStep = run(List<Int>, Int) | sleep(Int)
 pub data WorldPhase { mix: List<WorldStep>, rounds: Int, period: Int? = none }
-pub data WorldTask { allowed: List<Int>, script: List<WorldPhase>, joins_at: Int = 0 }
+
+pub data WorldTask {
+  allowed: List<Int>,
+  script: List<WorldPhase>,
+  joins_at: Int = 0,
+  priority: Int = 0,
+}
 
 pub data World {
   cores: List<WorldCore>,
@@ -25,7 +31,7 @@ pub data World {
 // The first two kinds have up to six cores. Their tasks all start together, or else join one after
 // another, some while the machine is busy and some after it has gone idle. A large world has 7 to
 // 64 cores, and its tasks join quickly enough to load them all. Only the paced kinds, a small one
-// and a large one, have periods.
+// and a large one, have periods and priorities.
 pub type WorldKind = together | staggered | large | paced | large_paced
 
 pub fn WorldKind.is_large(self) -> Bool { self is :large | :large_paced }
@@ -68,7 +74,9 @@ pub fn World.from_seed(seed: u64, kind: WorldKind = :together) -> World {
 
 // Short periods make frames that end exactly on a beat, and long ones make frames that are on time.
 fn World.add_pace(edit self, edit rng: random.Rng) {
+  @policy.max_passes = rng.below(4)
   for edit task in @tasks {
+    task.priority = rng.below(4)
     for edit phase in task.script {
       if rng.below(3) > 0 { phase.period = 1 + rng.below(3) * rng.below(40) }
     }
@@ -234,7 +242,12 @@ pub fn Run.spawn_before(edit self, time: Int) {
   while @world.tasks.get(@spawned) is some(task) and task.joins_at < time {
     @kernel.watch_until(task.joins_at, event => @events.push(event))
     script = task.script.map(real_phase)
-    id = @kernel.spawn("task {@spawned}", script, CoreSet.of_bits(word(task.allowed)))
+    id = @kernel.spawn(
+      "task {@spawned}",
+      script,
+      CoreSet.of_bits(word(task.allowed)),
+      task.priority,
+    )
     expect id == @spawned
     @spawned += 1
   }
