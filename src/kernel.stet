@@ -8,6 +8,7 @@
 import ./agenda { Agenda }
 import ./crowding { Gauge }
 import ./event { Event, TaskId }
+import ./load { Load }
 import ./machine { CoreId, CoreSet, Machine }
 import ./placement { Placement }
 import ./policy { Policy, Priority }
@@ -55,7 +56,7 @@ pub type Kernel {
 
   // These two are indexed by core. The loads are apart so that a search of them is short.
   queues: List<RunQueue>,
-  loads: List<Size>,
+  loads: List<Load>,
 }
   claim every id, process in @processes {
     process.task.id == id and process.task.is_on(@machine, @policy)
@@ -127,7 +128,7 @@ pub fn Kernel.new(take machine: Machine, policy: Policy = Policy {}) -> Kernel {
     policy,
     agenda: Agenda(count),
     queues: List.filled(count, RunQueue { waiting: Queue(policy.max_passes) }),
-    loads: List.filled(count, 0),
+    loads: List.filled(count, Load()),
   }
 }
 
@@ -155,7 +156,7 @@ pub fn Kernel.spawn(
     task: Task(id, script, placement, @now, proof_only(@terms_for(script, allowed))),
   })
 
-  @add_load(placement.core, 1)
+  @add_load(id, placement.core, 1)
   @enqueue(id, placement.core)
   id
 }
@@ -267,7 +268,7 @@ fn Kernel.wake_first(edit self, observe: fn(Event)) {
 
   Sleeper { id, .. } = @sleepers.pop(wakes_before) else panic("a sleeper is due")
   core = @processes[id].task.placement.core
-  @add_load(core, 1)
+  @add_load(id, core, 1)
   @review(id, core, observe)
 }
 
@@ -308,7 +309,7 @@ fn Kernel.resume_time(edit self, id: TaskId, core: CoreId, observe: fn(Event)) -
   match @processes[id].task.cursor.next {
     none => {
       @processes[id].task.finish(@now, observe)
-      @add_load(core, -1)
+      @add_load(id, core, -1)
     }
     some(:end_frame(_)) => {
       @processes[id].task.end_frame(@now, observe)
@@ -330,7 +331,7 @@ fn Kernel.put_to_sleep(edit self, id: TaskId, core: CoreId, observe: fn(Event)) 
 
   wakes_at = @processes[id].task.sleep(@now, observe)
   @sleepers.push(Sleeper { wakes_at, id }, wakes_before)
-  @add_load(core, -1)
+  @add_load(id, core, -1)
 }
 
 fn Kernel.handle_fault(edit self, id: TaskId, core: CoreId, observe: fn(Event)) -> Int? {
@@ -343,7 +344,7 @@ fn Kernel.handle_fault(edit self, id: TaskId, core: CoreId, observe: fn(Event)) 
   match @processes[id].task.on_fault(@machine, @policy, @loads, @now, observe) {
     :emulated(ticks) => return @now - @policy.fault_ticks + ticks
     :moved => @requeue(id, core)
-    :failed => @add_load(core, -1)
+    :failed => @add_load(id, core, -1)
   }
 
   none
@@ -386,8 +387,8 @@ fn Kernel.requeue(edit self, id: TaskId, from: CoreId) {
 
   to = @processes[id].task.placement.core
   if to != from {
-    @add_load(from, -1)
-    @add_load(to, 1)
+    @add_load(id, from, -1)
+    @add_load(id, to, 1)
   }
 
   @enqueue(id, to)
@@ -401,10 +402,10 @@ fn Kernel.enqueue(edit self, id: TaskId, core: CoreId) {
   if @agenda.is_idle(core) { @agenda.set(core, @now) }
 }
 
-fn Kernel.add_load(edit self, core: CoreId, change: Int) {
-  claim every id: TaskId { @is_in_hand(id) == (old self).is_in_hand(id) }
+fn Kernel.add_load(edit self, id: TaskId, core: CoreId, change: Int) {
+  claim every each: TaskId { @is_in_hand(each) == (old self).is_in_hand(each) }
 
-  @loads[core] += change
+  @loads[core].add(@processes[id].task.placement.priority, change)
   @queues[core].gauge.add(change, @now)
   if not @machine.small_cores.has(core) { @capable_gauge.add(change, @now) }
 }

@@ -1,8 +1,10 @@
 // Decides which core a task is on. Nothing outside this module can change that.
 //
-// `loads` is always the number of tasks running or queued on each core, including this one.
+// `loads` always counts the tasks running or queued on each core, including this one. Its rivals
+// are the others with its priority or higher.
 
 import ./history { History }
+import ./load { Load }
 import ./machine {
   Cheapest, CoreId, CoreSet, Features, Machine, can_serve, cheaper_core_has_more, is_cheapest,
   uses_extra,
@@ -49,20 +51,22 @@ pub type Review = stay | keep | balance | drift_back
 pub fn Placement.start(
   machine: Machine,
   allowed: CoreSet,
-  loads: [Size],
+  loads: [Load],
   priority: Priority = 0,
 ) -> Placement? {
   claim (result is none) == every core in 0..machine.cores.size { not allowed.has(core) }
   claim if result is some(placement) {
-    placement.allowed == allowed.intersection(machine.all_cores) and placement.quiet_ticks == 0
+    placement.allowed == allowed.intersection(machine.all_cores)
+      and placement.priority == priority
+      and placement.quiet_ticks == 0
   }
 
   claim if result is some(placement) {
-    is_least_loaded(placement.core, prefer(placement.allowed, machine.small_cores), loads)
+    is_least_loaded(placement.core, prefer(placement.allowed, machine.small_cores), loads, priority)
   }
 
   present = allowed.intersection(machine.all_cores)
-  core = try least_loaded(prefer(present, machine.small_cores), loads)
+  core = try least_loaded(prefer(present, machine.small_cores), loads, priority)
   Placement { allowed: present, priority, core }
 }
 
@@ -72,7 +76,7 @@ pub fn Placement.on_fault(
   edit self,
   machine: Machine,
   policy: Policy,
-  loads: [Size],
+  loads: [Load],
   needs: Features,
 ) -> Remedy {
   require not machine.cores[@core].features.has_all(needs)
@@ -120,7 +124,7 @@ pub fn Placement.on_fault(
   missing = needs.difference(machine.cores[@core].features)
   prove machine.emulable.has_all(missing) == can_serve(machine, @core, needs)
   if not machine.emulable.has_all(missing) {
-    target = best_of(@targets_among(cheapest.cores, machine), loads)
+    target = best_of(@targets_among(cheapest.cores, machine), loads, @priority)
     proof cheaper_core_has_more(machine, @core, target, needs, @allowed)
     return @move_for_fault(machine, needs, target)
   }
@@ -133,9 +137,12 @@ pub fn Placement.on_fault(
   spent = @history.recent_cost(policy.half_life_ticks) + saving
   targets = @targets_among(cheapest.cores, machine)
   if spent > @quote.price_for(targets) {
-    target = best_of(targets, loads)
+    target = best_of(targets, loads, @priority)
     proof cheaper_core_has_more(machine, @core, target, needs, @allowed)
-    price = policy.price_of_move(others_here: loads[@core] - 1, others_there: loads[target])
+    price = policy.price_of_move(
+      rivals_here: @rivals_here(loads),
+      rivals_there: loads[target].at_least(@priority),
+    )
     if spent > price { return @move_for_fault(machine, needs, target) }
     @quote = Quote { targets, price }
   }
@@ -208,7 +215,7 @@ pub fn Placement.emulate_ahead(
 }
 
 // Decides where a task goes on from, when its slice ends or it wakes.
-pub fn Placement.review(edit self, machine: Machine, policy: Policy, loads: [Size]) -> Review {
+pub fn Placement.review(edit self, machine: Machine, policy: Policy, loads: [Load]) -> Review {
   spec was_small = machine.small_cores.has(old @core)
 
   // It goes back to a small core exactly when it may and the full quiet period has passed.
@@ -219,7 +226,7 @@ pub fn Placement.review(edit self, machine: Machine, policy: Policy, loads: [Siz
       and any core in 0..64 { @allowed.has(core) and machine.small_cores.has(core) })
 
   claim if result is :drift_back {
-    is_least_loaded(@core, @allowed.intersection(machine.small_cores), loads)
+    is_least_loaded(@core, @allowed.intersection(machine.small_cores), loads, @priority)
   }
 
   // Only a fault takes it off the small cores.
@@ -246,7 +253,7 @@ pub fn Placement.review(edit self, machine: Machine, policy: Policy, loads: [Siz
     return if @balance(small, loads) { :balance } else { :stay }
   }
 
-  if is_quiet and least_loaded(small, loads) is some(target) {
+  if is_quiet and least_loaded(small, loads, @priority) is some(target) {
     @core = target
     return :drift_back
   }
@@ -303,17 +310,19 @@ fn Placement.move_for_fault(
   :move
 }
 
-// Moves to the least loaded of these cores if the task would have fewer others beside it there.
-fn Placement.balance(edit self, peers: CoreSet, loads: [Size]) -> Bool {
+// Moves to the least loaded of these cores if the task would have fewer rivals there.
+fn Placement.balance(edit self, peers: CoreSet, loads: [Load]) -> Bool {
   proved require @allowed.has_all(peers)
 
-  others_here = loads[@core] - 1
-  if others_here == 0 { return false }
-  target = least_loaded(peers, loads) else return false
-  if loads[target] >= others_here { return false }
+  rivals_here = @rivals_here(loads)
+  if rivals_here == 0 { return false }
+  target = least_loaded(peers, loads, @priority) else return false
+  if loads[target].at_least(@priority) >= rivals_here { return false }
   @core = target
   true
 }
+
+fn Placement.rivals_here(self, loads: [Load]) -> Int { loads[@core].at_least(@priority) - 1 }
 
 // Prefers the cores that also have the task's other recent features, which would otherwise fault
 // next.
@@ -323,11 +332,11 @@ fn Placement.targets_among(self, cores: CoreSet, machine: Machine) -> CoreSet {
   prefer(cores, machine.cores_for(@recent.features))
 }
 
-fn best_of(targets: CoreSet, loads: [Size]) -> CoreId {
+fn best_of(targets: CoreSet, loads: [Load], priority: Priority) -> CoreId {
   proved require not targets.is_empty()
   claim targets.has(result)
 
-  least_loaded(targets, loads) else panic("there's a core")
+  least_loaded(targets, loads, priority) else panic("there's a core")
 }
 
 // Narrows the cores to the preferred ones, unless that would leave none.
@@ -342,38 +351,43 @@ fn prefer(cores: CoreSet, preferred: CoreSet) -> CoreSet {
   if both.is_empty() { cores } else { both }
 }
 
-fn least_loaded(cores: CoreSet, loads: [Size]) -> CoreId? {
+fn least_loaded(cores: CoreSet, loads: [Load], priority: Priority) -> CoreId? {
   claim (result is none) == cores.is_empty()
-  claim if result is some(core) { is_least_loaded(core, cores, loads) }
+  claim if result is some(core) { is_least_loaded(core, cores, loads, priority) }
 
   var rest = cores, best = try rest.pop_lowest()
-  while loads[best] > 0 and rest.pop_lowest() is some(core) {
+  while loads[best].tasks() > 0 and rest.pop_lowest() is some(core) {
     invariant cores.has(best) and cores.has_all(rest)
     invariant every other in 0..64 {
       if rest.has(other) { best < other }
     }
 
     invariant every other in 0..64 {
-      if cores.has(other) and not rest.has(other) { goes_before(best, other, loads) }
+      if cores.has(other) and not rest.has(other) { goes_before(best, other, loads, priority) }
     }
 
-    if loads[core] < loads[best] { best = core }
+    if loads[core].rank(priority) < loads[best].rank(priority) { best = core }
   }
 
   best
 }
 
-spec fn is_least_loaded(core: CoreId, cores: CoreSet, loads: [Size]) -> Bool {
+spec fn is_least_loaded(core: CoreId, cores: CoreSet, loads: [Load], priority: Priority) -> Bool {
   cores.has(core) and every other in 0..64 {
-    if cores.has(other) { goes_before(core, other, loads) }
+    if cores.has(other) { goes_before(core, other, loads, priority) }
   }
 }
 
-// A tie goes to the lowest core.
-spec fn goes_before(core: Int, other: Int, loads: [Size]) -> Bool {
-  if 0 <= core < loads.size and 0 <= other < loads.size {
-    loads[core] < loads[other] or loads[core] == loads[other] and core <= other
+// The fewest rivals come first, then the fewest tasks in all, and then the lowest core.
+spec fn goes_before(core: Int, other: Int, loads: [Load], priority: Priority) -> Bool {
+  if not (0 <= core < loads.size and 0 <= other < loads.size) { return true }
+  extra_rivals = loads[core].at_least(priority) - loads[other].at_least(priority)
+  extra_tasks = loads[core].tasks() - loads[other].tasks()
+  if extra_rivals != 0 {
+    extra_rivals < 0
+  } else if extra_tasks != 0 {
+    extra_tasks < 0
   } else {
-    true
+    core <= other
   }
 }

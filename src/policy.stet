@@ -31,7 +31,7 @@ pub data Policy {
 }
 
 // Returns how much a task has to have spent on emulation before it's worth moving: the move itself,
-// and a slice for each extra task that it would then wait behind.
-pub fn Policy.price_of_move(self, others_here: Size, others_there: Size) -> i128 {
-  i128(@move_ticks) + i128(@slice_ticks) * i128(max(others_there - others_here, 0))
+// and a slice for each extra rival that it would then wait behind.
+pub fn Policy.price_of_move(self, rivals_here: Size, rivals_there: Size) -> i128 {
+  i128(@move_ticks) + i128(@slice_ticks) * i128(max(rivals_there - rivals_here, 0))
 }

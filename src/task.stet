@@ -3,6 +3,7 @@
 
 import ./beat { missed_beats, next_beat }
 import ./event { Action, Event, Frame, Instructions, Move, MoveReason, TaskId, Unserved }
+import ./load { Load }
 import ./machine { Core, Features, Machine }
 import ./placement { Placement }
 import ./policy { Policy }
@@ -216,7 +217,7 @@ pub fn Task.on_fault(
   edit self,
   machine: Machine,
   policy: Policy,
-  loads: [Size],
+  loads: [Load],
   now: Int,
   observe: fn(Event),
 ) -> Outcome {
@@ -272,7 +273,7 @@ pub fn Task.review(
   edit self,
   machine: Machine,
   policy: Policy,
-  loads: [Size],
+  loads: [Load],
   now: Int,
   observe: fn(Event),
 ) {

@@ -94,7 +94,8 @@ fn Model.act(edit self) {
 
 fn Model.spawn(edit self, task: WorldTask) {
   small = task.allowed.filter(core => @world.is_small(core))
-  core = @least_loaded(if small.is_empty() { task.allowed } else { small })
+  cores = if small.is_empty() { task.allowed } else { small }
+  core = @least_loaded(@tasks.size, task.priority, cores)
   @cores[core].queue.push(@tasks.size)
   @tasks.push(ModelTask {
     steps: task.unrolled(),
@@ -248,6 +249,7 @@ fn Model.pass_calm(edit self, id: Int, ticks: Int) {
 
 fn Model.handle_fault(edit self, id: Int, core: Int, needs: [Int]) {
   policy = @world.policy
+  priority = @tasks[id].priority
   @tasks[id].tally.faults += 1
   servers = @tasks[id].allowed.filter(other => @world.can_serve(other, needs))
   if servers.is_empty() {
@@ -267,12 +269,14 @@ fn Model.handle_fault(edit self, id: Int, core: Int, needs: [Int]) {
   least = servers.map(other => @emulation(other, needs)).min() else panic("there's a server")
   cheapest = servers.filter(other => @emulation(other, needs) == least)
   targets = @targets_among(id, if native.is_empty() { cheapest } else { native })
-  if not servers.has(core) { return @move_for_fault(id, @least_loaded(targets)) }
+  if not servers.has(core) {
+    return @move_for_fault(id, @least_loaded(id, priority, targets))
+  }
 
   ticks = policy.fault_ticks + @emulation(core, needs)
   if not cheapest.has(core) {
-    target = @least_loaded(targets)
-    extra_ahead = max(@cores[target].queue.size - (@cores[core].queue.size - 1), 0)
+    target = @least_loaded(id, priority, targets)
+    extra_ahead = max(@rivals(id, priority, target) - @rivals(id, priority, core), 0)
     @tasks[id].cost += if native.is_empty() { @emulation(core, needs) - least } else { ticks }
     price_now = policy.move_ticks + extra_ahead * policy.slice_ticks
     is_covered =
@@ -297,8 +301,13 @@ fn Model.targets_among(self, id: Int, cores: [Int]) -> List<Int> {
   if with_recent.is_empty() { cores } else { with_recent }
 }
 
-fn Model.least_loaded(self, cores: [Int]) -> Int {
-  cores.min_by(core => (@cores[core].queue.size, core)) else panic("there's a core to choose")
+fn Model.rivals(self, id: Int, priority: Int, core: Int) -> Int {
+  @cores[core].queue.count(other => other != id and @tasks[other].priority >= priority)
+}
+
+fn Model.least_loaded(self, id: Int, priority: Int, cores: [Int]) -> Int {
+  cores.min_by(core => (@rivals(id, priority, core), @cores[core].queue.size, core))
+    else panic("there's a core to choose")
 }
 
 fn Model.move_for_fault(edit self, id: Int, target: Int) {
@@ -327,6 +336,7 @@ fn Model.wake(edit self, id: Int) {
 // Chooses a queue for a task that's in none.
 fn Model.review(edit self, id: Int) {
   here = @tasks[id].core
+  priority = @tasks[id].priority
   is_quiet = @tasks[id].quiet >= @world.policy.quiet_ticks
   period = @world.policy.quiet_ticks
   @tasks[id].unneeded_for.retain((_, age) => age < period)
@@ -334,16 +344,16 @@ fn Model.review(edit self, id: Int) {
   may_return = not small.is_empty() and not small.has(here)
   if may_return and is_quiet {
     @tasks[id].tally.quiet_moves += 1
-    return @move(id, @least_loaded(small), :quiet)
+    return @move(id, @least_loaded(id, priority, small), :quiet)
   }
 
   in_use =
     @tasks[id].unneeded_for.keys().filter(feature => @world.cores[here].features.has(feature))
-  target = @least_loaded(@tasks[id].allowed.filter(core => {
+  target = @least_loaded(id, priority, @tasks[id].allowed.filter(core => {
     small.has(core) == small.has(here) and @world.missing(core, in_use).is_empty()
   }))
 
-  if @cores[target].queue.size < @cores[here].queue.size {
+  if @rivals(id, priority, target) < @rivals(id, priority, here) {
     @tasks[id].tally.balance_moves += 1
     return @move(id, target, :balance)
   }

@@ -1,8 +1,9 @@
 // Whole runs with priorities, whose answers the owner worked out.
 
-import coremix { Core, Features, Kernel, Machine, Phase, Policy }
+import coremix { Core, CoreSet, Emulator, Features, Kernel, Machine, Phase, Policy }
 
 const plain = Features.empty()
+const vector = Features.of([0])
 
 fn runs(needs: Features, count: Size) -> List<Phase> { [Phase { mix: [:run(needs, count)] }] }
 
@@ -33,4 +34,38 @@ test "the task at the front goes next once it has been passed over enough" {
   kernel.spawn("low", runs(plain, 10_000), priority: 0)
   kernel.spawn("middle", runs(plain, 10_000), priority: 1)
   for id, task in kernel.run().tasks { expect task.status == :finished(finishes[id]) }
+}
+
+test "an urgent task's move is cheap, if the crowd that it joins is less urgent" {
+  (priority, emulated, moved_at, finish) = each((1, 20, 5_200, 15_980), (0, 180, 45_200, 85_820))
+  machine = Machine([Core {}, Core { features: vector }], [Emulator { feature: 0, ticks: 50 }])
+  var kernel = Kernel(machine), moves = List<Int>()
+  for _ in 0..4 {
+    kernel.spawn("crowd", runs(vector, 100_000), CoreSet.of([1]))
+  }
+
+  kernel.spawn("task", runs(vector, 1_000), priority: priority)
+  task = kernel.watch(event => if event.action is :moved(_) { moves.push(event.start) }).tasks[4]
+  expect moves == [moved_at]
+  expect (task.tally.emulated, task.status) == (emulated, :finished(finish))
+}
+
+test "a task starts where it has the fewest rivals, and then the fewest tasks" {
+  var kernel = Kernel(Machine([Core {}, Core {}]))
+  for _ in 0..2 { kernel.spawn("pinned", runs(plain, 30_000), CoreSet.of([0])) }
+  for priority in [2, 2, 3] {
+    kernel.spawn("free", runs(plain, 30_000), priority: priority)
+  }
+
+  expect kernel.report().tasks.map(task => task.core) == [0, 0, 1, 0, 1]
+
+  tasks = kernel.run().tasks
+  expect tasks.all(task => task.tally.moves() == 0)
+  expect tasks.map(task => task.status) == [
+    :finished(80_000),
+    :finished(90_000),
+    :finished(60_000),
+    :finished(30_000),
+    :finished(30_000),
+  ]
 }
