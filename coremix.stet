@@ -50,4 +50,5 @@ pub type TaskReport = report.TaskReport
 pub type CoreReport = report.CoreReport
 pub type Status = task.Status
 pub type Tally = task.Tally
+pub type Timing = task.Timing
 pub type Crowding = crowding.Crowding

@@ -12,7 +12,7 @@ import ./load { Load }
 import ./machine { CoreId, CoreSet, Machine }
 import ./placement { Placement }
 import ./policy { Policy, Priority }
-import ./queue { Queue }
+import ./queue { Queue, Waiter }
 import ./report { CoreReport, Report, TaskReport }
 import ./script { Phase, script_instructions }
 import ./task { Task }
@@ -32,7 +32,7 @@ pub OutOfTime is Shown {
   }
 }
 
-type Process { name: Text, task: Task }
+type Process { name: Text, has_period: Bool, task: Task }
 type Sleeper { wakes_at: Int, id: TaskId }
 
 type RunQueue {
@@ -153,6 +153,7 @@ pub fn Kernel.spawn(
   id = @processes.size
   @processes.push(Process {
     name,
+    has_period: script.any(phase => phase.period is not none),
     task: Task(id, script, placement, @now, proof_only(@terms_for(script, allowed))),
   })
 
@@ -238,6 +239,9 @@ pub fn Kernel.report(self) -> Report {
       status: process.task.status,
       core: process.task.placement.core,
       tally: process.task.tally,
+      priority: process.task.placement.priority,
+      has_period: process.has_period,
+      timing: process.task.timing,
     }),
     cores: List.filled_by(@queues.size, core => CoreReport {
       is_small: @machine.small_cores.has(core),
@@ -287,7 +291,8 @@ fn Kernel.serve(edit self, core: CoreId, limit: Time, observe: fn(Event)) {
   }
 
   edit queue = @queues[core]
-  id = queue.waiting.pop()?.id else return @agenda.set_idle(core)
+  Waiter { id, since, .. } = queue.waiting.pop() else return @agenda.set_idle(core)
+  @processes[id].task.note_wait(@now - since)
 
   // The slice begins after the warm-up, so that even a costly move is followed by some progress.
   start = @now + @processes[id].task.warm_up(@policy)
@@ -398,7 +403,7 @@ fn Kernel.enqueue(edit self, id: TaskId, core: CoreId) {
   proved require @is_in_hand(id) and @belongs_on(id, core)
   claim not @is_in_hand(id) and @keeps_others(old self, id)
 
-  @queues[core].waiting.push(id, @processes[id].task.placement.priority)
+  @queues[core].waiting.push(id, @processes[id].task.placement.priority, @now)
   if @agenda.is_idle(core) { @agenda.set(core, @now) }
 }
 

@@ -6,7 +6,7 @@
 import ./event { TaskId }
 import ./policy { Priority, priority_count }
 
-pub data Waiter { id: TaskId, ticket: Int }
+pub data Waiter { id: TaskId, ticket: Int, since: Int }
 
 pub type Queue {
   lanes: [Deque<Waiter>; priority_count],
@@ -28,8 +28,8 @@ pub fn Queue.new(max_passes: Size) -> Queue {
 
 pub fn Queue.is_empty(self) -> Bool { @lanes.all(lane => lane.is_empty()) }
 
-pub fn Queue.push(edit self, id: TaskId, priority: Priority) {
-  @lanes[priority].push_back(Waiter { id, ticket: @next_ticket })
+pub fn Queue.push(edit self, id: TaskId, priority: Priority, now: Int) {
+  @lanes[priority].push_back(Waiter { id, ticket: @next_ticket, since: now })
   @next_ticket += 1
 }
 

@@ -4,9 +4,21 @@ import unicode { Align }
 import ./crowding { Crowding }
 import ./event { Unserved }
 import ./machine { CoreId }
-import ./task { Status, Tally }
+import ./policy { Priority }
+import ./task { Status, Tally, Timing }
 
-pub data TaskReport { name: Text, status: Status, core: CoreId, tally: Tally }
+pub data TaskReport {
+  name: Text,
+  status: Status,
+  core: CoreId,
+  tally: Tally,
+  priority: Priority = 0,
+
+  // Whether any phase of its script has a period.
+  has_period: Bool = false,
+  timing: Timing = Timing {},
+}
+
 pub data CoreReport { is_small: Bool, crowding: Crowding }
 
 pub data Report {
@@ -33,7 +45,11 @@ fn Report.per_tick(self, total: i128) -> F64? {
 }
 
 pub Report is Shown {
-  fn text(self) -> Text { [@task_table(), @core_table(), @summary()].join("\n") }
+  fn text(self) -> Text {
+    var parts: List<Text> = [@task_table()]
+    if @tasks.any(task => task.has_period or task.priority > 0) { parts.push(@timing_table()) }
+    (parts + [@core_table(), @summary()]).join("\n")
+  }
 }
 
 fn Report.task_table(self) -> Text {
@@ -59,6 +75,20 @@ fn Report.task_table(self) -> Text {
   }
 
   unicode.format_table(rows, [Align.left] + List.filled(7, Align.right))
+}
+
+fn Report.timing_table(self) -> Text {
+  var rows: List<List<Text>> = [
+    ["task", "priority", "frames", "late", "missed beats", "longest frame", "waited"],
+  ]
+
+  for task in @tasks {
+    Timing { frames, late_frames, missed_beats, longest_frame, waited } = task.timing
+    counts: List<Int> = [task.priority, frames, late_frames, missed_beats, longest_frame, waited]
+    rows.push([task.name] + counts.map(count => "{count}"))
+  }
+
+  unicode.format_table(rows, [Align.left] + List.filled(6, Align.right))
 }
 
 fn Report.core_table(self) -> Text {

@@ -55,3 +55,22 @@ test "there are no averages before any time has passed, or without capable cores
   expect "{report}".contains("0     small     -       -           -           0")
   expect Report { ..report, ticks: 9 }.capable_load() is none
 }
+
+test "one task with a period or a priority adds a table of every task's timing" {
+  timing = Timing { frames: 9, late_frames: 4, missed_beats: 5, longest_frame: 70, waited: 80 }
+  audio = TaskReport { name: "audio", status: :active, core: 0, tally: Tally {}, timing }
+  (priority, has_period) = each((1, false), (0, true))
+  eyes = TaskReport { ..audio, name: "eyes", priority, has_period, timing: Timing {} }
+  report = Report { ticks: 0, tasks: [audio, eyes], cores: [idle_small], capable: Crowding {} }
+  lines = "{report}".lines()
+  expect lines[3..8] == [
+    "",
+    "task   priority  frames  late  missed beats  longest frame  waited",
+    "audio         0       9     4             5             70      80",
+    "eyes          {priority}       0     0             0              0       0",
+    "",
+  ]
+
+  expect lines[..4] + lines[8..]
+    == "{Report { ..report, tasks: [audio, TaskReport { ..audio, name: "eyes" }] }}".lines()
+}

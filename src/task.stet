@@ -29,6 +29,19 @@ pub data Tally {
 pub fn Tally.instructions(self) -> Int { @native + @emulated }
 pub fn Tally.moves(self) -> Int { @fault_moves + @quiet_moves + @balance_moves }
 
+// How well a task kept time. Frames and waits count once they've ended.
+pub data Timing {
+  frames: Int = 0,
+  late_frames: Int = 0,
+  missed_beats: Int = 0,
+
+  // The longest time from a frame's beat to its end.
+  longest_frame: Int = 0,
+
+  // The total time from joining a queue to the turn's beginning, which is before a move's cost.
+  waited: Int = 0,
+}
+
 // `finished` holds the time that the task ended, which takes a turn on a core.
 pub type Status = active | finished(Int) | failed(Unserved)
 
@@ -52,11 +65,11 @@ pub type Task {
   pub readonly cursor: Cursor,
   pub readonly placement: Placement,
   pub readonly tally: Tally = Tally {},
+  pub readonly timing: Timing = Timing {},
 
   // When its current frame began. Outside a phase with a period, it's when the last step ended,
   // which would be the first beat of one that came next.
   beat: Int,
-  frames: Int = 0,
 
   // Whether it has moved since its last turn, and so has yet to pay for the move.
   is_cold: Bool = false,
@@ -102,6 +115,8 @@ pub fn Task.new(
     trail: proof_only(Trail { terms, core: placement.core }),
   }
 }
+
+pub fn Task.note_wait(edit self, ticks: Int) { @timing.waited += ticks }
 
 // Returns the time that the task needs before it can run its first instruction of this turn.
 pub fn Task.warm_up(edit self, policy: Policy) -> Int {
@@ -335,13 +350,16 @@ pub fn Task.end_frame(edit self, now: Int, observe: fn(Event)) {
   claim before tell(_, event, _) { last_start(event) <= now }
 
   some(:end_frame(period)) = @cursor.next else panic("the next step ends a frame")
-  frame = Frame { number: @frames, beat: @beat, missed: missed_beats(@beat, now, period) }
+  frame = Frame { number: @timing.frames, beat: @beat, missed: missed_beats(@beat, now, period) }
   tell(
     edit @trail,
     Event { task: @id, core: @placement.core, start: now, end: now, action: :ended_frame(frame) },
     observe,
   )
-  @frames += 1
+  @timing.frames += 1
+  @timing.late_frames += Int(frame.missed > 0)
+  @timing.missed_beats += frame.missed
+  @timing.longest_frame = max(@timing.longest_frame, now - @beat)
   @beat = next_beat(@beat, now, period)
   @cursor.end_frame(until_beat: @beat - now)
 }

@@ -2,6 +2,7 @@
 
 import coremix {
   Action, Core, Event, Features, Frame, Kernel, Machine, MoveReason, Phase, Step, TaskReport,
+  Timing,
 }
 
 const plain = Features.empty()
@@ -63,6 +64,8 @@ test "each phase has its own beat, which starts where the step before it ended" 
 
   expect outcome.frames()
     == [(500, 25_500, 2), (30_500, 55_500, 2), (60_500, 62_000, 0), (63_500, 65_000, 0)]
+  expect outcome.report.timing
+    == Timing { frames: 4, late_frames: 2, missed_beats: 4, longest_frame: 25_000 }
   expect outcome.report.status == :finished(66_500)
 }
 
@@ -95,6 +98,7 @@ test "the beat starts when a task is spawned, and a frame that fails isn't repor
   outcome = outcome_of(kernel)
   expect outcome.frames() == [(700, 800, 0), (1_700, 1_800, 0)]
   expect outcome.report.status is :failed(unserved) and unserved.instruction == 300
+  expect outcome.report.timing == Timing { frames: 2, longest_frame: 100 }
 }
 
 test "ninety frames at 90 Hz take a second" {
@@ -126,5 +130,22 @@ test "a phase that does nothing has no frames, and takes no time" {
     (5, 5, :ended_frame(Frame { number: 0, beat: 0, missed: 0 })),
     (5, 7, :slept),
     (7, 7, :finished),
+  ]
+}
+
+test "a frame or a wait that ends at the tick of a pause isn't counted yet" {
+  var kernel = Kernel(Machine([Core {}]))
+  for _ in 0..2 {
+    kernel.spawn("task", [Phase { mix: [:run(plain, 100)], period: 30 }])
+  }
+
+  kernel.run_until(100)
+  expect kernel.report().tasks.map(task => task.timing) == [Timing {}, Timing {}]
+  expect "{kernel.report()}".contains("longest frame")
+
+  kernel.run_until(101)
+  expect kernel.report().tasks.map(task => task.timing) == [
+    Timing { frames: 1, late_frames: 1, missed_beats: 3, longest_frame: 100 },
+    Timing { waited: 100 },
   ]
 }

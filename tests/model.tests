@@ -4,7 +4,7 @@
 
 import coremix {
   Action, CoreReport, Crowding, Event, Frame, Instructions, Move, MoveReason, Report, Status, Tally,
-  TaskReport, Unserved,
+  TaskReport, Timing, Unserved,
 }
 import ./worlds {
   Run, World, WorldCore, WorldFrame, WorldKind, WorldPhase, WorldStep, WorldTask, real_features,
@@ -33,6 +33,10 @@ data ModelTask {
   calm: Int = 0,
   tally: Tally = Tally {},
   events: List<Event> = [],
+
+  // The ticks that it has spent waiting in all, and as of its latest turn.
+  waiting: Int = 0,
+  waited: Int = 0,
 }
 
 // The first task in the queue is the one that's running, if a turn has begun.
@@ -124,6 +128,7 @@ fn Model.tick(edit self) {
   var on_capable = 0
   for id, edit core in @cores {
     count_tick(edit core.crowding, core.queue.size)
+    for at in 1..core.queue.size { @tasks[core.queue[at]].waiting += 1 }
     if not @world.is_small(id) { on_capable += core.queue.size }
   }
 
@@ -151,6 +156,7 @@ fn Model.begin_turn(edit self, core: Int) {
 
   start = @now + if @tasks[id].has_moved { @world.policy.move_ticks } else { 0 }
   @tasks[id].has_moved = false
+  @tasks[id].waited = @tasks[id].waiting
   @cores[core].busy_until = start
   @cores[core].slice_end = start + @world.policy.slice_ticks
 }
@@ -362,6 +368,20 @@ fn Model.review(edit self, id: Int) {
   @cores[here].queue.push(id)
 }
 
+fn ModelTask.timing(self) -> Timing {
+  frames = @events.filter_map(event => {
+    if event.action is :ended_frame(frame) { (frame.missed, event.end - frame.beat) } else { none }
+  })
+
+  Timing {
+    frames: frames.size,
+    late_frames: frames.count(((missed, _)) => missed > 0),
+    missed_beats: frames.sum(((missed, _)) => missed),
+    longest_frame: frames.map(((_, length)) => length).max() else 0,
+    waited: @waited,
+  }
+}
+
 fn Model.report(self) -> Report {
   Report {
     ticks: @now,
@@ -370,6 +390,9 @@ fn Model.report(self) -> Report {
       status: @tasks[id].status,
       core: @tasks[id].core,
       tally: @tasks[id].tally,
+      priority: @tasks[id].priority,
+      has_period: @world.tasks[id].script.any(phase => phase.period is not none),
+      timing: @tasks[id].timing(),
     }),
     cores: List.filled_by(@cores.size, id => CoreReport {
       is_small: @world.is_small(id),

@@ -8,8 +8,10 @@ const vector = Features.of([0])
 fn runs(needs: Features, count: Size) -> List<Phase> { [Phase { mix: [:run(needs, count)] }] }
 
 test "an urgent task keeps its beat in a crowd, where an ordinary one misses it" {
-  (priority, ends, missed, finish) =
-    each((1, [4_000, 38_000, 62_000], 0, 82_000), (0, [34_000, 78_000, 132_000], 1, 172_000))
+  (priority, ends, missed, finish, waited) = each(
+    (1, [4_000, 38_000, 62_000], 0, 82_000, 24_000),
+    (0, [34_000, 78_000, 132_000], 1, 172_000, 104_000),
+  )
 
   var kernel = Kernel(Machine([Core {}])), frames = List<(Int, Int)>()
   for _ in 0..3 { kernel.spawn("crowd", runs(plain, 100_000)) }
@@ -20,24 +22,27 @@ test "an urgent task keeps its beat in a crowd, where an ordinary one misses it"
   })
 
   expect frames == ends.map(end => (end, missed))
-  expect report.tasks[3].status == :finished(finish)
+  expect (report.tasks[3].status, report.tasks[3].timing.waited) == (:finished(finish), waited)
 }
 
 test "the task at the front goes next once it has been passed over enough" {
-  (policy, finishes) = each(
-    (Policy {}, [220_000, 100_000, 190_000]),
-    (Policy { max_passes: 0 }, [220_000, 20_000, 30_000]),
+  (policy, finishes, waits) = each(
+    (Policy {}, [220_000, 100_000, 190_000], [20_000, 90_000, 180_000]),
+    (Policy { max_passes: 0 }, [220_000, 20_000, 30_000], [20_000, 10_000, 20_000]),
   )
 
   var kernel = Kernel(Machine([Core {}]), policy)
   kernel.spawn("urgent", runs(plain, 200_000), priority: 3)
   kernel.spawn("low", runs(plain, 10_000), priority: 0)
   kernel.spawn("middle", runs(plain, 10_000), priority: 1)
-  for id, task in kernel.run().tasks { expect task.status == :finished(finishes[id]) }
+  for id, task in kernel.run().tasks {
+    expect (task.status, task.timing.waited) == (:finished(finishes[id]), waits[id])
+  }
 }
 
 test "an urgent task's move is cheap, if the crowd that it joins is less urgent" {
-  (priority, emulated, moved_at, finish) = each((1, 20, 5_200, 15_980), (0, 180, 45_200, 85_820))
+  (priority, emulated, moved_at, waited, finish) =
+    each((1, 20, 5_200, 4_800, 15_980), (0, 180, 45_200, 34_800, 85_820))
   machine = Machine([Core {}, Core { features: vector }], [Emulator { feature: 0, ticks: 50 }])
   var kernel = Kernel(machine), moves = List<Int>()
   for _ in 0..4 {
@@ -47,7 +52,8 @@ test "an urgent task's move is cheap, if the crowd that it joins is less urgent"
   kernel.spawn("task", runs(vector, 1_000), priority: priority)
   task = kernel.watch(event => if event.action is :moved(_) { moves.push(event.start) }).tasks[4]
   expect moves == [moved_at]
-  expect (task.tally.emulated, task.status) == (emulated, :finished(finish))
+  expect (task.tally.emulated, task.timing.waited, task.status)
+    == (emulated, waited, :finished(finish))
 }
 
 test "a task starts where it has the fewest rivals, and then the fewest tasks" {

@@ -1,7 +1,7 @@
 // The model can only follow short runs. But a tick has no set length, so a world with every time
 // multiplied has to turn out the same, and that carries the model's word over to large numbers.
 
-import coremix { Event, Frame, Policy }
+import coremix { Event, Frame, Policy, Timing }
 import ./worlds { Run, World, WorldKind }
 
 // A history is rounded down when it's halved, which doesn't scale, so here it never fades.
@@ -49,5 +49,11 @@ test "a world turns out the same when every time is billions of times longer" {
   }
 
   expect report.tasks.map(task => task.tally) == expected.tasks.map(task => task.tally)
+  expect report.tasks.map(task => task.timing) == expected.tasks.map(task => Timing {
+    ..task.timing,
+    longest_frame: task.timing.longest_frame * factor,
+    waited: task.timing.waited * factor,
+  })
+
   expect report.capable.task_ticks == expected.capable.task_ticks * i128(factor)
 }
