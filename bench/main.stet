@@ -6,7 +6,15 @@ const plain = Features.empty()
 const vector = Features.of([0])
 const legacy = Features.of([1])  // No core has this.
 
-data Load { name: Text, cores: Int, tasks: Int, mix: List<Step>, rounds: Size }
+data Load {
+  name: Text,
+  cores: Int,
+  tasks: Int,
+  mix: List<Step>,
+  rounds: Size,
+  period: Int? = none,
+  priorities: Int = 1,
+}
 
 const loads: List<Load> = [
   Load {
@@ -26,6 +34,24 @@ const loads: List<Load> = [
   },
   Load { name: "frames", cores: 8, tasks: 32, mix: frame, rounds: 20_000 },
   Load { name: "a crowd", cores: 64, tasks: 100_000, mix: frame, rounds: 5 },
+  Load {
+    name: "beats",
+    cores: 8,
+    tasks: 32,
+    mix: frame,
+    rounds: 20_000,
+    period: 500_000,
+    priorities: 4,
+  },
+  Load {
+    name: "long queues",
+    cores: 8,
+    tasks: 100_000,
+    mix: frame,
+    rounds: 5,
+    period: 500_000,
+    priorities: 4,
+  },
 ]
 
 const frame: List<Step> = [:run(vector, 4_000), :run(plain, 30_000), :sleep(100_000)]
@@ -38,8 +64,8 @@ fn time(load: Load) {
   emulators = [Emulator { feature: 0, ticks: 40 }, Emulator { feature: 1, ticks: 40 }]
   start = Clock.monotonic()
   var kernel = Kernel(Machine(cores, emulators))
-  script = [Phase { mix: load.mix, rounds: load.rounds }]
-  for _ in 0..load.tasks { kernel.spawn("task", script) }
+  script = [Phase { mix: load.mix, rounds: load.rounds, period: load.period }]
+  for id in 0..load.tasks { kernel.spawn("task", script, priority: id % load.priorities) }
   report = kernel.run()
   elapsed = Clock.monotonic() - start
 

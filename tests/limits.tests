@@ -1,6 +1,8 @@
 // The largest machine, costs and scripts, which random worlds don't reach.
 
-import coremix { Core, CoreSet, Emulator, Features, Kernel, Machine, OutOfTime, Phase, Policy }
+import coremix {
+  Core, CoreSet, Emulator, Features, Kernel, Machine, OutOfTime, Phase, Policy, Timing,
+}
 import ./worlds { Run, World, WorldKind }
 
 const most_ticks = 1 << 48
@@ -75,4 +77,37 @@ test "a run that runs out of time is just like one that's paused there" (
   } else {
     expect run.kernel.run().tasks == paused.report().tasks
   }
+}
+
+test "a frame can miss any number of beats, and takes no longer to run for it" {
+  var kernel = Kernel(Machine([Core {}]), dearest)
+  frame = 1 << 54
+  kernel.spawn("task", [Phase { mix: [:run(Features.empty(), frame)], rounds: 3, period: 1 }])
+  task = kernel.run().tasks[0]
+  expect task.status == :finished(3 * frame)
+  expect task.timing
+    == Timing { frames: 3, late_frames: 3, missed_beats: 3 * (frame - 1), longest_frame: frame }
+}
+
+test "the longest period runs out of time, and doesn't overflow" {
+  (ticks, count, frames) = each((1, 1, 256), (most_ticks, 1, 255), (most_ticks, most, 0))
+  var kernel = Kernel(largest_machine(ticks), Policy { ..dearest, max_passes: most })
+  script = [Phase { mix: [:run(Features.empty(), count)], rounds: most, period: most_ticks }]
+  kernel.spawn("task", script, priority: 3)
+  expect kernel.run() fails OutOfTime {}
+  expect kernel.report().tasks[0].timing.frames == frames
+}
+
+test "an urgent task keeps its beat beside ten thousand others, and each of them finishes" {
+  var kernel = Kernel(Machine([Core {}]))
+  for id in 0..10_000 {
+    kernel.spawn("task", [Phase { mix: [:run(Features.empty(), 25_000)] }], priority: id % 3)
+  }
+
+  // At worst it waits for the running task, and for one that has been passed over enough.
+  script = [Phase { mix: [:run(Features.empty(), 4_000)], rounds: 10_000, period: 24_000 }]
+  kernel.spawn("compositor", script, priority: 3)
+  tasks = kernel.run().tasks
+  expect tasks.all(task => task.status is :finished(_))
+  expect (tasks[10_000].timing.frames, tasks[10_000].timing.late_frames) == (10_000, 0)
 }

@@ -1,7 +1,7 @@
 // Checks the rules in NOTES.md against the events of whole runs, knowing nothing of the policy.
 
 import coremix { Event, MoveReason, Tally, TaskReport }
-import ./worlds { Run, World, WorldKind, WorldTask, real_features }
+import ./worlds { Run, World, WorldCore, WorldKind, WorldPhase, WorldTask, real_features }
 
 test "every rule holds in a random world" (seed: u64, kind: WorldKind) {
   _ = check_rules(World.from_seed(seed, kind))
@@ -19,12 +19,19 @@ test "every rule holds in 500 fixed worlds, where everything happens many times"
   expect tasks.count(task => task.tally.quiet_moves > 0) > 50
   expect tasks.count(task => task.tally.balance_moves > 0) > 50
   expect tasks.count(task => task.tally.keeps > 0) > 50
+  if kind is :paced {
+    expect tasks.count(task => 0 < task.timing.late_frames < task.timing.frames) > 50
+    expect tasks.count(task => task.timing.missed_beats > task.timing.late_frames) > 50
+    expect tasks.count(task => task.timing.frames > 0 and task.status is :failed(_)) > 10
+    expect tasks.count(task => task.priority == 3 and task.tally.quiet_moves > 0) > 20
+  }
 }
 
 test "every rule holds in 50 large worlds, where tasks reach the high cores for every reason" {
+  kind = each(WorldKind.large, :large_paced)
   var reached = Set<(Int, MoveReason)>()
   for seed in 0..50 {
-    for event in check_rules(World.from_seed(u64(seed), :large)).events {
+    for event in check_rules(World.from_seed(u64(seed), kind)).events {
       if event.action is :moved(move) { reached.add((move.to / 8, move.reason)) }
     }
   }
@@ -41,6 +48,25 @@ test "pausing doesn't change how a run turns out" (seed: u64, stride: u8) {
   expect paused.run() == report
 }
 
+type Few = Int where 0 <= it <= 3
+type Crowd = List<Few> where it.size <= 12
+
+// The others stay ready for longer than the bound, so it can't be met just because they finish.
+test "no task waits long for a turn, whatever the priorities" (crowd: Crowd, max_passes: Few) {
+  var world = World.from_seed(0)
+  world.cores = [WorldCore { features: [], ticks: 1 }]
+  world.policy.slice_ticks = 1
+  world.policy.max_passes = max_passes
+  script = [WorldPhase { mix: [:run([], 100)], rounds: 1 }]
+  world.tasks = crowd.map(priority => WorldTask { allowed: [0], script, priority })
+
+  var ready_since = List.filled(crowd.size, 0)
+  for event in check_rules(world).events {
+    expect event.start - ready_since[event.task] < crowd.size * (max_passes + 1)
+    ready_since[event.task] = event.end
+  }
+}
+
 // Returns the finished run.
 fn check_rules(world: World) -> Run {
   var run = Run(world)
@@ -48,7 +74,9 @@ fn check_rules(world: World) -> Run {
   events = run.events
   for id, task in world.tasks {
     expect report.tasks[id].name == "task {id}"
-    check_task(world, task, events.filter(event => event.task == id), report.tasks[id])
+    own_events = events.filter(event => event.task == id)
+    check_task(world, task, own_events, report.tasks[id])
+    check_frames(task, own_events, report.tasks[id])
   }
 
   // A core does one thing at a time. A sleep doesn't use it, and nor does a move on waking.
@@ -132,4 +160,50 @@ fn check_task(world: World, task: WorldTask, events: [Event], report: TaskReport
   // A keep has no event, so it's left to the model.
   tally.faults += tally.emulated + tally.fault_moves
   expect report.core == core and report.tally == Tally { ..tally, keeps: report.tally.keeps }
+}
+
+// Follows a task's events through its script, to see that frames end just where it has them.
+fn check_frames(task: WorldTask, events: [Event], report: TaskReport) {
+  steps = task.unrolled()
+  frames = task.frames()
+  var done = 0, ended = 0, last_end = task.joins_at, first_beat = 0, began = 0, is_resting = false
+  for event in events {
+    if event.action is :moved(_) { continue }
+    if is_resting {
+      period = frames[ended - 1].period
+      expect event.action is :slept and event.start == last_end
+      expect event.end - event.start < period and (event.end - first_beat) % period == 0
+      last_end = event.end
+      is_resting = false
+      continue
+    }
+
+    if frames.get(ended) is some(next) and next.first == done {
+      began = last_end
+      if next.opens_phase { first_beat = began }
+    }
+
+    expect (event.action is :ended_frame(_)) == (frames.get(ended)?.end == done)
+    match event.action {
+      :ran(batch) | :emulated(batch) => done += batch.count
+      :slept => {
+        expect steps[done] == :sleep(event.end - event.start)
+        done += 1
+      }
+      :ended_frame(frame) => {
+        period = frames[ended].period
+        expect frame.number == ended and event.start == event.end
+        expect frame.beat == began and (began - first_beat) % period == 0
+        expect began + frame.missed * period < event.end <= began + (frame.missed + 1) * period
+        is_resting = (event.end - first_beat) % period != 0
+        ended += 1
+      }
+      :finished => expect ended == frames.size
+      :moved(_) | :failed(_) => {}
+    }
+
+    last_end = event.end
+  }
+
+  expect report.timing.frames == ended
 }
