@@ -35,6 +35,12 @@ pub fn Queue.push(edit self, id: TaskId, priority: Priority, now: Int) {
 
 // Removes the task whose turn is next.
 pub fn Queue.pop(edit self) -> Waiter? {
+  // Most runs have no priorities.
+  if @lanes[1].is_empty() and @lanes[2].is_empty() and @lanes[3].is_empty() {
+    @passes = 0
+    return @lanes[0].pop_front()
+  }
+
   (front, most_urgent) = try @candidates()
   lane = if @passes == @max_passes { front } else { most_urgent }
   @passes = if lane == front { 0 } else { @passes + 1 }

@@ -70,6 +70,9 @@ pub type Cursor {
   // What's left of the current step, or none at the end of the script.
   pub readonly next: Op?,
 
+  // Whether that step's phase has a period. It's kept here since every instruction asks.
+  pub readonly has_period: Bool,
+
   // The number of instructions that have taken effect, which is also the number of the next one.
   pub readonly position: Int = 0,
 
@@ -105,11 +108,14 @@ pub fn Cursor.new(script: [Phase]) -> Cursor {
 
   Cursor {
     next: steps.first(),
+    has_period: has_period_at(loops, 0),
     steps,
     loops,
     instructions: proof_only(script_instructions(script)),
   }
 }
+
+fn has_period_at(loops: [Loop], index: Size) -> Bool { loops.get(index)?.has_period else false }
 
 fn add_phase(edit steps: List<Op>, edit loops: List<Loop>, phase: Phase) {
   proved require is_laid_out(steps, loops)
@@ -159,9 +165,6 @@ fn as_round(steps: [Op]) -> Round? {
 
   Round { needs, instructions }
 }
-
-// Whether the next step belongs to a phase with a period.
-pub inline fn Cursor.has_period(self) -> Bool { @loops.get(@loop_index)?.has_period else false }
 
 // If the current phase has no sleep or period, returns its round, and how many whole ones follow
 // this one.
@@ -228,6 +231,7 @@ inline fn Cursor.finish_step(edit self, left: Int) {
     } else {
       @round = 0
       @loop_index += 1
+      @has_period = has_period_at(@loops, @loop_index)
     }
   }
 

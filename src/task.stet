@@ -340,7 +340,7 @@ pub fn Task.sleep(edit self, now: Int, observe: fn(Event)) -> Int {
 // Call this before the cursor moves past the step. In a phase with a period, only the end of a
 // frame changes the beat.
 inline fn note_step_end(edit beat: Int, cursor: Cursor, end: Int) {
-  if not cursor.has_period() { beat = end }
+  if not cursor.has_period { beat = end }
 }
 
 // Ends the frame whose steps are done. Unless that's on a beat, the task's next step is a sleep.
