@@ -229,6 +229,7 @@ pub fn Kernel.report(self) -> Report {
       and task.tally.native + task.tally.emulated == trail.named
       and (task.status is :active) != trail.has_ended
       and task.status.failure() == trail.failure
+      and task.timing.agrees_with(trail)
       and (task.status is not :finished(_) or trail.named == trail.terms.instructions.size)
   }
 

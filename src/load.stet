@@ -20,5 +20,9 @@ pub inline fn Load.rank(self, priority: Priority) -> (Size, Size) {
 
 // Records that the number of tasks with this priority changes.
 pub inline fn Load.add(edit self, priority: Priority, change: Int) {
+  claim every level in 0..priority_count {
+    @at_least(level) == (old self).at_least(level) + if priority >= level { change } else { 0 }
+  }
+
   for level in 0..=priority { @counts[level] += change }
 }

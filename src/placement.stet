@@ -245,6 +245,11 @@ pub fn Placement.review(edit self, machine: Machine, policy: Policy, loads: [Loa
     machine.cores[@core].features.has_all(in_use)
   }
 
+  // Balancing only takes it to fewer rivals. It isn't its own rival.
+  claim if result is :balance {
+    loads[@core].at_least(@priority) < loads[old @core].at_least(@priority) - 1
+  }
+
   @quote = Quote {}
   @recent.forget_after(policy.quiet_ticks)
   is_quiet = @quiet_ticks >= policy.quiet_ticks
@@ -356,7 +361,7 @@ fn least_loaded(cores: CoreSet, loads: [Load], priority: Priority) -> CoreId? {
   claim if result is some(core) { is_least_loaded(core, cores, loads, priority) }
 
   var rest = cores, best = try rest.pop_lowest()
-  while loads[best].tasks() > 0 and rest.pop_lowest() is some(core) {
+  while loads[best].rank(priority) != (0, 0) and rest.pop_lowest() is some(core) {
     invariant cores.has(best) and cores.has_all(rest)
     invariant every other in 0..64 {
       if rest.has(other) { best < other }

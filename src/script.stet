@@ -211,6 +211,7 @@ pub fn Cursor.end_sleep(edit self) {
 pub fn Cursor.end_frame(edit self, until_beat: Ticks) {
   require @next is some(:end_frame(_))
   claim @position == old @position
+  claim if until_beat > 0 { @next == :sleep(until_beat) }
 
   if until_beat == 0 { @finish_step(left: 0) } else { @next = :sleep(until_beat) }
 }

@@ -42,6 +42,13 @@ pub data Timing {
   waited: Int = 0,
 }
 
+internal spec fn Timing.agrees_with(self, trail: Trail) -> Bool {
+  @frames == trail.frames
+    and @late_frames == trail.late_frames
+    and @missed_beats == trail.missed_beats
+    and @longest_frame == trail.longest_frame
+}
+
 // `finished` holds the time that the task ended, which takes a turn on a core.
 pub type Status = active | finished(Int) | failed(Unserved)
 
@@ -82,6 +89,7 @@ pub type Task {
   claim @trail.has_ended == (@status is not :active)
   claim @trail.failure == @status.failure()
   claim if @status is :finished(_) { @trail.named == @trail.terms.instructions.size }
+  claim @timing.agrees_with(@trail)
   claim 0 <= @placement.quiet_ticks <= @trail.quiet_ticks
 
   // The task goes by the same terms as the rules, and they never change.
@@ -348,6 +356,21 @@ pub fn Task.end_frame(edit self, now: Int, observe: fn(Event)) {
   proved require @status is :active
   claim @status is :active and @placement.core == old @placement.core
   claim before tell(_, event, _) { last_start(event) <= now }
+
+  // The frame is reported with just the beats that it missed.
+  spec spacing = if old @cursor.next is some(:end_frame(ticks)) { ticks } else { 1 }
+  spec began = old @beat
+  claim @timing.frames == old @timing.frames + 1
+  claim before tell(_, event, _) {
+    event.action is :ended_frame(frame)
+      and event.end == now
+      and frame.beat == began
+      and began + frame.missed * spacing < now <= began + (frame.missed + 1) * spacing
+  }
+
+  // However late it was, the task sleeps until the first beat that it can still make.
+  claim (@beat - began) % spacing == 0 and now <= @beat < now + spacing
+  claim if @beat > now { @cursor.next is some(:sleep(ticks)) and now + ticks == @beat }
 
   some(:end_frame(period)) = @cursor.next else panic("the next step ends a frame")
   frame = Frame { number: @timing.frames, beat: @beat, missed: missed_beats(@beat, now, period) }

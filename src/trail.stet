@@ -28,6 +28,12 @@ pub spec data Trail {
 
   // The length of its events since the last one that used an extra feature of its core.
   quiet_ticks: Int = 0,
+
+  // What its `ended_frame` events add up to.
+  frames: Int = 0,
+  late_frames: Int = 0,
+  missed_beats: Int = 0,
+  longest_frame: Int = 0,
   has_ended: Bool = false,
   failure: Unserved? = none,
 }
@@ -60,7 +66,8 @@ pub spec fn Trail.allows(self, event: Event) -> Bool {
         and not (move.reason is :fault and machine.small_cores.has(move.to))
         and (not is_return or @quiet_ticks >= policy.quiet_ticks)
     }
-    :ended_frame(_) | :slept => true
+    :ended_frame(frame) => frame.number == @frames and frame.beat < event.start == event.end
+    :slept => true
     :finished => @named == instructions.size
     :failed(unserved) => unserved.instruction == @named
       and instructions.get(@named) == unserved.needs
@@ -80,7 +87,13 @@ pub spec fn Trail.after(self, event: Event) -> Trail {
       quiet_ticks: if @terms.any_uses_extra(event.core, batch) { 0 } else { longer },
     }
     :moved(move) => Trail { ..self, core: move.to }
-    :ended_frame(_) => self
+    :ended_frame(frame) => Trail {
+      ..self,
+      frames: @frames + 1,
+      late_frames: @late_frames + if frame.missed > 0 { 1 } else { 0 },
+      missed_beats: @missed_beats + frame.missed,
+      longest_frame: max(@longest_frame, event.end - frame.beat),
+    }
     :slept => Trail { ..self, quiet_ticks: longer }
     :finished => Trail { ..self, has_ended: true }
     :failed(unserved) => Trail { ..self, has_ended: true, failure: unserved }
