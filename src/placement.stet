@@ -122,7 +122,6 @@ pub fn Placement.on_fault(
   prove any core in 0..machine.cores.size { @allowed.has(core) and can_serve(machine, core, needs) }
 
   missing = needs.difference(machine.cores[@core].features)
-  prove machine.emulable.has_all(missing) == can_serve(machine, @core, needs)
   if not machine.emulable.has_all(missing) {
     target = best_of(@targets_among(cheapest.cores, machine), loads, @priority)
     proof cheaper_core_has_more(machine, @core, target, needs, @allowed)

@@ -128,8 +128,8 @@ pub fn Queue.pop(edit self) -> Waiter? {
     0 <= @turns_before(waiter.ticket) < (old self).turns_before(waiter.ticket)
   } by {
     if result is some(chosen) {
+      // Either the front went, and one fewer is ahead, or it used up one of its passes.
       prove (old self).waiters().has(waiter)
-      prove if (old self).is_front(chosen) { chosen.ticket < waiter.ticket }
       prove @ahead_of(waiter.ticket)
         == (old self).ahead_of(waiter.ticket) - Int(chosen.ticket < waiter.ticket)
     }
