@@ -43,3 +43,21 @@ test "tasks that never stop faulting all crowd onto the cheapest core" {
 
   expect kernel.run().ticks == end
 }
+
+test "an urgent task waits for a less urgent one's turn, even beside an idle core" {
+  // With no rivals it isn't balanced, and frames 3, 9, 15 and so on each wait 9,000 ticks.
+  (priority, late) = each((3, 17), (0, 0))
+  var kernel = kernel_with([plain, plain])
+  script = [Phase { mix: [:run(plain, 1_000)], rounds: 100, period: 8_000 }]
+  kernel.spawn("compositor", script, priority: priority)
+  kernel.spawn("download", [Phase { mix: [:run(plain, 2_000_000)] }], CoreSet.of([0]))
+  expect kernel.run().tasks[0].timing.late_frames == late
+}
+
+test "a task that sleeps through the quiet period pays for two moves in each frame" {
+  (period, moves, longest) = each((100_000, 20, 16_180), (50_000, 1, 11_180))
+  var kernel = kernel_with([plain, vector])
+  kernel.spawn("task", [Phase { mix: [:run(vector, 1_000)], rounds: 10, period }], priority: 3)
+  task = kernel.run().tasks[0]
+  expect (task.tally.moves(), task.timing.longest_frame) == (moves, longest)
+}

@@ -1,4 +1,4 @@
-// Whole runs with priorities, whose answers the owner worked out.
+// Whole runs with priorities. The owner worked out the first four.
 
 import coremix { Core, CoreSet, Emulator, Features, Kernel, Machine, Phase, Policy }
 
@@ -74,4 +74,14 @@ test "a task starts where it has the fewest rivals, and then the fewest tasks" {
     :finished(30_000),
     :finished(30_000),
   ]
+}
+
+test "a core chooses its next task before a task that has just left can come back" {
+  policy = Policy { fault_ticks: 0, move_ticks: 0, slice_ticks: 10, quiet_ticks: 0 }
+  var kernel = Kernel(Machine([Core {}, Core { features: vector }]), policy)
+  kernel.spawn("urgent", runs(vector, 20), priority: 3)
+  kernel.spawn("low", runs(vector, 10), CoreSet.of([1]))
+
+  // At tick 10 the urgent task returns to core 0, faults and is back, all in no time.
+  expect kernel.run().tasks.map(task => task.status) == [:finished(30), :finished(20)]
 }
