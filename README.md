@@ -1,5 +1,5 @@
 # coremix
-A simulated kernel for cores that don't all understand the same instructions. Tasks don't say which features they need. When one uses a feature that its core lacks, the kernel catches the fault, and either emulates the instruction or moves the task to a capable core. It keeps the task there until it has been quiet for a while. You give it scripted instruction mixes, and it reports faults, moves and how crowded the capable cores became.
+A simulated kernel for cores that don't all understand the same instructions. Tasks don't say which features they need. When one uses a feature that its core lacks, the kernel catches the fault, and either emulates the instruction or moves the task to a capable core. It keeps the task there until it has been quiet for a while. You give it scripted instruction mixes, and it reports faults, moves and how crowded the capable cores became. A task can also run in frames on a steady beat, and have a priority.
 
 Add it to a project with `stet add DIR headset/coremix`, where DIR is this folder.
 
@@ -41,29 +41,46 @@ core  kind     busy  shared  mean tasks  peak tasks
 The capable cores averaged 0.30 tasks each, and held 1 in all at their peak.
 ```
 
-demo/main.stet is a fuller headset, with a timeline of where each task ran. Build it with `stet build demo/main.stet -o tmp/demo`, and run `tmp/demo`.
+To keep frames on a beat, give a phase a period. To put a task first, spawn it with a priority.
+
+```stet
+var kernel = Kernel(Machine([Core {}]))
+kernel.spawn("download", [Phase { mix: [:run(plain, 100_000)] }])
+frames = [Phase { mix: [:run(plain, 4_000)], rounds: 3, period: 25_000 }]
+kernel.spawn("compositor", frames, priority: 1)
+```
+If any task has either, the report's text gains this table. The numbers are in each task's `timing`.
+```text
+task        priority  frames  late  missed beats  longest frame  waited
+download           0       0     0             0              0   12000
+compositor         1       3     0             0          13000   24000
+```
+
+demo/main.stet is a fuller headset, whose compositor keeps its beat beside background work, with a timeline of where each task ran. Build it with `stet build demo/main.stet -o tmp/demo`, and run `tmp/demo`.
 
 ## The calls
 | Call | What it does |
 |-|-|
 | `Machine(cores, emulators)` | Describes 1 to 64 cores, and the features that can be emulated. `cores_for(features)` finds the cores that have them. |
-| `Kernel(machine, policy)` | Makes a kernel. The Policy has the cost of a fault and of a move, the time slice, the history's half-life and the quiet period (src/policy.stet). |
-| `spawn(name, script, allowed)` | Adds a task, at any point in a run. `allowed` is a mask such as `CoreSet.of([0, 2])`, and is all the cores if you leave it out. |
+| `Kernel(machine, policy)` | Makes a kernel. The Policy has the cost of a fault and of a move, the time slice, the history's half-life, the quiet period and how often a task can be passed over (src/policy.stet). |
+| `spawn(name, script, allowed, priority)` | Adds a task, at any point in a run. `allowed` is a mask such as `CoreSet.of([0, 2])`, and is all the cores if you leave it out. `priority` goes from 0, the default, to 3, the most urgent. |
 | `run()` | Runs until every task has finished or failed, and returns the Report (src/report.stet). |
 | `run_until(time)`, `report()` | Run part of the way, and report on the run so far. |
-| `watch(observe)`, `watch_until(time, observe)` | Run, and pass each Event to a closure (src/event.stet). To give instructions an effect of your own, apply it on `ran` and `emulated`, which name each instruction once. |
+| `watch(observe)`, `watch_until(time, observe)` | Run, and pass each Event to a closure (src/event.stet). To give instructions an effect of your own, apply it on `ran` and `emulated`, which name each instruction once. `ended_frame` has a frame's number, the beat that it began on and how many beats it missed. |
 
-Time is in ticks of any length. A cost or a sleep can be up to 2^48 of them. The clock stops at 2^56: if a task hasn't ended before then, `run` fails with OutOfTime, and `report()` tells of the run that far.
+Time is in ticks of any length. A cost, a sleep or a period can be up to 2^48 of them. The clock stops at 2^56: if a task hasn't ended before then, `run` fails with OutOfTime, and `report()` tells of the run that far.
 
 ## How it decides
-A *small* core has only the features that every core has, and the others are *capable*. Each core runs its queue round robin. A task starts on the least loaded small core that it's allowed, or on a capable one if it's allowed no small one.
+A *small* core has only the features that every core has, and the others are *capable*. A task starts on the least loaded small core that it's allowed, or on a capable one if it's allowed no small one. Its *rivals* on a core are the other tasks running or queued there with its priority or higher. The *least loaded* core has the fewest rivals, then the fewest tasks in all, then the lowest number.
 
-- **Emulate or move.** A fault is emulated until the task's recent emulation, counting this one, would cost more than a move. Then it moves to the least loaded core that has the features, and retries the instruction there. If some of those cores also have every feature that the task remembers needing, it only chooses among them. A move's price is `move_ticks`, plus a slice for each extra task that it would wait behind. Past emulation counts half as much after each `half_life_ticks`, so a task whose faults are rare and cheap stays where it is.
+- **Turns.** A task joins the back of a core's queue, and a turn is never cut short. The next turn goes to the most urgent task, and among equals to the one nearest the front. But once the task at the front has been passed over `max_passes` times, 8 by default, it goes next. With 0, that's plain round robin.
+- **Frames.** Each round of a phase with a period is a frame. The first beat is when the task's previous step ended, or when it was spawned, and the others come a period apart. A frame begins on a beat, and is *late* if it misses any before it ends. Its work is never dropped. Then the task sleeps until the next beat, even after the phase's last frame.
+- **Emulate or move.** A fault is emulated until the task's recent emulation, counting this one, would cost more than a move. Then it moves to the least loaded core that has the features, and retries the instruction there. If some of those cores also have every feature that the task remembers needing, it only chooses among them. A move's price is `move_ticks`, plus a slice for each extra rival that it would wait behind. Past emulation counts half as much after each `half_life_ticks`, so a task whose faults are rare and cheap stays where it is.
 - **Part of an instruction.** If no allowed core has every feature, the *cheapest* cores are the allowed ones that can serve it with the least emulation time. On one of those it's emulated, and adds nothing to the history. Elsewhere a move to them is weighed in the same way, counting only the ticks that it would save.
 - **No choice.** What can't be emulated moves at once, to a core with every feature, or else to one of the cheapest. If no allowed core can serve it, the task fails, with the instruction's number and its features.
 - **Keep or return.** When its slice ends or it wakes, a task on a capable core returns to a small one if it has gone `quiet_ticks` without using a feature that its core has and the small cores lack. Otherwise it's kept.
 - **Forget.** At those same times, a task forgets each feature that it hasn't needed for `quiet_ticks`, whatever else it has needed.
-- **Balance.** Then it may move to a less loaded core of the same kind, if that has each feature that it still remembers and that its own core has.
+- **Balance.** Then it may move to a core of the same kind with fewer rivals, if that has each feature that it still remembers and that its own core has.
 
 NOTES.md has the finer points.
 
@@ -72,16 +89,19 @@ Each of these has an example in tests/costs.tests.
 - **A machine may have no small cores.** They're worked out from the features, and you can't name them. If each core has a feature that another lacks, no task ever drifts back. One that needed a scarce core once stays there, in the way of those that still need it, until balancing finds it a shorter queue. Tasks also start on any core, and the report's crowding of the capable cores covers the whole machine.
 - **A task has one history for all of its features.** What it spent on one can pay for a move that only helps with another, and the move clears the history. A task whose main feature's core was crowded made 2,000 moves for two rare features. It took 3.6 times as long as when it wasn't allowed their cores.
 - **A small saving pays for any move in the end,** if a task never stops faulting, since its history doesn't fade then. Four such tasks all moved to the one core that saved 50 of their 300 ticks an instruction, and took 3.3 times as long as on a machine without it.
+- **An urgent task can wait beside an idle core.** Less urgent tasks aren't its rivals, so balancing doesn't move it away from them, but it still waits for their turns to end. With a period shorter than a slice, a compositor beside one download was late with 17 of 100 frames at priority 3. At priority 0 it moved to the idle core, and was never late.
+- **A long sleep between frames costs two moves a frame.** If it lasts the quiet period, the task returns to a small core on the beat, however urgent it is, and then has to move again.
 
 ## What's proved, and what's tested
-The spec's rules are stated over a task's events (src/trail.stet), and each event is proved to keep them. That holds for every machine, policy and script, whenever tasks are spawned and wherever the run is paused:
+The spec's rules are stated over a task's events (src/trail.stet), and each event is proved to keep them. That holds for every machine, policy, script and priority, whenever tasks are spawned and wherever the run is paused:
 - **Allowed cores.** A task only runs on, or moves to, a core in the mask that you gave `spawn`. Its events are on the core that its last move took it to, and it's never queued on another core or in two places at once. `spawn` fails exactly when the machine has none of the allowed cores.
 - **Exactly once.** Its `ran` and `emulated` events name the instructions of the script that you gave, in order, with none skipped or repeated. An instruction only runs on a core with all of its features. It's only emulated on a core that lacks some, and only if those have emulators. A task only finishes once all of them have been named.
 - **Failing.** A task only fails at an instruction that no allowed core can serve, even with emulation, and it never gets past one. The failure has that instruction's number, its features, and which of those can't be emulated. Nothing happens to a task once it has failed or finished.
 - **The quiet period.** A task only returns to a small core if its events add up to the full period since it last used a feature that its core had and the small cores lack. A move's reason is `quiet` exactly when it's such a return, and a fault never moves it to a small core.
+- **Frames are numbered** from 0, with none skipped or repeated, and a frame's event has no length.
 - **Pausing.** During `run_until` or `watch_until`, no event or instruction begins at the given time or later.
 - **No task is lost.** If `run` or `watch` returns a report, it has every task that was spawned, and each has finished or failed. If the call fails instead, the clock has reached 2^56.
-- **The report** agrees with a task's events on its core, its total of instructions, whether it has ended, and its failure if it has one.
+- **The report** agrees with a task's events on its core, its total of instructions, its frames, late frames, missed beats and longest frame, whether it has ended, and its failure if it has one.
 
 These are proved of the single decisions:
 - A machine is accepted exactly when it has 1 to 64 cores and no feature has two emulators.
@@ -92,20 +112,27 @@ These are proved of the single decisions:
 - When a task is reviewed, after a slice or a sleep, it returns to a small core exactly when it's allowed one and its recorded quiet time has reached the period.
 - At a review, a task forgets exactly the features whose recorded time since they were needed has reached the period. Balancing among the capable cores takes away none that it still remembers.
 - A task starts on, and returns to, the least loaded small core that it's allowed, by the loads that the kernel has counted. If it's allowed none, it starts on the least loaded of its cores. A tie goes to the lowest.
+- Balancing only moves a task to a core with fewer rivals, by the same loads.
+- A queue gives a turn to its front task if that has been passed over enough since it got there. Otherwise the turn goes to the most urgent task, and among equals to the one nearest the front.
+- No task is starved in a queue. It has a bound on the turns that can go to others first, which falls with every turn, and which no task that joins can raise.
+- When a frame ends, its event has the beat that was recorded for it, and exactly the beats between that and its end. The next beat is a whole number of periods later, and is the first that isn't before the end. Unless that's at once, the task's next step is a sleep until then.
 - The history's cost is halved exactly once for each full half-life that's recorded.
 
 The proofs stop short of these, which are only tested:
 - **Handing events to your closure.** The proofs follow each event as far as the one function that calls the observer. They don't show that it's given your closure, or that nothing else calls it.
 - **Time.** That covers the clock, the order of turns, how long each event is, and that a task's events don't overlap. It also covers sleeps coming where the script has them, a quiet task returning as soon as it should, and a pause leaving nothing earlier undone and changing nothing later.
-- **Progress.** No proof says that a run ends, that it only fails with OutOfTime if a task is still going, or that each task gets its turn.
-- **The policy.** That's the weighing of emulation against a move, the counting of loads, recording when each feature was needed, and which of the eligible cores a fault or balancing chooses. It's also only tested that no review comes between a fault's move and its instruction.
-- **The rest of the report,** such as its other counts, its crowding and its text.
+- **Where frames fall.** That's a frame ending just where the script has one, with its phase's period, a phase's first beat, and the recorded beat staying the same during a frame.
+- **Progress.** No proof says that a run ends, that it only fails with OutOfTime if a task is still going, or that each turn ends, so that a queue's next one comes.
+- **The policy.** That's the weighing of emulation against a move, the counting of loads and rivals, giving a queue each task's priority and the policy's `max_passes`, recording when each feature was needed, and which of the eligible cores a fault or balancing chooses. It's also only tested that no review comes between a fault's move and its instruction.
+- **The rest of the report,** such as its other counts, its waits, its crowding and its text.
 
-The owner's worked cases are in tests/cases.tests. Random worlds of up to 64 cores, with tasks joining at any time, are checked against the rules in NOTES.md (tests/rules.tests). They're compared event by event with a plain tick-by-tick kernel, at the end and at pauses (tests/model.tests), and with themselves at far longer times (tests/scale.tests). Where the loads stay the same, they're also compared with a kernel that looks up the price of a move at every fault.
+The owner's worked cases are in tests/cases.tests, tests/frames.tests and tests/priorities.tests. Random worlds of up to 64 cores, with and without periods and priorities, and with tasks joining at any time, are checked against the rules in NOTES.md (tests/rules.tests). They're compared event by event with a plain tick-by-tick kernel, at the end and at pauses (tests/model.tests), and with themselves at far longer times (tests/scale.tests). Where the loads stay the same, they're also compared with a kernel that looks up the price of a move at every fault.
 
 Indexes and overflow are checked at run time, and tested at the largest costs and the end of time (tests/limits.tests). So are a few things that the kernel takes for granted, such as that a fault it's handling is at an instruction which the core can't run. A failed check panics, and the proofs don't rule that out.
 
 ## Speed
-A run's time grows with its slices, moves, sleeps and script steps, and not with its instructions, since a stretch of them is run or emulated in one step. A phase's steps count again in each round, unless it never sleeps and its core can run all of it. On one core of a server, bench/main.stet ran 32 tasks on 8 cores, with 22 billion instructions and 270 million faults, in about a second. With 100,000 tasks on 64 cores, about as much work took 3 to 4 seconds and 65 MB. A task that needs different features at different times takes up to 512 bytes more.
+A run's time grows with its slices, moves, sleeps, frames and script steps. It doesn't grow with missed beats, or with its instructions, since a stretch of them is run or emulated in one step. A phase's steps count again in each round, unless it has no sleep or period and its core can run all of it. On one core of a server, bench/main.stet ran 32 tasks on 8 cores, with 22 billion instructions and 270 million faults, in about a second. With 100,000 tasks on 64 cores, about as much work took 4 to 5 seconds and 82 MB. Both take about as long with periods and priorities. A task that needs different features at different times takes up to 512 bytes more.
+
+Choosing a turn takes the same few steps however long the queue is. A turn took about 55 ns with 10 or 1,000 tasks on a core, and 100 to 240 ns with a million, which no longer fit in the processor's cache.
 
 For an instruction that no allowed core runs whole, each step looks at every kind of core to find the cheapest. At worst, with 64 unlike cores and an instruction that needs all 64 features, that takes about 5 microseconds.
