@@ -1,5 +1,8 @@
 # Notes
 
+## Open question
+Should an urgent task that wakes on a busy capable core be able to take an empty small core? The ticket for `wake_on_empty_core` lets it, if the small core can emulate its features. But a task that's still on a capable core at that point hasn't been quiet for the full period, so SPEC.md and rule 4 forbid the move. The rule is kept: the task chooses among the empty capable cores, and stays if none will do.
+
 ## Rules that must always hold
 1. Every instruction takes effect exactly once and in order, whether it runs, is emulated or is retried on another core.
 2. A task is never on a core outside its allowed ones.
@@ -49,7 +52,15 @@ These hold for every task, however urgent or late.
 - A task joins the back of a queue, and no turn is cut short. The next turn goes to the most urgent waiting task, and among equals to the one nearest the front.
 - Once the task at the front has been passed over `max_passes` times, it goes next. Only passes since it reached the front count. With 0, turns are plain round robin, but priorities still decide who is a rival.
 - A task's rivals on a core are the other tasks running or queued there with its priority or higher. The least loaded of some cores is the one with the fewest rivals, then the fewest tasks in all, then the lowest.
-- A move's price counts only rivals, and balancing moves a task only to a core with fewer rivals.
+- A move's price counts only rivals, and balancing moves a task only to a core with fewer rivals, apart from the move below.
+
+### Waking on an empty core
+These apply only with `wake_on_empty_core`, which is off by default, and only to a task with a priority above 0.
+- When it wakes from any sleep, forgetting, returning and balancing come first. If they leave it on its core, and another task of any priority is running or queued there, it moves to an empty core that it's allowed. So one waking moves it at most once. The end of a slice and a spawn never move it this way.
+- A core is empty if no task is running or queued there. Sleepers don't count. A task whose turn ends at that very tick still does, and so does one that has just woken there, or moved there.
+- An empty core will do if it has, or can emulate, each feature that the task remembers and that its own core has. The task takes the lowest that has them all, or else the lowest that will do, whatever the emulation costs. If none will do, it stays.
+- A task on a small core only takes a small one, and a task on a capable core only takes a capable one.
+- The move has the usual cost, and leaves the history and the quiet time as they were. Its event and the report call it balancing, and the task isn't also counted as kept.
 
 ### The report
 - A wait lasts from joining a queue until the turn begins, so a move's cost isn't in it. Frames and waits count once they've ended. One that would end at the very tick of a pause hasn't ended yet.
