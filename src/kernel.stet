@@ -15,7 +15,7 @@ import ./policy { Policy, Priority }
 import ./queue { Queue, Waiter }
 import ./report { CoreReport, Report, TaskReport }
 import ./script { Phase, script_instructions }
-import ./task { Task }
+import ./task { Occasion, Task }
 import ./time { Time, end_of_time }
 import ./trail { Terms, last_start, tell }
 
@@ -274,7 +274,7 @@ fn Kernel.wake_first(edit self, observe: fn(Event)) {
   Sleeper { id, .. } = @sleepers.pop(wakes_before) else panic("a sleeper is due")
   core = @processes[id].task.placement.core
   @add_load(id, core, 1)
-  @review(id, core, observe)
+  @review(:waking, id, core, observe)
 }
 
 fn wakes_before(a: Sleeper, b: Sleeper) -> Bool { (a.wakes_at, a.id) < (b.wakes_at, b.id) }
@@ -323,7 +323,7 @@ fn Kernel.resume_time(edit self, id: TaskId, core: CoreId, observe: fn(Event)) -
     }
     some(:sleep(_)) => @put_to_sleep(id, core, observe)
     some(:run(_, _)) if @now < @queues[core].slice_end => return @now
-    some(:run(_, _)) => @review(id, core, observe)
+    some(:run(_, _)) => @review(:slice_end, id, core, observe)
   }
 
   none
@@ -377,12 +377,12 @@ fn Kernel.run_from(
 }
 
 // Queues a task whose slice or sleep has ended, on whichever core it should now be on.
-fn Kernel.review(edit self, id: TaskId, core: CoreId, observe: fn(Event)) {
+fn Kernel.review(edit self, occasion: Occasion, id: TaskId, core: CoreId, observe: fn(Event)) {
   proved require @is_in_hand(id) and @belongs_on(id, core)
   claim before tell(_, event, _) { last_start(event) <= old @now }
   claim not @is_in_hand(id) and @keeps_others(old self, id)
 
-  @processes[id].task.review(@machine, @policy, @loads, @now, observe)
+  @processes[id].task.review(occasion, @machine, @policy, @loads, @now, observe)
   @requeue(id, core)
 }
 

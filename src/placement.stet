@@ -268,6 +268,28 @@ pub fn Placement.review(edit self, machine: Machine, policy: Policy, loads: [Loa
   if @balance(peers, loads) { :balance } else if small.is_empty() { :stay } else { :keep }
 }
 
+// Moves an urgent task that has woken beside another to an empty core, if the policy says so and
+// one will do. Returns whether it moved. Call it only once a review has left the task where it was.
+pub fn Placement.take_empty_core(
+  edit self,
+  machine: Machine,
+  policy: Policy,
+  loads: [Load],
+) -> Bool {
+  if not policy.wake_on_empty_core or @priority == 0 or loads[@core].tasks() <= 1 { return false }
+
+  // Capable cores are too scarce to take from a small one. And a task that the review left on a
+  // capable core can't return yet, even if a small one could emulate all that it needs.
+  small = @allowed.intersection(machine.small_cores)
+  peers = if small.has(@core) { small } else { @allowed.difference(small) }
+  in_use = @recent.features.intersection(machine.cores[@core].features)
+  target = lowest_empty(peers.intersection(machine.cores_for(in_use)), loads)
+    else lowest_empty(peers.intersection(machine.servers_for(in_use)), loads)
+    else return false
+  @core = target
+  true
+}
+
 // Records that the task ran instructions without a fault.
 pub fn Placement.ran(edit self, machine: Machine, needs: Features, ticks: Int) {
   claim @core == old @core
@@ -353,6 +375,15 @@ fn prefer(cores: CoreSet, preferred: CoreSet) -> CoreSet {
 
   both = cores.intersection(preferred)
   if both.is_empty() { cores } else { both }
+}
+
+fn lowest_empty(cores: CoreSet, loads: [Load]) -> CoreId? {
+  var rest = cores
+  while rest.pop_lowest() is some(core) {
+    if loads[core].tasks() == 0 { return core }
+  }
+
+  none
 }
 
 fn least_loaded(cores: CoreSet, loads: [Load], priority: Priority) -> CoreId? {

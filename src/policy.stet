@@ -28,6 +28,10 @@ pub data Policy {
   // How many times the task at the front of a queue can be passed over for more urgent ones. With
   // 0, turns are plain round robin.
   max_passes: Size = 8,
+
+  // Whether a task with a priority above 0 moves to an empty core when it wakes on one that has
+  // another task.
+  wake_on_empty_core: Bool = false,
 }
 
 // Returns how much a task has to have spent on emulation before it's worth moving: the move itself,

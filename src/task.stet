@@ -104,6 +104,8 @@ pub spec fn Task.is_on(self, machine: Machine, policy: Policy) -> Bool {
 // `emulated` holds the time for the fault and the emulation together.
 pub type Outcome = emulated(Int) | moved | failed
 
+pub type Occasion = slice_end | waking
+
 pub fn Task.new(
   id: TaskId,
   script: [Phase],
@@ -294,6 +296,7 @@ pub fn Task.on_fault(
 // Decides where the task goes on from when its slice ends or it wakes.
 pub fn Task.review(
   edit self,
+  occasion: Occasion,
   machine: Machine,
   policy: Policy,
   loads: [Load],
@@ -305,7 +308,12 @@ pub fn Task.review(
   claim before tell(_, event, _) { last_start(event) <= now }
 
   core = @placement.core
-  reason: MoveReason = match @placement.review(machine, policy, loads) {
+  var decision = @placement.review(machine, policy, loads)
+  if occasion is :waking and decision is :stay | :keep {
+    if @placement.take_empty_core(machine, policy, loads) { decision = :balance }
+  }
+
+  reason: MoveReason = match decision {
     :stay => return
     :keep => {
       @tally.keeps += 1

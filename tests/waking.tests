@@ -1,0 +1,181 @@
+// Whole runs in which an urgent task may wake on an empty core. The owner worked out the first
+// eight.
+
+import coremix {
+  Core, CoreId, CoreSet, Emulator, Features, Kernel, Machine, MoveReason, Phase, Policy, Report,
+}
+
+const plain = Features.empty()
+const vector = Features.of([0])
+const matrix = Features.of([1])
+const vector_emulator = Emulator { feature: 0, ticks: 50 }
+
+// Each move's time, the core that it went to and its reason.
+type Moves = List<(Int, CoreId, MoveReason)>
+
+fn kernel_with(cores: [Features], emulators: [Emulator] = [], is_on: Bool = true) -> Kernel {
+  machine = Machine(cores.map(features => Core { features }), emulators)
+  Kernel(machine, if is_on { Policy { wake_on_empty_core: true } } else { Policy {} })
+}
+
+fn add_download(edit kernel: Kernel, core: CoreId, count: Size = 100_000) {
+  kernel.spawn("download", [Phase { mix: [:run(plain, count)] }], CoreSet.of([core]))
+}
+
+fn add_napper(edit kernel: Kernel, allowed: CoreSet = CoreSet.full()) {
+  script = [Phase { mix: [:run(plain, 1_000), :sleep(2_000), :run(plain, 1_000)] }]
+  kernel.spawn("napper", script, allowed, priority: 1)
+}
+
+// Adds an urgent task that runs 1,000 vector instructions, sleeps and then runs some more.
+fn add_vector_task(edit kernel: Kernel, sleep: Int, then: Features, count: Size) {
+  script = [Phase { mix: [:run(vector, 1_000), :sleep(sleep), :run(then, count)] }]
+  kernel.spawn("task", script, priority: 1)
+}
+
+// Returns the moves of all the tasks, and the report.
+fn finish(edit kernel: Kernel) -> (Moves, Report) {
+  var moves: Moves = []
+  report = kernel.watch(event => if event.action is :moved(move) {
+    moves.push((event.start, move.to, move.reason))
+  })
+
+  (moves, report)
+}
+
+test "a compositor moves away from a download once, and is never late" {
+  is_on = each(true, false)
+  var kernel = kernel_with([plain, plain], is_on: is_on)
+  script = [Phase { mix: [:run(plain, 1_000)], rounds: 100, period: 8_000 }]
+  kernel.spawn("compositor", script, priority: 3)
+  add_download(edit kernel, 0, 2_000_000)
+  (moves, report) = finish(edit kernel)
+  task = report.tasks[0]
+  if is_on {
+    expect moves == [(8_000, 1, :balance)] and task.status == :finished(800_000)
+    expect (task.timing.late_frames, task.timing.longest_frame) == (0, 6_000)
+  } else {
+    expect moves.is_empty() and (task.timing.late_frames, task.status) == (17, :finished(940_000))
+  }
+}
+
+test "a napper that wakes behind a download takes the lowest empty core that it's allowed" {
+  (is_on, has_download, allowed, core, waited, end) = each(
+    (true, true, CoreSet.full(), 1, 0, 9_000),
+    (true, true, CoreSet.of([0, 2]), 2, 0, 9_000),
+    (false, true, CoreSet.full(), 0, 8_000, 12_000),
+    (true, false, CoreSet.full(), 0, 0, 4_000),
+  )
+
+  var kernel = kernel_with([plain, plain, plain], is_on: is_on)
+  add_napper(edit kernel, allowed)
+  if has_download { add_download(edit kernel, 0) }
+  (moves, report) = finish(edit kernel)
+  expect if core == 0 { moves.is_empty() } else { moves == [(3_000, core, :balance)] }
+  expect (report.tasks[0].timing.waited, report.tasks[0].status) == (waited, :finished(end))
+}
+
+test "a task on a small core doesn't take a capable one" {
+  var kernel = kernel_with([plain, vector])
+  add_napper(edit kernel)
+  add_download(edit kernel, 0)
+  (moves, report) = finish(edit kernel)
+  expect moves.is_empty() and report.tasks[0].status == :finished(12_000)
+}
+
+test "the end of a slice doesn't take a task to an empty core" {
+  var kernel = kernel_with([plain, plain])
+  kernel.spawn("task", [Phase { mix: [:run(plain, 30_000)] }], priority: 1)
+  add_download(edit kernel, 0)
+  (moves, report) = finish(edit kernel)
+  expect moves.is_empty()
+  expect report.tasks.map(task => task.status) == [:finished(30_000), :finished(130_000)]
+}
+
+test "of two tasks that wake at once, only the first gets the empty core" {
+  var kernel = kernel_with([plain, plain, plain])
+  for _ in 0..2 { add_napper(edit kernel) }
+  for core in 0..2 { add_download(edit kernel, core) }
+  (moves, report) = finish(edit kernel)
+  expect moves == [(3_000, 2, :balance)]
+  expect report.tasks[..2].map(task => (task.core, task.status))
+    == [(2, :finished(9_000)), (1, :finished(12_000))]
+}
+
+test "a core with the task's features comes before a lower one that would emulate them" {
+  var kernel = kernel_with([vector, matrix, vector], [vector_emulator])
+  add_vector_task(edit kernel, sleep: 2_000, then: vector, count: 10)
+  add_download(edit kernel, 0)
+  (moves, report) = finish(edit kernel)
+  expect moves == [(3_000, 2, :balance)] and report.tasks[0].status == :finished(8_010)
+}
+
+test "a core without the task's features will do only if it can emulate them" {
+  has_emulator = each(true, false)
+  var kernel = kernel_with([vector, matrix], if has_emulator { [vector_emulator] } else { [] })
+  add_vector_task(edit kernel, sleep: 2_000, then: vector, count: 10)
+  add_download(edit kernel, 0)
+  (moves, report) = finish(edit kernel)
+  task = report.tasks[0]
+  if has_emulator {
+    expect moves == [(3_000, 1, :balance)]
+    expect (task.tally.emulated, task.status) == (10, :finished(10_500))
+  } else {
+    expect moves.is_empty() and task.status == :finished(11_010)
+  }
+}
+
+test "a return comes before an empty core, and a task that takes one isn't counted as kept" {
+  (sleep, move, balanced, end) = each(
+    (2_000, (18_000, 2, MoveReason.balance), 1, 24_000),
+    (50_000, (66_000, 0, MoveReason.quiet), 0, 72_000),
+  )
+
+  var kernel = kernel_with([plain, vector, vector])
+  add_vector_task(edit kernel, sleep, then: plain, count: 1_000)
+  add_download(edit kernel, 1)
+  add_download(edit kernel, 2, 1_000)
+  (moves, report) = finish(edit kernel)
+  task = report.tasks[0]
+  expect moves == [(200, 1, :fault), move]
+  expect (task.tally.balance_moves, task.tally.keeps, task.status) == (balanced, 0, :finished(end))
+}
+
+test "an empty small core that could emulate is no way around the quiet period" {
+  has_other = each(false, true)
+  cores: List<Features> = if has_other { [plain, vector, matrix] } else { [plain, vector] }
+  var kernel = kernel_with(cores, [vector_emulator])
+  add_vector_task(edit kernel, sleep: 2_000, then: plain, count: 1_000)
+  add_download(edit kernel, 1)
+  (moves, report) = finish(edit kernel)
+  task = report.tasks[0]
+
+  // It wakes at 17,980, and passes over core 0 whether or not a capable core will do.
+  if has_other {
+    expect moves == [(5_200, 1, :fault), (17_980, 2, :balance)]
+    expect (task.tally.keeps, task.status) == (0, :finished(23_980))
+  } else {
+    expect moves == [(5_200, 1, :fault)]
+    expect (task.tally.keeps, task.status) == (1, :finished(26_980))
+  }
+}
+
+test "a core whose task ends at the very tick of a waking isn't empty yet" {
+  (count, core) = each((2_999, 1), (3_000, 0))
+  var kernel = kernel_with([plain, plain])
+  add_napper(edit kernel)
+  add_download(edit kernel, 0)
+  add_download(edit kernel, 1, count)
+  expect kernel.run().tasks[0].core == core
+}
+
+test "a core with only a sleeper is empty, and a task that has taken it isn't moved again" {
+  var kernel = kernel_with([plain, plain])
+  add_napper(edit kernel)
+  add_download(edit kernel, 0)
+
+  // This wakes at the same tick as the napper, but after it.
+  kernel.spawn("sleeper", [Phase { mix: [:sleep(3_000), :run(plain, 1_000)] }], CoreSet.of([1]))
+  (moves, report) = finish(edit kernel)
+  expect moves == [(3_000, 1, :balance)] and report.tasks[0].status == :finished(9_000)
+}
