@@ -183,7 +183,7 @@ fn Model.step(edit self, core: Int) {
       @handle_fault(id, core, needs)
     } else if @now >= slice_end {
       @end_turn(core)
-      @review(id)
+      @review(id, is_waking: false)
     } else if @world.missing(core, needs).is_empty() {
       ticks = @world.cores[core].ticks
       @pass_calm(id, ticks)
@@ -336,11 +336,11 @@ fn Model.wake(edit self, id: Int) {
   @tasks[id].quiet += ticks
   for _, edit age in @tasks[id].unneeded_for { age += ticks }
   @tasks[id].reach_step(@now)
-  @review(id)
+  @review(id, is_waking: true)
 }
 
 // Chooses a queue for a task that's in none.
-fn Model.review(edit self, id: Int) {
+fn Model.review(edit self, id: Int, is_waking: Bool) {
   here = @tasks[id].core
   priority = @tasks[id].priority
   is_quiet = @tasks[id].quiet >= @world.policy.quiet_ticks
@@ -364,8 +364,29 @@ fn Model.review(edit self, id: Int) {
     return @move(id, target, :balance)
   }
 
+  may_leave = is_waking and @world.policy.wake_on_empty_core and priority > 0
+  if may_leave and not @cores[here].queue.is_empty() and @empty_core(id, in_use) is some(core) {
+    @tasks[id].tally.balance_moves += 1
+    return @move(id, core, :balance)
+  }
+
   if may_return { @tasks[id].tally.keeps += 1 }
   @cores[here].queue.push(id)
+}
+
+fn Model.empty_core(self, id: Int, in_use: [Int]) -> Int? {
+  is_on_small = @world.is_small(@tasks[id].core)
+  is_quiet = @tasks[id].quiet >= @world.policy.quiet_ticks
+  will_do = @tasks[id].allowed.filter(core => {
+    is_scarce = is_on_small and not @world.is_small(core)
+    is_early_return = not is_on_small and @world.is_small(core) and not is_quiet
+    @cores[core].queue.is_empty()
+      and @world.can_serve(core, in_use)
+      and not is_scarce
+      and not is_early_return
+  })
+
+  will_do.filter(core => @world.missing(core, in_use).is_empty()).min() else will_do.min()
 }
 
 fn ModelTask.timing(self) -> Timing {
@@ -441,12 +462,14 @@ test "the kernel agrees with the model in a random world" (seed: u64, kind: Worl
 }
 
 test "the kernel agrees with the model in 500 fixed worlds" {
-  kind = each(WorldKind.together, :staggered, :paced)
+  kind = each(WorldKind.together, :staggered, :paced, :roomy)
   for seed in 0..500 { expect_agreement(World.from_seed(u64(seed), kind)) }
 }
 
 test "the kernel agrees with the model in 50 large worlds" {
-  expect_agreement(World.from_seed(u64(each(0..50)), each(WorldKind.large, :large_paced)))
+  expect_agreement(
+    World.from_seed(u64(each(0..50)), each(WorldKind.large, :large_paced, :large_roomy))
+  )
 }
 
 test "the kernel agrees with the model at each pause in a random world" (
@@ -462,7 +485,7 @@ test "the kernel agrees with the model at each pause in a random world" (
 
 test "the kernel agrees with the model at each pause in 100 fixed worlds" {
   seed = each(0..100)
-  kind = each(WorldKind.staggered, :paced)
+  kind = each(WorldKind.staggered, :paced, :roomy)
   expect_agreement_at_pauses(World.from_seed(u64(seed), kind), stride: 1 + seed % 20)
 }
 

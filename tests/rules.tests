@@ -8,7 +8,7 @@ test "every rule holds in a random world" (seed: u64, kind: WorldKind) {
 }
 
 test "every rule holds in 500 fixed worlds, where everything happens many times" {
-  kind = each(WorldKind.together, :staggered, :paced)
+  kind = each(WorldKind.together, :staggered, :paced, :roomy)
   var tasks = List<TaskReport>()
   for seed in 0..500 {
     tasks.append(check_rules(World.from_seed(u64(seed), kind)).kernel.report().tasks)
@@ -19,7 +19,7 @@ test "every rule holds in 500 fixed worlds, where everything happens many times"
   expect tasks.count(task => task.tally.quiet_moves > 0) > 50
   expect tasks.count(task => task.tally.balance_moves > 0) > 50
   expect tasks.count(task => task.tally.keeps > 0) > 50
-  if kind is :paced {
+  if kind is :paced | :roomy {
     expect tasks.count(task => 0 < task.timing.late_frames < task.timing.frames) > 50
     expect tasks.count(task => task.timing.missed_beats > task.timing.late_frames) > 50
     expect tasks.count(task => task.timing.frames > 0 and task.status is :failed(_)) > 10
@@ -28,7 +28,7 @@ test "every rule holds in 500 fixed worlds, where everything happens many times"
 }
 
 test "every rule holds in 50 large worlds, where tasks reach the high cores for every reason" {
-  kind = each(WorldKind.large, :large_paced)
+  kind = each(WorldKind.large, :large_paced, :large_roomy)
   var reached = Set<(Int, MoveReason)>()
   for seed in 0..50 {
     for event in check_rules(World.from_seed(u64(seed), kind)).events {

@@ -30,11 +30,12 @@ pub data World {
 
 // The first two kinds have up to six cores. Their tasks all start together, or else join one after
 // another, some while the machine is busy and some after it has gone idle. A large world has 7 to
-// 64 cores, and its tasks join quickly enough to load them all. Only the paced kinds, a small one
-// and a large one, have periods and priorities.
-pub type WorldKind = together | staggered | large | paced | large_paced
+// 64 cores, and its tasks join quickly enough to load them all. The paced kinds, a small one and a
+// large one, have periods and priorities. So do the roomy kinds, where urgent tasks wake on empty
+// cores, and downloads keep some of the cores busy.
+pub type WorldKind = together | staggered | large | paced | large_paced | roomy | large_roomy
 
-pub fn WorldKind.is_large(self) -> Bool { self is :large | :large_paced }
+pub fn WorldKind.is_large(self) -> Bool { self is :large | :large_paced | :large_roomy }
 
 pub fn World.from_seed(seed: u64, kind: WorldKind = :together) -> World {
   var rng = random.new(seed), cores = List<WorldCore>(), emulators = Map<Int, Int>()
@@ -60,15 +61,16 @@ pub fn World.from_seed(seed: u64, kind: WorldKind = :together) -> World {
     time += match kind {
       :together => 0
       :staggered => rng.below(4) * rng.below(40)
-      :paced => rng.below(2) * rng.below(30)
-      :large | :large_paced => rng.below(2)
+      :paced | :roomy => rng.below(2) * rng.below(30)
+      :large | :large_paced | :large_roomy => rng.below(2)
     }
 
     task.joins_at = time
   }
 
   var world = World { cores, emulators, policy, tasks }
-  if kind is :paced | :large_paced { world.add_pace(edit rng) }
+  if kind is :paced | :large_paced | :roomy | :large_roomy { world.add_pace(edit rng) }
+  if kind is :roomy | :large_roomy { world.add_room(edit rng) }
   world
 }
 
@@ -80,6 +82,17 @@ fn World.add_pace(edit self, edit rng: random.Rng) {
     for edit phase in task.script {
       if rng.below(3) > 0 { phase.period = 1 + rng.below(3) * rng.below(40) }
     }
+  }
+}
+
+// A longer quiet period lets tasks remember features through their sleeps.
+fn World.add_room(edit self, edit rng: random.Rng) {
+  @policy.wake_on_empty_core = true
+  @policy.quiet_ticks *= 1 + rng.below(4)
+  joins_at = @tasks[@tasks.size - 1].joins_at
+  for core in 0..@cores.size {
+    script = [WorldPhase { mix: [:run([], rng.below(200))], rounds: 1 }]
+    if rng.below(2) == 0 { @tasks.push(WorldTask { allowed: [core], script, joins_at }) }
   }
 }
 
