@@ -39,6 +39,35 @@ test "every rule holds in 50 large worlds, where tasks reach the high cores for 
   expect reached.size == 8 * MoveReason.all.size
 }
 
+test "in the fixed roomy worlds, urgent tasks take empty cores of every sort" {
+  (kind, seeds) = each((WorldKind.roomy, 500), (WorldKind.large_roomy, 50))
+  var small = 0, capable = 0, lacking = 0
+  for seed in 0..seeds {
+    var run = Run(World.from_seed(u64(seed), kind))
+    _ = run.finish()
+    for (from, to) in check_balancing(run.world, run.events) {
+      if run.world.is_small(to) { small += 1 } else { capable += 1 }
+      if not run.world.missing(to, run.world.cores[from].features).is_empty() { lacking += 1 }
+    }
+  }
+
+  expect small > 50 and capable > 50 and lacking > 50
+}
+
+test "with no priority above 0, waking on empty cores changes nothing" (
+  seed: u64,
+  kind: WorldKind,
+) {
+  var world = World.from_seed(seed, kind)
+  for edit task in world.tasks { task.priority = 0 }
+  world.policy.wake_on_empty_core = false
+  var off = Run(world)
+  world.policy.wake_on_empty_core = true
+  var on = Run(world)
+  expect on.finish() == off.finish()
+  expect on.events == off.events
+}
+
 test "pausing doesn't change how a run turns out" (seed: u64, stride: u8) {
   var run = Run(World.from_seed(seed))
   run.spawn_before(1)
@@ -79,6 +108,8 @@ fn check_rules(world: World) -> Run {
     check_frames(task, own_events, report.tasks[id])
   }
 
+  _ = check_balancing(world, events)
+
   // A core does one thing at a time. A sleep doesn't use it, and nor does a move on waking.
   var was_asleep = List.filled(world.tasks.size, false), on_cores = List<Event>()
   for event in events {
@@ -92,6 +123,46 @@ fn check_rules(world: World) -> Run {
   }
 
   run
+}
+
+// Works out from the events who is on each core. Balancing has to find a task fewer rivals, or else
+// take an urgent one that has just woken from a shared core to an empty one. Returns the cores that
+// each move of that second sort was from and to.
+fn check_balancing(world: World, events: [Event]) -> List<(Int, Int)> {
+  var latest = List<Event?>.filled(world.tasks.size, none), taken = List<(Int, Int)>()
+  var cores = List.filled(world.tasks.size, 0)
+  for event in reverse events { cores[event.task] = event.core }
+  for event in events {
+    before = replace(edit latest[event.task], event)
+    :moved(move) = event.action else continue
+    cores[event.task] = move.to
+    if move.reason is not :balance { continue }
+
+    // No waking or end of a slice moves a task twice.
+    expect before?.action is not some(:moved(_))
+    is_waking = before?.action is some(:slept)
+    priority = world.tasks[event.task].priority
+    var here = List<Int>(), there = List<Int>()
+    for id, other in world.tasks {
+      if id == event.task or other.joins_at > event.start { continue }
+      if latest[id] is some(last) {
+        if last.action is :finished | :failed(_) { continue }
+        wakes_later =
+          last.end > event.start or last.end == event.start and is_waking and id > event.task
+        if last.action is :slept and wakes_later { continue }
+      }
+
+      if cores[id] == event.core { here.push(other.priority) }
+      if cores[id] == move.to { there.push(other.priority) }
+    }
+
+    if there.count(other => other >= priority) < here.count(other => other >= priority) { continue }
+    expect world.policy.wake_on_empty_core and priority > 0 and is_waking
+    expect there.is_empty() and not here.is_empty()
+    taken.push((event.core, move.to))
+  }
+
+  taken
 }
 
 fn expect_in_order(events: [Event]) {
@@ -133,6 +204,7 @@ fn check_task(world: World, task: WorldTask, events: [Event], report: TaskReport
 
         is_return = world.is_small(move.to) and not world.is_small(core)
         expect is_return == (move.reason is :quiet)
+        if move.reason is :balance { expect world.is_small(move.to) == world.is_small(core) }
         if is_return { expect event.start - quiet_since >= world.policy.quiet_ticks }
         core = move.to
         match move.reason {

@@ -179,3 +179,13 @@ test "a core with only a sleeper is empty, and a task that has taken it isn't mo
   (moves, report) = finish(edit kernel)
   expect moves == [(3_000, 1, :balance)] and report.tasks[0].status == :finished(9_000)
 }
+
+test "an empty core needn't have a remembered feature that the task's own core lacks" {
+  var kernel = kernel_with([matrix, vector, vector])
+  script = [Phase { mix: [:run(matrix, 1), :run(vector, 1_000), :sleep(2_000), :run(vector, 1)] }]
+  kernel.spawn("task", script, priority: 1)
+  add_download(edit kernel, 1)
+  add_download(edit kernel, 2, 1_000)
+  (moves, _) = finish(edit kernel)
+  expect moves == [(201, 1, :fault), (18_000, 2, :balance)]
+}

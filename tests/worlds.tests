@@ -85,10 +85,17 @@ fn World.add_pace(edit self, edit rng: random.Rng) {
   }
 }
 
-// A longer quiet period lets tasks remember features through their sleeps.
+// Tasks sleep in every round, and a longer quiet period lets them remember features through it.
 fn World.add_room(edit self, edit rng: random.Rng) {
   @policy.wake_on_empty_core = true
   @policy.quiet_ticks *= 1 + rng.below(4)
+  for edit task in @tasks {
+    for edit phase in task.script {
+      phase.mix.push(:sleep(1 + rng.below(15)))
+      phase.rounds += 2
+    }
+  }
+
   joins_at = @tasks[@tasks.size - 1].joins_at
   for core in 0..@cores.size {
     script = [WorldPhase { mix: [:run([], rng.below(200))], rounds: 1 }]
