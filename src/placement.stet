@@ -276,6 +276,37 @@ pub fn Placement.take_empty_core(
   policy: Policy,
   loads: [Load],
 ) -> Bool {
+  spec before = old self
+
+  // It moves exactly when the policy lets it, it has company and an empty core will do.
+  claim result
+    == (policy.wake_on_empty_core
+      and @priority > 0
+      and loads[before.core].tasks() > 1
+      and any core in 0..64 { before.could_take(core, machine, loads) })
+
+  // It takes the lowest with all of the features in use, or else the lowest that will do.
+  claim if result {
+    in_use = before.features_in_use(machine)
+    has_all = machine.cores[@core].features.has_all(in_use)
+    before.could_take(@core, machine, loads) and every other in 0..64 {
+      if before.could_take(other, machine, loads) {
+        if machine.cores[other].features.has_all(in_use) {
+          has_all and @core <= other
+        } else {
+          has_all or @core <= other
+        }
+      }
+    }
+  }
+
+  // It never joins another task, takes a scarce core from a small one, or cuts a quiet period
+  // short.
+  claim result == (@core != before.core)
+  claim if result { loads[@core].tasks() == 0 }
+  claim machine.small_cores.has(@core) == machine.small_cores.has(before.core)
+  claim identical(self, Placement { ..before, core: @core })
+
   if not policy.wake_on_empty_core or @priority == 0 or loads[@core].tasks() <= 1 { return false }
 
   // Capable cores are too scarce to take from a small one. And a task that the review left on a
@@ -288,6 +319,19 @@ pub fn Placement.take_empty_core(
     else return false
   @core = target
   true
+}
+
+// Whether this is an empty core of the task's own kind, which it's allowed and which will do.
+spec fn Placement.could_take(self, core: CoreId, machine: Machine, loads: [Load]) -> Bool {
+  @allowed.has(core)
+    and loads.get(core)?.tasks() == 0
+    and machine.small_cores.has(core) == machine.small_cores.has(@core)
+    and can_serve(machine, core, @features_in_use(machine))
+}
+
+// The features that the task remembers and that its own core has.
+spec fn Placement.features_in_use(self, machine: Machine) -> Features {
+  @recent.features.intersection(machine.cores.get(@core)?.features else Features.empty())
 }
 
 // Records that the task ran instructions without a fault.
@@ -378,8 +422,20 @@ fn prefer(cores: CoreSet, preferred: CoreSet) -> CoreSet {
 }
 
 fn lowest_empty(cores: CoreSet, loads: [Load]) -> CoreId? {
+  claim if result is some(core) { cores.has(core) and loads[core].tasks() == 0 }
+  claim every other in 0..(result else 64) {
+    if cores.has(other) { other < loads.size and loads[other].tasks() > 0 }
+  }
+
   var rest = cores
   while rest.pop_lowest() is some(core) {
+    invariant cores.has_all(rest)
+    invariant every other in 0..64 {
+      if cores.has(other) and not rest.has(other) {
+        other < loads.size and loads[other].tasks() > 0
+      }
+    }
+
     if loads[core].tasks() == 0 { return core }
   }
 

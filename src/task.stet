@@ -307,6 +307,20 @@ pub fn Task.review(
   claim @status is :active and identical(@cursor, old @cursor)
   claim before tell(_, event, _) { last_start(event) <= now }
 
+  // It moves at most once, and a task that moves isn't also counted as kept.
+  claim tell.calls.size <= 1
+  claim if @placement.core == old @placement.core {
+    @tally.moves() == (old @tally).moves()
+  } else {
+    @tally.moves() == (old @tally).moves() + 1 and @tally.keeps == old @tally.keeps
+  }
+
+  // Only a waking task looks for an empty core, and only if the usual review has left it in place.
+  claim if occasion is :slice_end { Placement.take_empty_core never called }
+  claim before Placement.take_empty_core(placement, _, _, _) {
+    Placement.review returned _ and placement.core == old @placement.core
+  }
+
   core = @placement.core
   var decision = @placement.review(machine, policy, loads)
   if occasion is :waking and decision is :stay | :keep {
