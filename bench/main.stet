@@ -1,6 +1,6 @@
 // Times the kernel on loads that each lean on a different part of it.
 
-import coremix { Core, Emulator, Features, Kernel, Machine, Phase, Step }
+import coremix { Core, Emulator, Features, Kernel, Machine, Phase, Policy, Step }
 
 const plain = Features.empty()
 const vector = Features.of([0])
@@ -14,6 +14,7 @@ data Load {
   rounds: Size,
   period: Int? = none,
   priorities: Int = 1,
+  policy: Policy = Policy {},
 }
 
 const loads: List<Load> = [
@@ -52,6 +53,16 @@ const loads: List<Load> = [
     period: 500_000,
     priorities: 4,
   },
+  Load {
+    name: "empty cores",
+    cores: 64,
+    tasks: 128,
+    mix: frame,
+    rounds: 5_000,
+    period: 500_000,
+    priorities: 4,
+    policy: Policy { wake_on_empty_core: true },
+  },
 ]
 
 const frame: List<Step> = [:run(vector, 4_000), :run(plain, 30_000), :sleep(100_000)]
@@ -63,7 +74,7 @@ fn time(load: Load) {
 
   emulators = [Emulator { feature: 0, ticks: 40 }, Emulator { feature: 1, ticks: 40 }]
   start = Clock.monotonic()
-  var kernel = Kernel(Machine(cores, emulators))
+  var kernel = Kernel(Machine(cores, emulators), load.policy)
   script = [Phase { mix: load.mix, rounds: load.rounds, period: load.period }]
   for id in 0..load.tasks { kernel.spawn("task", script, priority: id % load.priorities) }
   report = kernel.run()
