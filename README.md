@@ -62,7 +62,7 @@ demo/main.stet is a fuller headset, whose compositor keeps its beat beside backg
 | Call | What it does |
 |-|-|
 | `Machine(cores, emulators)` | Describes 1 to 64 cores, and the features that can be emulated. `cores_for(features)` finds the cores that have them. |
-| `Kernel(machine, policy)` | Makes a kernel. The Policy has the cost of a fault and of a move, the time slice, the history's half-life, the quiet period and how often a task can be passed over (src/policy.stet). |
+| `Kernel(machine, policy)` | Makes a kernel. The Policy has the cost of a fault and of a move, the time slice, the history's half-life, the quiet period, how often a task can be passed over and whether urgent tasks wake on empty cores (src/policy.stet). |
 | `spawn(name, script, allowed, priority)` | Adds a task, at any point in a run. `allowed` is a mask such as `CoreSet.of([0, 2])`, and is all the cores if you leave it out. `priority` goes from 0, the default, to 3, the most urgent. |
 | `run()` | Runs until every task has finished or failed, and returns the Report (src/report.stet). |
 | `run_until(time)`, `report()` | Run part of the way, and report on the run so far. |
@@ -81,6 +81,7 @@ A *small* core has only the features that every core has, and the others are *ca
 - **Keep or return.** When its slice ends or it wakes, a task on a capable core returns to a small one if it has gone `quiet_ticks` without using a feature that its core has and the small cores lack. Otherwise it's kept.
 - **Forget.** At those same times, a task forgets each feature that it hasn't needed for `quiet_ticks`, whatever else it has needed.
 - **Balance.** Then it may move to a core of the same kind with fewer rivals, if that has each feature that it still remembers and that its own core has.
+- **Wake on an empty core.** This is off unless you give `Policy { wake_on_empty_core: true }`. If a task with a priority above 0 wakes, and the steps above leave it on a core with another task, it moves to an allowed core of the same kind that has no task running or queued. It takes the lowest with each feature that it remembers and that its own core has, or else the lowest that can emulate the rest. If there's none, it stays. The move counts as balancing.
 
 NOTES.md has the finer points.
 
@@ -89,7 +90,8 @@ Each of these has an example in tests/costs.tests.
 - **A machine may have no small cores.** They're worked out from the features, and you can't name them. If each core has a feature that another lacks, no task ever drifts back. One that needed a scarce core once stays there, in the way of those that still need it, until balancing finds it a shorter queue. Tasks also start on any core, and the report's crowding of the capable cores covers the whole machine.
 - **A task has one history for all of its features.** What it spent on one can pay for a move that only helps with another, and the move clears the history. A task whose main feature's core was crowded made 2,000 moves for two rare features. It took 3.6 times as long as when it wasn't allowed their cores.
 - **A small saving pays for any move in the end,** if a task never stops faulting, since its history doesn't fade then. Four such tasks all moved to the one core that saved 50 of their 300 ticks an instruction, and took 3.3 times as long as on a machine without it.
-- **An urgent task can wait beside an idle core.** Less urgent tasks aren't its rivals, so balancing doesn't move it away from them, but it still waits for their turns to end. With a period shorter than a slice, a compositor beside one download was late with 17 of 100 frames at priority 3. At priority 0 it moved to the idle core, and was never late.
+- **An urgent task can wait beside an idle core.** Less urgent tasks aren't its rivals, so balancing doesn't move it away from them, but it still waits for their turns to end. With a period shorter than a slice, a compositor beside one download was late with 17 of 100 frames at priority 3. At priority 0 it moved to the idle core, and was never late. With `wake_on_empty_core` it moves once at priority 3, and is never late either. But that setting only acts when a task wakes, and only among cores of its own kind, small or capable (tests/waking.tests).
+- **An empty core can cost more than the wait.** `wake_on_empty_core` takes a core that has to emulate, however long that takes, and a fault may then bring the task back. A compositor with 1,000 vector instructions a frame made 199 moves, and was late with 99 of 100 frames. With the setting off it was never late. To avoid that, leave such cores out of its allowed ones.
 - **A long sleep between frames costs two moves a frame.** If it lasts the quiet period, the task returns to a small core on the beat, however urgent it is, and then has to move again.
 
 ## What's proved, and what's tested
@@ -110,9 +112,11 @@ These are proved of the single decisions:
 - A fault only moves a task to one of those, and never from one, so the same fault on the new core won't move it again.
 - An instruction sets the task's recorded quiet time to 0 if it uses a feature that its core has and the small cores lack. Any other adds its time.
 - When a task is reviewed, after a slice or a sleep, it returns to a small core exactly when it's allowed one and its recorded quiet time has reached the period.
-- At a review, a task forgets exactly the features whose recorded time since they were needed has reached the period. Balancing among the capable cores takes away none that it still remembers.
+- At a review, a task forgets exactly the features whose recorded time since they were needed has reached the period. Balancing among the capable cores takes away none that it still remembers, though an empty core that it wakes on may have to emulate some.
 - A task starts on, and returns to, the least loaded small core that it's allowed, by the loads that the kernel has counted. If it's allowed none, it starts on the least loaded of its cores. A tie goes to the lowest.
-- Balancing only moves a task to a core with fewer rivals, by the same loads.
+- Apart from waking on an empty core, balancing only moves a task to a core with fewer rivals, by the same loads.
+- A task only looks for an empty core on waking, once returning and balancing have left it where it was. A review moves it at most once, and never counts it as both moved and kept.
+- When it looks, it moves exactly if the setting is on, its priority is above 0, its core has another task and an allowed empty core of the same kind will do, all by the same loads. It takes the lowest that has its features, or else the lowest that will do.
 - A queue gives a turn to its front task if that has been passed over enough since it got there. Otherwise the turn goes to the most urgent task, and among equals to the one nearest the front.
 - No task is starved in a queue. It has a bound on the turns that can go to others first, which falls with every turn, and which no task that joins can raise.
 - When a frame ends, its event has the beat that was recorded for it, and exactly the beats between that and its end. The next beat is a whole number of periods later, and is the first that isn't before the end. Unless that's at once, the task's next step is a sleep until then.
@@ -123,10 +127,10 @@ The proofs stop short of these, which are only tested:
 - **Time.** That covers the clock, the order of turns, how long each event is, and that a task's events don't overlap. It also covers sleeps coming where the script has them, a quiet task returning as soon as it should, and a pause leaving nothing earlier undone and changing nothing later.
 - **Where frames fall.** That's a frame ending just where the script has one, with its phase's period, a phase's first beat, and the recorded beat staying the same during a frame.
 - **Progress.** No proof says that a run ends, that it only fails with OutOfTime if a task is still going, or that each turn ends, so that a queue's next one comes.
-- **The policy.** That's the weighing of emulation against a move, the counting of loads and rivals, giving a queue each task's priority and the policy's `max_passes`, recording when each feature was needed, and which of the eligible cores a fault or balancing chooses. It's also only tested that no review comes between a fault's move and its instruction.
+- **The policy.** That's the weighing of emulation against a move, the counting of loads and rivals, giving a queue each task's priority and the policy's `max_passes`, recording when each feature was needed, and which of the eligible cores a fault or balancing to fewer rivals chooses. It's also only tested that no review comes between a fault's move and its instruction, and that every waking and nothing else is reviewed as one, with its look for an empty core.
 - **The rest of the report,** such as its other counts, its waits, its crowding and its text.
 
-The owner's worked cases are in tests/cases.tests, tests/frames.tests and tests/priorities.tests. Random worlds of up to 64 cores, with and without periods and priorities, and with tasks joining at any time, are checked against the rules in NOTES.md (tests/rules.tests). They're compared event by event with a plain tick-by-tick kernel, at the end and at pauses (tests/model.tests), and with themselves at far longer times (tests/scale.tests). Where the loads stay the same, they're also compared with a kernel that looks up the price of a move at every fault.
+The owner's worked cases are in tests/cases.tests, tests/frames.tests, tests/priorities.tests and tests/waking.tests. Random worlds of up to 64 cores, with and without periods, priorities and waking on empty cores, and with tasks joining at any time, are checked against the rules in NOTES.md (tests/rules.tests). They're compared event by event with a plain tick-by-tick kernel, at the end and at pauses (tests/model.tests), and with themselves at far longer times (tests/scale.tests). Where the loads stay the same, they're also compared with a kernel that looks up the price of a move at every fault.
 
 Indexes and overflow are checked at run time, and tested at the largest costs and the end of time (tests/limits.tests). So are a few things that the kernel takes for granted, such as that a fault it's handling is at an instruction which the core can't run. A failed check panics, and the proofs don't rule that out.
 
@@ -134,5 +138,7 @@ Indexes and overflow are checked at run time, and tested at the largest costs an
 A run's time grows with its slices, moves, sleeps, frames and script steps. It doesn't grow with missed beats, or with its instructions, since a stretch of them is run or emulated in one step. A phase's steps count again in each round, unless it has no sleep or period and its core can run all of it. On one core of a server, bench/main.stet ran 32 tasks on 8 cores, with 22 billion instructions and 270 million faults, in about a second. With 100,000 tasks on 64 cores, about as much work took 4 to 5 seconds and 82 MB. Both take about as long with periods and priorities. A task that needs different features at different times takes up to 512 bytes more.
 
 Choosing a turn takes the same few steps however long the queue is. A turn took about 55 ns with 10 or 1,000 tasks on a core, and 100 to 240 ns with a million, which no longer fit in the processor's cache.
+
+With `wake_on_empty_core`, an urgent task that wakes beside another looks at each core that would do. With 64 cores and none of them empty, that adds about 110 ns to a waking.
 
 For an instruction that no allowed core runs whole, each step looks at every kind of core to find the cheapest. At worst, with 64 unlike cores and an instruction that needs all 64 features, that takes about 5 microseconds.
