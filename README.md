@@ -95,40 +95,42 @@ Each of these has an example in tests/costs.tests.
 - **A long sleep between frames costs two moves a frame.** If it lasts the quiet period, the task returns to a small core on the beat, however urgent it is, and then has to move again.
 
 ## What's proved, and what's tested
-The spec's rules are stated over a task's events (src/trail.stet), and each event is proved to keep them. That holds for every machine, policy, script and priority, whenever tasks are spawned and wherever the run is paused:
+These are proved of whole runs, for every machine, policy, script and priority, whenever tasks are spawned and wherever the run is paused. Most are rules about a task's events (src/trail.stet).
 - **Allowed cores.** A task only runs on, or moves to, a core in the mask that you gave `spawn`. Its events are on the core that its last move took it to, and it's never queued on another core or in two places at once. `spawn` fails exactly when the machine has none of the allowed cores.
-- **Exactly once.** Its `ran` and `emulated` events name the instructions of the script that you gave, in order, with none skipped or repeated. An instruction only runs on a core with all of its features. It's only emulated on a core that lacks some, and only if those have emulators. A task only finishes once all of them have been named.
+- **Exactly once.** Its `ran` and `emulated` events name the instructions of the script that you gave, in order, with none skipped or repeated. An instruction only runs on a core with all of its features. It's only emulated on a core that lacks some, and only if those have emulators. A task only finishes once all of its instructions have been named.
 - **Failing.** A task only fails at an instruction that no allowed core can serve, even with emulation, and it never gets past one. The failure has that instruction's number, its features, and which of those can't be emulated. Nothing happens to a task once it has failed or finished.
-- **The quiet period.** A task only returns to a small core if its events add up to the full period since it last used a feature that its core had and the small cores lack. A move's reason is `quiet` exactly when it's such a return, and a fault never moves it to a small core.
+- **The quiet period.** A task only returns to a small core after the full period, counted from when it last used a feature that its core had and the small cores lack. That's measured by the lengths of its events, which are only tested. A move's reason is `quiet` exactly when it's such a return, and a fault never moves a task to a small core.
 - **Frames are numbered** from 0, with none skipped or repeated, and a frame's event has no length.
 - **Pausing.** During `run_until` or `watch_until`, no event or instruction begins at the given time or later.
-- **No task is lost.** If `run` or `watch` returns a report, it has every task that was spawned, and each has finished or failed. If the call fails instead, the clock has reached 2^56.
-- **The report** agrees with a task's events on its core, its total of instructions, its frames, late frames, missed beats and longest frame, whether it has ended, and its failure if it has one.
+- **No task is lost.** If `run` or `watch` returns a report, it has every task that was spawned, and each has finished or failed.
+- **The report** agrees with each task's events about which core it's on, how many instructions have taken effect, whether it has ended and any failure. So do its frames, late frames, missed beats and longest frame.
 
-These are proved of the single decisions:
-- A machine is accepted exactly when it has 1 to 64 cores and no feature has two emulators.
+These are proved of the machine:
+- It's accepted exactly when it has 1 to 64 cores and no feature has two emulators.
 - Masks find exactly the cores that have the features, and exactly the small cores.
 - The cheapest cores are exactly the allowed ones that can serve an instruction with the least emulation time, by the emulators that you gave.
-- A fault only moves a task to one of those, and never from one, so the same fault on the new core won't move it again.
-- An instruction sets the task's recorded quiet time to 0 if it uses a feature that its core has and the small cores lack. Any other adds its time.
-- When a task is reviewed, after a slice or a sleep, it returns to a small core exactly when it's allowed one and its recorded quiet time has reached the period.
-- At a review, a task forgets exactly the features whose recorded time since they were needed has reached the period. Balancing among the capable cores takes away none that it still remembers, though an empty core that it wakes on may have to emulate some.
-- A task starts on, and returns to, the least loaded small core that it's allowed, by the loads that the kernel has counted. If it's allowed none, it starts on the least loaded of its cores. A tie goes to the lowest.
-- Apart from waking on an empty core, balancing only moves a task to a core with fewer rivals, by the same loads.
-- A task only looks for an empty core on waking, once returning and balancing have left it where it was. A review moves it at most once, and never counts it as both moved and kept.
-- When it looks, it moves exactly if the setting is on, its priority is above 0, its core has another task and an allowed empty core of the same kind will do, all by the same loads. It takes the lowest that has its features, or else the lowest that will do.
-- A queue gives a turn to its front task if that has been passed over enough since it got there. Otherwise the turn goes to the most urgent task, and among equals to the one nearest the front.
-- No task is starved in a queue. It has a bound on the turns that can go to others first, which falls with every turn, and which no task that joins can raise.
-- When a frame ends, its event has the beat that was recorded for it, and exactly the beats between that and its end. The next beat is a whole number of periods later, and is the first that isn't before the end. Unless that's at once, the task's next step is a sleep until then.
-- The history's cost is halved exactly once for each full half-life that's recorded.
 
-The proofs stop short of these, which are only tested:
+These are proved of one decision at a time, from the loads, times and beats that the kernel has recorded. **It's only tested that those records are right, and that the kernel makes each decision when it should.** A *review* is the decision about where a task goes when its slice ends or it wakes.
+- **Starting.** A task starts on the least loaded small core that it's allowed. If it's allowed none, it starts on the least loaded of its cores.
+- **Faults.** A fault only moves a task to one of the cheapest cores, and never from one, so the same fault won't move it again.
+- **History.** The cost of past emulation is halved once for each full half-life.
+- **Quiet time.** An instruction sets a task's quiet time to 0 if it uses a feature that its core has and the small cores lack. Any other instruction, or a sleep, adds its time.
+- **Returning.** At a review, a task on a capable core returns exactly when it's allowed a small one and its quiet time has reached the period. It takes the least loaded.
+- **Forgetting.** At a review, a task forgets exactly the features that it hasn't needed for the quiet period.
+- **Balancing** only moves a task to a core with fewer rivals. From a capable core, it takes away no feature that the task remembers. Waking on an empty core has its own rule, which is next.
+- **Waking on an empty core.** A task only looks for one on waking, once returning and balancing have left it where it was. It then moves exactly if the setting is on, its priority is above 0, its core has another task and an allowed empty core of the same kind will do. It takes the lowest with each feature that it remembers and that its own core has, or else the lowest that can emulate the rest.
+- **One move.** A review moves a task at most once, and never counts it as both moved and kept.
+- **Turns.** A queue gives the next turn to its front task if that has been passed over `max_passes` times since it got there. Otherwise the turn goes to the most urgent task, and among equals to the one nearest the front.
+- **No task is starved in a queue.** At most `max_passes` + 1 turns go to others for each task ahead of it, and `max_passes` more once it's at the front, whichever tasks join later.
+- **Beats.** When a frame ends, its event has its beat, and counts exactly the beats that it missed. The next beat is a whole number of periods later, and is the first that isn't before the frame's end. Unless that's at once, the task's next step is a sleep until then.
+
+These are only tested too:
 - **Handing events to your closure.** The proofs follow each event as far as the one function that calls the observer. They don't show that it's given your closure, or that nothing else calls it.
 - **Time.** That covers the clock, the order of turns, how long each event is, and that a task's events don't overlap. It also covers sleeps coming where the script has them, a quiet task returning as soon as it should, and a pause leaving nothing earlier undone and changing nothing later.
-- **Where frames fall.** That's a frame ending just where the script has one, with its phase's period, a phase's first beat, and the recorded beat staying the same during a frame.
-- **Progress.** No proof says that a run ends, that it only fails with OutOfTime if a task is still going, or that each turn ends, so that a queue's next one comes.
-- **The policy.** That's the weighing of emulation against a move, the counting of loads and rivals, giving a queue each task's priority and the policy's `max_passes`, recording when each feature was needed, and which of the eligible cores a fault or balancing to fewer rivals chooses. It's also only tested that no review comes between a fault's move and its instruction, and that every waking and nothing else is reviewed as one, with its look for an empty core.
-- **The rest of the report,** such as its other counts, its waits, its crowding and its text.
+- **Where frames fall.** That's a frame ending just where the script has one, with its phase's period, and each phase's first beat.
+- **Progress.** No proof says that a run ends, or that each turn does, so that a queue's next one comes. Nor does one say that `run` only fails with OutOfTime when a task is still going at 2^56.
+- **The rest of the policy.** That's the weighing of emulation against a move, that a task is balanced whenever it should be, and which of the eligible cores a fault or balancing chooses. It's also that a queue is given each task's priority and the policy's `max_passes`, and that no review comes between a fault's move and its instruction.
+- **The rest of the report,** such as when each task finished, its counts of faults, emulations and moves, its waits, its crowding and its text.
 
 The owner's worked cases are in tests/cases.tests, tests/frames.tests, tests/priorities.tests and tests/waking.tests. Random worlds of up to 64 cores, with and without periods, priorities and waking on empty cores, and with tasks joining at any time, are checked against the rules in NOTES.md (tests/rules.tests). They're compared event by event with a plain tick-by-tick kernel, at the end and at pauses (tests/model.tests), and with themselves at far longer times (tests/scale.tests). Where the loads stay the same, they're also compared with a kernel that looks up the price of a move at every fault.
 
