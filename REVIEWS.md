@@ -32,3 +32,31 @@ Each of these follows the written rules, so none is counted as a bug. README's l
 4. **No move looks at a core's speed.** Cores: none, and V at 4 ticks an instruction. V's emulator takes 50. A task of 10,000 rounds of 1 V and 400 plain moves, and finishes at 16,026,120. Allowed only core 0, it finishes at 6,500,000. Balancing does the same: it took a task from a shared core to one 8 times slower, and the task took 4 times as long.
 5. **NOTES.md's open question has a cost.** Cores: none, V, and V's emulator takes 50. The setting is on. A task at priority 3 runs 1,000 V, and then 100 frames of 2 V and 1,000 plain, with period 8,000. A download allowed only core 1 runs 5 million. The task stays beside it and is late with 37 frames, while core 0 is idle. The ticket's words would move it there, but SPEC.md's quiet period forbids that.
 6. **A frame that ends with a sleep has to queue again just to end.** One core. A task at priority 3 runs 10 frames of 1,000 instructions and a sleep of 500, with period 8,000, beside a download of 1 million. All 10 are late. With 1,500 instructions and no sleep, 4 are.
+
+## 2027-01-09, at ff48509
+No new bug. The code hasn't changed since the review above, so its bug and its six gaps still stand.
+
+### What I tried
+All of it went through a separate program that imports the package. I wrote no model, since the review above did.
+- 20,000 random worlds, each run in seven more ways that should change nothing: steps split, rounds unrolled, phases split around empty ones, features renumbered, features added to every core and instruction, the kernel copied at each pause, and a start near 2^56. Every instruction kept its core and its time, and the reports' counts and crowding agreed.
+- 100,000 random worlds that mix costs from 0 to 2^48 with steps of up to 2^56 instructions, and spawns at any time. 73% ran out of time. None panicked, skipped or repeated an instruction, or had two overlap on a core.
+- Observers that print or run another kernel, which work, and ones that fail or use their own kernel, which don't compile. Also `stet add`, and a release of the importing program.
+- A million tasks and their report's text (4 seconds), ten million pauses with 100,000 sleepers (0.2 seconds), and kernels that are used for a long time.
+- The earlier tickets' rules, read against the code, and cases where two of them meet.
+
+### For the owner to decide
+Each of these follows the written rules, and none is in README's limits. The cases are written as above. M and X are features 1 and 2, and there's no emulator unless one is named.
+
+1. **One instruction can leave a task bouncing between two cores for the rest of its phase.** Cores: none, V, M, V and M, X. A task runs 1 X, and then 10,000 rounds of 100 V and 100 M. It moves 20,001 times and finishes at 106,005,201, while core 3, which has both, is never used. Without the X it moves twice, and finishes at 2,010,400.
+   - No core has all that it remembers, so it has no preference. And it never forgets X, though it goes 40 quiet periods without it, since a fault moves it before any slice ends. With a sleep of 50,000 after the X, it finishes at 2,070,601.
+   - Emulators of 50 for all three make it worse, at 205,600,001.
+   - A core that it isn't allowed can cause it too. With an emulator of 50 for X, and allowed only cores 0 to 3, it finishes at 106,000,250. Take core 4 out of the machine, and it finishes at 2,010,650.
+2. **Ordinary balancing makes frames late too,** with no priorities and `wake_on_empty_core` off. Cores: none, none. A task runs 100 frames of 4,000, with period 8,000. A task allowed only core 0 sleeps 3,900, and one allowed only core 1 sleeps 23,900. Each then runs 70 frames of 200, with period 24,000. The first moves 50 times, paying 5,000 to avoid a wait of at most 200, and is late with 50 frames. Allowed only core 0, it's never late.
+3. **A pause after the last task has ended waters down the crowding.** Cores: none, V. Four tasks run 20,000 V each, and the last finishes at 100,200. `run()` says that the capable core was 100% busy, and averaged 3.38 tasks. After `run_until(1_000_000)`, it says 10% and 0.34. The comment on `run_until` says that pausing never changes how a run turns out.
+4. **Running jobs one after another takes quadratic time.** `run()` is the only call that stops when the tasks have ended, and it reports on every task ever spawned. Cores: none, V, none, V, and V's emulator takes 50. Spawn a task of 3 V and call `run()`, over and over. 10,000 took 2 seconds, 40,000 took 60, and I stopped 100,000 after 500. With `run_until` in its place, which needs a known end, 100,000 took 0.1 seconds.
+5. **Each task keeps its own copy of its script, even after it has ended.** 1,000 tasks from one script of 100,000 steps, each spawned after the last had finished, took 2.6 GB.
+6. **A long slice makes a stale price costly.** NOTES.md says that a core which empties may not be noticed until the next turn. Cores: none, V, V's emulator takes 50, and the slice is 10 million. A task runs 100,000 V, and one allowed only core 1 runs 1,000 V. The first emulates for its whole slice, beside a core that's idle from tick 1,000, and finishes at 10,065,200. With the default slice it finishes at 115,160.
+7. **A frame that never ends is never late.** One core. A task's first frame is 1 million plain and then 1 V, with period 8,000. It runs through 125 beats and then fails. Its timing shows no late frame and no missed beat, both at a pause at 900,000 and at the end.
+8. **The history doesn't always fade as README suggests.** Both cases cost little. Cores: none, V, and the emulators for V and X take 50.
+   - Half-lives are counted from the spawn, so a cost can be halved a tick after it was paid. A task runs 19,999 plain, 20 V, 1 plain and 10 V, and never moves. With 20,000 plain first, it moves at its 21st V.
+   - Time spent emulating counts as quiet, but fades nothing. A task of 1,000 rounds of 1,000 X and 1 V moves to core 1 and back 47 times, though its V faults are 12 half-lives apart. With 250,000 plain in place of the X, it never moves.
