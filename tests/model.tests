@@ -29,6 +29,9 @@ data ModelTask {
 
   // How long it is since each feature that it remembers was needed.
   unneeded_for: Map<Int, Int> = Map(),
+
+  // The last step of the unrolled script that needed each feature.
+  needed_by: Map<Int, Int> = Map(),
   cost: Int = 0,
   calm: Int = 0,
   tally: Tally = Tally {},
@@ -234,6 +237,7 @@ fn Model.next_instruction(self, id: Int) -> Instructions {
 fn Model.take_effect(edit self, id: Int, needs: [Int], start: Int, ticks: Int, action: Action) {
   edit task = @tasks[id]
   task.events.push(Event { task: id, core: task.core, start, end: start + ticks, action })
+  for feature in needs { task.needed_by[feature] = task.at }
   task.at += 1
   task.reach_step(start + ticks)
   task.quiet = if @world.uses_extra(task.core, needs) { 0 } else { task.quiet + ticks }
@@ -302,9 +306,15 @@ fn Model.emulation(self, core: Int, needs: [Int]) -> Int {
 }
 
 fn Model.targets_among(self, id: Int, cores: [Int]) -> List<Int> {
-  recent = @tasks[id].unneeded_for.keys()
-  with_recent = cores.filter(core => @world.missing(core, recent).is_empty())
-  if with_recent.is_empty() { cores } else { with_recent }
+  task = @tasks[id]
+  var wanted = task.unneeded_for.keys()
+  wanted.retain(feature => task.allowed.any(core => @world.cores[core].features.has(feature)))
+  loop {
+    preferred = cores.filter(core => @world.missing(core, wanted).is_empty())
+    if not preferred.is_empty() { return preferred }
+    oldest = wanted.map(feature => task.needed_by[feature]).min()
+    wanted.retain(feature => task.needed_by[feature] != oldest)
+  }
 }
 
 fn Model.rivals(self, id: Int, priority: Int, core: Int) -> Int {
@@ -487,6 +497,14 @@ test "the kernel agrees with the model at each pause in 100 fixed worlds" {
   seed = each(0..100)
   kind = each(WorldKind.staggered, :paced, :roomy)
   expect_agreement_at_pauses(World.from_seed(u64(seed), kind), stride: 1 + seed % 20)
+}
+
+test "the kernel agrees with the model on strays and loops in a random world" (seed: u64) {
+  expect_agreement(World.with_loops(seed))
+}
+
+test "the kernel agrees with the model on strays and loops in 500 fixed worlds" {
+  expect_agreement(World.with_loops(u64(each(0..500))))
 }
 
 // A price is only remembered to save a look at the loads, so it can only matter if they change.

@@ -54,6 +54,38 @@ test "in the fixed roomy worlds, urgent tasks take empty cores of every sort" {
   expect small > 50 and capable > 50 and lacking > 50
 }
 
+test "a task settles in its loop in a random world" (seed: u64) {
+  _ = check_settling(World.with_loops(seed))
+}
+
+test "a task settles in its loop in 500 fixed worlds, often after its first round" {
+  var late_moves = 0
+  for seed in 0..500 { late_moves += check_settling(World.with_loops(u64(seed))) }
+  expect late_moves > 50
+}
+
+// Faults may move each task once after the first round of its last phase. Returns how many did.
+fn check_settling(world: World) -> Int {
+  events = check_rules(world).single_events()
+  var total = 0
+  for id, task in world.tasks {
+    var shortened = copy task, done = 0, moves = 0
+    shortened.script[task.script.size - 1].rounds = 1
+    first_round_end = shortened.unrolled().count(step => step is :run(_, _))
+    for event in events[id] {
+      if event.action is :ran(_) | :emulated(_) { done += 1 }
+      if event.action is :moved(move) and move.reason is :fault and done >= first_round_end {
+        moves += 1
+      }
+    }
+
+    expect moves <= 1
+    total += moves
+  }
+
+  total
+}
+
 test "with no priority above 0, waking on empty cores changes nothing" (
   seed: u64,
   kind: WorldKind,

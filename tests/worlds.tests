@@ -1,4 +1,4 @@
-// Random worlds for the other tests. They have three features and more tasks than room, so that
+// Random worlds for the other tests. Most have three features and more tasks than room, so that
 // tasks often get in each other's way. Features and cores are plain numbers here, not the package's
 // masks.
 
@@ -136,9 +136,46 @@ pub fn World.with_steady_loads(seed: u64, until: Int) -> World {
   World { cores, emulators, policy, tasks }
 }
 
-fn some_features(edit rng: random.Rng, percent: Int) -> List<Int> {
+const six_features = [0, 1, 2, 3, 4, 63]
+
+// A world with six features, where each task runs a few stray instructions and then a loop. One of
+// its allowed cores has all of the loop's features, and no round is long enough to forget one.
+pub fn World.with_loops(seed: u64) -> World {
+  var rng = random.new(seed), world = World.from_seed(seed)
+  world.cores = List.filled_by(3 + rng.below(8), _ => WorldCore {
+    features: some_features(edit rng, percent: 45, six_features),
+    ticks: 1 + rng.below(2),
+  })
+
+  for feature in some_features(edit rng, percent: 70, six_features[2..5]) {
+    world.emulators[feature] = 1 + rng.below(8)
+  }
+
+  // A round has at most 12 instructions, each of which may need six emulators, and a short sleep.
+  world.policy.quiet_ticks = 12 * (world.policy.fault_ticks + 6 * 8) + 20
+  for edit task in world.tasks {
+    home = rng.below(world.cores.size)
+    task.allowed = List
+      .filled_by(world.cores.size, core => core)
+      .filter(core => core == home or rng.below(5) > 0)
+    strays = List.filled_by(rng.below(5), _ => {
+      WorldStep.run(some_features(edit rng, percent: 25, six_features), 1 + rng.below(5))
+    })
+
+    var mix = List.filled_by(2 + rng.below(3), _ => {
+      WorldStep.run(some_features(edit rng, percent: 40, world.cores[home].features), rng.below(4))
+    })
+
+    mix.push(:sleep(rng.below(2) * rng.below(20)))
+    task.script = [WorldPhase { mix: strays, rounds: 1 }, WorldPhase { mix, rounds: 8 }]
+  }
+
+  world
+}
+
+fn some_features(edit rng: random.Rng, percent: Int, among: [Int] = [0, 1, 63]) -> List<Int> {
   var features = List<Int>()
-  for feature in [0, 1, 63] {
+  for feature in among {
     if rng.below(100) < percent { features.push(feature) }
   }
 
