@@ -13,6 +13,7 @@ Should an urgent task that wakes on a busy capable core be able to take an empty
 7. The report tells what really happened.
 8. One instruction moves a task at most once, and never to a small core.
 9. Every frame begins on a beat, however late earlier ones were. Once it ends it's reported once, with exactly the beats it missed.
+10. If a task loops over features that one of its allowed cores has together, and forgets none of them, faults move it at most once more in that loop after its first round.
 
 These hold for every task, however urgent or late.
 
@@ -28,7 +29,7 @@ These hold for every task, however urgent or late.
 - A task has one history for all of its features.
 - Emulating an instruction takes the fault's time and the time of each missing feature's emulator.
 - A move's price is looked up at a turn's first fault, and again whenever the history passes it or a fault would move the task to different cores. So a core that empties may not be noticed until the next turn.
-- A move for a fault clears the history. It prefers a core that has every feature that the task remembers from earlier instructions, leaving out those that no core has. If none of the cores that it's choosing among has them all, it has no preference.
+- A move for a fault clears the history. It prefers a core that has every feature that the task remembers from earlier instructions, leaving out those that none of its allowed cores has. If none of the cores that it's choosing among has them all, the feature needed longest ago is left out too, and so on until some do. Features last needed by the same instruction are left out together. Leaving one out doesn't forget it, and the move's price goes by the same cores.
 - The history fades while a task runs without faulting, or sleeps.
 - Every move costs `move_ticks` on the new core, before the task's slice begins.
 - A quiet task returns however crowded the small cores are, and a task never leaves them just because a capable core is idle.

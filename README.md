@@ -75,7 +75,7 @@ A *small* core has only the features that every core has, and the others are *ca
 
 - **Turns.** A task joins the back of a core's queue, and a turn is never cut short. The next turn goes to the most urgent task, and among equals to the one nearest the front. But once the task at the front has been passed over `max_passes` times, 8 by default, it goes next. With 0, that's plain round robin.
 - **Frames.** Each round of a phase with a period is a frame. The first beat is when the task's previous step ended, or when it was spawned, and the others come a period apart. A frame begins on a beat, and is *late* if it misses any before it ends. Its work is never dropped. Then the task sleeps until the next beat, even after the phase's last frame.
-- **Emulate or move.** A fault is emulated until the task's recent emulation, counting this one, would cost more than a move. Then it moves to the least loaded core that has the features, and retries the instruction there. If some of those cores also have every feature that the task remembers needing, it only chooses among them. A move's price is `move_ticks`, plus a slice for each extra rival that it would wait behind. Past emulation counts half as much after each `half_life_ticks`, so a task whose faults are rare and cheap stays where it is.
+- **Emulate or move.** A fault is emulated until the task's recent emulation, counting this one, would cost more than a move. Then it moves to the least loaded core that has the features, and retries the instruction there. It prefers those that also have every feature that the task remembers needing, apart from any that none of its allowed cores has. If there are none, it leaves out the features needed longest ago, until there are. A move's price is `move_ticks`, plus a slice for each extra rival that it would wait behind. Past emulation counts half as much after each `half_life_ticks`, so a task whose faults are rare and cheap stays where it is.
 - **Part of an instruction.** If no allowed core has every feature, the *cheapest* cores are the allowed ones that can serve it with the least emulation time. On one of those it's emulated, and adds nothing to the history. Elsewhere a move to them is weighed in the same way, counting only the ticks that it would save.
 - **No choice.** What can't be emulated moves at once, to a core with every feature, or else to one of the cheapest. If no allowed core can serve it, the task fails, with the instruction's number and its features.
 - **Keep or return.** When its slice ends or it wakes, a task on a capable core returns to a small one if it has gone `quiet_ticks` without using a feature that its core has and the small cores lack. Otherwise it's kept.

@@ -140,13 +140,17 @@ test "a failure doesn't say that the allowed cores lack a feature which they hav
 }
 
 test "a price isn't reused once an instruction has changed which cores the task prefers" {
-  // Feature 2 is only on a core that the task isn't allowed. Core 2 is crowded.
+  // No core has both features 0 and 2, and the cheapest are those with 0. Core 2 is crowded.
+  both = Features.of([0, 2])
   cores = [plain, vector, vector.union(matrix), Features.of([2])]
-  emulators = List.filled_by(3, feature => Emulator { feature, ticks: 100 })
+  emulators =
+    List.filled_by(3, feature => Emulator { feature, ticks: if feature == 2 { 50 } else { 100 } })
   policy = Policy { move_ticks: 1_000, slice_ticks: 100_000 }
   var kernel = Kernel(Machine(cores.map(features => Core { features }), emulators), policy)
-  mix: List<Step> = [:run(matrix, 1), :run(Features.of([0, 2]), 100)]
-  kernel.spawn("task", [Phase { mix }], allowed: CoreSet.of([0, 1, 2]))
+
+  // They're either new to the task, or were needed before the matrix.
+  mix: List<Step> = [:run(both, each(0, 1)), :run(matrix, 1), :run(both, 100)]
+  kernel.spawn("task", [Phase { mix }])
   kernel.spawn("crowd", [Phase { mix: [:run(plain, 1_000_000)] }], allowed: CoreSet.of([2]))
 
   // The matrix makes it prefer core 2, but only until it has needed feature 2, which that lacks.
@@ -156,5 +160,5 @@ test "a price isn't reused once an instruction has changed which cores the task 
     moves.push((event.start, event.action))
   })
 
-  expect moves == [(300 + 7 * 400 + 200, :moved(Move { to: 1, reason: :fault }))]
+  expect moves == [(300 + 7 * 350 + 200, :moved(Move { to: 1, reason: :fault }))]
 }

@@ -151,6 +151,26 @@ pub fn Machine.cores_for(self, needs: Features) -> CoreSet {
   found
 }
 
+// Returns those of these features that at least one of these cores has.
+internal fn Machine.found_on(self, cores: CoreSet, features: Features) -> Features {
+  claim every feature in 0..64 {
+    result.has(feature) == (features.has(feature) and any_has(self, cores, feature))
+  }
+
+  var found = Features.empty(), rest = features
+  while rest.pop_lowest() is some(feature) {
+    invariant features.has_all(rest)
+    invariant every other in 0..64 {
+      found.has(other)
+        == (features.has(other) and not rest.has(other) and any_has(self, cores, other))
+    }
+
+    if not cores.intersection(@cores_with[feature]).is_empty() { found = found.plus(feature) }
+  }
+
+  found
+}
+
 // Returns the cores that have all of these features, apart from any that can be emulated.
 pub fn Machine.servers_for(self, needs: Features) -> CoreSet {
   claim every core in 0..64 { result.has(core) == can_serve(self, core, needs) }
@@ -276,6 +296,12 @@ spec fn is_small(cores: [Core], core: Int) -> Bool {
 spec fn is_extra(cores: [Core], feature: Bit) -> Bool {
   (any core in cores { core.features.has(feature) })
     and any core in cores { not core.features.has(feature) }
+}
+
+pub spec fn any_has(machine: Machine, cores: CoreSet, feature: Bit) -> Bool {
+  any core in 0..machine.cores.size {
+    cores.has(core) and machine.cores[core].features.has(feature)
+  }
 }
 
 // Whether each feature that an instruction needs is either in the core or can be emulated.

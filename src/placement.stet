@@ -6,8 +6,8 @@
 import ./history { History }
 import ./load { Load }
 import ./machine {
-  Cheapest, CoreId, CoreSet, Features, Machine, can_serve, cheaper_core_has_more, is_cheapest,
-  uses_extra,
+  Cheapest, CoreId, CoreSet, Features, Machine, any_has, can_serve, cheaper_core_has_more,
+  is_cheapest, uses_extra,
 }
 import ./policy { Policy, Priority }
 import ./recent { Recent }
@@ -191,10 +191,13 @@ pub fn Placement.emulate_ahead(
   if not missing.intersection(machine.extras).is_empty()
       and machine.cheapest_for(needs, @allowed) is some(cheapest)
       and not cheapest.cores.has(@core) {
-    // If the first one makes the task remember a feature that the cheapest cores lack, the rest may
-    // have other targets.
-    is_remembered = @recent.features.has_all(needs.intersection(machine.extras))
-    if cheapest.ticks > 0 and not is_remembered { return none }
+    // If the cheapest cores lack some of its features, the rest may have other targets than the
+    // first, which makes the task remember those, and as its newest.
+    if cheapest.ticks > 0 {
+      extras = needs.intersection(machine.extras)
+      if not @recent.features.has_all(extras) { return none }
+      if not @recent.is_latest(extras) { count = min(count, 1) }
+    }
 
     saving = saving_on(cheapest, policy, cost)
     price = @quote.price_for(@targets_among(cheapest.cores, machine))
@@ -395,11 +398,23 @@ fn Placement.balance(edit self, peers: CoreSet, loads: [Load]) -> Bool {
 fn Placement.rivals_here(self, loads: [Load]) -> Int { loads[@core].at_least(@priority) - 1 }
 
 // Prefers the cores that also have the task's other recent features, which would otherwise fault
-// next.
+// next. If none has them all, it goes back from the newest for as long as some core has.
 fn Placement.targets_among(self, cores: CoreSet, machine: Machine) -> CoreSet {
   claim cores.has_all(result) and result.is_empty() == cores.is_empty()
 
-  prefer(cores, machine.cores_for(@recent.features))
+  with_all = cores.intersection(machine.cores_for(@recent.features))
+  if not with_all.is_empty() { return with_all }
+
+  var targets = cores, older = machine.found_on(@allowed, @recent.features)
+  while not older.is_empty() {
+    newest = @recent.newest_of(older)
+    narrower = targets.intersection(machine.cores_for(newest))
+    if narrower.is_empty() { break }
+    targets = narrower
+    older = older.difference(newest)
+  }
+
+  targets
 }
 
 fn best_of(targets: CoreSet, loads: [Load], priority: Priority) -> CoreId {

@@ -67,6 +67,44 @@ pub inline fn Recent.note(edit self, needs: Features, ticks: Int) {
   @features = @features.union(needs)
 }
 
+// Whether these are just the features that were needed last, so that needing them again wouldn't
+// change the order of any.
+pub fn Recent.is_latest(self, needs: Features) -> Bool { needs == @latest }
+
+// Returns those of these features that were needed last. Every instruction takes time, so they're
+// the ones from a single instruction.
+pub fn Recent.newest_of(self, among: Features) -> Features {
+  proved require @features.has_all(among)
+  claim among.has_all(result) and result.is_empty() == among.is_empty()
+  claim every feature in 0..64 {
+    every other in 0..64 {
+      if result.has(feature) and among.has(other) {
+        @age(feature) <= @age(other) and result.has(other) == (@age(feature) == @age(other))
+      }
+    }
+  }
+
+  var rest = among, newest = Features.empty(), newest_at = Int.min_value()
+  while rest.pop_lowest() is some(feature) {
+    invariant among.has_all(rest) and among.difference(rest).has_all(newest)
+    invariant if newest.is_empty() { rest == among and newest_at == Int.min_value() }
+    invariant every other in 0..64 {
+      if among.has(other) and not rest.has(other) {
+        @needed_at(other) <= newest_at and newest.has(other) == (@needed_at(other) == newest_at)
+      }
+    }
+
+    at = @needed_at(feature)
+    if at > newest_at { newest = Features.empty() }
+    if at >= newest_at {
+      newest = newest.plus(feature)
+      newest_at = at
+    }
+  }
+
+  newest
+}
+
 // Forgets each feature that hasn't been needed for this long.
 pub fn Recent.forget_after(edit self, period: Ticks) {
   claim every feature in 0..64 {
