@@ -298,7 +298,7 @@ spec fn is_extra(cores: [Core], feature: Bit) -> Bool {
     and any core in cores { not core.features.has(feature) }
 }
 
-pub spec fn any_has(machine: Machine, cores: CoreSet, feature: Bit) -> Bool {
+spec fn any_has(machine: Machine, cores: CoreSet, feature: Bit) -> Bool {
   any core in 0..machine.cores.size {
     cores.has(core) and machine.cores[core].features.has(feature)
   }

@@ -6,9 +6,10 @@
 import ./history { History }
 import ./load { Load }
 import ./machine {
-  Cheapest, CoreId, CoreSet, Features, Machine, any_has, can_serve, cheaper_core_has_more,
-  is_cheapest, uses_extra,
+  Cheapest, CoreId, CoreSet, Features, Machine, can_serve, cheaper_core_has_more, is_cheapest,
+  uses_extra,
 }
+import ./mask { Bit }
 import ./policy { Policy, Priority }
 import ./recent { Recent }
 import ./time { Ticks, all_but_last, begun_within }
@@ -97,6 +98,15 @@ pub fn Placement.on_fault(
   claim if result is :move {
     is_cheapest(machine, @core, needs, @allowed)
       and not is_cheapest(machine, old @core, needs, @allowed)
+  }
+
+  // Of those, it takes one that has the task's features as far back as any does.
+  claim if result is :move {
+    every other in 0..64 {
+      if is_cheapest(machine, other, needs, @allowed) {
+        (old self).suits_as_well(@core, other, machine)
+      }
+    }
   }
 
   claim if result is :move and not machine.cores[@core].features.has_all(needs) {
@@ -401,20 +411,99 @@ fn Placement.rivals_here(self, loads: [Load]) -> Int { loads[@core].at_least(@pr
 // next. If none has them all, it goes back from the newest for as long as some core has.
 fn Placement.targets_among(self, cores: CoreSet, machine: Machine) -> CoreSet {
   claim cores.has_all(result) and result.is_empty() == cores.is_empty()
+  claim every core in 0..machine.cores.size {
+    every other in 0..machine.cores.size {
+      if result.has(core) and cores.has(other) { @suits_as_well(core, other, machine) }
+    }
+  }
 
   with_all = cores.intersection(machine.cores_for(@recent.features))
   if not with_all.is_empty() { return with_all }
 
-  var targets = cores, older = machine.found_on(@allowed, @recent.features)
+  wanted = machine.found_on(@allowed, @recent.features)
+  var targets = cores, older = wanted
   while not older.is_empty() {
+    invariant wanted.has_all(older)
+    invariant cores.has_all(targets) and targets.is_empty() == cores.is_empty()
+    invariant every core in 0..machine.cores.size {
+      targets.has(core)
+        == (cores.has(core) and machine.cores[core].features.has_all(wanted.difference(older)))
+    }
+
+    invariant every feature in 0..64 {
+      every other in 0..64 {
+        if wanted.has(feature) and not older.has(feature) and older.has(other) {
+          @recent.age(feature) < @recent.age(other)
+        }
+      }
+    }
+
     newest = @recent.newest_of(older)
     narrower = targets.intersection(machine.cores_for(newest))
-    if narrower.is_empty() { break }
+    if narrower.is_empty() {
+      // Every core lacks one of these, and whatever a target lacks is no newer.
+      spec reached = wanted.difference(older).union(newest)
+      prove every core in 0..machine.cores.size {
+        every other in 0..machine.cores.size {
+          if targets.has(core) and cores.has(other) { @suits_as_well(core, other, machine) }
+        }
+      } by {
+        if targets.has(core) and cores.has(other) {
+          falls_short(self, machine, core, other, reached)
+        }
+      }
+
+      return targets
+    }
+
     targets = narrower
     older = older.difference(newest)
   }
 
   targets
+}
+
+// Whether, for each wanted feature that this core lacks, the other lacks one that's at least as
+// new.
+spec fn Placement.suits_as_well(self, core: Int, other: Int, machine: Machine) -> Bool {
+  every feature in 0..64 {
+    if @would_miss(core, feature, machine) {
+      any newer in 0..64 {
+        @would_miss(other, newer, machine) and @recent.age(newer) <= @recent.age(feature)
+      }
+    }
+  }
+}
+
+// Whether this core lacks a feature that the task remembers, and that an allowed core has.
+spec fn Placement.would_miss(self, core: Int, feature: Bit, machine: Machine) -> Bool {
+  machine.found_on(@allowed, @recent.features).has(feature)
+    and 0 <= core < machine.cores.size
+    and not machine.cores[core].features.has(feature)
+}
+
+proof fn falls_short(
+  placement: Placement,
+  machine: Machine,
+  core: CoreId,
+  other: CoreId,
+  reached: Features,
+) {
+  require other < machine.cores.size and not machine.cores[other].features.has_all(reached)
+  require machine.found_on(placement.allowed, placement.recent.features).has_all(reached)
+  require every newer in 0..64 {
+    every feature in 0..64 {
+      if reached.has(newer) and placement.would_miss(core, feature, machine) {
+        placement.recent.age(newer) <= placement.recent.age(feature)
+      }
+    }
+  }
+
+  claim placement.suits_as_well(core, other, machine)
+
+  prove any newer in 0..64 {
+    reached.has(newer) and placement.would_miss(other, newer, machine)
+  }
 }
 
 fn best_of(targets: CoreSet, loads: [Load], priority: Priority) -> CoreId {
