@@ -1,0 +1,49 @@
+// What a report covers when the run is paused. The owner worked these out.
+
+import coremix { Core, Features, Kernel, Machine, Phase }
+
+fn empty_kernel() -> Kernel {
+  Kernel(Machine([Core {}, Core { features: Features.of([0]) }]))
+}
+
+fn crowded_kernel() -> Kernel {
+  var kernel = empty_kernel()
+  for _ in 0..4 {
+    kernel.spawn("task", [Phase { mix: [:run(Features.of([0]), 20_000)] }])
+  }
+
+  kernel
+}
+
+test "a pause after the work is over doesn't water down the crowding" {
+  var unpaused = crowded_kernel(), paused = crowded_kernel()
+  report = unpaused.run()
+  expect report.ticks == 100_200
+  expect report.cores[1].crowding.busy_ticks == 100_000
+  expect report.capable_load()?.to_fixed(2) == "3.38"
+
+  paused.run_until(1_000_000)
+  expect paused.report().ticks == 100_200
+  expect paused.report() == report and paused.run() == report
+}
+
+test "a report covers the time up to now while any task is going" {
+  var kernel = crowded_kernel()
+  kernel.run_until(50_000)
+  expect kernel.report().ticks == 50_000
+}
+
+test "a task that's spawned after a late pause starts then, and the idle gap counts" {
+  var kernel = crowded_kernel()
+  kernel.run_until(1_000_000)
+  kernel.spawn("late", [Phase { mix: [:run(Features.empty(), 1_000)] }])
+  expect kernel.report().ticks == 1_000_000
+  report = kernel.run()
+  expect report.tasks[4].status == :finished(1_001_000) and report.ticks == 1_001_000
+}
+
+test "a report on no tasks covers no time" {
+  var kernel = empty_kernel()
+  kernel.run_until(1_000_000)
+  expect kernel.report().ticks == 0 and kernel.now == 1_000_000
+}
