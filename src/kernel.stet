@@ -233,6 +233,15 @@ pub fn Kernel.report(self) -> Report {
       and (task.status is not :finished(_) or trail.named == trail.terms.instructions.size)
   }
 
+  // It stops where the last task's events do, however much later the run was paused.
+  claim if every process in @processes { process.task.trail.has_ended } {
+    (every process in @processes { process.task.trail.ended_at <= result.ticks })
+      and (result.ticks == 0
+        or any process in @processes { process.task.trail.ended_at == result.ticks })
+  } else {
+    result.ticks == @now
+  }
+
   Report {
     ticks: @now,
     tasks: @processes.map(process => TaskReport {

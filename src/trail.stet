@@ -35,6 +35,7 @@ pub spec data Trail {
   missed_beats: Int = 0,
   longest_frame: Int = 0,
   has_ended: Bool = false,
+  ended_at: Int = 0,
   failure: Unserved? = none,
 }
 
@@ -95,8 +96,8 @@ pub spec fn Trail.after(self, event: Event) -> Trail {
       longest_frame: max(@longest_frame, event.end - frame.beat),
     }
     :slept => Trail { ..self, quiet_ticks: longer }
-    :finished => Trail { ..self, has_ended: true }
-    :failed(unserved) => Trail { ..self, has_ended: true, failure: unserved }
+    :finished => Trail { ..self, has_ended: true, ended_at: event.end }
+    :failed(unserved) => Trail { ..self, has_ended: true, ended_at: event.end, failure: unserved }
   }
 }
 

@@ -414,8 +414,10 @@ fn ModelTask.timing(self) -> Timing {
 }
 
 fn Model.report(self) -> Report {
+  is_over = @tasks.all(task => task.status is not :active)
+  last_end = @tasks.filter_map(task => task.events.last()?.end).max() else 0
   Report {
-    ticks: @now,
+    ticks: if is_over { last_end } else { @now },
     tasks: List.filled_by(@tasks.size, id => TaskReport {
       name: "task {id}",
       status: @tasks[id].status,
@@ -445,7 +447,7 @@ fn expect_agreement(world: World) {
 fn expect_agreement_at_pauses(world: World, stride: Int) {
   whole = run_model(world)
   var run = Run(world), model = Model(world)
-  for time in 0..=whole.now by stride {
+  for time in 0..=whole.now + 2 * stride by stride {
     run.pause_at(time)
     model.run_until(time)
     var expected = model.report()

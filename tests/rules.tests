@@ -109,6 +109,17 @@ test "pausing doesn't change how a run turns out" (seed: u64, stride: u8) {
   expect paused.run() == report
 }
 
+test "no pauses change the final report, even ones between spawns or after the end" (
+  seed: u64,
+  kind: WorldKind,
+  pauses: List<u16>,
+) {
+  world = World.from_seed(seed, kind)
+  var whole = Run(world), paused = Run(world)
+  for time in pauses.sorted() { paused.pause_at(time) }
+  expect paused.finish() == whole.finish()
+}
+
 type Few = Int where 0 <= it <= 3
 type Crowd = List<Few> where it.size <= 12
 
