@@ -14,6 +14,7 @@ Should an urgent task that wakes on a busy capable core be able to take an empty
 8. One instruction moves a task at most once, and never to a small core.
 9. Every frame begins on a beat, however late earlier ones were. Once it ends it's reported once, with exactly the beats it missed.
 10. If a task loops over features that one of its allowed cores has together, and forgets none of them, faults move it at most once more in that loop after its first round.
+11. Pausing never changes the final report, so long as the same tasks are spawned at the same ticks.
 
 These hold for every task, however urgent or late.
 
@@ -64,5 +65,6 @@ These apply only with `wake_on_empty_core`, which is off by default, and only to
 - The move has the usual cost, and leaves the history and the quiet time as they were. Its event and the report call it balancing, and the task isn't also counted as kept.
 
 ### The report
+- Whenever every task has finished or failed, its length and crowding stop at the tick when the last one ended, or at 0 if there are no tasks. Otherwise it covers the time up to now. The clock isn't turned back, so a task that's spawned later starts at the pause's time, and the idle gap then counts.
 - A wait lasts from joining a queue until the turn begins, so a move's cost isn't in it. Frames and waits count once they've ended. One that would end at the very tick of a pause hasn't ended yet.
 - The text has its table of frames and waits if any task has a priority above 0, or a period on any phase of its script, even a phase that hasn't begun or has no frames.

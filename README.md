@@ -65,7 +65,7 @@ demo/main.stet is a fuller headset, whose compositor keeps its beat beside backg
 | `Kernel(machine, policy)` | Makes a kernel. The Policy has the cost of a fault and of a move, the time slice, the history's half-life, the quiet period, how often a task can be passed over and whether urgent tasks wake on empty cores (src/policy.stet). |
 | `spawn(name, script, allowed, priority)` | Adds a task, at any point in a run. `allowed` is a mask such as `CoreSet.of([0, 2])`, and is all the cores if you leave it out. `priority` goes from 0, the default, to 3, the most urgent. |
 | `run()` | Runs until every task has finished or failed, and returns the Report (src/report.stet). |
-| `run_until(time)`, `report()` | Run part of the way, and report on the run so far. |
+| `run_until(time)`, `report()` | Run part of the way, and report on the run so far. Once every task has ended, a report stops when the last one did, however late you paused. |
 | `watch(observe)`, `watch_until(time, observe)` | Run, and pass each Event to a closure (src/event.stet). To give instructions an effect of your own, apply it on `ran` and `emulated`, which name each instruction once. `ended_frame` has a frame's number, the beat that it began on and how many beats it missed. |
 
 Time is in ticks of any length. A cost, a sleep or a period can be up to 2^48 of them. The clock stops at 2^56: if a task hasn't ended before then, `run` fails with OutOfTime, and `report()` tells of the run that far.
@@ -103,7 +103,7 @@ These are proved of whole runs, for every machine, policy, script and priority, 
 - **Frames are numbered** from 0, with none skipped or repeated, and a frame's event has no length.
 - **Pausing.** During `run_until` or `watch_until`, no event or instruction begins at the given time or later.
 - **No task is lost.** If `run` or `watch` returns a report, it has every task that was spawned, and each has finished or failed.
-- **The report** agrees with each task's events about which core it's on, how many instructions have taken effect, whether it has ended and any failure. So do its frames, late frames, missed beats and longest frame.
+- **The report** agrees with each task's events about which core it's on, how many instructions have taken effect, whether it has ended and any failure. So do its frames, late frames, missed beats and longest frame. Its length is the kernel's time while any task is going, and otherwise the time of the last `finished` or `failed` event, or 0 if there's none.
 
 These are proved of the machine:
 - It's accepted exactly when it has 1 to 64 cores and no feature has two emulators.

@@ -219,7 +219,8 @@ pub fn Kernel.watch_until(edit self, time: Time, observe: fn(Event)) {
   @now = max(@now, time)
 }
 
-// Reports on the run so far. An instruction that has begun may already be counted.
+// Reports on the run so far, which stops when the last task ended if they all have. An instruction
+// that has begun may already be counted.
 pub fn Kernel.report(self) -> Report {
   // It agrees with what the observer has been told.
   claim result.tasks.size == @processes.size
@@ -242,8 +243,9 @@ pub fn Kernel.report(self) -> Report {
     result.ticks == @now
   }
 
+  ticks = @last_end() else @now
   Report {
-    ticks: @now,
+    ticks,
     tasks: @processes.map(process => TaskReport {
       name: process.name,
       status: process.task.status,
@@ -255,10 +257,28 @@ pub fn Kernel.report(self) -> Report {
     }),
     cores: List.filled_by(@queues.size, core => CoreReport {
       is_small: @machine.small_cores.has(core),
-      crowding: @queues[core].gauge.read(@now),
+      crowding: @queues[core].gauge.read(ticks),
     }),
-    capable: @capable_gauge.read(@now),
+    capable: @capable_gauge.read(ticks),
   }
+}
+
+// Returns when the last task ended, which is 0 if there are no tasks, or none if any is still
+// going.
+fn Kernel.last_end(self) -> Int? {
+  claim (result is none) == any process in @processes { process.task.status is :active }
+  claim if result is some(end) {
+    (every process in @processes { process.task.ended_at <= end })
+      and (end == 0 or any process in @processes { process.task.ended_at == end })
+  }
+
+  var last = 0
+  for process in @processes {
+    if process.task.status is :active { return none }
+    last = max(last, process.task.ended_at)
+  }
+
+  last
 }
 
 fn Kernel.handle_events(edit self, limit: Time, observe: fn(Event)) {

@@ -22,6 +22,7 @@ pub data TaskReport {
 pub data CoreReport { is_small: Bool, crowding: Crowding }
 
 pub data Report {
+  // The time that it covers, from 0.
   ticks: Int,
 
   // These are indexed by TaskId and by CoreId.

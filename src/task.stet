@@ -69,6 +69,9 @@ pub Status is Shown {
 pub type Task {
   pub readonly id: TaskId,
   pub readonly status: Status = :active,
+
+  // When it finished or failed.
+  pub readonly ended_at: Int = 0,
   pub readonly cursor: Cursor,
   pub readonly placement: Placement,
   pub readonly tally: Tally = Tally {},
@@ -86,7 +89,7 @@ pub type Task {
 
   // The observer has been told just what has happened, so no change is left out or made up.
   claim @trail.named == @cursor.position and @trail.core == @placement.core
-  claim @trail.has_ended == (@status is not :active)
+  claim @trail.has_ended == (@status is not :active) and @trail.ended_at == @ended_at
   claim @trail.failure == @status.failure()
   claim if @status is :finished(_) { @trail.named == @trail.terms.instructions.size }
   claim @timing.agrees_with(@trail)
@@ -288,6 +291,7 @@ pub fn Task.on_fault(
         observe,
       )
       @status = :failed(unserved)
+      @ended_at = now
       :failed
     }
   }
@@ -421,4 +425,5 @@ pub fn Task.finish(edit self, now: Int, observe: fn(Event)) {
     observe,
   )
   @status = :finished(now)
+  @ended_at = now
 }
