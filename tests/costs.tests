@@ -61,18 +61,3 @@ test "a task that sleeps through the quiet period pays for two moves in each fra
   task = kernel.run().tasks[0]
   expect (task.tally.moves(), task.timing.longest_frame) == (moves, longest)
 }
-
-test "an empty core that has to emulate can cost more than the wait that it saves" {
-  // In each frame but the first, it moves, emulates until that has cost a move, and moves back.
-  (wake_on_empty_core, moves, late) = each((false, 0, 0), (true, 199, 99))
-  machine = Machine(
-    [Core { features: vector }, Core { features: matrix }],
-    [Emulator { feature: 0, ticks: 50 }],
-  )
-  var kernel = Kernel(machine, Policy { wake_on_empty_core })
-  script = [Phase { mix: [:run(vector, 1_000)], rounds: 100, period: 16_000 }]
-  kernel.spawn("compositor", script, priority: 3)
-  kernel.spawn("download", [Phase { mix: [:run(plain, 5_000_000)] }], CoreSet.of([0]))
-  task = kernel.run().tasks[0]
-  expect (task.tally.moves(), task.timing.late_frames) == (moves, late)
-}

@@ -1,5 +1,5 @@
 // Whole runs in which an urgent task may wake on an empty core. The owner worked out the first
-// eight.
+// nine.
 
 import coremix {
   Core, CoreId, CoreSet, Emulator, Features, Kernel, Machine, MoveReason, Phase, Policy, Report,
@@ -110,19 +110,23 @@ test "a core with the task's features comes before a lower one that would emulat
   expect moves == [(3_000, 2, :balance)] and report.tasks[0].status == :finished(8_010)
 }
 
-test "a core without the task's features will do only if it can emulate them" {
-  has_emulator = each(true, false)
-  var kernel = kernel_with([vector, matrix], if has_emulator { [vector_emulator] } else { [] })
+test "a core without the task's features won't do, even if it can emulate them" {
+  var kernel = kernel_with([vector, matrix], if each(true, false) { [vector_emulator] } else { [] })
   add_vector_task(edit kernel, sleep: 2_000, then: vector, count: 10)
   add_download(edit kernel, 0)
   (moves, report) = finish(edit kernel)
   task = report.tasks[0]
-  if has_emulator {
-    expect moves == [(3_000, 1, :balance)]
-    expect (task.tally.emulated, task.status) == (10, :finished(10_500))
-  } else {
-    expect moves.is_empty() and task.status == :finished(11_010)
-  }
+  expect moves.is_empty() and (task.tally.emulated, task.status) == (0, :finished(11_010))
+}
+
+test "an empty core that would have to emulate doesn't make frames late" {
+  var kernel = kernel_with([vector, matrix], [vector_emulator], is_on: each(true, false))
+  script = [Phase { mix: [:run(vector, 1_000)], rounds: 100, period: 16_000 }]
+  kernel.spawn("compositor", script, priority: 3)
+  add_download(edit kernel, 0, 5_000_000)
+  (moves, report) = finish(edit kernel)
+  task = report.tasks[0]
+  expect (moves.size, task.timing.late_frames, task.status) == (0, 0, :finished(1_600_000))
 }
 
 test "a return comes before an empty core, and a task that takes one isn't counted as kept" {
