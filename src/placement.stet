@@ -342,6 +342,8 @@ spec fn Placement.could_take(self, core: CoreId, machine: Machine, loads: [Load]
     and can_serve(machine, core, @features_in_use(machine))
 }
 
+pub spec fn Placement.remembers(self, feature: Bit) -> Bool { @recent.features.has(feature) }
+
 // The features that the task remembers and that its own core has.
 spec fn Placement.features_in_use(self, machine: Machine) -> Features {
   @recent.features.intersection(machine.cores.get(@core)?.features else Features.empty())

@@ -319,6 +319,16 @@ pub fn Task.review(
     @tally.moves() == (old @tally).moves() + 1 and @tally.keeps == old @tally.keeps
   }
 
+  // Whatever the reason for balancing, it takes away no feature that the task still remembers.
+  claim if @tally.balance_moves > old @tally.balance_moves {
+    every feature in 0..64 {
+      if @placement.remembers(feature)
+          and machine.cores[old @placement.core].features.has(feature) {
+        machine.cores[@placement.core].features.has(feature)
+      }
+    }
+  }
+
   // Only a waking task looks for an empty core, and only if the usual review has left it in place.
   claim if occasion is :slice_end { Placement.take_empty_core never called }
   claim before Placement.take_empty_core(placement, _, _, _) {

@@ -391,12 +391,12 @@ fn Model.empty_core(self, id: Int, in_use: [Int]) -> Int? {
     is_scarce = is_on_small and not @world.is_small(core)
     is_early_return = not is_on_small and @world.is_small(core) and not is_quiet
     @cores[core].queue.is_empty()
-      and @world.can_serve(core, in_use)
+      and @world.missing(core, in_use).is_empty()
       and not is_scarce
       and not is_early_return
   })
 
-  will_do.filter(core => @world.missing(core, in_use).is_empty()).min() else will_do.min()
+  will_do.min()
 }
 
 fn ModelTask.timing(self) -> Timing {

@@ -64,6 +64,13 @@ test "a task settles in its loop in 500 fixed worlds, often after its first roun
   expect late_moves > 50
 }
 
+test "an urgent task settles in its loop too, though it wakes on empty cores" {
+  var world = World.with_loops(u64(each(0..500)))
+  world.policy.wake_on_empty_core = true
+  for id, edit task in world.tasks { task.priority = id % 4 }
+  _ = check_settling(world)
+}
+
 // Faults may move each task once after the first round of its last phase. Returns how many did.
 fn check_settling(world: World) -> Int {
   events = check_rules(world).single_events()
