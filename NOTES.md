@@ -1,8 +1,5 @@
 # Notes
 
-## Open question
-Should an urgent task that wakes on a busy capable core be able to take an empty small core? The ticket for `wake_on_empty_core` lets it, if the small core can emulate its features. But a task that's still on a capable core at that point hasn't been quiet for the full period, so SPEC.md and rule 4 forbid the move. The rule is kept: the task chooses among the empty capable cores, and stays if none will do.
-
 ## Rules that must always hold
 1. Every instruction takes effect exactly once and in order, whether it runs, is emulated or is retried on another core.
 2. A task is never on a core outside its allowed ones.
@@ -60,7 +57,7 @@ These hold for every task, however urgent or late.
 These apply only with `wake_on_empty_core`, which is off by default, and only to a task with a priority above 0.
 - When it wakes from any sleep, forgetting, returning and balancing come first. If they leave it on its core, and another task of any priority is running or queued there, it moves to an empty core that it's allowed. So one waking moves it at most once. The end of a slice and a spawn never move it this way.
 - A core is empty if no task is running or queued there. Sleepers don't count. A task whose turn ends at that very tick still does, and so does one that has just woken there, or moved there.
-- An empty core will do if it has, or can emulate, each feature that the task remembers and that its own core has. The task takes the lowest that has them all, or else the lowest that will do, whatever the emulation costs. If none will do, it stays.
+- An empty core will do only if it has each feature that the task remembers and that its own core has. Emulators play no part. The task takes the lowest that will do, or else stays.
 - A task on a small core only takes a small one, and a task on a capable core only takes a capable one.
 - The move has the usual cost, and leaves the history and the quiet time as they were. Its event and the report call it balancing, and the task isn't also counted as kept.
 

@@ -81,7 +81,7 @@ A *small* core has only the features that every core has, and the others are *ca
 - **Keep or return.** When its slice ends or it wakes, a task on a capable core returns to a small one if it has gone `quiet_ticks` without using a feature that its core has and the small cores lack. Otherwise it's kept.
 - **Forget.** At those same times, a task forgets each feature that it hasn't needed for `quiet_ticks`, whatever else it has needed.
 - **Balance.** Then it may move to a core of the same kind with fewer rivals, if that has each feature that it still remembers and that its own core has.
-- **Wake on an empty core.** This is off unless you give `Policy { wake_on_empty_core: true }`. If a task with a priority above 0 wakes, and the steps above leave it on a core with another task, it moves to an allowed core of the same kind that has no task running or queued. It takes the lowest with each feature that it remembers and that its own core has, or else the lowest that can emulate the rest. If there's none, it stays. The move counts as balancing.
+- **Wake on an empty core.** This is off unless you give `Policy { wake_on_empty_core: true }`. If a task with a priority above 0 wakes, and the steps above leave it on a core with another task, it moves to an allowed core of the same kind that has no task running or queued. It takes the lowest with each feature that it remembers and that its own core has. If there's none, it stays. The move counts as balancing.
 
 NOTES.md has the finer points.
 
@@ -91,7 +91,7 @@ Each of these has an example in tests/costs.tests.
 - **A task has one history for all of its features.** What it spent on one can pay for a move that only helps with another, and the move clears the history. A task whose main feature's core was crowded made 2,000 moves for two rare features. It took 3.6 times as long as when it wasn't allowed their cores.
 - **A small saving pays for any move in the end,** if a task never stops faulting, since its history doesn't fade then. Four such tasks all moved to the one core that saved 50 of their 300 ticks an instruction, and took 3.3 times as long as on a machine without it.
 - **An urgent task can wait beside an idle core.** Less urgent tasks aren't its rivals, so balancing doesn't move it away from them, but it still waits for their turns to end. With a period shorter than a slice, a compositor beside one download was late with 17 of 100 frames at priority 3. At priority 0 it moved to the idle core, and was never late. With `wake_on_empty_core` it moves once at priority 3, and is never late either. But that setting only acts when a task wakes, and only among cores of its own kind, small or capable (tests/waking.tests).
-- **An empty core can cost more than the wait.** `wake_on_empty_core` takes a core that has to emulate, however long that takes, and a fault may then bring the task back. A compositor with 1,000 vector instructions a frame made 199 moves, and was late with 99 of 100 frames. With the setting off it was never late. To avoid that, leave such cores out of its allowed ones.
+- **An empty core can cost more than the wait.** `wake_on_empty_core` pays for a move however short the wait would be. Beside two tasks that run 200 ticks at a time, a compositor moved 50 times, and was late with 50 of 100 frames. With the setting off it was never late.
 - **A long sleep between frames costs two moves a frame.** If it lasts the quiet period, the task returns to a small core on the beat, however urgent it is, and then has to move again.
 
 ## What's proved, and what's tested
@@ -117,8 +117,8 @@ These are proved of one decision at a time, from the loads, times and beats that
 - **Quiet time.** An instruction sets a task's quiet time to 0 if it uses a feature that its core has and the small cores lack. Any other instruction, or a sleep, adds its time.
 - **Returning.** At a review, a task on a capable core returns exactly when it's allowed a small one and its quiet time has reached the period. It takes the least loaded.
 - **Forgetting.** At a review, a task forgets exactly the features that it hasn't needed for the quiet period.
-- **Balancing** only moves a task to a core with fewer rivals. From a capable core, it takes away no feature that the task remembers. Waking on an empty core has its own rule, which is next.
-- **Waking on an empty core.** A task only looks for one on waking, once returning and balancing have left it where it was. It then moves exactly if the setting is on, its priority is above 0, its core has another task and an allowed empty core of the same kind will do. It takes the lowest with each feature that it remembers and that its own core has, or else the lowest that can emulate the rest.
+- **Balancing** only moves a task to a core with fewer rivals, apart from waking on an empty core, which is next. Neither takes away a feature that the task remembers.
+- **Waking on an empty core.** A task only looks for one on waking, once returning and balancing have left it where it was. It then moves exactly if the setting is on, its priority is above 0, its core has another task and an allowed empty core of the same kind has each feature that it remembers and that its own core has. It takes the lowest of those.
 - **One move.** A review moves a task at most once, and never counts it as both moved and kept.
 - **Turns.** A queue gives the next turn to its front task if that has been passed over `max_passes` times since it got there. Otherwise the turn goes to the most urgent task, and among equals to the one nearest the front.
 - **No task is starved in a queue.** At most `max_passes` + 1 turns go to others for each task ahead of it, and `max_passes` more once it's at the front, whichever tasks join later.

@@ -252,7 +252,7 @@ pub fn Placement.review(edit self, machine: Machine, policy: Policy, loads: [Loa
       == ((old @recent).features.has(feature) and (old @recent).age(feature) < policy.quiet_ticks)
   }
 
-  claim if result is :balance and not was_small {
+  claim if result is :balance {
     in_use = @recent.features.intersection(machine.cores[old @core].features)
     machine.cores[@core].features.has_all(in_use)
   }
@@ -298,19 +298,10 @@ pub fn Placement.take_empty_core(
       and loads[before.core].tasks() > 1
       and any core in 0..64 { before.could_take(core, machine, loads) })
 
-  // It takes the lowest with all of the features in use, or else the lowest that will do.
+  // It takes the lowest of those.
   claim if result {
-    in_use = before.features_in_use(machine)
-    has_all = machine.cores[@core].features.has_all(in_use)
-    before.could_take(@core, machine, loads) and every other in 0..64 {
-      if before.could_take(other, machine, loads) {
-        if machine.cores[other].features.has_all(in_use) {
-          has_all and @core <= other
-        } else {
-          has_all or @core <= other
-        }
-      }
-    }
+    before.could_take(@core, machine, loads)
+      and every other in 0..@core { not before.could_take(other, machine, loads) }
   }
 
   // It never joins another task, takes a scarce core from a small one, or cuts a quiet period
@@ -323,23 +314,21 @@ pub fn Placement.take_empty_core(
   if not policy.wake_on_empty_core or @priority == 0 or loads[@core].tasks() <= 1 { return false }
 
   // Capable cores are too scarce to take from a small one. And a task that the review left on a
-  // capable core can't return yet, even if a small one could emulate all that it needs.
+  // capable core can't return yet, even if a small one has all that it remembers.
   small = @allowed.intersection(machine.small_cores)
   peers = if small.has(@core) { small } else { @allowed.difference(small) }
   in_use = @recent.features.intersection(machine.cores[@core].features)
-  target = lowest_empty(peers.intersection(machine.cores_for(in_use)), loads)
-    else lowest_empty(peers.intersection(machine.servers_for(in_use)), loads)
-    else return false
-  @core = target
+  @core = lowest_empty(peers.intersection(machine.cores_for(in_use)), loads) else return false
   true
 }
 
-// Whether this is an empty core of the task's own kind, which it's allowed and which will do.
+// Whether this is an empty core of the task's own kind, which it's allowed and which has the
+// features that it's using.
 spec fn Placement.could_take(self, core: CoreId, machine: Machine, loads: [Load]) -> Bool {
   @allowed.has(core)
     and loads.get(core)?.tasks() == 0
     and machine.small_cores.has(core) == machine.small_cores.has(@core)
-    and can_serve(machine, core, @features_in_use(machine))
+    and machine.cores.get(core)?.features.has_all(@features_in_use(machine)) == true
 }
 
 pub spec fn Placement.remembers(self, feature: Bit) -> Bool { @recent.features.has(feature) }

@@ -61,3 +61,17 @@ test "a task that sleeps through the quiet period pays for two moves in each fra
   task = kernel.run().tasks[0]
   expect (task.tally.moves(), task.timing.longest_frame) == (moves, longest)
 }
+
+test "an empty core can cost more than the wait that it saves" {
+  (wake_on_empty_core, moves, late) = each((false, 0, 0), (true, 50, 50))
+  var kernel = Kernel(Machine([Core {}, Core {}]), Policy { wake_on_empty_core })
+  script = [Phase { mix: [:run(plain, 4_000)], rounds: 100, period: 8_000 }]
+  kernel.spawn("compositor", script, priority: 3)
+  for core, sleep in [3_900, 23_900] {
+    frames = Phase { mix: [:run(plain, 200)], rounds: 70, period: 24_000 }
+    kernel.spawn("brief", [Phase { mix: [:sleep(sleep)] }, frames], CoreSet.of([core]))
+  }
+
+  task = kernel.run().tasks[0]
+  expect (task.tally.moves(), task.timing.late_frames) == (moves, late)
+}

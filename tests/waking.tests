@@ -154,14 +154,9 @@ test "an empty small core that could emulate is no way around the quiet period" 
   (moves, report) = finish(edit kernel)
   task = report.tasks[0]
 
-  // It wakes at 17,980, and passes over core 0 whether or not a capable core will do.
-  if has_other {
-    expect moves == [(5_200, 1, :fault), (17_980, 2, :balance)]
-    expect (task.tally.keeps, task.status) == (0, :finished(23_980))
-  } else {
-    expect moves == [(5_200, 1, :fault)]
-    expect (task.tally.keeps, task.status) == (1, :finished(26_980))
-  }
+  // It wakes at 17,980, and passes over core 0 whether or not a capable core is empty too.
+  expect moves == [(5_200, 1, :fault)]
+  expect (task.tally.keeps, task.status) == (1, :finished(26_980))
 }
 
 test "a core whose task ends at the very tick of a waking isn't empty yet" {
