@@ -1,7 +1,8 @@
 // Long mixes, such as recorded loops. The kernel's work is counted in events here, and
 // test/speed.stet times it.
 
-import coremix { Core, Features, Kernel, Machine, Phase, Step }
+import coremix { Core, CoreSet, Features, Kernel, Machine, Phase, Policy, Step }
+import random
 
 test "a long mix's steps don't count again in each round, even if it outlasts a slice" {
   (steps, rounds) = each((6_000, 100_000), (60_000, 10_000))
@@ -17,4 +18,23 @@ test "a long mix's steps don't count again in each round, even if it outlasts a 
   kernel.watch_until(1_000_000, _ => events += 1)
   expect events < 1_000
   expect kernel.run().tasks[0].status == :finished(600_000_000)
+}
+
+test "a slice takes a few events, whatever the mix that its core can run" (seed: u64) {
+  var rng = random.new(seed), events = 0
+  capable = Core { features: Features.full(), ticks_per_instruction: 1 + rng.below(3) }
+  slice_ticks = 1 + rng.below(20_000)
+  var kernel = Kernel(Machine([Core {}, capable]), Policy { slice_ticks })
+  rarity = 1 << rng.below(12)
+  mix = List.filled_by(1 + rng.below(1 << rng.below(14)), _ => {
+    needs = if rng.below(rarity) == 0 { Features.of([rng.below(64)]) } else { Features.empty() }
+    Step.run(needs, 1 + rng.below(3))
+  })
+
+  kernel.spawn("task", [Phase { mix, rounds: 1 << 40 }], CoreSet.of([1]))
+  for slice in 1..=20 {
+    events = 0
+    kernel.watch_until(slice * slice_ticks, _ => events += 1)
+    expect events <= 60
+  }
 }

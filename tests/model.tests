@@ -509,6 +509,14 @@ test "the kernel agrees with the model on strays and loops in 500 fixed worlds" 
   expect_agreement(World.with_loops(u64(each(0..500))))
 }
 
+test "the kernel agrees with the model on long mixes in a random world" (seed: u64, stride: u8) {
+  expect_agreement_at_pauses(World.with_long_mixes(seed), Int(stride) + 30)
+}
+
+test "the kernel agrees with the model on long mixes in 300 fixed worlds" {
+  expect_agreement(World.with_long_mixes(u64(each(0..300))))
+}
+
 // A price is only remembered to save a look at the loads, so it can only matter if they change.
 fn expect_fresh_prices(seed: u64) {
   until = 500

@@ -173,6 +173,32 @@ pub fn World.with_loops(seed: u64) -> World {
   world
 }
 
+// A world with six features and long mixes, which may or may not outlast a slice. Each feature is
+// needed seldom, so that just when it was last needed decides returns, balancing and later faults.
+pub fn World.with_long_mixes(seed: u64) -> World {
+  var rng = random.new(seed), world = World.with_loops(seed)
+  world.cores[0].features = []
+  world.policy.slice_ticks = 10 + rng.below(3) * rng.below(150)
+  world.policy.quiet_ticks = rng.below(80)
+  for edit task in world.tasks {
+    task.script = List.filled_by(1 + rng.below(3), _ => {
+      usable = world.cores[task.allowed[rng.below(task.allowed.size)]].features
+      percent = 2 + rng.below(10)
+      mix = List.filled_by(1 + rng.below(60), _ => {
+        WorldStep.run(some_features(edit rng, percent, usable), 1 + rng.below(2) * rng.below(3))
+      })
+
+      WorldPhase {
+        mix,
+        rounds: 1 + rng.below(5),
+        period: if rng.below(6) == 0 { 50 } else { none },
+      }
+    })
+  }
+
+  world
+}
+
 fn some_features(edit rng: random.Rng, percent: Int, among: [Int] = [0, 1, 63]) -> List<Int> {
   var features = List<Int>()
   for feature in among {
