@@ -46,6 +46,12 @@ pub fn Mask.has_all(self, other: Mask<Kind>) -> Bool {
   other.bits & ~@bits == 0
 }
 
+pub fn Mask.has_any(self, other: Mask<Kind>) -> Bool {
+  claim result == any bit in 0..64 { @has(bit) and other.has(bit) }
+
+  not @intersection(other).is_empty()
+}
+
 pub fn Mask.plus(self, member: Bit) -> Mask<Kind> {
   claim every bit in 0..64 { result.has(bit) == (@has(bit) or bit == member) }
 
