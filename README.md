@@ -137,7 +137,9 @@ The owner's worked cases are in tests/cases.tests, tests/frames.tests, tests/pri
 Indexes and overflow are checked at run time, and tested at the largest costs and the end of time (tests/limits.tests). So are a few things that the kernel takes for granted, such as that a fault it's handling is at an instruction which the core can't run. A failed check panics, and the proofs don't rule that out.
 
 ## Speed
-A run's time grows with its slices, moves, sleeps, frames and script steps. It doesn't grow with missed beats, or with its instructions, since a stretch of them is run or emulated in one step. A phase's steps count again in each round, unless it has no sleep or period and its core can run all of it. On one core of a server, bench/main.stet ran 32 tasks on 8 cores, with 22 billion instructions and 270 million faults, in about a second. With 100,000 tasks on 64 cores, about as much work took 4 to 5 seconds and 82 MB. Both take about as long with periods and priorities. A task that needs different features at different times takes up to 512 bytes more.
+A run's time grows with its slices, moves, sleeps, frames and script steps. It doesn't grow with missed beats, or with its instructions, since a stretch of them is run or emulated in one step. A phase's steps count again in each round, unless it has no sleep or period and its core can run all of it. Then the mix can have any length, even one that outlasts a slice. On one core of a server, bench/main.stet ran 32 tasks on 8 cores, with 22 billion instructions and 270 million faults, in about a second. With 100,000 tasks on 64 cores, about as much work took 4 to 5 seconds and 82 MB. Both take about as long with periods and priorities. A task that needs different features at different times takes up to 512 bytes more.
+
+600 million instructions in a mix of 6,000 or 60,000 steps take about 20 ms (test/speed.stet). A slice of a long mix takes a search for each of its features that the small cores lack, which grows with the logarithm of the steps. With all 64, far apart, a slice took 5 microseconds in a mix of 60,000 steps, and 16 in one of a million. A task keeps 24 bytes for each step of its script, and 32 more in a repeated mix of over 16 steps that has no sleep or period.
 
 Choosing a turn takes the same few steps however long the queue is. A turn took about 55 ns with 10 or 1,000 tasks on a core, and 100 to 240 ns with a million, which no longer fit in the processor's cache.
 

@@ -25,6 +25,13 @@ const loads: List<Load> = [
     mix: [:run(plain, 3), :run(vector, 1)],
     rounds: 10_000_000,
   },
+  Load {
+    name: "long mixes",
+    cores: 8,
+    tasks: 32,
+    mix: List.filled_by(6_000, at => Step.run(if at % 2 == 0 { plain } else { vector }, 1)),
+    rounds: 100_000,
+  },
   Load { name: "long emulations", cores: 8, tasks: 16, mix: [:run(legacy, 1_000)], rounds: 2_000 },
   Load {
     name: "scattered faults",

@@ -10,7 +10,7 @@ pub type TaskId = Size
 pub data Event { task: TaskId, core: CoreId, start: Int, end: Int, action: Action }
 
 // An instruction takes effect in exactly one `ran` or `emulated`. The time of an `emulated`
-// includes its faults.
+// includes its faults. How instructions are grouped into events isn't fixed.
 pub type Action =
   | ran(Instructions)
   | emulated(Instructions)

@@ -1,5 +1,9 @@
+import random
 import ./helpers { loads_of, loads_with }
 import ./machine { Core, Emulator }
+import ./script { Phase, Step, script_instructions }
+import ./task { Task }
+import ./trail { Terms }
 
 const vector = Features.of([0])
 const matrix = Features.of([1])
@@ -256,4 +260,57 @@ test "balancing only moves a task to fewer rivals, however many other tasks ther
   expect placement.review(headset, settings, loads_with([[2, 0, 1], [], [], []])) == :stay
   expect placement.review(headset, settings, loads_with([[2, 3, 0], [2], [], []])) == :stay
   expect placement.review(headset, settings, loads_with([[2, 2], [0, 1, 1], [], []])) == :balance
+}
+
+const rich_core = Machine([Core {}, Core { features: Features.full(), ticks_per_instruction: 2 }])
+
+fn task_on_rich_core(script: [Phase]) -> Task {
+  placement = on_core(1, allowed: [0, 1])
+  Task(
+    0,
+    script,
+    placement,
+    0,
+    proof_only(
+      Terms {
+        task: 0,
+        machine: rich_core,
+        policy: settings,
+        allowed: placement.allowed,
+        instructions: script_instructions(script),
+      }
+    ),
+  )
+}
+
+// Returns the features that the task would still remember after each quiet period.
+fn Placement.memories(self) -> List<Features> {
+  List.filled_by(500, period => {
+    var recent = copy @recent
+    recent.forget_after(period)
+    recent.features
+  })
+}
+
+// Whole runs only show these times when a decision happens to turn on them.
+test "a long loop leaves just the same times as its steps do one by one" (seed: u64) {
+  var rng = random.new(seed)
+  rarity = 1 + rng.below(20)
+  mix = List.filled_by(1 + rng.below(100), _ => {
+    count = if rng.below(rarity) == 0 { 1 + rng.below(2) } else { 0 }
+    Step.run(Features.of(List.filled_by(count, _ => rng.below(8) * 9)), 1 + rng.below(3))
+  })
+
+  var looped = task_on_rich_core([Phase { mix, rounds: 6 }]), now = 0
+  var written_out = task_on_rich_core(List.filled(6, Phase { mix }))
+  while written_out.cursor.next is not none {
+    stop = now + 1 + rng.below(1 << rng.below(11))
+    (reached, _) = written_out.run(rich_core, settings, now, stop, _ => {})
+    expect looped.run(rich_core, settings, now, stop, _ => {}) == (reached, false)
+    expect looped.cursor.next == written_out.cursor.next and looped.tally == written_out.tally
+    expect looped.placement.quiet_ticks == written_out.placement.quiet_ticks
+    expect looped.placement.history == written_out.placement.history
+    expect looped.placement.memories() == written_out.placement.memories()
+    now = reached
+  }
 }

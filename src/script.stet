@@ -3,7 +3,8 @@
 part proofs/script
 
 import ./machine { Features }
-import ./time { PositiveTicks, Ticks, max_ticks }
+import ./outline { Outline }
+import ./time { PositiveTicks, Ticks, end_of_time }
 
 // `run` is a number of instructions in a row that each need the same features.
 pub type Step = run(Features, Size) | sleep(Ticks)
@@ -51,12 +52,20 @@ type Loop {
   rounds: Size,
   has_period: Bool,
   whole_round: Round?,
+  outline: Outline?,
   body: ProofOnly<List<Features>>,
 }
 
 // One round of a phase with no sleep or period: all the features that it needs, and its
 // instructions.
-pub data Round { needs: Features, instructions: Int } where 1 <= instructions <= max_ticks
+pub data Round { needs: Features, instructions: Int } where 1 <= instructions <= end_of_time
+
+// What's left of a cursor's current step, and any whole steps that follow it up to `last`, which is
+// counted from the beginning of the mix. It never takes in the last step of a round.
+pub data Stretch { last: Size, last_needs: Features, instructions: Int }
+
+// It's quicker to run this many steps one by one than to search an outline.
+const few_steps = 8
 
 // The program counter of a task. Only retiring an instruction moves it past, so an instruction that
 // faults is still the next one wherever the task resumes.
@@ -139,17 +148,20 @@ fn add_phase(edit steps: List<Op>, edit loops: List<Loop>, phase: Phase) {
 
   if steps.size == start { return }
   if phase.period is some(period) { steps.push(:end_frame(period)) }
+  whole_round = as_round(steps[start..])
+  is_long_loop = whole_round is not none and phase.rounds > 1 and steps.size - start > 2 * few_steps
   loops.push(Loop {
     start,
     end: steps.size,
     rounds: phase.rounds,
     has_period: phase.period is not none,
-    whole_round: as_round(steps[start..]),
+    whole_round,
+    outline: if is_long_loop { outline_of(steps[start..]) } else { none },
     body: proof_only(mix_instructions(phase.mix)),
   })
 }
 
-// Returns none if the steps sleep, end a frame, or are too many instructions to fit in any slice.
+// Returns none if the steps sleep, end a frame, or are too many instructions to end in time.
 fn as_round(steps: [Op]) -> Round? {
   claim if result is some(round) { sums_up(round, op_instructions(steps)) }
 
@@ -160,10 +172,21 @@ fn as_round(steps: [Op]) -> Round? {
     :run(features, count) = step else return none
     needs = needs.union(features)
     instructions += count
-    if instructions > max_ticks { return none }
+    if instructions > end_of_time { return none }
   }
 
   Round { needs, instructions }
+}
+
+fn outline_of(steps: [Op]) -> Outline {
+  var outline = Outline(), end = 0
+  for step in steps {
+    :run(needs, count) = step else panic("only instructions are outlined")
+    end += count
+    outline.push(needs, end)
+  }
+
+  outline
 }
 
 // If the current phase has no sleep or period, returns its round, and how many whole ones follow
@@ -187,6 +210,47 @@ pub fn Cursor.retire_rounds(edit self, rounds: Int) -> Int {
   @round += rounds
   @position += rounds * round.instructions
   rounds * round.instructions
+}
+
+// Returns the longest stretch that ends within this time, if each instruction takes `each`. It's
+// none unless the phase has an outline, and more than a few steps would be passed.
+pub inline fn Cursor.stretch_within(self, ticks: Int, each: PositiveTicks) -> Stretch? {
+  outline = try @outline()
+  shortest = @step_in_mix() + few_steps
+  if shortest >= outline.size() - 1 { return none }
+  limit = @passed_in_round(outline) + ticks / each
+  if outline.end(shortest) > limit { return none }
+  @stretch_to(outline, min(outline.steps_within(limit), outline.size() - 1) - 1)
+}
+
+// Cuts a stretch short after the last of its steps that needs any of these features, if one does.
+pub fn Cursor.last_needing(self, features: Features, stretch: Stretch) -> Stretch? {
+  outline = @outline() else panic("a stretch has an outline")
+  @stretch_to(outline, try outline.last_needing(features, @step_in_mix(), stretch.last))
+}
+
+// Moves past a stretch, whose instructions have now taken effect.
+pub fn Cursor.retire_stretch(edit self, stretch: Stretch) {
+  @position += stretch.instructions
+  @step_index = @loops[@loop_index].start + stretch.last + 1
+  @next = @steps[@step_index]
+}
+
+inline fn Cursor.outline(self) -> read Outline? {
+  current = try @loops.get(@loop_index)
+  try current.outline
+}
+
+inline fn Cursor.step_in_mix(self) -> Size { @step_index - @loops[@loop_index].start }
+
+inline fn Cursor.passed_in_round(self, outline: Outline) -> Int {
+  some(:run(_, left)) = @next else panic("only instructions are outlined")
+  outline.end(@step_in_mix()) - left
+}
+
+inline fn Cursor.stretch_to(self, outline: Outline, last: Size) -> Stretch {
+  instructions = outline.end(last) - @passed_in_round(outline)
+  Stretch { last, last_needs: outline.needs(last), instructions }
 }
 
 // Moves past instructions of the current step, which have now taken effect.

@@ -7,8 +7,8 @@ import ./load { Load }
 import ./machine { Core, Features, Machine }
 import ./placement { Placement }
 import ./policy { Policy }
-import ./script { Cursor, Phase, script_instructions }
-import ./time { begun_within, shared_equally }
+import ./script { Cursor, Phase, Stretch, script_instructions }
+import ./time { PositiveTicks, begun_within, shared_equally }
 import ./trail { Terms, Trail, last_start, tell }
 
 pub data Tally {
@@ -174,6 +174,11 @@ pub inline fn Task.run(
         continue
       }
 
+      if @run_stretch(machine, hardware, now, stop, observe) is some(end) {
+        now = end
+        continue
+      }
+
       count = begun_within(stop - now, left, hardware.ticks_per_instruction)
       ticks = count * hardware.ticks_per_instruction
       proof shared_equally(count, hardware.ticks_per_instruction)
@@ -238,6 +243,61 @@ inline fn Task.run_rounds(
   @tally.native += count
   @placement.ran(machine, round.needs, ticks)
   start + ticks
+}
+
+// Runs many steps of a long mix at once, if the core understands all of it, and returns the time
+// that they end. If any needs an extra feature, it stops after the last that does, since quiet time
+// is counted from the end of an event.
+inline fn Task.run_stretch(
+  edit self,
+  machine: Machine,
+  hardware: Core,
+  start: Int,
+  stop: Int,
+  observe: fn(Event),
+) -> Int? {
+  proved require @status is :active and identical(@trail.terms.machine, machine)
+  proved require machine.cores.get(@placement.core) == hardware
+  claim @status is :active and @placement.core == old @placement.core
+  claim if result is none { identical(self, old self) }
+  claim before tell(_, event, _) { last_start(event) < stop }
+
+  (round, _) = try @cursor.rounds_ahead()
+  if not hardware.features.has_all(round.needs) { return none }
+  each = hardware.ticks_per_instruction
+  longest = try @cursor.stretch_within(stop - start, each)
+  extras = round.needs.intersection(machine.extras)
+  stretch = @cursor.last_needing(extras, longest) else longest
+
+  count = stretch.instructions
+  end = start + count * each
+  proof shared_equally(count, each)
+  action = Action.ran(Instructions { first: @cursor.position, count })
+  tell(edit @trail, Event { task: @id, core: @placement.core, start, end, action }, observe)
+  note_stretch(edit @placement, machine, @cursor, stretch, extras, each)
+  @cursor.retire_stretch(stretch)
+  @tally.native += count
+  end
+}
+
+// Records that a stretch has run, and just when in it each of these features was last needed.
+// Earlier needs make no difference. Each call deals with some of them, so it goes at most 65 deep.
+fn note_stretch(
+  edit placement: Placement,
+  machine: Machine,
+  cursor: Cursor,
+  stretch: Stretch,
+  features: Features,
+  each: PositiveTicks,
+) {
+  others = features.difference(stretch.last_needs)
+  var count = stretch.instructions
+  if cursor.last_needing(others, stretch) is some(earlier) {
+    note_stretch(edit placement, machine, cursor, earlier, others, each)
+    count -= earlier.instructions
+  }
+
+  placement.ran(machine, stretch.last_needs, count * each)
 }
 
 // Handles the fault that `run` stopped at, which has been caught by `now`.
