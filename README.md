@@ -114,7 +114,7 @@ These are proved of one decision at a time, from the loads, times and beats that
 - **Starting.** A task starts on the least loaded small core that it's allowed. If it's allowed none, it starts on the least loaded of its cores.
 - **Faults.** A fault only moves a task to one of the cheapest cores, and never from one, so the same fault won't move it again. Of those, it takes one that has the task's remembered features as far back as any does, apart from those that no allowed core has.
 - **History.** The cost of past emulation is halved once for each full half-life.
-- **Quiet time.** An instruction sets a task's quiet time to 0 if it uses a feature that its core has and the small cores lack. Any other instruction, or a sleep, adds its time.
+- **Quiet time.** An instruction sets a task's quiet time to 0 if it uses a feature that its core has and the small cores lack. Any other instruction, or a sleep, adds its time. Where many steps are run at once, it's only proved never to be too long.
 - **Returning.** At a review, a task on a capable core returns exactly when it's allowed a small one and its quiet time has reached the period. It takes the least loaded.
 - **Forgetting.** At a review, a task forgets exactly the features that it hasn't needed for the quiet period.
 - **Balancing** only moves a task to a core with fewer rivals, apart from waking on an empty core, which is next. Neither takes away a feature that the task remembers.
@@ -127,12 +127,13 @@ These are proved of one decision at a time, from the loads, times and beats that
 These are only tested too:
 - **Handing events to your closure.** The proofs follow each event as far as the one function that calls the observer. They don't show that it's given your closure, or that nothing else calls it.
 - **Time.** That covers the clock, the order of turns, how long each event is, and that a task's events don't overlap. It also covers sleeps coming where the script has them, a quiet task returning as soon as it should, and a pause leaving nothing earlier undone and changing nothing later.
+- **When a loop last needed each feature,** if many of its steps are run at once. That's compared with running them one by one.
 - **Where frames fall.** That's a frame ending just where the script has one, with its phase's period, and each phase's first beat.
 - **Progress.** No proof says that a run ends, or that each turn does, so that a queue's next one comes. Nor does one say that `run` only fails with OutOfTime when a task is still going at 2^56.
 - **The rest of the policy.** That's the weighing of emulation against a move, that a task is balanced whenever it should be, which core balancing chooses, and which a fault chooses among those that suit equally well. So is a task settling in its loop (rule 10 in NOTES.md). It's also only tested that a queue is given each task's priority and the policy's `max_passes`, and that no review comes between a fault's move and its instruction.
 - **The rest of the report,** such as when each task finished, its counts of faults, emulations and moves, its waits, its crowding and its text.
 
-The owner's worked cases are in tests/cases.tests, tests/frames.tests, tests/priorities.tests and tests/waking.tests. Random worlds of up to 64 cores, with and without periods, priorities and waking on empty cores, and with tasks joining at any time, are checked against the rules in NOTES.md (tests/rules.tests). They're compared event by event with a plain tick-by-tick kernel, at the end and at pauses (tests/model.tests), and with themselves at far longer times (tests/scale.tests). Where the loads stay the same, they're also compared with a kernel that looks up the price of a move at every fault.
+The owner's worked cases are in tests/cases.tests, tests/frames.tests, tests/priorities.tests and tests/waking.tests. Random worlds of up to 64 cores, with and without periods, priorities and waking on empty cores, and with tasks joining at any time, are checked against the rules in NOTES.md (tests/rules.tests). They're compared event by event with a plain tick-by-tick kernel, as are worlds of stray instructions and of long mixes, at the end and at pauses (tests/model.tests), and with themselves at far longer times (tests/scale.tests). Where the loads stay the same, they're also compared with a kernel that looks up the price of a move at every fault.
 
 Indexes and overflow are checked at run time, and tested at the largest costs and the end of time (tests/limits.tests). So are a few things that the kernel takes for granted, such as that a fault it's handling is at an instruction which the core can't run. A failed check panics, and the proofs don't rule that out.
 

@@ -14,7 +14,11 @@ pub type Outline { marks: List<Mark> = [] }
       and every other in mark.span_start..=step { mark.span_needs.has_all(@marks[other].needs) }
   }
 
-pub fn Outline.new() -> Outline { Outline {} }
+pub fn Outline.new() -> Outline {
+  claim result.size() == 0
+
+  Outline {}
+}
 
 pub inline fn Outline.size(self) -> Size { @marks.size }
 pub inline fn Outline.needs(self, step: Size) -> Features { @marks[step].needs }
@@ -24,6 +28,14 @@ pub inline fn Outline.end(self, step: Size) -> Size { @marks[step].end }
 
 // Adds a step, with the number of instructions up to its end.
 pub fn Outline.push(edit self, needs: Features, end: Size) {
+  spec before = old self
+  claim @size() == before.size() + 1
+    and @needs(before.size()) == needs
+    and @end(before.size()) == end
+  claim every step in 0..before.size() {
+    @needs(step) == before.needs(step) and @end(step) == before.end(step)
+  }
+
   step = @marks.size
   var mark = Mark { needs, end, span_start: step, span_needs: needs }
   if @marks.last() is some(near)

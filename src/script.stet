@@ -179,8 +179,12 @@ fn as_round(steps: [Op]) -> Round? {
 }
 
 fn outline_of(steps: [Op]) -> Outline {
+  claim outlines(result, steps)
+
   var outline = Outline(), end = 0
-  for step in steps {
+  for at, step in steps {
+    invariant outlines(outline, steps[..at]) and end == op_instructions(steps[..at]).size
+
     :run(needs, count) = step else panic("only instructions are outlined")
     end += count
     outline.push(needs, end)
@@ -215,6 +219,8 @@ pub fn Cursor.retire_rounds(edit self, rounds: Int) -> Int {
 // Returns the longest stretch that ends within this time, if each instruction takes `each`. It's
 // none unless the phase has an outline, and more than a few steps would be passed.
 pub inline fn Cursor.stretch_within(self, ticks: Int, each: PositiveTicks) -> Stretch? {
+  claim if result is some(stretch) { @has_ahead(stretch) and stretch.instructions * each <= ticks }
+
   outline = try @outline()
   shortest = @step_in_mix() + few_steps
   if shortest >= outline.size() - 1 { return none }
@@ -225,14 +231,34 @@ pub inline fn Cursor.stretch_within(self, ticks: Int, each: PositiveTicks) -> St
 
 // Cuts a stretch short after the last of its steps that needs any of these features, if one does.
 pub fn Cursor.last_needing(self, features: Features, stretch: Stretch) -> Stretch? {
+  proved require @has_ahead(stretch)
+  claim if result is some(shorter) {
+    @has_ahead(shorter)
+      and shorter.last_needs.has_any(features)
+      and shorter.instructions <= stretch.instructions
+      and (shorter.last < stretch.last or shorter == stretch)
+  }
+
+  claim if result is none {
+    every at in @position..@position + stretch.instructions {
+      not @instructions[at].has_any(features)
+    }
+  }
+
+  proof comes_first(self, stretch.last)
   outline = @outline() else panic("a stretch has an outline")
   @stretch_to(outline, try outline.last_needing(features, @step_in_mix(), stretch.last))
 }
 
 // Moves past a stretch, whose instructions have now taken effect.
 pub fn Cursor.retire_stretch(edit self, stretch: Stretch) {
+  proved require @has_ahead(stretch)
+  claim @position == old @position + stretch.instructions
+
+  proof comes_first(self, stretch.last)
   @position += stretch.instructions
   @step_index = @loops[@loop_index].start + stretch.last + 1
+  proof first_step(@steps, @loops, @loop_index, @round, @step_index)
   @next = @steps[@step_index]
 }
 
@@ -249,6 +275,10 @@ inline fn Cursor.passed_in_round(self, outline: Outline) -> Int {
 }
 
 inline fn Cursor.stretch_to(self, outline: Outline, last: Size) -> Stretch {
+  proved require @can_reach(last) and identical(@loops[@loop_index].outline, some(outline))
+  claim @has_ahead(result)
+
+  proof comes_first(self, last)
   instructions = outline.end(last) - @passed_in_round(outline)
   Stretch { last, last_needs: outline.needs(last), instructions }
 }

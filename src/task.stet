@@ -4,10 +4,10 @@
 import ./beat { missed_beats, next_beat }
 import ./event { Action, Event, Frame, Instructions, Move, MoveReason, TaskId, Unserved }
 import ./load { Load }
-import ./machine { Core, Features, Machine }
+import ./machine { Core, Features, Machine, uses_extra }
 import ./placement { Placement }
 import ./policy { Policy }
-import ./script { Cursor, Phase, Stretch, script_instructions }
+import ./script { Cursor, Phase, Stretch, is_in_round, script_instructions }
 import ./time { PositiveTicks, begun_within, shared_equally }
 import ./trail { Terms, Trail, last_start, tell }
 
@@ -272,6 +272,7 @@ inline fn Task.run_stretch(
   count = stretch.instructions
   end = start + count * each
   proof shared_equally(count, each)
+  proof is_in_round(@cursor, stretch)
   action = Action.ran(Instructions { first: @cursor.position, count })
   tell(edit @trail, Event { task: @id, core: @placement.core, start, end, action }, observe)
   note_stretch(edit @placement, machine, @cursor, stretch, extras, each)
@@ -281,7 +282,7 @@ inline fn Task.run_stretch(
 }
 
 // Records that a stretch has run, and just when in it each of these features was last needed.
-// Earlier needs make no difference. Each call deals with some of them, so it goes at most 65 deep.
+// Earlier needs make no difference.
 fn note_stretch(
   edit placement: Placement,
   machine: Machine,
@@ -290,9 +291,17 @@ fn note_stretch(
   features: Features,
   each: PositiveTicks,
 ) {
+  proved require cursor.has_ahead(stretch) and placement.quiet_ticks >= 0
+  decreases stretch.last
+  claim terminates
+  claim placement.core == old placement.core and placement.allowed == old placement.allowed
+  claim 0 <= placement.quiet_ticks <= old placement.quiet_ticks + stretch.instructions * each
+  claim if uses_extra(machine, placement.core, stretch.last_needs) { placement.quiet_ticks == 0 }
+
   others = features.difference(stretch.last_needs)
   var count = stretch.instructions
   if cursor.last_needing(others, stretch) is some(earlier) {
+    // allow(deep-input): each call has fewer of the 64 features.
     note_stretch(edit placement, machine, cursor, earlier, others, each)
     count -= earlier.instructions
   }

@@ -20,6 +20,19 @@ spec fn describes(each: Loop, steps: [Op]) -> Bool {
     and each.rounds >= 1
     and each.body == op_instructions(steps[each.start..each.end])
     and if each.whole_round is some(round) { sums_up(round, each.body) } else { true }
+    and if each.outline is some(outline) {
+      outlines(outline, steps[each.start..each.end])
+    } else {
+      true
+    }
+}
+
+spec fn outlines(outline: Outline, mix: [Op]) -> Bool {
+  outline.size() == mix.size and every at, step in mix {
+    step is :run(needs, _)
+      and outline.needs(at) == needs
+      and outline.end(at) == op_instructions(mix[..at + 1]).size
+  }
 }
 
 spec fn sums_up(round: Round, body: [Features]) -> Bool {
@@ -128,4 +141,69 @@ proof fn skips_rounds(cursor: Cursor, times: Int) {
         + step_instructions(next)
         + onward(steps, loops, loop_index, round + times, step_index + 1)
   }
+}
+
+// Whether a stretch could end with this step of the mix.
+spec fn Cursor.can_reach(self, last: Int) -> Bool {
+  @next is some(:run(_, _))
+    and @loops.get(@loop_index) is some(current)
+    and current.outline is not none
+    and @step_index <= current.start + last < current.end - 1
+}
+
+// The instructions from here to the end of this step of the mix.
+spec fn Cursor.up_to(self, last: Int) -> [Features] {
+  next = @next else return []
+  current = @loops.get(@loop_index) else return []
+  if not @step_index <= current.start + last < @steps.size { return [] }
+  step_instructions(next) + op_instructions(@steps[@step_index + 1..current.start + last + 1])
+}
+
+// Whether this is a stretch that begins at the cursor.
+pub spec fn Cursor.has_ahead(self, stretch: Stretch) -> Bool {
+  @can_reach(stretch.last)
+    and 1 <= stretch.instructions == @up_to(stretch.last).size
+    and @loops[@loop_index].outline?.needs(stretch.last) == stretch.last_needs
+}
+
+// A stretch is the first part of what remains, and the outline knows its length and its features.
+proof fn comes_first(cursor: Cursor, last: Size) {
+  require cursor.can_reach(last)
+
+  spec (steps, loops) = (cursor.steps, cursor.loops)
+  spec current = loops[cursor.loop_index]
+  spec first = cursor.step_index - current.start
+  spec after = current.start + last + 1
+  claim cursor.remaining()
+    == cursor.up_to(last) + onward(steps, loops, cursor.loop_index, cursor.round, after)
+  claim if current.outline is some(outline) and cursor.next is some(:run(_, left)) {
+    cursor.up_to(last).size == left + outline.end(last) - outline.end(first)
+  }
+
+  claim if current.outline is some(outline) {
+    every needs in cursor.up_to(last) {
+      any step in first..=last { outline.needs(step) == needs }
+    }
+  }
+
+  claim every needs in cursor.up_to(last) { current.body.has(needs) }
+
+  mix = steps[current.start..current.end]
+  between = steps[cursor.step_index + 1..after]
+  prove steps[cursor.step_index + 1..current.end] == between + steps[after..current.end]
+  prove mix[..last + 1] == mix[..first + 1] + between
+  prove mix == mix[..first] + [steps[cursor.step_index]] + between + mix[last + 1..]
+}
+
+// A stretch only has instructions of the current round.
+pub proof fn is_in_round(cursor: Cursor, stretch: Stretch) {
+  require cursor.has_ahead(stretch)
+  claim 1 <= stretch.instructions <= cursor.instructions.size - cursor.position
+  claim if cursor.rounds_ahead() is some((round, _)) {
+    every at in cursor.position..cursor.position + stretch.instructions {
+      round.needs.has_all(cursor.instructions[at])
+    }
+  }
+
+  comes_first(cursor, stretch.last)
 }
