@@ -38,3 +38,17 @@ test "a slice takes a few events, whatever the mix that its core can run" (seed:
     expect events <= 60
   }
 }
+
+// test/memory.stet measures these.
+test "tasks with long scripts keep their reports once they've ended" {
+  is_served = each(true, false)
+  var kernel = Kernel(Machine([Core {}, Core { features: Features.of([0]) }]))
+  var mix = List.filled(1_000, Step.run(Features.empty(), 1))
+  if not is_served { mix.insert(0, :run(Features.of([1]), 1)) }
+  for id in 0..300 {
+    kernel.spawn("task", [Phase { mix }])
+    report = kernel.run()
+    expect report.tasks[id].tally.native == if is_served { 1_000 } else { 0 }
+    expect report.ticks == (id + 1) * if is_served { 1_000 } else { 200 }
+  }
+}
