@@ -124,6 +124,9 @@ pub fn Cursor.new(script: [Phase]) -> Cursor {
   }
 }
 
+// These are the only fields whose memory grows with the script.
+pub spec fn Cursor.holds_nothing(self) -> Bool { @steps.is_empty() and @loops.is_empty() }
+
 fn has_period_at(loops: [Loop], index: Size) -> Bool { loops.get(index)?.has_period else false }
 
 fn add_phase(edit steps: List<Op>, edit loops: List<Loop>, phase: Phase) {

@@ -95,6 +95,9 @@ pub type Task {
   claim @timing.agrees_with(@trail)
   claim 0 <= @placement.quiet_ticks <= @trail.quiet_ticks
 
+  // However a task ends, it keeps nothing of its script.
+  claim if @status is not :active { @cursor.holds_nothing() }
+
   // The task goes by the same terms as the rules, and they never change.
   claim @trail.terms.task == @id and @trail.terms.allowed == @placement.allowed
   claim @trail.terms.instructions == @cursor.instructions
