@@ -103,6 +103,7 @@ These are proved of whole runs, for every machine, policy, script and priority, 
 - **Frames are numbered** from 0, with none skipped or repeated, and a frame's event has no length.
 - **Pausing.** During `run_until` or `watch_until`, no event or instruction begins at the given time or later.
 - **No task is lost.** If `run` or `watch` returns a report, it has every task that was spawned, and each has finished or failed.
+- **An ended task** keeps none of its script's steps or phases. That their memory is given back is only tested (test/memory.stet).
 - **The report** agrees with each task's events about which core it's on, how many instructions have taken effect, whether it has ended and any failure. So do its frames, late frames, missed beats and longest frame. Its length is the kernel's time while any task is going, and otherwise the time of the last `finished` or `failed` event, or 0 if there's none.
 
 These are proved of the machine:
@@ -140,7 +141,7 @@ Indexes and overflow are checked at run time, and tested at the largest costs an
 ## Speed
 A run's time grows with its slices, moves, sleeps, frames and script steps. It doesn't grow with missed beats, or with its instructions, since a stretch of them is run or emulated in one step. A phase's steps count again in each round, unless it has no sleep or period and its core can run all of it. Then the mix can have any length, even one that outlasts a slice. On one core of a server, bench/main.stet ran 32 tasks on 8 cores, with 22 billion instructions and 270 million faults, in about a second. With 100,000 tasks on 64 cores, about as much work took 4 to 5 seconds and 82 MB. Both take about as long with periods and priorities. A task that needs different features at different times takes up to 512 bytes more.
 
-600 million instructions in a mix of 6,000 or 60,000 steps take about 20 ms (test/speed.stet). A slice of a long mix takes a search for each of its features that the small cores lack, which grows with the logarithm of the steps. With all 64, far apart, a slice took 5 microseconds in a mix of 60,000 steps, and 16 in one of a million. A task keeps 24 bytes for each step of its script, and 32 more in a repeated mix of over 16 steps that has no sleep or period.
+600 million instructions in a mix of 6,000 or 60,000 steps take about 20 ms (test/speed.stet). A slice of a long mix takes a search for each of its features that the small cores lack, which grows with the logarithm of the steps. With all 64, far apart, a slice took 5 microseconds in a mix of 60,000 steps, and 16 in one of a million. A task keeps about 20 bytes for each step of its script, and 32 more in a repeated mix of over 16 steps that has no sleep or period. It gives those up when it finishes or fails, so 300 scripts of 100,000 steps, run one after another, take under 10 MB in all.
 
 Choosing a turn takes the same few steps however long the queue is. A turn took about 55 ns with 10 or 1,000 tasks on a core, and 100 to 240 ns with a million, which no longer fit in the processor's cache.
 

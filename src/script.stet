@@ -104,6 +104,7 @@ pub type Cursor {
 // Empty steps and phases are dropped here, so that repeating nothing takes no time.
 pub fn Cursor.new(script: [Phase]) -> Cursor {
   claim result.position == 0 and result.instructions == script_instructions(script)
+  claim if script.is_empty() { result.holds_nothing() }
 
   var steps = List<Op>(), loops = List<Loop>()
   for at, phase in script {

@@ -85,10 +85,11 @@ pub type Task {
   is_cold: Bool = false,
   pub readonly trail: ProofOnly<Trail>,
 }
-  claim @tally.native + @tally.emulated == @cursor.position
+  claim @tally.native + @tally.emulated == @trail.named
 
   // The observer has been told just what has happened, so no change is left out or made up.
-  claim @trail.named == @cursor.position and @trail.core == @placement.core
+  claim if @status is :active { @trail.named == @cursor.position }
+  claim @trail.core == @placement.core
   claim @trail.has_ended == (@status is not :active) and @trail.ended_at == @ended_at
   claim @trail.failure == @status.failure()
   claim if @status is :finished(_) { @trail.named == @trail.terms.instructions.size }
@@ -100,7 +101,7 @@ pub type Task {
 
   // The task goes by the same terms as the rules, and they never change.
   claim @trail.terms.task == @id and @trail.terms.allowed == @placement.allowed
-  claim @trail.terms.instructions == @cursor.instructions
+  claim if @status is :active { @trail.terms.instructions == @cursor.instructions }
   claim every method { identical(@trail.terms, old @trail.terms) }
 
 pub spec fn Task.is_on(self, machine: Machine, policy: Policy) -> Bool {
@@ -326,12 +327,10 @@ pub fn Task.on_fault(
   claim (@placement.core != old @placement.core) == (result is :moved)
   claim before tell(_, event, _) { last_start(event) <= now }
 
-  // An emulated instruction is passed, so it won't run as well. Any other is still the next one.
-  claim if result is :emulated(_) {
-    @cursor.position == old @cursor.position + 1
-  } else {
-    identical(@cursor, old @cursor)
-  }
+  // An emulated instruction is passed, so it won't run as well. Any other takes no effect, and
+  // after a move it's still the next one.
+  claim @trail.named == old @trail.named + Int(result is :emulated(_))
+  claim if result is :moved { identical(@cursor, old @cursor) }
 
   some(:run(needs, _)) = @cursor.next else panic("only an instruction can fault")
   task = @id
@@ -364,6 +363,7 @@ pub fn Task.on_fault(
       )
       @status = :failed(unserved)
       @ended_at = now
+      @cursor = Cursor([])
       :failed
     }
   }
@@ -508,4 +508,5 @@ pub fn Task.finish(edit self, now: Int, observe: fn(Event)) {
   )
   @status = :finished(now)
   @ended_at = now
+  @cursor = Cursor([])
 }
