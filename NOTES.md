@@ -1,5 +1,8 @@
 # Notes
 
+## Open question
+Should a task that's spawned just after `run` returns be placed as if the run had been paused at that tick? Say a task ends at tick 100. After `run_until(100)` it's still on its core, so a new task may start on another. After `run()` it has gone, so the new task may take its core. Both are spawned at tick 100, and their reports differ. Changing either would change where tasks start today, so both are kept, and rule 11 is read as being about `run_until` and `watch_until`.
+
 ## Rules that must always hold
 1. Every instruction takes effect exactly once and in order, whether it runs, is emulated or is retried on another core.
 2. A task is never on a core outside its allowed ones.

@@ -89,6 +89,7 @@ NOTES.md has the finer points.
 Each of these has an example in tests/costs.tests.
 - **A machine may have no small cores.** They're worked out from the features, and you can't name them. If each core has a feature that another lacks, no task ever drifts back. One that needed a scarce core once stays there, in the way of those that still need it, until balancing finds it a shorter queue. Tasks also start on any core, and the report's crowding of the capable cores covers the whole machine.
 - **A task has one history for all of its features.** What it spent on one can pay for a move that only helps with another, and the move clears the history. A task whose main feature's core was crowded made 2,000 moves for two rare features. It took 3.6 times as long as when it wasn't allowed their cores.
+- **A loop over features that no allowed core has together can move at every step.** The feature that it needed longest ago is left out first, and in a loop that's the one it needs next. With three features, and a core for each pair, a task made three moves a round where a move at every other step would do.
 - **A small saving pays for any move in the end,** if a task never stops faulting, since its history doesn't fade then. Four such tasks all moved to the one core that saved 50 of their 300 ticks an instruction, and took 3.3 times as long as on a machine without it.
 - **An urgent task can wait beside an idle core.** Less urgent tasks aren't its rivals, so balancing doesn't move it away from them, but it still waits for their turns to end. With a period shorter than a slice, a compositor beside one download was late with 17 of 100 frames at priority 3. At priority 0 it moved to the idle core, and was never late. With `wake_on_empty_core` it moves once at priority 3, and is never late either. But that setting only acts when a task wakes, and only among cores of its own kind, small or capable (tests/waking.tests).
 - **An empty core can cost more than the wait.** `wake_on_empty_core` pays for a move however short the wait would be. Beside two tasks that run 200 ticks at a time, a compositor moved 50 times, and was late with 50 of 100 frames. With the setting off it was never late.
@@ -134,7 +135,7 @@ These are only tested too:
 - **The rest of the policy.** That's the weighing of emulation against a move, that a task is balanced whenever it should be, which core balancing chooses, and which a fault chooses among those that suit equally well. So is a task settling in its loop (rule 10 in NOTES.md). It's also only tested that a queue is given each task's priority and the policy's `max_passes`, and that no review comes between a fault's move and its instruction.
 - **The rest of the report,** such as when each task finished, its counts of faults, emulations and moves, its waits, its crowding and its text.
 
-The owner's worked cases are in tests/cases.tests, tests/frames.tests, tests/priorities.tests and tests/waking.tests. Random worlds of up to 64 cores, with and without periods, priorities and waking on empty cores, and with tasks joining at any time, are checked against the rules in NOTES.md (tests/rules.tests). They're compared event by event with a plain tick-by-tick kernel, as are worlds of stray instructions and of long mixes, at the end and at pauses (tests/model.tests), and with themselves at far longer times (tests/scale.tests). Where the loads stay the same, they're also compared with a kernel that looks up the price of a move at every fault.
+The owner's worked cases are in tests/cases.tests, tests/frames.tests, tests/priorities.tests, tests/waking.tests, tests/preferring.tests, tests/pauses.tests and tests/mixes.tests. Random worlds of up to 64 cores, with and without periods, priorities and waking on empty cores, and with tasks joining at any time, are checked against the rules in NOTES.md (tests/rules.tests). They're compared event by event with a plain tick-by-tick kernel, as are worlds of stray instructions and of long mixes, at the end and at pauses (tests/model.tests), and with themselves at far longer times (tests/scale.tests). Where the loads stay the same, they're also compared with a kernel that looks up the price of a move at every fault.
 
 Indexes and overflow are checked at run time, and tested at the largest costs and the end of time (tests/limits.tests). So are a few things that the kernel takes for granted, such as that a fault it's handling is at an instruction which the core can't run. A failed check panics, and the proofs don't rule that out.
 
@@ -148,3 +149,5 @@ Choosing a turn takes the same few steps however long the queue is. A turn took 
 With `wake_on_empty_core`, an urgent task that wakes beside another looks at each core that would do. With 64 cores and none of them empty, that adds about 110 ns to a waking.
 
 For an instruction that no allowed core runs whole, each step looks at every kind of core to find the cheapest. At worst, with 64 unlike cores and an instruction that needs all 64 features, that takes about 5 microseconds.
+
+If no core has all that a task remembers, a fault works back through those features to find its preferred cores. At worst, with 64 features that were each needed at a different time, that takes about 3 microseconds.

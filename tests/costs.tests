@@ -75,3 +75,12 @@ test "an empty core can cost more than the wait that it saves" {
   task = kernel.run().tasks[0]
   expect (task.tally.moves(), task.timing.late_frames) == (moves, late)
 }
+
+test "a loop over features that no core has together can move at every step" {
+  // The feature that it needed longest ago is left out, and that's the one that it needs next.
+  cores = [vector.union(matrix), matrix.union(crypto), crypto.union(vector)]
+  var kernel = Kernel(Machine(cores.map(features => Core { features })))
+  mix: List<Step> = [:run(vector, 1), :run(matrix, 1), :run(crypto, 1)]
+  kernel.spawn("task", [Phase { mix, rounds: 1_000 }])
+  expect kernel.run().tasks[0].tally.moves() == 2_998
+}

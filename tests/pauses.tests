@@ -1,4 +1,4 @@
-// What a report covers when the run is paused. The owner worked these out.
+// What a report covers when the run is paused. The owner worked out the first four.
 
 import coremix { Core, Features, Kernel, Machine, Phase }
 
@@ -46,4 +46,16 @@ test "a report on no tasks covers no time" {
   var kernel = empty_kernel()
   kernel.run_until(1_000_000)
   expect kernel.report().ticks == 0 and kernel.now == 1_000_000
+}
+
+// This is the open question in NOTES.md.
+test "a task that ends at the very tick of a pause is still on its core, but not after a run" {
+  (is_paused, core) = each((true, 1), (false, 0))
+  var kernel = Kernel(Machine([Core {}, Core {}]))
+  script = [Phase { mix: [:run(Features.empty(), 100)] }]
+  kernel.spawn("first", script)
+  if is_paused { kernel.run_until(100) } else { _ = kernel.run() }
+  kernel.spawn("second", script)
+  task = kernel.run().tasks[1]
+  expect (task.core, task.status) == (core, :finished(200))
 }
