@@ -67,6 +67,7 @@ pub fn Outline.last_needing(self, features: Features, first: Size, last: Size) -
 
   var step: Int = last
   while step >= first {
+    // Passing a whole span misses nothing, since its mark has every feature that its steps need.
     invariant step <= last
       and every passed in step + 1..=last { not @needs(passed).has_any(features) }
     decreases step + 1

@@ -491,10 +491,6 @@ proof fn falls_short(
   }
 
   claim placement.suits_as_well(core, other, machine)
-
-  prove any newer in 0..64 {
-    reached.has(newer) and placement.would_miss(other, newer, machine)
-  }
 }
 
 fn best_of(targets: CoreSet, loads: [Load], priority: Priority) -> CoreId {

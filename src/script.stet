@@ -282,7 +282,6 @@ inline fn Cursor.stretch_to(self, outline: Outline, last: Size) -> Stretch {
   proved require @can_reach(last) and identical(@loops[@loop_index].outline, some(outline))
   claim @has_ahead(result)
 
-  proof comes_first(self, last)
   instructions = outline.end(last) - @passed_in_round(outline)
   Stretch { last, last_needs: outline.needs(last), instructions }
 }

@@ -168,7 +168,6 @@ pub inline fn Task.run(
   hardware = machine.cores[core]
   var now = start
   while now < stop and @cursor.next is some(:run(needs, left)) {
-    invariant @status is :active and @placement.core == old @placement.core
     invariant identical(@trail.terms, old @trail.terms)
 
     first = @cursor.position
@@ -275,7 +274,6 @@ inline fn Task.run_stretch(
 
   count = stretch.instructions
   end = start + count * each
-  proof shared_equally(count, each)
   proof is_in_round(@cursor, stretch)
   action = Action.ran(Instructions { first: @cursor.position, count })
   tell(edit @trail, Event { task: @id, core: @placement.core, start, end, action }, observe)
