@@ -1,7 +1,7 @@
 // The largest machine, costs and scripts, which random worlds don't reach.
 
 import coremix {
-  Core, CoreSet, Emulator, Features, Kernel, Machine, OutOfTime, Phase, Policy, Timing,
+  Core, CoreSet, Emulator, Features, Kernel, Machine, OutOfTime, Phase, Policy, Step, Timing,
 }
 import ./worlds { Run, World, WorldKind }
 
@@ -126,4 +126,15 @@ test "an urgent task finds the one empty core of 64, at the largest costs" {
   var moves = List<Int>()
   task = kernel.watch(event => if event.action is :moved(move) { moves.push(move.to) }).tasks[0]
   expect moves == [63] and task.status == :finished(3 + most_ticks)
+}
+
+test "the longest rounds are run in stretches too, and don't overflow" {
+  ticks = each(1, 3, most_ticks)
+  count = each(1 << 36, 1 << 40)
+  var kernel = Kernel(largest_machine(ticks), dearest), events = 0
+  mix = List.filled_by(1 << 16, at => Step.run(Features.of([at % 64]), count))
+  kernel.spawn("task", [Phase { mix, rounds: most }], CoreSet.of([63]))
+  expect kernel.watch(_ => events += 1) fails OutOfTime {}
+  expect kernel.report().tasks[0].tally.native == most.ceil_div(ticks)
+  expect events < 2_000
 }
