@@ -132,7 +132,7 @@ These are only tested too:
 - **When a loop last needed each feature,** if many of its steps are run at once. That's compared with running them one by one.
 - **Where frames fall.** That's a frame ending just where the script has one, with its phase's period, and each phase's first beat.
 - **Progress.** No proof says that a run ends, or that each turn does, so that a queue's next one comes. Nor does one say that `run` only fails with OutOfTime when a task is still going at 2^56.
-- **The rest of the policy.** That's the weighing of emulation against a move, that a task is balanced whenever it should be, which core balancing chooses, and which a fault chooses among those that suit equally well. So is a task settling in its loop (rule 10 in NOTES.md). It's also only tested that a queue is given each task's priority and the policy's `max_passes`, and that no review comes between a fault's move and its instruction.
+- **The rest of the policy.** That's the weighing of emulation against a move, that a task is balanced whenever it should be, which core balancing chooses, and which a fault chooses among those that suit equally well. It's also that a task settles in its loop (rule 10 in NOTES.md), that a queue is given each task's priority and the policy's `max_passes`, and that no review comes between a fault's move and its instruction.
 - **The rest of the report,** such as when each task finished, its counts of faults, emulations and moves, its waits, its crowding and its text.
 
 The owner's worked cases are in tests/cases.tests, tests/frames.tests, tests/priorities.tests, tests/waking.tests, tests/preferring.tests, tests/pauses.tests and tests/mixes.tests. Random worlds of up to 64 cores, with and without periods, priorities and waking on empty cores, and with tasks joining at any time, are checked against the rules in NOTES.md (tests/rules.tests). They're compared event by event with a plain tick-by-tick kernel, as are worlds of stray instructions and of long mixes, at the end and at pauses (tests/model.tests), and with themselves at far longer times (tests/scale.tests). Where the loads stay the same, they're also compared with a kernel that looks up the price of a move at every fault.
