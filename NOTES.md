@@ -1,8 +1,5 @@
 # Notes
 
-## Open question
-Should a task that's spawned just after `run` returns be placed as if the run had been paused at that tick? Say a task ends at tick 100. After `run_until(100)` it's still on its core, so a new task may start on another. After `run()` it has gone, so the new task may take its core. Both are spawned at tick 100, and their reports differ. Changing either would change where tasks start today, so both are kept, and rule 11 is read as being about `run_until` and `watch_until`.
-
 ## Rules that must always hold
 1. Every instruction takes effect exactly once and in order, whether it runs, is emulated or is retried on another core.
 2. A task is never on a core outside its allowed ones.
@@ -14,7 +11,7 @@ Should a task that's spawned just after `run` returns be placed as if the run ha
 8. One instruction moves a task at most once, and never to a small core.
 9. Every frame begins on a beat, however late earlier ones were. Once it ends it's reported once, with exactly the beats it missed.
 10. If a task loops over features that one of its allowed cores has together, and forgets none of them, faults move it at most once more in that loop after its first round.
-11. Pausing never changes the final report, so long as the same tasks are spawned at the same ticks.
+11. Pausing with `run_until` or `watch_until` never changes the final report, so long as the same tasks are spawned at the same ticks.
 
 These hold for every task, however urgent or late.
 
@@ -36,7 +33,7 @@ These hold for every task, however urgent or late.
 - A quiet task returns however crowded the small cores are, and a task never leaves them just because a capable core is idle.
 - An instruction that has begun isn't cut off by the end of a slice, or by `run_until`.
 - At a pause, an instruction whose fault is still being caught may or may not have been reported as emulated yet. Either way it's reported once.
-- A task that's spawned at a pause is placed before anything else happens at that tick.
+- A task that's spawned at a pause is placed before anything else happens at that tick. So a task that ends at the very tick of a pause is still on its core, but after `run` or `watch` returns it has left.
 - At the same tick, sleepers wake first, lowest task first, and then cores act, lowest first. A core that ends a turn chooses its next task before another core acts.
 - Allowed cores that the machine doesn't have are ignored. If that leaves none, the task isn't spawned.
 - A task needs a turn on a core to begin a sleep, to end a frame or to finish. So if its frame or its script ends with a sleep, it wakes, may be moved, and waits in a queue first. If it ends with an instruction, it ends with that instruction, even when the slice is over.

@@ -48,7 +48,6 @@ test "a report on no tasks covers no time" {
   expect kernel.report().ticks == 0 and kernel.now == 1_000_000
 }
 
-// This is the open question in NOTES.md.
 test "a task that ends at the very tick of a pause is still on its core, but not after a run" {
   (is_paused, core) = each((true, 1), (false, 0))
   var kernel = Kernel(Machine([Core {}, Core {}]))
