@@ -1,62 +1,31 @@
 // Whole runs with frames, under the default policy. The owner worked out the first four.
 
-import coremix {
-  Action, Core, Event, Features, Frame, Kernel, Machine, MoveReason, Phase, Step, TaskReport,
-  Timing,
-}
-
-const plain = Features.empty()
-const vector = Features.of([0])
-
-// What became of task 0.
-data Outcome { events: List<Event>, report: TaskReport }
-
-fn outcome_of(take kernel: Kernel) -> Outcome {
-  var events = List<Event>()
-  report = kernel.watch(event => if event.task == 0 { events.push(event) })
-  Outcome { events, report: report.tasks[0] }
-}
-
-fn alone(script: [Phase], cores: [Core] = [Core {}]) -> Outcome {
-  var kernel = Kernel(Machine(cores))
-  kernel.spawn("task", script)
-  outcome_of(kernel)
-}
-
-// Returns when each frame began and ended, and the beats that it missed.
-fn Outcome.frames(self) -> List<(Int, Int, Int)> {
-  @events.filter_map(event => {
-    if event.action is :ended_frame(frame) { (frame.beat, event.start, frame.missed) } else { none }
-  })
-}
-
-fn Outcome.moves(self) -> List<(Int, Int, MoveReason)> {
-  @events.filter_map(event => {
-    if event.action is :moved(move) { (event.start, move.to, move.reason) } else { none }
-  })
-}
+import coremix { Action, Frame, Phase, Step, Timing }
+import ./features { plain, vector }
+import ./helpers { Outcome, kernel_with, outcome_of, run_alone, runs }
 
 fn three_frames(instructions: Size) -> Outcome {
-  alone([Phase { mix: [:run(plain, instructions)], rounds: 3, period: 10_000 }])
+  script = [Phase { mix: [:run(plain, instructions)], rounds: 3, period: 10_000 }]
+  run_alone(kernel_with([plain]), script)
 }
 
 test "a frame that's one tick too long misses a beat" {
   short = three_frames(4_000)
   expect short.frames() == [(0, 4_000, 0), (10_000, 14_000, 0), (20_000, 24_000, 0)]
-  expect short.report.status == :finished(30_000)
+  expect short.first().status == :finished(30_000)
 
   exact = three_frames(10_000)
   expect exact.frames() == [(0, 10_000, 0), (10_000, 20_000, 0), (20_000, 30_000, 0)]
   expect exact.events.all(event => event.action is not :slept)
-  expect exact.report.status == :finished(30_000)
+  expect exact.first().status == :finished(30_000)
 
   long = three_frames(10_001)
   expect long.frames() == [(0, 10_001, 1), (20_000, 30_001, 1), (40_000, 50_001, 1)]
-  expect long.report.status == :finished(60_000)
+  expect long.first().status == :finished(60_000)
 }
 
 test "each phase has its own beat, which starts where the step before it ended" {
-  outcome = alone([
+  outcome = run_alone(kernel_with([plain]), [
     Phase { mix: [:sleep(500)] },
     Phase { mix: [:run(plain, 25_000)], rounds: 2, period: 10_000 },
     Phase { mix: [:run(plain, 1_000), :sleep(500)], rounds: 2, period: 3_000 },
@@ -64,31 +33,31 @@ test "each phase has its own beat, which starts where the step before it ended" 
 
   expect outcome.frames()
     == [(500, 25_500, 2), (30_500, 55_500, 2), (60_500, 62_000, 0), (63_500, 65_000, 0)]
-  expect outcome.report.timing
+  expect outcome.first().timing
     == Timing { frames: 4, late_frames: 2, missed_beats: 4, longest_frame: 25_000 }
-  expect outcome.report.status == :finished(66_500)
+  expect outcome.first().status == :finished(66_500)
 }
 
 fn two_vector_frames(period: Int) -> Outcome {
-  cores = [Core {}, Core { features: vector }]
-  alone([Phase { mix: [:run(vector, 1_000)], rounds: 2, period }], cores)
+  script = [Phase { mix: [:run(vector, 1_000)], rounds: 2, period }]
+  run_alone(kernel_with([plain, vector]), script)
 }
 
 test "the sleep until a beat counts toward the quiet period" {
   quiet = two_vector_frames(period: 56_200)
   expect quiet.moves() == [(200, 1, :fault), (56_200, 0, :quiet), (61_400, 1, :fault)]
   expect quiet.frames() == [(0, 6_200, 0), (56_200, 67_400, 0)]
-  expect (quiet.report.core, quiet.report.status) == (1, :finished(112_400))
+  expect (quiet.first().core, quiet.first().status) == (1, :finished(112_400))
 
   kept = two_vector_frames(period: 56_199)
   expect kept.moves() == [(200, 1, :fault), (112_398, 0, :quiet)]
   expect kept.frames() == [(0, 6_200, 0), (56_199, 57_199, 0)]
-  expect (kept.report.core, kept.report.status, kept.report.tally.keeps)
+  expect (kept.first().core, kept.first().status, kept.first().tally.keeps)
     == (0, :finished(117_398), 1)
 }
 
 test "the beat starts when a task is spawned, and a frame that fails isn't reported" {
-  var kernel = Kernel(Machine([Core {}]))
+  var kernel = kernel_with([plain])
   kernel.run_until(700)
   kernel.spawn("task", [
     Phase { mix: [:run(plain, 100)], rounds: 2, period: 1_000 },
@@ -97,29 +66,30 @@ test "the beat starts when a task is spawned, and a frame that fails isn't repor
 
   outcome = outcome_of(kernel)
   expect outcome.frames() == [(700, 800, 0), (1_700, 1_800, 0)]
-  expect outcome.report.status is :failed(unserved) and unserved.instruction == 300
-  expect outcome.report.timing == Timing { frames: 2, longest_frame: 100 }
+  expect outcome.first().status is :failed(unserved) and unserved.instruction == 300
+  expect outcome.first().timing == Timing { frames: 2, longest_frame: 100 }
 }
 
 test "ninety frames at 90 Hz take a second" {
-  outcome = alone([Phase { mix: [:run(plain, 740_000)], rounds: 90, period: 11_111_111 }])
-  expect outcome.report.status == :finished(999_999_990)
+  script = [Phase { mix: [:run(plain, 740_000)], rounds: 90, period: 11_111_111 }]
+  outcome = run_alone(kernel_with([plain]), script)
+  expect outcome.first().status == :finished(999_999_990)
 }
 
 test "a first frame begins on its beat, even if the task is queued by then" {
-  var kernel = Kernel(Machine([Core {}]))
+  var kernel = kernel_with([plain])
   kernel.spawn("task", [
     Phase { mix: [:run(plain, 10_000)] },
     Phase { mix: [:run(plain, 100)], period: 4_000 },
   ])
 
-  kernel.spawn("other", [Phase { mix: [:run(plain, 10_000)] }])
+  kernel.spawn("other", runs(plain, 10_000))
   expect outcome_of(kernel).frames() == [(10_000, 20_100, 2)]
 }
 
 test "a phase that does nothing has no frames, and takes no time" {
   nothing: List<Step> = [:run(plain, 0), :sleep(0)]
-  outcome = alone([
+  outcome = run_alone(kernel_with([plain]), [
     Phase { mix: nothing, rounds: 1 << 56, period: 1_000 },
     Phase { mix: [:sleep(5)], rounds: 0, period: 1_000 },
     Phase { mix: [:sleep(5)], period: 7 },
@@ -134,7 +104,7 @@ test "a phase that does nothing has no frames, and takes no time" {
 }
 
 test "a frame or a wait that ends at the tick of a pause isn't counted yet" {
-  var kernel = Kernel(Machine([Core {}]))
+  var kernel = kernel_with([plain])
   for _ in 0..2 {
     kernel.spawn("task", [Phase { mix: [:run(plain, 100)], period: 30 }])
   }

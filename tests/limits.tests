@@ -3,6 +3,8 @@
 import coremix {
   Core, CoreSet, Emulator, Features, Kernel, Machine, OutOfTime, Phase, Policy, Step, Timing,
 }
+import ./features { plain, vector }
+import ./helpers { kernel_with, outcome_of, runs }
 import ./worlds { Run, World, WorldKind }
 
 const most_ticks = 1 << 48
@@ -19,7 +21,7 @@ const dearest = Policy {
 // Has 64 cores, and only the last has any features. It has all 64, and each can be emulated.
 fn largest_machine(ticks: Int) -> Machine {
   cores = List.filled_by(64, id => Core {
-    features: if id == 63 { Features.full() } else { Features.empty() },
+    features: if id == 63 { Features.full() } else { plain },
     ticks_per_instruction: ticks,
   })
 
@@ -42,9 +44,7 @@ test "the largest costs and counts run out of time, and don't overflow" {
 
 test "ten thousand tasks compete for one core, and each finishes" {
   var kernel = Kernel(largest_machine(ticks: 1_000))
-  for _ in 0..10_000 {
-    kernel.spawn("task", [Phase { mix: [:run(Features.full(), 30)] }])
-  }
+  for _ in 0..10_000 { kernel.spawn("task", runs(Features.full(), 30)) }
 
   report = kernel.run()
   expect report.tasks.all(task => task.status is :finished(_) and task.tally.instructions() == 30)
@@ -52,9 +52,8 @@ test "ten thousand tasks compete for one core, and each finishes" {
 }
 
 test "with no quiet period and the shortest slice, a task still gets past each fault" {
-  machine = Machine([Core {}, Core { features: Features.of([0]) }])
-  var kernel = Kernel(machine, Policy { slice_ticks: 1, quiet_ticks: 0 })
-  kernel.spawn("task", [Phase { mix: [:run(Features.of([0]), 5)] }])
+  var kernel = kernel_with([plain, vector], policy: Policy { slice_ticks: 1, quiet_ticks: 0 })
+  kernel.spawn("task", runs(vector, 5))
   tally = kernel.run().tasks[0].tally
   expect tally.native == 5 and tally.fault_moves == 5 and tally.quiet_moves == 4
 }
@@ -80,9 +79,9 @@ test "a run that runs out of time is just like one that's paused there" (
 }
 
 test "a frame can miss any number of beats, and takes no longer to run for it" {
-  var kernel = Kernel(Machine([Core {}]), dearest)
+  var kernel = kernel_with([plain], policy: dearest)
   frame = 1 << 54
-  kernel.spawn("task", [Phase { mix: [:run(Features.empty(), frame)], rounds: 3, period: 1 }])
+  kernel.spawn("task", [Phase { mix: [:run(plain, frame)], rounds: 3, period: 1 }])
   task = kernel.run().tasks[0]
   expect task.status == :finished(3 * frame)
   expect task.timing
@@ -92,20 +91,18 @@ test "a frame can miss any number of beats, and takes no longer to run for it" {
 test "the longest period runs out of time, and doesn't overflow" {
   (ticks, count, frames) = each((1, 1, 256), (most_ticks, 1, 255), (most_ticks, most, 0))
   var kernel = Kernel(largest_machine(ticks), Policy { ..dearest, max_passes: most })
-  script = [Phase { mix: [:run(Features.empty(), count)], rounds: most, period: most_ticks }]
+  script = [Phase { mix: [:run(plain, count)], rounds: most, period: most_ticks }]
   kernel.spawn("task", script, priority: 3)
   expect kernel.run() fails OutOfTime {}
   expect kernel.report().tasks[0].timing.frames == frames
 }
 
 test "an urgent task keeps its beat beside ten thousand others, and each of them finishes" {
-  var kernel = Kernel(Machine([Core {}]))
-  for id in 0..10_000 {
-    kernel.spawn("task", [Phase { mix: [:run(Features.empty(), 25_000)] }], priority: id % 3)
-  }
+  var kernel = kernel_with([plain])
+  for id in 0..10_000 { kernel.spawn("task", runs(plain, 25_000), priority: id % 3) }
 
   // At worst it waits for the running task, and for one that has been passed over enough.
-  script = [Phase { mix: [:run(Features.empty(), 4_000)], rounds: 10_000, period: 24_000 }]
+  script = [Phase { mix: [:run(plain, 4_000)], rounds: 10_000, period: 24_000 }]
   kernel.spawn("compositor", script, priority: 3)
   tasks = kernel.run().tasks
   expect tasks.all(task => task.status is :finished(_))
@@ -116,16 +113,13 @@ test "an urgent task finds the one empty core of 64, at the largest costs" {
   cores = List.filled_by(64, id => Core { features: Features.of([id % 63]) })
   emulators = List.filled_by(64, feature => Emulator { feature, ticks: most_ticks })
   var kernel = Kernel(Machine(cores, emulators), Policy { ..dearest, wake_on_empty_core: true })
-  needs = Features.of([0])
-  script = [Phase { mix: [:run(needs, 1), :sleep(1), :run(needs, 1)] }]
+  script = [Phase { mix: [:run(vector, 1), :sleep(1), :run(vector, 1)] }]
   kernel.spawn("task", script, priority: 3)
-  for core in 0..63 {
-    kernel.spawn("crowd", [Phase { mix: [:run(Features.empty(), 100)] }], CoreSet.of([core]))
-  }
+  for core in 0..63 { kernel.spawn("crowd", runs(plain, 100), CoreSet.of([core])) }
 
-  var moves = List<Int>()
-  task = kernel.watch(event => if event.action is :moved(move) { moves.push(move.to) }).tasks[0]
-  expect moves == [63] and task.status == :finished(3 + most_ticks)
+  outcome = outcome_of(kernel)
+  expect outcome.moves() == [(2, 63, :balance)]
+  expect outcome.first().status == :finished(3 + most_ticks)
 }
 
 test "the longest rounds are run in stretches too, and don't overflow" {

@@ -3,15 +3,13 @@
 
 import coremix { Core, CoreSet, Features, Kernel, Machine, Phase, Policy, Step }
 import random
+import ./features { matrix, plain, vector }
+import ./helpers { kernel_with }
 
 test "a long mix's steps don't count again in each round, even if it outlasts a slice" {
   (steps, rounds) = each((6_000, 100_000), (60_000, 10_000))
-  vector = Features.of([0])
-  var kernel = Kernel(Machine([Core { features: vector }])), events = 0
-  mix = List.filled_by(
-    steps,
-    at => Step.run(if at % 2 == 0 { Features.empty() } else { vector }, 1),
-  )
+  var kernel = kernel_with([vector]), events = 0
+  mix = List.filled_by(steps, at => Step.run(if at % 2 == 0 { plain } else { vector }, 1))
   kernel.spawn("task", [Phase { mix, rounds }])
 
   // This is the first 100 slices of 60,000.
@@ -27,7 +25,7 @@ test "a slice takes a few events, whatever the mix that its core can run" (seed:
   var kernel = Kernel(Machine([Core {}, capable]), Policy { slice_ticks })
   rarity = 1 << rng.below(12)
   mix = List.filled_by(1 + rng.below(1 << rng.below(14)), _ => {
-    needs = if rng.below(rarity) == 0 { Features.of([rng.below(64)]) } else { Features.empty() }
+    needs = if rng.below(rarity) == 0 { Features.of([rng.below(64)]) } else { plain }
     Step.run(needs, 1 + rng.below(3))
   })
 
@@ -42,9 +40,9 @@ test "a slice takes a few events, whatever the mix that its core can run" (seed:
 // test/memory.stet measures these.
 test "tasks with long scripts keep their reports once they've ended" {
   is_served = each(true, false)
-  var kernel = Kernel(Machine([Core {}, Core { features: Features.of([0]) }]))
-  var mix = List.filled(1_000, Step.run(Features.empty(), 1))
-  if not is_served { mix.insert(0, :run(Features.of([1]), 1)) }
+  var kernel = kernel_with([plain, vector])
+  var mix = List.filled(1_000, Step.run(plain, 1))
+  if not is_served { mix.insert(0, :run(matrix, 1)) }
   for id in 0..300 {
     kernel.spawn("task", [Phase { mix }])
     report = kernel.run()

@@ -1,16 +1,12 @@
 // What a report covers when the run is paused. The owner worked out the first four.
 
-import coremix { Core, Features, Kernel, Machine, Phase }
-
-fn empty_kernel() -> Kernel {
-  Kernel(Machine([Core {}, Core { features: Features.of([0]) }]))
-}
+import coremix { Kernel }
+import ./features { plain, vector }
+import ./helpers { kernel_with, runs }
 
 fn crowded_kernel() -> Kernel {
-  var kernel = empty_kernel()
-  for _ in 0..4 {
-    kernel.spawn("task", [Phase { mix: [:run(Features.of([0]), 20_000)] }])
-  }
+  var kernel = kernel_with([plain, vector])
+  for _ in 0..4 { kernel.spawn("task", runs(vector, 20_000)) }
 
   kernel
 }
@@ -36,22 +32,22 @@ test "a report covers the time up to now while any task is going" {
 test "a task that's spawned after a late pause starts then, and the idle gap counts" {
   var kernel = crowded_kernel()
   kernel.run_until(1_000_000)
-  kernel.spawn("late", [Phase { mix: [:run(Features.empty(), 1_000)] }])
+  kernel.spawn("late", runs(plain, 1_000))
   expect kernel.report().ticks == 1_000_000
   report = kernel.run()
   expect report.tasks[4].status == :finished(1_001_000) and report.ticks == 1_001_000
 }
 
 test "a report on no tasks covers no time" {
-  var kernel = empty_kernel()
+  var kernel = kernel_with([plain, vector])
   kernel.run_until(1_000_000)
   expect kernel.report().ticks == 0 and kernel.now == 1_000_000
 }
 
 test "a task that ends at the very tick of a pause is still on its core, but not after a run" {
   (is_paused, core) = each((true, 1), (false, 0))
-  var kernel = Kernel(Machine([Core {}, Core {}]))
-  script = [Phase { mix: [:run(Features.empty(), 100)] }]
+  var kernel = kernel_with([plain, plain])
+  script = runs(plain, 100)
   kernel.spawn("first", script)
   if is_paused { kernel.run_until(100) } else { _ = kernel.run() }
   kernel.spawn("second", script)

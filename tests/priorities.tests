@@ -1,11 +1,8 @@
 // Whole runs with priorities. The owner worked out the first four.
 
-import coremix { Core, CoreSet, Emulator, Features, Kernel, Machine, Phase, Policy }
-
-const plain = Features.empty()
-const vector = Features.of([0])
-
-fn runs(needs: Features, count: Size) -> List<Phase> { [Phase { mix: [:run(needs, count)] }] }
+import coremix { CoreSet, Phase, Policy }
+import ./features { plain, vector }
+import ./helpers { kernel_with, outcome_of, runs }
 
 test "an urgent task keeps its beat in a crowd, where an ordinary one misses it" {
   (priority, ends, missed, finish, waited) = each(
@@ -13,16 +10,14 @@ test "an urgent task keeps its beat in a crowd, where an ordinary one misses it"
     (0, [34_000, 78_000, 132_000], 1, 172_000, 104_000),
   )
 
-  var kernel = Kernel(Machine([Core {}])), frames = List<(Int, Int)>()
+  var kernel = kernel_with([plain])
   for _ in 0..3 { kernel.spawn("crowd", runs(plain, 100_000)) }
   script = [Phase { mix: [:run(plain, 4_000)], rounds: 3, period: 25_000 }]
   kernel.spawn("compositor", script, priority: priority)
-  report = kernel.watch(event => if event.action is :ended_frame(frame) {
-    frames.push((event.start, frame.missed))
-  })
-
-  expect frames == ends.map(end => (end, missed))
-  expect (report.tasks[3].status, report.tasks[3].timing.waited) == (:finished(finish), waited)
+  outcome = outcome_of(kernel)
+  task = outcome.report.tasks[3]
+  expect outcome.frames().map(((_, end, beats)) => (end, beats)) == ends.map(end => (end, missed))
+  expect (task.status, task.timing.waited) == (:finished(finish), waited)
 }
 
 test "the task at the front goes next once it has been passed over enough" {
@@ -31,7 +26,7 @@ test "the task at the front goes next once it has been passed over enough" {
     (Policy { max_passes: 0 }, [220_000, 20_000, 30_000], [20_000, 10_000, 20_000]),
   )
 
-  var kernel = Kernel(Machine([Core {}]), policy)
+  var kernel = kernel_with([plain], policy: policy)
   kernel.spawn("urgent", runs(plain, 200_000), priority: 3)
   kernel.spawn("low", runs(plain, 10_000), priority: 0)
   kernel.spawn("middle", runs(plain, 10_000), priority: 1)
@@ -43,21 +38,21 @@ test "the task at the front goes next once it has been passed over enough" {
 test "an urgent task's move is cheap, if the crowd that it joins is less urgent" {
   (priority, emulated, moved_at, waited, finish) =
     each((1, 20, 5_200, 4_800, 15_980), (0, 180, 45_200, 34_800, 85_820))
-  machine = Machine([Core {}, Core { features: vector }], [Emulator { feature: 0, ticks: 50 }])
-  var kernel = Kernel(machine), moves = List<Int>()
+  var kernel = kernel_with([plain, vector], [(vector, 50)])
   for _ in 0..4 {
     kernel.spawn("crowd", runs(vector, 100_000), CoreSet.of([1]))
   }
 
   kernel.spawn("task", runs(vector, 1_000), priority: priority)
-  task = kernel.watch(event => if event.action is :moved(_) { moves.push(event.start) }).tasks[4]
-  expect moves == [moved_at]
+  outcome = outcome_of(kernel)
+  task = outcome.report.tasks[4]
+  expect outcome.moves() == [(moved_at, 1, :fault)]
   expect (task.tally.emulated, task.timing.waited, task.status)
     == (emulated, waited, :finished(finish))
 }
 
 test "a task starts where it has the fewest rivals, and then the fewest tasks" {
-  var kernel = Kernel(Machine([Core {}, Core {}]))
+  var kernel = kernel_with([plain, plain])
   for _ in 0..2 { kernel.spawn("pinned", runs(plain, 30_000), CoreSet.of([0])) }
   for priority in [2, 2, 3] {
     kernel.spawn("free", runs(plain, 30_000), priority: priority)
@@ -78,7 +73,7 @@ test "a task starts where it has the fewest rivals, and then the fewest tasks" {
 
 test "a core chooses its next task before a task that has just left can come back" {
   policy = Policy { fault_ticks: 0, move_ticks: 0, slice_ticks: 10, quiet_ticks: 0 }
-  var kernel = Kernel(Machine([Core {}, Core { features: vector }]), policy)
+  var kernel = kernel_with([plain, vector], policy: policy)
   kernel.spawn("urgent", runs(vector, 20), priority: 3)
   kernel.spawn("low", runs(vector, 10), CoreSet.of([1]))
 
