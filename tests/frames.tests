@@ -1,4 +1,4 @@
-// Whole runs with frames, under the default policy. The owner worked out the first four.
+// Frames begin on a beat, and are late if they miss one.
 
 import coremix { Action, Frame, Phase, Step, Timing }
 import ./features { plain, vector }
@@ -9,6 +9,7 @@ fn three_frames(instructions: Size) -> Outcome {
   run_alone(kernel_with([plain]), script)
 }
 
+// The owner worked this one out.
 test "a frame that's one tick too long misses a beat" {
   short = three_frames(4_000)
   expect short.frames() == [(0, 4_000, 0), (10_000, 14_000, 0), (20_000, 24_000, 0)]
@@ -24,6 +25,7 @@ test "a frame that's one tick too long misses a beat" {
   expect long.first().status == :finished(60_000)
 }
 
+// The owner worked this one out.
 test "each phase has its own beat, which starts where the step before it ended" {
   outcome = run_alone(kernel_with([plain]), [
     Phase { mix: [:sleep(500)] },
@@ -43,6 +45,7 @@ fn two_vector_frames(period: Int) -> Outcome {
   run_alone(kernel_with([plain, vector]), script)
 }
 
+// The owner worked this one out.
 test "the sleep until a beat counts toward the quiet period" {
   quiet = two_vector_frames(period: 56_200)
   expect quiet.moves() == [(200, 1, :fault), (56_200, 0, :quiet), (61_400, 1, :fault)]
@@ -56,6 +59,7 @@ test "the sleep until a beat counts toward the quiet period" {
     == (0, :finished(117_398), 1)
 }
 
+// The owner worked this one out.
 test "the beat starts when a task is spawned, and a frame that fails isn't reported" {
   var kernel = kernel_with([plain])
   kernel.run_until(700)

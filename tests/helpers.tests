@@ -4,6 +4,7 @@ import coremix {
   Core, CoreId, CoreSet, Emulator, Event, Features, Kernel, Machine, MoveReason, Phase, Policy,
   Report, TaskReport,
 }
+import ./features { matrix, vector }
 
 // Each core is given by its features, and takes 1 tick for an instruction. An emulator is a feature
 // and its ticks, or several features that each take that long.
@@ -20,6 +21,13 @@ pub fn kernel_with(
   )
 
   Kernel(machine, policy)
+}
+
+// Core 0 is small and core 1 is capable. Only vectors can be emulated, and every time is short.
+pub fn small_and_large() -> Kernel {
+  cores = [Core { ticks_per_instruction: 2 }, Core { features: vector.union(matrix) }]
+  policy = Policy { fault_ticks: 2, move_ticks: 20, slice_ticks: 10, quiet_ticks: 15 }
+  Kernel(Machine(cores, [Emulator { feature: 0, ticks: 8 }]), policy)
 }
 
 // Returns a script of one step.

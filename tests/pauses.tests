@@ -1,8 +1,8 @@
-// What a report covers when the run is paused. The owner worked out the first four.
+// What a pause tells the observer, and what a report covers then.
 
-import coremix { Kernel }
+import coremix { Action, Instructions, Kernel }
 import ./features { plain, vector }
-import ./helpers { kernel_with, runs }
+import ./helpers { kernel_with, runs, small_and_large }
 
 fn crowded_kernel() -> Kernel {
   var kernel = kernel_with([plain, vector])
@@ -11,6 +11,7 @@ fn crowded_kernel() -> Kernel {
   kernel
 }
 
+// The owner worked this one out.
 test "a pause after the work is over doesn't water down the crowding" {
   var unpaused = crowded_kernel(), paused = crowded_kernel()
   report = unpaused.run()
@@ -23,12 +24,14 @@ test "a pause after the work is over doesn't water down the crowding" {
   expect paused.report() == report and paused.run() == report
 }
 
+// The owner worked this one out.
 test "a report covers the time up to now while any task is going" {
   var kernel = crowded_kernel()
   kernel.run_until(50_000)
   expect kernel.report().ticks == 50_000
 }
 
+// The owner worked this one out.
 test "a task that's spawned after a late pause starts then, and the idle gap counts" {
   var kernel = crowded_kernel()
   kernel.run_until(1_000_000)
@@ -38,6 +41,7 @@ test "a task that's spawned after a late pause starts then, and the idle gap cou
   expect report.tasks[4].status == :finished(1_001_000) and report.ticks == 1_001_000
 }
 
+// The owner worked this one out.
 test "a report on no tasks covers no time" {
   var kernel = kernel_with([plain, vector])
   kernel.run_until(1_000_000)
@@ -53,4 +57,21 @@ test "a task that ends at the very tick of a pause is still on its core, but not
   kernel.spawn("second", script)
   task = kernel.run().tasks[1]
   expect (task.core, task.status) == (core, :finished(200))
+}
+
+test "a pause tells of the instructions that have begun, and the next call goes on from there" {
+  var kernel = small_and_large(), actions = List<Action>()
+  kernel.spawn("task", runs(plain, 4))
+  for (time, begun) in [(0, 0), (3, 2), (4, 2), (1, 2), (5, 3)] {
+    kernel.watch_until(time, event => actions.push(event.action))
+    expect kernel.report().tasks[0].tally.native == begun
+  }
+
+  _ = kernel.watch(event => actions.push(event.action))
+  expect actions == [
+    :ran(Instructions { first: 0, count: 2 }),
+    :ran(Instructions { first: 2, count: 1 }),
+    :ran(Instructions { first: 3, count: 1 }),
+    :finished,
+  ]
 }

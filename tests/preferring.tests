@@ -1,5 +1,4 @@
-// Whole runs that show which cores a move for a fault prefers. The owner worked out the first
-// three.
+// A move for a fault prefers the cores with the features that were needed most lately.
 
 import coremix { CoreId, CoreSet, Features, Phase, Step }
 import ./features { crypto, matrix, plain, vector }
@@ -7,6 +6,7 @@ import ./helpers { kernel_with, run_alone }
 
 const five_cores = [plain, vector, matrix, vector.union(matrix), crypto]
 
+// The owner worked this one out.
 test "one stray instruction doesn't keep a task from the core with both of its loop's features" {
   script = [
     Phase { mix: [:run(crypto, 1)] },
@@ -25,6 +25,7 @@ test "one stray instruction doesn't keep a task from the core with both of its l
   }
 }
 
+// The owner worked this one out.
 test "a feature that no allowed core has plays no part, however lately it was needed" {
   mix: List<Step> = [:run(vector, 100), :run(crypto, 1), :run(matrix, 100), :run(crypto, 1)]
   kernel = kernel_with(five_cores, [(crypto, 50)])
@@ -33,6 +34,7 @@ test "a feature that no allowed core has plays no part, however lately it was ne
   expect outcome.moves() == [(200, 1, :fault), (5_750, 3, :fault)]
 }
 
+// The owner worked this one out.
 test "the feature needed longest ago is left out first, and one instruction's go together" {
   (earlier, core, end) = each<(List<Features>, CoreId, Int)>(
     ([vector, crypto], 2, 5_203),

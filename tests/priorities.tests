@@ -1,9 +1,10 @@
-// Whole runs with priorities. The owner worked out the first four.
+// Priorities decide whose turn is next, and who is a rival.
 
 import coremix { CoreSet, Phase, Policy }
 import ./features { plain, vector }
 import ./helpers { kernel_with, outcome_of, runs }
 
+// The owner worked this one out.
 test "an urgent task keeps its beat in a crowd, where an ordinary one misses it" {
   (priority, ends, missed, finish, waited) = each(
     (1, [4_000, 38_000, 62_000], 0, 82_000, 24_000),
@@ -20,6 +21,7 @@ test "an urgent task keeps its beat in a crowd, where an ordinary one misses it"
   expect (task.status, task.timing.waited) == (:finished(finish), waited)
 }
 
+// The owner worked this one out.
 test "the task at the front goes next once it has been passed over enough" {
   (policy, finishes, waits) = each(
     (Policy {}, [220_000, 100_000, 190_000], [20_000, 90_000, 180_000]),
@@ -35,6 +37,7 @@ test "the task at the front goes next once it has been passed over enough" {
   }
 }
 
+// The owner worked this one out.
 test "an urgent task's move is cheap, if the crowd that it joins is less urgent" {
   (priority, emulated, moved_at, waited, finish) =
     each((1, 20, 5_200, 4_800, 15_980), (0, 180, 45_200, 34_800, 85_820))
@@ -51,6 +54,7 @@ test "an urgent task's move is cheap, if the crowd that it joins is less urgent"
     == (emulated, waited, :finished(finish))
 }
 
+// The owner worked this one out.
 test "a task starts where it has the fewest rivals, and then the fewest tasks" {
   var kernel = kernel_with([plain, plain])
   for _ in 0..2 { kernel.spawn("pinned", runs(plain, 30_000), CoreSet.of([0])) }

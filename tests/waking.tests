@@ -1,5 +1,4 @@
-// Whole runs in which an urgent task may wake on an empty core. The owner worked out the first
-// nine.
+// With `wake_on_empty_core`, an urgent task may move to an empty core when it wakes.
 
 import coremix { CoreId, CoreSet, Features, Kernel, MoveReason, Phase, Policy }
 import ./features { matrix, plain, vector }
@@ -22,6 +21,7 @@ fn add_vector_task(edit kernel: Kernel, sleep: Int, then: Features, count: Size)
   kernel.spawn("task", script, priority: 1)
 }
 
+// The owner worked this one out.
 test "a compositor moves away from a download once, and is never late" {
   is_on = each(true, false)
   var kernel = kernel_with([plain, plain], policy: if is_on { setting_on } else { Policy {} })
@@ -39,6 +39,7 @@ test "a compositor moves away from a download once, and is never late" {
   }
 }
 
+// The owner worked this one out.
 test "a napper that wakes behind a download takes the lowest empty core that it's allowed" {
   (is_on, has_download, allowed, core, waited, end) = each(
     (true, true, CoreSet.full(), 1, 0, 9_000),
@@ -57,6 +58,7 @@ test "a napper that wakes behind a download takes the lowest empty core that it'
   expect (outcome.first().timing.waited, outcome.first().status) == (waited, :finished(end))
 }
 
+// The owner worked this one out.
 test "a task on a small core doesn't take a capable one" {
   var kernel = kernel_with([plain, vector], policy: setting_on)
   add_napper(edit kernel)
@@ -65,6 +67,7 @@ test "a task on a small core doesn't take a capable one" {
   expect outcome.moves().is_empty() and outcome.first().status == :finished(12_000)
 }
 
+// The owner worked this one out.
 test "the end of a slice doesn't take a task to an empty core" {
   var kernel = kernel_with([plain, plain], policy: setting_on)
   kernel.spawn("task", runs(plain, 30_000), priority: 1)
@@ -74,6 +77,7 @@ test "the end of a slice doesn't take a task to an empty core" {
   expect outcome.report.tasks.map(task => task.status) == [:finished(30_000), :finished(130_000)]
 }
 
+// The owner worked this one out.
 test "of two tasks that wake at once, only the first gets the empty core" {
   var kernel = kernel_with([plain, plain, plain], policy: setting_on)
   for _ in 0..2 { add_napper(edit kernel) }
@@ -84,6 +88,7 @@ test "of two tasks that wake at once, only the first gets the empty core" {
     == [(2, :finished(9_000)), (1, :finished(12_000))]
 }
 
+// The owner worked this one out.
 test "a core with the task's features comes before a lower one that would emulate them" {
   var kernel = kernel_with([vector, matrix, vector], [(vector, 50)], setting_on)
   add_vector_task(edit kernel, sleep: 2_000, then: vector, count: 10)
@@ -92,6 +97,7 @@ test "a core with the task's features comes before a lower one that would emulat
   expect outcome.moves() == [(3_000, 2, :balance)] and outcome.first().status == :finished(8_010)
 }
 
+// The owner worked this one out.
 test "a core without the task's features won't do, even if it can emulate them" {
   emulators: List<(Features, Int)> = if each(true, false) { [(vector, 50)] } else { [] }
   var kernel = kernel_with([vector, matrix], emulators, setting_on)
@@ -102,6 +108,7 @@ test "a core without the task's features won't do, even if it can emulate them" 
   expect outcome.moves().is_empty() and (task.tally.emulated, task.status) == (0, :finished(11_010))
 }
 
+// The owner worked this one out.
 test "an empty core that would have to emulate doesn't make frames late" {
   var kernel = kernel_with([vector, matrix], [(vector, 50)], each(setting_on, Policy {}))
   script = [Phase { mix: [:run(vector, 1_000)], rounds: 100, period: 16_000 }]
@@ -113,6 +120,7 @@ test "an empty core that would have to emulate doesn't make frames late" {
     == (0, 0, :finished(1_600_000))
 }
 
+// The owner worked this one out.
 test "a return comes before an empty core, and a task that takes one isn't counted as kept" {
   (sleep, move, balanced, end) = each(
     (2_000, (18_000, 2, MoveReason.balance), 1, 24_000),

@@ -4,7 +4,7 @@ import coremix {
   Core, CoreSet, Emulator, Features, Kernel, Machine, OutOfTime, Phase, Policy, Step, Timing,
 }
 import ./features { plain, vector }
-import ./helpers { kernel_with, outcome_of, runs }
+import ./helpers { kernel_with, outcome_of, runs, small_and_large }
 import ./worlds { Run, World, WorldKind }
 
 const most_ticks = 1 << 48
@@ -56,6 +56,22 @@ test "with no quiet period and the shortest slice, a task still gets past each f
   kernel.spawn("task", runs(vector, 5))
   tally = kernel.run().tasks[0].tally
   expect tally.native == 5 and tally.fault_moves == 5 and tally.quiet_moves == 4
+}
+
+test "a run that outlasts the clock says so" {
+  var kernel = small_and_large()
+  kernel.spawn("hibernator", [Phase { mix: [:sleep(most_ticks)], rounds: 300 }])
+  expect kernel.run() fails OutOfTime {}
+}
+
+test "a run that outlasts the clock reports all of its time" {
+  var kernel = small_and_large()
+  kernel.run_until(most - 10)
+  kernel.spawn("late", runs(plain, 100))
+  expect kernel.run() fails OutOfTime {}
+  report = kernel.report()
+  expect report.tasks[0].tally.native == 5
+  expect report.cores[0].crowding.busy_ticks == 10 and report.ticks == most
 }
 
 test "a run that runs out of time is just like one that's paused there" (
