@@ -1,15 +1,11 @@
 import random
-import ./helpers { loads_of, loads_with }
+import /tests/features { crypto, matrix, plain, vector }
+import ./helpers { loads_of, loads_with, task_with }
 import ./machine { Core, Emulator }
-import ./script { Phase, Step, script_instructions }
-import ./task { Task }
-import ./trail { Terms }
+import ./script { Phase, Step }
 
-const vector = Features.of([0])
-const matrix = Features.of([1])
-const legacy = Features.of([2])  // No core has this.
-
-// Cores 0 and 1 are small, 2 has vectors, and 3 has matrices too. Matrices can't be emulated.
+// Cores 0 and 1 are small, 2 has vectors, and 3 has matrices too. Matrices can't be emulated, and
+// no core has crypto.
 const headset = Machine(
   [Core {}, Core {}, Core { features: vector }, Core { features: vector.union(matrix) }],
   [Emulator { feature: 0, ticks: 8 }, Emulator { feature: 2, ticks: 8 }],
@@ -96,7 +92,7 @@ test "rare faults are emulated for good" {
   var placement = on_core(0)
   for _ in 0..100 {
     expect placement.on_fault(headset, settings, loads_of([1, 0, 0, 0]), vector) == :emulate(10)
-    placement.ran(headset, Features.empty(), 100)
+    placement.ran(headset, plain, 100)
   }
 }
 
@@ -108,9 +104,9 @@ test "what can't be emulated moves at once, however crowded the core" {
 
 test "a core and emulation can serve an instruction together" {
   var placement = on_core(0)
-  expect placement.on_fault(headset, settings, loads_of([1, 0, 0, 0]), matrix.union(legacy))
+  expect placement.on_fault(headset, settings, loads_of([1, 0, 0, 0]), matrix.union(crypto))
     == :move
-  expect placement.on_fault(headset, settings, loads_of([0, 0, 0, 1]), matrix.union(legacy))
+  expect placement.on_fault(headset, settings, loads_of([0, 0, 0, 1]), matrix.union(crypto))
     == :emulate(10)
 }
 
@@ -121,9 +117,9 @@ test "a capable core that isn't allowed is no help" {
 
 test "a task is kept on a capable core until the quiet period's last tick" {
   var placement = on_core(2)
-  placement.ran(headset, Features.empty(), 49)
+  placement.ran(headset, plain, 49)
   placement.ran(headset, vector, 1)
-  placement.ran(headset, Features.empty(), 40)
+  placement.ran(headset, plain, 40)
   placement.slept(9)
   expect placement.review(headset, settings, loads_of([0, 0, 1, 0])) == :keep
   placement.slept(1)
@@ -134,7 +130,7 @@ test "a task is kept on a capable core until the quiet period's last tick" {
 test "a feature that no core has doesn't hold a task on a capable core" {
   var placement = on_core(2)
   for _ in 0..5 {
-    _ = placement.on_fault(headset, settings, loads_of([0, 0, 1, 0]), legacy)
+    _ = placement.on_fault(headset, settings, loads_of([0, 0, 1, 0]), crypto)
   }
 
   expect placement.review(headset, settings, loads_of([0, 0, 1, 0])) == :drift_back
@@ -226,7 +222,7 @@ test "a move that saves part of an emulation has the same price as any other" {
   (here, there, expected) = each((1, 0, 3), (1, 2, 8), (3, 2, 3))
   loads = loads_of([here, 0, there, there])
   var placement = on_core(0), count = 0
-  while placement.on_fault(headset, settings, loads, vector.union(legacy)) == :emulate(18) {
+  while placement.on_fault(headset, settings, loads, vector.union(crypto)) == :emulate(18) {
     count += 1
   }
 
@@ -264,25 +260,6 @@ test "balancing only moves a task to fewer rivals, however many other tasks ther
 
 const rich_core = Machine([Core {}, Core { features: Features.full(), ticks_per_instruction: 2 }])
 
-fn task_on_rich_core(script: [Phase]) -> Task {
-  placement = on_core(1, allowed: [0, 1])
-  Task(
-    0,
-    script,
-    placement,
-    0,
-    proof_only(
-      Terms {
-        task: 0,
-        machine: rich_core,
-        policy: settings,
-        allowed: placement.allowed,
-        instructions: script_instructions(script),
-      }
-    ),
-  )
-}
-
 // Returns the features that the task would still remember after each quiet period.
 fn Placement.memories(self) -> List<Features> {
   List.filled_by(500, period => {
@@ -301,8 +278,9 @@ test "a long loop leaves just the same times as its steps do one by one" (seed: 
     Step.run(Features.of(List.filled_by(count, _ => rng.below(8) * 9)), 1 + rng.below(3))
   })
 
-  var looped = task_on_rich_core([Phase { mix, rounds: 6 }]), now = 0
-  var written_out = task_on_rich_core(List.filled(6, Phase { mix }))
+  capable = CoreSet.of([1])
+  var looped = task_with([Phase { mix, rounds: 6 }], rich_core, capable), now = 0
+  var written_out = task_with(List.filled(6, Phase { mix }), rich_core, capable)
   while written_out.cursor.next is not none {
     stop = now + 1 + rng.below(1 << rng.below(11))
     (reached, _) = written_out.run(rich_core, settings, now, stop, _ => {})
