@@ -1,8 +1,10 @@
 // The poor answers that README.md gives as the policy's limits.
 
-import coremix { CoreSet, Phase, Policy, Step }
+import coremix {
+  Core, CoreSet, Emulator, Kernel, Machine, Phase, Policy, Priority, Step, TaskReport, Timing,
+}
 import ./features { crypto, matrix, plain, vector }
-import ./helpers { kernel_with, runs }
+import ./helpers { kernel_with, outcome_of, run_alone, runs }
 
 const emulators = [(vector.union(matrix).union(crypto), 50)]
 
@@ -54,17 +56,31 @@ test "a task that sleeps through the quiet period pays for two moves in each fra
   expect (task.tally.moves(), task.timing.longest_frame) == (moves, longest)
 }
 
-test "an empty core can cost more than the wait that it saves" {
-  (wake_on_empty_core, moves, late) = each((false, 0, 0), (true, 50, 50))
-  var kernel = kernel_with([plain, plain], policy: Policy { wake_on_empty_core })
+// Runs a compositor on two cores, each of which has another task that runs 200 ticks at a time.
+fn beside_brief_tasks(take kernel: Kernel, allowed: CoreSet, priority: Priority) -> TaskReport {
   script = [Phase { mix: [:run(plain, 4_000)], rounds: 100, period: 8_000 }]
-  kernel.spawn("compositor", script, priority: 3)
+  kernel.spawn("compositor", script, allowed, priority)
   for core, sleep in [3_900, 23_900] {
     frames = Phase { mix: [:run(plain, 200)], rounds: 70, period: 24_000 }
     kernel.spawn("brief", [Phase { mix: [:sleep(sleep)] }, frames], CoreSet.of([core]))
   }
 
-  task = kernel.run().tasks[0]
+  kernel.run().tasks[0]
+}
+
+// The owner worked this one out.
+test "balancing pays for a move however short the wait" {
+  (allowed, moves, late, end) =
+    each((CoreSet.full(), 50, 50, 1_200_000), (CoreSet.of([0]), 0, 0, 800_100))
+  task = beside_brief_tasks(kernel_with([plain, plain]), allowed, priority: 0)
+  expect (task.tally.balance_moves, task.timing.late_frames) == (moves, late)
+  expect task.status == :finished(end)
+}
+
+test "an empty core can cost more than the wait that it saves" {
+  (wake_on_empty_core, moves, late) = each((false, 0, 0), (true, 50, 50))
+  kernel = kernel_with([plain, plain], policy: Policy { wake_on_empty_core })
+  task = beside_brief_tasks(kernel, CoreSet.full(), priority: 3)
   expect (task.tally.moves(), task.timing.late_frames) == (moves, late)
 }
 
@@ -75,4 +91,96 @@ test "a loop over features that no core has together can move at every step" {
   mix: List<Step> = [:run(vector, 1), :run(matrix, 1), :run(crypto, 1)]
   kernel.spawn("task", [Phase { mix, rounds: 1_000 }])
   expect kernel.run().tasks[0].tally.moves() == 2_998
+}
+
+const rare_vectors: List<Phase> = [
+  Phase { mix: [:run(vector, 1), :run(plain, 400)], rounds: 1_000 },
+]
+
+// The owner worked this one out.
+test "a move doesn't look at the new core's speed" {
+  cores = [Core {}, Core { features: vector, ticks_per_instruction: 4 }]
+  kernel = Kernel(Machine(cores, [Emulator { feature: 0, ticks: 50 }]))
+  free = run_alone(kernel, rare_vectors)
+  expect free.moves() == [(13_200, 1, :fault)] and free.first().status == :finished(1_590_120)
+  expect run_alone(kernel, rare_vectors, CoreSet.of([0])).first().status == :finished(650_000)
+}
+
+// The owner worked this one out.
+test "a more urgent rival counts as one task, though it takes most of the turns" {
+  var kernel = kernel_with([plain, vector], emulators)
+  kernel.spawn("task", rare_vectors)
+  kernel.spawn("urgent", runs(vector, 4_000_000), CoreSet.of([1]), priority: 3)
+  outcome = outcome_of(kernel)
+  expect outcome.moves() == [(55_450, 1, :fault)]
+  expect outcome.first().status == :finished(3_751_915)
+}
+
+// The owner worked this one out.
+test "a quiet task returns however crowded the small cores are" {
+  is_patient = each(false, true)
+  policy = if is_patient { Policy { quiet_ticks: 1_000_000 } } else { Policy {} }
+  var kernel = kernel_with([plain, vector], policy: policy)
+  kernel.spawn("task", [Phase { mix: [:run(vector, 1), :run(plain, 100_000)] }])
+  for _ in 0..10 { kernel.spawn("crowd", runs(plain, 200_000), CoreSet.of([0])) }
+  outcome = outcome_of(kernel)
+  if is_patient {
+    expect outcome.moves() == [(200, 1, :fault)] and outcome.first().status == :finished(105_201)
+  } else {
+    expect outcome.moves() == [(200, 1, :fault), (65_200, 0, :quiet)]
+    expect outcome.first().status == :finished(605_201)
+  }
+}
+
+// The owner worked this one out.
+test "a frame that ends with a sleep queues again to end" {
+  (count, sleep, late, end) = each((1_000, 500, 10, 160_000), (1_500, 0, 4, 115_000))
+  var kernel = kernel_with([plain])
+  script = [Phase { mix: [:run(plain, count), :sleep(sleep)], rounds: 10, period: 8_000 }]
+  kernel.spawn("compositor", script, priority: 3)
+  kernel.spawn("download", runs(plain, 1_000_000))
+  task = kernel.run().tasks[0]
+  expect (task.timing.late_frames, task.status) == (late, :finished(end))
+}
+
+// The owner worked this one out.
+test "half-lives count from the spawn, so a cost can be halved a tick after it was paid" {
+  (before, emulated, end) = each((19_999, 30, 27_500), (20_000, 20, 30_211))
+  mix: List<Step> = [:run(plain, before), :run(vector, 20), :run(plain, 1), :run(vector, 10)]
+  outcome = run_alone(kernel_with([plain, vector], emulators), [Phase { mix }])
+  moves = outcome.moves()
+  expect if emulated == 30 { moves.is_empty() } else { moves == [(25_201, 1, :fault)] }
+  expect (outcome.first().tally.emulated, outcome.first().status) == (emulated, :finished(end))
+}
+
+test "time spent emulating fades nothing, so even faults that are far apart add up to a move" {
+  (between, moves) = each((Step.run(crypto, 1_000), 47), (Step.run(plain, 250_000), 0))
+  script = [Phase { mix: [between, :run(vector, 1)], rounds: 1_000 }]
+  tally = run_alone(kernel_with([plain, vector], emulators), script).first().tally
+  expect tally.fault_moves == moves
+}
+
+test "a long slice makes a stale price costly" {
+  (policy, end) = each((Policy { slice_ticks: 10_000_000 }, 10_065_200), (Policy {}, 115_160))
+  var kernel = kernel_with([plain, vector], emulators, policy)
+  kernel.spawn("task", runs(vector, 100_000))
+  kernel.spawn("brief", runs(vector, 1_000), CoreSet.of([1]))
+  expect kernel.run().tasks[0].status == :finished(end)
+}
+
+test "a frame that never ends is never late" {
+  script = [Phase { mix: [:run(plain, 1_000_000), :run(vector, 1)], period: 8_000 }]
+  task = run_alone(kernel_with([plain]), script).first()
+  expect task.status is :failed(_) and task.timing == Timing {}
+}
+
+test "waking on an empty core can take a more urgent sleeper's" {
+  (wake_on_empty_core, missed) = each((true, 3), (false, 0))
+  var kernel = kernel_with([plain, plain], policy: Policy { wake_on_empty_core })
+  mix: List<Step> = [:run(plain, 1_000), :sleep(2_000), :run(plain, 20_000)]
+  kernel.spawn("napper", [Phase { mix }], priority: 1)
+  kernel.spawn("download", runs(plain, 100_000), CoreSet.of([0]))
+  frames = [Phase { mix: [:run(plain, 1_000)], rounds: 10, period: 4_000 }]
+  kernel.spawn("compositor", frames, CoreSet.of([1]), priority: 3)
+  expect kernel.run().tasks[2].timing.missed_beats == missed
 }

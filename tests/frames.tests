@@ -123,3 +123,11 @@ test "a frame or a wait that ends at the tick of a pause isn't counted yet" {
     Timing { waited: 100 },
   ]
 }
+
+// The owner worked this one out.
+test "a first beat can be the end of an emulated instruction" {
+  script = runs(vector, 1) + [Phase { mix: [:run(plain, 100)], rounds: 2, period: 1_000 }]
+  outcome = run_alone(kernel_with([plain, vector], [(vector, 50)]), script)
+  expect outcome.frames() == [(250, 350, 0), (1_250, 1_350, 0)]
+  expect outcome.first().status == :finished(2_250)
+}

@@ -84,3 +84,14 @@ test "a core chooses its next task before a task that has just left can come bac
   // At tick 10 the urgent task returns to core 0, faults and is back, all in no time.
   expect kernel.run().tasks.map(task => task.status) == [:finished(30), :finished(20)]
 }
+
+// The owner worked this one out.
+test "a task can be passed over more often than the default allows" {
+  (policy, waited, end) =
+    each((Policy { max_passes: 11 }, 110_000, 120_000), (Policy {}, 80_000, 90_000))
+  var kernel = kernel_with([plain], policy: policy)
+  kernel.spawn("task", runs(plain, 10_000))
+  kernel.spawn("urgent", runs(plain, 200_000), priority: 3)
+  task = kernel.run().tasks[0]
+  expect (task.timing.waited, task.status) == (waited, :finished(end))
+}
