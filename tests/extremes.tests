@@ -5,7 +5,8 @@ import coremix {
 }
 import ./features { plain, vector }
 import ./helpers { kernel_with, outcome_of, runs, small_and_large }
-import ./worlds { Run, World, WorldKind }
+import ./run { Run }
+import ./worlds { World, WorldKind }
 
 const most_ticks = 1 << 48
 const most = 1 << 56

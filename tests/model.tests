@@ -6,9 +6,8 @@ import coremix {
   Action, CoreReport, Crowding, Event, Frame, Instructions, Move, MoveReason, Report, Status, Tally,
   TaskReport, Timing, Unserved,
 }
-import ./worlds {
-  Run, World, WorldCore, WorldFrame, WorldKind, WorldPhase, WorldStep, WorldTask, real_features,
-}
+import ./run { Run, real_features }
+import ./worlds { World, WorldCore, WorldFrame, WorldKind, WorldPhase, WorldStep, WorldTask }
 
 data ModelTask {
   steps: List<WorldStep>,
@@ -385,15 +384,10 @@ fn Model.review(edit self, id: Int, is_waking: Bool) {
 }
 
 fn Model.empty_core(self, id: Int, in_use: [Int]) -> Int? {
-  is_on_small = @world.is_small(@tasks[id].core)
-  is_quiet = @tasks[id].quiet >= @world.policy.quiet_ticks
   will_do = @tasks[id].allowed.filter(core => {
-    is_scarce = is_on_small and not @world.is_small(core)
-    is_early_return = not is_on_small and @world.is_small(core) and not is_quiet
     @cores[core].queue.is_empty()
       and @world.missing(core, in_use).is_empty()
-      and not is_scarce
-      and not is_early_return
+      and @world.is_small(core) == @world.is_small(@tasks[id].core)
   })
 
   will_do.min()

@@ -1,7 +1,8 @@
 // Checks the rules in NOTES.md against the events of whole runs, knowing nothing of the policy.
 
 import coremix { Event, MoveReason, Tally, TaskReport }
-import ./worlds { Run, World, WorldCore, WorldKind, WorldPhase, WorldTask, real_features }
+import ./run { Run, real_features }
+import ./worlds { World, WorldCore, WorldKind, WorldPhase, WorldTask }
 
 test "every rule holds in a random world" (seed: u64, kind: WorldKind) {
   _ = check_rules(World.from_seed(seed, kind))

@@ -2,7 +2,8 @@
 // multiplied has to turn out the same, and that carries the model's word over to large numbers.
 
 import coremix { Event, Frame, Policy, Timing }
-import ./worlds { Run, World, WorldKind }
+import ./run { Run }
+import ./worlds { World, WorldKind }
 
 // A history is rounded down when it's halved, which doesn't scale, so here it never fades.
 const longest_half_life = 1 << 48
