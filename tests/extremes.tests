@@ -5,8 +5,8 @@ import coremix {
 }
 import ./features { plain, vector }
 import ./helpers { kernel_with, outcome_of, runs, small_and_large }
+import ./random_worlds { Conditions, random_world }
 import ./run { Run }
-import ./worlds { World, WorldKind }
 
 const most_ticks = 1 << 48
 const most = 1 << 56
@@ -77,10 +77,10 @@ test "a run that outlasts the clock reports all of its time" {
 
 test "a run that runs out of time is just like one that's paused there" (
   seed: u64,
-  kind: WorldKind,
+  conditions: Conditions,
   spare: u8,
 ) {
-  var world = World.from_seed(seed, kind)
+  var world = random_world(seed, :varied(conditions))
   start = most - Int(spare) - world.tasks[world.tasks.size - 1].joins_at
   for edit task in world.tasks { task.joins_at += start }
   var run = Run(world)

@@ -3,11 +3,12 @@
 // types to write down what happens, and none of its logic.
 
 import coremix {
-  Action, CoreReport, Crowding, Event, Frame, Instructions, Move, MoveReason, Report, Status, Tally,
-  TaskReport, Timing, Unserved,
+  Action, CoreReport, Crowding, Event, Frame, Instructions, Move, MoveReason, Policy, Report,
+  Status, Tally, TaskReport, Timing, Unserved,
 }
+import ./random_worlds { Conditions, paced, random_world, roomy, staggered, steady_until, together }
 import ./run { Run, real_features }
-import ./worlds { World, WorldCore, WorldFrame, WorldKind, WorldPhase, WorldStep, WorldTask }
+import ./worlds { World, WorldCore, WorldFrame, WorldPhase, WorldStep, WorldTask }
 
 data ModelTask {
   steps: List<WorldStep>,
@@ -463,63 +464,63 @@ fn expect_agreement_at_pauses(world: World, stride: Int) {
   expect run.single_events() == whole.tasks.map(task => task.events)
 }
 
-test "the kernel agrees with the model in a random world" (seed: u64, kind: WorldKind) {
-  expect_agreement(World.from_seed(seed, kind))
+test "the kernel agrees with the model in a random world" (seed: u64, conditions: Conditions) {
+  expect_agreement(random_world(seed, :varied(conditions)))
 }
 
 test "the kernel agrees with the model in 500 fixed worlds" {
-  kind = each(WorldKind.together, :staggered, :paced, :roomy)
-  for seed in 0..500 { expect_agreement(World.from_seed(u64(seed), kind)) }
+  conditions = each(together, staggered, paced, roomy)
+  for seed in 0..500 {
+    expect_agreement(random_world(u64(seed), :varied(conditions)))
+  }
 }
 
 test "the kernel agrees with the model in 50 large worlds" {
-  expect_agreement(
-    World.from_seed(u64(each(0..50)), each(WorldKind.large, :large_paced, :large_roomy))
-  )
+  conditions = each(staggered, paced, roomy).large()
+  expect_agreement(random_world(u64(each(0..50)), :varied(conditions)))
 }
 
 test "the kernel agrees with the model at each pause in a random world" (
   seed: u64,
-  kind: WorldKind,
+  conditions: Conditions,
   stride: u8,
 ) {
   expect_agreement_at_pauses(
-    World.from_seed(seed, kind),
-    Int(stride) + if kind.is_large() { 50 } else { 1 },
+    random_world(seed, :varied(conditions)),
+    Int(stride) + if conditions.is_large { 50 } else { 1 },
   )
 }
 
 test "the kernel agrees with the model at each pause in 100 fixed worlds" {
   seed = each(0..100)
-  kind = each(WorldKind.staggered, :paced, :roomy)
-  expect_agreement_at_pauses(World.from_seed(u64(seed), kind), stride: 1 + seed % 20)
+  conditions = each(staggered, paced, roomy)
+  expect_agreement_at_pauses(random_world(u64(seed), :varied(conditions)), stride: 1 + seed % 20)
 }
 
 test "the kernel agrees with the model on strays and loops in a random world" (seed: u64) {
-  expect_agreement(World.with_loops(seed))
+  expect_agreement(random_world(seed, :loops))
 }
 
 test "the kernel agrees with the model on strays and loops in 500 fixed worlds" {
-  expect_agreement(World.with_loops(u64(each(0..500))))
+  expect_agreement(random_world(u64(each(0..500)), :loops))
 }
 
 test "the kernel agrees with the model on long mixes in a random world" (seed: u64, stride: u8) {
-  expect_agreement_at_pauses(World.with_long_mixes(seed), Int(stride) + 30)
+  expect_agreement_at_pauses(random_world(seed, :long_mixes), Int(stride) + 30)
 }
 
 test "the kernel agrees with the model on long mixes in 300 fixed worlds" {
-  expect_agreement(World.with_long_mixes(u64(each(0..300))))
+  expect_agreement(random_world(u64(each(0..300)), :long_mixes))
 }
 
 // A price is only remembered to save a look at the loads, so it can only matter if they change.
 fn expect_fresh_prices(seed: u64) {
-  until = 500
-  world = World.with_steady_loads(seed, until)
+  world = random_world(seed, :steady_loads)
   var run = Run(world), model = Model { ..Model(world), remembers_prices: false }
-  run.pause_at(until)
-  model.run_until(until)
-  expect run.single_events()[0].filter(event => event.end < until)
-    == model.tasks[0].events.filter(event => event.end < until)
+  run.pause_at(steady_until)
+  model.run_until(steady_until)
+  expect run.single_events()[0].filter(event => event.end < steady_until)
+    == model.tasks[0].events.filter(event => event.end < steady_until)
 }
 
 test "under steady loads, each fault is weighed at its own price in a random world" (seed: u64) {
@@ -530,40 +531,34 @@ test "under steady loads, each fault is weighed at its own price in 500 fixed wo
   expect_fresh_prices(u64(each(0..500)))
 }
 
+const short_costs = Policy { fault_ticks: 3, move_ticks: 7, half_life_ticks: 27 }
+
 // Random worlds seldom end a slice just as a tight loop's round ends, with the quiet period at
 // stake.
 test "the kernel agrees with the model on tight loops, wherever their slices end" {
-  var world = World.from_seed(0)
-  world.cores = [
-    WorldCore { features: [], ticks: 1 },
-    WorldCore { features: [0], ticks: each(1, 2) },
-  ]
-  world.emulators = Map()
-  world.policy.slice_ticks = each(8..25)
-  world.policy.quiet_ticks = each(0..5)
+  cores = [WorldCore { features: [], ticks: 1 }, WorldCore { features: [0], ticks: each(1, 2) }]
+  policy = Policy { ..short_costs, slice_ticks: each(8..25), quiet_ticks: each(0..5) }
   var script: List<WorldPhase> = [WorldPhase { mix: [:run([0], 1), :run([], 3)], rounds: 20 }]
 
   // Waking just after the loop shows the quiet time that its last round left.
   if each(false, true) { script.push(WorldPhase { mix: [:sleep(1)], rounds: 1 }) }
-  world.tasks = [WorldTask { allowed: [0, 1], script }]
+  world = World { cores, policy, tasks: [WorldTask { allowed: [0, 1], script }] }
   expect_agreement(world)
   expect_agreement_at_pauses(world, stride: 13)
 }
 
 test "the kernel agrees with the model on when a tight loop's features are forgotten" {
-  var world = World.from_seed(0)
-  world.cores = [WorldCore { features: [0, 1], ticks: 1 }, WorldCore { features: [0], ticks: 1 }]
-  world.emulators = Map()
-  world.policy.slice_ticks = each(8..25)
-  world.policy.quiet_ticks = each(0..6)
+  cores = [WorldCore { features: [0, 1], ticks: 1 }, WorldCore { features: [0], ticks: 1 }]
+  policy = Policy { ..short_costs, slice_ticks: each(8..25), quiet_ticks: each(0..6) }
 
   // The second task crowds core 0, so the first is balanced as soon as it forgets feature 1.
   tight = WorldPhase { mix: [:run([1], 1), :run([0], 3)], rounds: 20 }
   busy = WorldPhase { mix: [:run([], 200)], rounds: 1 }
-  world.tasks = [
+  tasks = [
     WorldTask { allowed: [0, 1], script: [tight] },
     WorldTask { allowed: [0], script: [busy] },
   ]
+  world = World { cores, policy, tasks }
   expect_agreement(world)
   expect_agreement_at_pauses(world, stride: 13)
 }

@@ -1,18 +1,19 @@
 // Checks the rules in NOTES.md against the events of whole runs, knowing nothing of the policy.
 
-import coremix { Event, MoveReason, Tally, TaskReport }
+import coremix { Event, MoveReason, Policy, Tally, TaskReport }
+import ./random_worlds { Conditions, paced, random_world, roomy, staggered, together }
 import ./run { Run, real_features }
-import ./worlds { World, WorldCore, WorldKind, WorldPhase, WorldTask }
+import ./worlds { World, WorldCore, WorldPhase, WorldTask }
 
-test "every rule holds in a random world" (seed: u64, kind: WorldKind) {
-  _ = check_rules(World.from_seed(seed, kind))
+test "every rule holds in a random world" (seed: u64, conditions: Conditions) {
+  _ = check_rules(random_world(seed, :varied(conditions)))
 }
 
 test "every rule holds in 500 fixed worlds, where everything happens many times" {
-  kind = each(WorldKind.together, :staggered, :paced, :roomy)
+  conditions = each(together, staggered, paced, roomy)
   var tasks = List<TaskReport>()
   for seed in 0..500 {
-    tasks.append(check_rules(World.from_seed(u64(seed), kind)).kernel.report().tasks)
+    tasks.append(check_rules(random_world(u64(seed), :varied(conditions))).kernel.report().tasks)
   }
 
   expect tasks.count(task => task.status is :failed(_)) > 50
@@ -20,7 +21,7 @@ test "every rule holds in 500 fixed worlds, where everything happens many times"
   expect tasks.count(task => task.tally.quiet_moves > 0) > 50
   expect tasks.count(task => task.tally.balance_moves > 0) > 50
   expect tasks.count(task => task.tally.keeps > 0) > 50
-  if kind is :paced | :roomy {
+  if conditions.is_paced {
     expect tasks.count(task => 0 < task.timing.late_frames < task.timing.frames) > 50
     expect tasks.count(task => task.timing.missed_beats > task.timing.late_frames) > 50
     expect tasks.count(task => task.timing.frames > 0 and task.status is :failed(_)) > 10
@@ -29,10 +30,10 @@ test "every rule holds in 500 fixed worlds, where everything happens many times"
 }
 
 test "every rule holds in 50 large worlds, where tasks reach the high cores for every reason" {
-  kind = each(WorldKind.large, :large_paced, :large_roomy)
+  conditions = each(staggered, paced, roomy).large()
   var reached = Set<(Int, MoveReason)>()
   for seed in 0..50 {
-    for event in check_rules(World.from_seed(u64(seed), kind)).events {
+    for event in check_rules(random_world(u64(seed), :varied(conditions))).events {
       if event.action is :moved(move) { reached.add((move.to / 8, move.reason)) }
     }
   }
@@ -41,10 +42,10 @@ test "every rule holds in 50 large worlds, where tasks reach the high cores for 
 }
 
 test "in the fixed roomy worlds, urgent tasks take empty cores of every sort" {
-  (kind, seeds) = each((WorldKind.roomy, 500), (WorldKind.large_roomy, 50))
+  (conditions, seeds) = each((roomy, 500), (roomy.large(), 50))
   var small = 0, capable = 0, lacking = 0
   for seed in 0..seeds {
-    var run = Run(World.from_seed(u64(seed), kind))
+    var run = Run(random_world(u64(seed), :varied(conditions)))
     _ = run.finish()
     for (from, to) in check_balancing(run.world, run.events) {
       if run.world.is_small(to) { small += 1 } else { capable += 1 }
@@ -56,17 +57,20 @@ test "in the fixed roomy worlds, urgent tasks take empty cores of every sort" {
 }
 
 test "a task settles in its loop in a random world" (seed: u64) {
-  _ = check_settling(World.with_loops(seed))
+  _ = check_settling(random_world(seed, :loops))
 }
 
 test "a task settles in its loop in 500 fixed worlds, often after its first round" {
   var late_moves = 0
-  for seed in 0..500 { late_moves += check_settling(World.with_loops(u64(seed))) }
+  for seed in 0..500 {
+    late_moves += check_settling(random_world(u64(seed), :loops))
+  }
+
   expect late_moves > 50
 }
 
 test "an urgent task settles in its loop too, though it wakes on empty cores" {
-  var world = World.with_loops(u64(each(0..500)))
+  var world = random_world(u64(each(0..500)), :loops)
   world.policy.wake_on_empty_core = true
   for id, edit task in world.tasks { task.priority = id % 4 }
   _ = check_settling(world)
@@ -96,9 +100,9 @@ fn check_settling(world: World) -> Int {
 
 test "with no priority above 0, waking on empty cores changes nothing" (
   seed: u64,
-  kind: WorldKind,
+  conditions: Conditions,
 ) {
-  var world = World.from_seed(seed, kind)
+  var world = random_world(seed, :varied(conditions))
   for edit task in world.tasks { task.priority = 0 }
   world.policy.wake_on_empty_core = false
   var off = Run(world)
@@ -109,7 +113,7 @@ test "with no priority above 0, waking on empty cores changes nothing" (
 }
 
 test "pausing doesn't change how a run turns out" (seed: u64, stride: u8) {
-  var run = Run(World.from_seed(seed))
+  var run = Run(random_world(seed, :varied(together)))
   run.spawn_before(1)
   var whole = copy run.kernel, paused = copy run.kernel
   report = whole.run()
@@ -119,10 +123,10 @@ test "pausing doesn't change how a run turns out" (seed: u64, stride: u8) {
 
 test "no pauses change the final report, even ones between spawns or after the end" (
   seed: u64,
-  kind: WorldKind,
+  conditions: Conditions,
   pauses: List<u16>,
 ) {
-  world = World.from_seed(seed, kind)
+  world = random_world(seed, :varied(conditions))
   var whole = Run(world), paused = Run(world)
   for time in pauses.sorted() { paused.pause_at(time) }
   expect paused.finish() == whole.finish()
@@ -133,12 +137,12 @@ type Crowd = List<Few> where it.size <= 12
 
 // The others stay ready for longer than the bound, so it can't be met just because they finish.
 test "no task waits long for a turn, whatever the priorities" (crowd: Crowd, max_passes: Few) {
-  var world = World.from_seed(0)
-  world.cores = [WorldCore { features: [], ticks: 1 }]
-  world.policy.slice_ticks = 1
-  world.policy.max_passes = max_passes
   script = [WorldPhase { mix: [:run([], 100)], rounds: 1 }]
-  world.tasks = crowd.map(priority => WorldTask { allowed: [0], script, priority })
+  world = World {
+    cores: [WorldCore { features: [], ticks: 1 }],
+    policy: Policy { slice_ticks: 1, max_passes },
+    tasks: crowd.map(priority => WorldTask { allowed: [0], script, priority }),
+  }
 
   var ready_since = List.filled(crowd.size, 0)
   for event in check_rules(world).events {

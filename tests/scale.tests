@@ -2,8 +2,9 @@
 // multiplied has to turn out the same, and that carries the model's word over to large numbers.
 
 import coremix { Event, Frame, Policy, Timing }
+import ./random_worlds { Conditions, random_world }
 import ./run { Run }
-import ./worlds { World, WorldKind }
+import ./worlds { World }
 
 // A history is rounded down when it's halved, which doesn't scale, so here it never fades.
 const longest_half_life = 1 << 48
@@ -35,7 +36,14 @@ fn scaled(take world: World, factor: Int) -> World {
 
 test "a world turns out the same when every time is billions of times longer" {
   factor = 10_000_000_019
-  world = World.from_seed(u64(each(0..60)), each(WorldKind.all))
+  conditions = Conditions {
+    is_large: each(false, true),
+    is_staggered: each(false, true),
+    is_paced: each(false, true),
+    is_roomy: each(false, true),
+  }
+
+  world = random_world(u64(each(0..60)), :varied(conditions))
   var short = Run(scaled(world, 1)), long = Run(scaled(world, factor))
   expected = short.finish()
   report = long.finish()
