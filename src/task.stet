@@ -2,12 +2,13 @@
 // Each method that does something to it tells the observer too.
 
 import ./beat { missed_beats, next_beat }
+import ./cursor { Cursor, Stretch, is_in_round }
 import ./event { Action, Event, Frame, Instructions, Move, MoveReason, TaskId, Unserved }
 import ./load { Load }
 import ./machine { Core, Features, Machine, uses_extra }
 import ./placement { Placement }
 import ./policy { Policy }
-import ./script { Cursor, Phase, Stretch, is_in_round, script_instructions }
+import ./script { Phase, script_instructions }
 import ./time { PositiveTicks, begun_within, shared_equally }
 import ./trail { Terms, Trail, last_start, tell }
 

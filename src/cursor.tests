@@ -1,3 +1,5 @@
+import ./script { Step }
+
 type Few = Int where 0 <= it <= 3
 type SmallStep = run(u8, Few) | sleep(Few)
 

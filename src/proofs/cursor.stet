@@ -1,6 +1,6 @@
 // Why a cursor's position is its place in the script.
 
-part of script
+part of cursor
 
 // The loops divide the steps between them, in order, and no step is an empty run.
 spec fn is_laid_out(steps: [Op], loops: [Loop]) -> Bool {

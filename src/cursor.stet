@@ -1,0 +1,184 @@
+// A task's place in its script.
+
+part skipping, proofs/cursor
+
+import ./machine { Features }
+import ./outline { Outline }
+import ./script { Phase, mix_instructions, repeated, script_instructions }
+import ./time { PositiveTicks, Ticks, end_of_time }
+
+// A step as a cursor holds it. In a phase with a period, one more ends each round, and has that
+// period.
+pub type Op = run(Features, Size) | sleep(Ticks) | end_frame(PositiveTicks)
+
+spec fn op_instructions(steps: [Op]) -> [Features] {
+  steps.flat_map(step => step_instructions(step))
+}
+
+spec fn step_instructions(step: Op) -> [Features] {
+  claim if step is :run(needs, count) {
+    result.size == count and every each in result { each == needs }
+  }
+
+  if step is :run(needs, count) { repeated([needs], count) } else { [] }
+}
+
+// A phase as the range of its steps in one flat list.
+type Loop {
+  start: Size,
+  end: Size,
+  rounds: Size,
+  has_period: Bool,
+  whole_round: Round?,
+  outline: Outline?,
+  body: ProofOnly<List<Features>>,
+}
+
+// The program counter of a task. Only retiring an instruction moves it past, so an instruction that
+// faults is still the next one wherever the task resumes.
+pub type Cursor {
+  steps: List<Op>,
+  loops: List<Loop>,
+  loop_index: Size = 0,
+  step_index: Size = 0,
+  round: Size = 0,
+
+  // What's left of the current step, or none at the end of the script.
+  pub readonly next: Op?,
+
+  // Whether that step's phase has a period. It's kept here since every instruction asks.
+  pub readonly has_period: Bool,
+
+  // The number of instructions that have taken effect, which is also the number of the next one.
+  pub readonly position: Int = 0,
+
+  // The whole script, written out.
+  pub readonly instructions: ProofOnly<List<Features>>,
+}
+  claim 0 <= @position <= @instructions.size
+
+  // The position is the place in the script: the instructions there are the ones in `next`.
+  claim if @next is none { @position == @instructions.size }
+  claim if @next is some(:run(needs, left)) {
+    1 <= left <= @instructions.size - @position
+      and every at in @position..@position + left { @instructions[at] == needs }
+  }
+
+  claim is_laid_out(@steps, @loops)
+  claim @is_in_a_loop() and @instructions[@position..] == @remaining()
+  claim every method { @instructions == old @instructions }
+
+// Empty steps and phases are dropped here, so that repeating nothing takes no time.
+pub fn Cursor.new(script: [Phase]) -> Cursor {
+  claim result.position == 0 and result.instructions == script_instructions(script)
+  claim if script.is_empty() { result.holds_nothing() }
+
+  var steps = List<Op>(), loops = List<Loop>()
+  for at, phase in script {
+    invariant loop_instructions(loops) == script_instructions(script[..at])
+
+    add_phase(edit steps, edit loops, phase)
+  }
+
+  proof first_round(steps, loops, 0)
+  proof first_step(steps, loops, 0, 0, 0)
+
+  Cursor {
+    next: steps.first(),
+    has_period: has_period_at(loops, 0),
+    steps,
+    loops,
+    instructions: proof_only(script_instructions(script)),
+  }
+}
+
+// These are the only fields whose memory grows with the script.
+pub spec fn Cursor.holds_nothing(self) -> Bool { @steps.is_empty() and @loops.is_empty() }
+
+fn has_period_at(loops: [Loop], index: Size) -> Bool { loops.get(index)?.has_period else false }
+
+fn add_phase(edit steps: List<Op>, edit loops: List<Loop>, phase: Phase) {
+  proved require is_laid_out(steps, loops)
+  claim is_laid_out(steps, loops)
+  claim loop_instructions(loops)
+    == loop_instructions(old loops) + repeated(mix_instructions(phase.mix), phase.rounds)
+
+  if phase.rounds == 0 { return }
+  start = steps.size
+  for at, step in phase.mix {
+    invariant start <= steps.size and steps[..start] == old steps
+    invariant every each in steps { each is not :run(_, 0) }
+    invariant op_instructions(steps[start..]) == mix_instructions(phase.mix[..at])
+
+    match step {
+      :run(_, 0) | :sleep(0) => {}
+      :run(needs, count) => steps.push(:run(needs, count))
+      :sleep(ticks) => steps.push(:sleep(ticks))
+    }
+  }
+
+  if steps.size == start { return }
+  if phase.period is some(period) { steps.push(:end_frame(period)) }
+  whole_round = as_round(steps[start..])
+  is_long_loop = whole_round is not none and phase.rounds > 1 and steps.size - start > 2 * few_steps
+  loops.push(Loop {
+    start,
+    end: steps.size,
+    rounds: phase.rounds,
+    has_period: phase.period is not none,
+    whole_round,
+    outline: if is_long_loop { outline_of(steps[start..]) } else { none },
+    body: proof_only(mix_instructions(phase.mix)),
+  })
+}
+
+// Moves past instructions of the current step, which have now taken effect.
+pub inline fn Cursor.retire(edit self, count: Int) {
+  proved require @next is some(:run(_, most)) and 1 <= count <= most
+  claim @position == old @position + count
+
+  some(:run(needs, left)) = @next else panic("only instructions can be retired")
+  if count == left { return @finish_step(left) }
+  @position += count
+  @next = :run(needs, left - count)
+}
+
+pub fn Cursor.end_sleep(edit self) {
+  require @next is some(:sleep(_))
+  claim @position == old @position
+
+  @finish_step(left: 0)
+}
+
+// Moves past the end of a frame. If there's time until the next beat, a sleep takes its place.
+pub fn Cursor.end_frame(edit self, until_beat: Ticks) {
+  require @next is some(:end_frame(_))
+  claim @position == old @position
+  claim if until_beat > 0 { @next == :sleep(until_beat) }
+
+  if until_beat == 0 { @finish_step(left: 0) } else { @next = :sleep(until_beat) }
+}
+
+// Moves past the instructions that are left of the current step, and starts the next one.
+inline fn Cursor.finish_step(edit self, left: Int) {
+  proved require @next is some(step) and left == step_instructions(step).size
+  claim @position == old @position + left
+
+  proof after_round(@steps, @loops, @loop_index, @round)
+  current = @loops[@loop_index]
+  @position += left
+  @step_index += 1
+  if @step_index == current.end {
+    @round += 1
+    if @round < current.rounds {
+      @step_index = current.start
+    } else {
+      @round = 0
+      @loop_index += 1
+      @has_period = has_period_at(@loops, @loop_index)
+    }
+  }
+
+  proof first_step(@steps, @loops, @loop_index, @round, @step_index)
+  @next = @steps.get(@step_index)
+}
