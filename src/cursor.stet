@@ -29,8 +29,7 @@ type Loop {
   end: Size,
   rounds: Size,
   has_period: Bool,
-  whole_round: Round?,
-  outline: Outline?,
+  shortcut: Shortcut?,
   body: ProofOnly<List<Features>>,
 }
 
@@ -119,15 +118,12 @@ fn add_phase(edit steps: List<Op>, edit loops: List<Loop>, phase: Phase) {
 
   if steps.size == start { return }
   if phase.period is some(period) { steps.push(:end_frame(period)) }
-  whole_round = as_round(steps[start..])
-  is_long_loop = whole_round is not none and phase.rounds > 1 and steps.size - start > 2 * few_steps
   loops.push(Loop {
     start,
     end: steps.size,
     rounds: phase.rounds,
     has_period: phase.period is not none,
-    whole_round,
-    outline: if is_long_loop { outline_of(steps[start..]) } else { none },
+    shortcut: shortcut_for(steps[start..], phase.rounds),
     body: proof_only(mix_instructions(phase.mix)),
   })
 }

@@ -3,8 +3,10 @@
 
 part of cursor
 
-// One round of a phase with no sleep or period: all the features that it needs, and its
-// instructions.
+// What lets a phase be skipped through. Only a long mix that's repeated has an outline.
+type Shortcut { round: Round, outline: Outline? }
+
+// One round of a phase: all the features that it needs, and its instructions.
 pub data Round { needs: Features, instructions: Int } where 1 <= instructions <= end_of_time
 
 // What's left of a cursor's current step, and any whole steps that follow it up to `last`, which is
@@ -13,6 +15,18 @@ pub data Stretch { last: Size, last_needs: Features, instructions: Int }
 
 // It's quicker to run this many steps one by one than to search an outline.
 const few_steps = 8
+
+// An outline takes memory for every step, and a stretch has to pass more than a few of them. In a
+// mix that's no longer than this, one could only begin in the first half, and would save little.
+const longest_short_mix = 2 * few_steps
+
+fn shortcut_for(steps: [Op], rounds: Size) -> Shortcut? {
+  claim if result is some(shortcut) { fits(shortcut, steps) }
+
+  round = try as_round(steps)
+  is_long_loop = rounds > 1 and steps.size > longest_short_mix
+  Shortcut { round, outline: if is_long_loop { outline_of(steps) } else { none } }
+}
 
 // Returns none if the steps sleep, end a frame, or are too many instructions to end in time.
 fn as_round(steps: [Op]) -> Round? {
@@ -46,11 +60,12 @@ fn outline_of(steps: [Op]) -> Outline {
   outline
 }
 
-// If the current phase has no sleep or period, returns its round, and how many whole ones follow
-// this one.
+// Returns the current phase's round, and how many whole ones follow this one. It's none if the
+// phase has a sleep or a period, or if its round is too long to end before the clock stops.
 pub inline fn Cursor.rounds_ahead(self) -> (Round, Int)? {
   current = try @loops.get(@loop_index)
-  (try current.whole_round, current.rounds - @round - 1)
+  shortcut = try current.shortcut
+  (shortcut.round, current.rounds - @round - 1)
 }
 
 // Moves to the same place in a later round, and returns the number of instructions passed.
@@ -117,7 +132,8 @@ pub fn Cursor.retire_stretch(edit self, stretch: Stretch) {
 
 inline fn Cursor.outline(self) -> read Outline? {
   current = try @loops.get(@loop_index)
-  try current.outline
+  shortcut = try current.shortcut
+  try shortcut.outline
 }
 
 inline fn Cursor.step_in_mix(self) -> Size { @step_index - @loops[@loop_index].start }
@@ -128,7 +144,7 @@ inline fn Cursor.passed_in_round(self, outline: Outline) -> Int {
 }
 
 inline fn Cursor.stretch_to(self, outline: Outline, last: Size) -> Stretch {
-  proved require @can_reach(last) and identical(@loops[@loop_index].outline, some(outline))
+  proved require @can_reach(last) and identical(@loops[@loop_index].outline(), some(outline))
   claim @has_ahead(result)
 
   instructions = outline.end(last) - @passed_in_round(outline)

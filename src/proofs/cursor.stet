@@ -19,12 +19,20 @@ spec fn describes(each: Loop, steps: [Op]) -> Bool {
   each.start < each.end <= steps.size
     and each.rounds >= 1
     and each.body == op_instructions(steps[each.start..each.end])
-    and if each.whole_round is some(round) { sums_up(round, each.body) } else { true }
-    and if each.outline is some(outline) {
-      outlines(outline, steps[each.start..each.end])
+    and if each.shortcut is some(shortcut) {
+      fits(shortcut, steps[each.start..each.end])
     } else {
       true
     }
+}
+
+spec fn fits(shortcut: Shortcut, mix: [Op]) -> Bool {
+  sums_up(shortcut.round, op_instructions(mix))
+    and if shortcut.outline is some(outline) { outlines(outline, mix) } else { true }
+}
+
+spec fn Loop.outline(self) -> Outline? {
+  if @shortcut is some(shortcut) { shortcut.outline } else { none }
 }
 
 spec fn outlines(outline: Outline, mix: [Op]) -> Bool {
@@ -147,7 +155,7 @@ proof fn skips_rounds(cursor: Cursor, times: Int) {
 spec fn Cursor.can_reach(self, last: Int) -> Bool {
   @next is some(:run(_, _))
     and @loops.get(@loop_index) is some(current)
-    and current.outline is not none
+    and current.outline() is not none
     and @step_index <= current.start + last < current.end - 1
 }
 
@@ -163,7 +171,7 @@ spec fn Cursor.up_to(self, last: Int) -> [Features] {
 pub spec fn Cursor.has_ahead(self, stretch: Stretch) -> Bool {
   @can_reach(stretch.last)
     and 1 <= stretch.instructions == @up_to(stretch.last).size
-    and @loops[@loop_index].outline?.needs(stretch.last) == stretch.last_needs
+    and @loops[@loop_index].outline()?.needs(stretch.last) == stretch.last_needs
 }
 
 // A stretch is the first part of what remains, and the outline knows its length and its features.
@@ -176,11 +184,11 @@ proof fn comes_first(cursor: Cursor, last: Size) {
   spec after = current.start + last + 1
   claim cursor.remaining()
     == cursor.up_to(last) + onward(steps, loops, cursor.loop_index, cursor.round, after)
-  claim if current.outline is some(outline) and cursor.next is some(:run(_, left)) {
+  claim if current.outline() is some(outline) and cursor.next is some(:run(_, left)) {
     cursor.up_to(last).size == left + outline.end(last) - outline.end(first)
   }
 
-  claim if current.outline is some(outline) {
+  claim if current.outline() is some(outline) {
     every needs in cursor.up_to(last) {
       any step in first..=last { outline.needs(step) == needs }
     }
