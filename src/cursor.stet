@@ -28,7 +28,6 @@ type Loop {
   start: Size,
   end: Size,
   rounds: Size,
-  has_period: Bool,
   shortcut: Shortcut?,
   body: ProofOnly<List<Features>>,
 }
@@ -38,15 +37,14 @@ type Loop {
 pub type Cursor {
   steps: List<Op>,
   loops: List<Loop>,
-  loop_index: Size = 0,
+
+  // The current phase, of those that do anything.
+  pub readonly loop_index: Size = 0,
   step_index: Size = 0,
   round: Size = 0,
 
   // What's left of the current step, or none at the end of the script.
   pub readonly next: Op?,
-
-  // Whether that step's phase has a period. It's kept here since every instruction asks.
-  pub readonly has_period: Bool,
 
   // The number of instructions that have taken effect, which is also the number of the next one.
   pub readonly position: Int = 0,
@@ -84,7 +82,6 @@ pub fn Cursor.new(script: [Phase]) -> Cursor {
 
   Cursor {
     next: steps.first(),
-    has_period: has_period_at(loops, 0),
     steps,
     loops,
     instructions: proof_only(script_instructions(script)),
@@ -93,8 +90,6 @@ pub fn Cursor.new(script: [Phase]) -> Cursor {
 
 // These are the only fields whose memory grows with the script.
 pub spec fn Cursor.holds_nothing(self) -> Bool { @steps.is_empty() and @loops.is_empty() }
-
-fn has_period_at(loops: [Loop], index: Size) -> Bool { loops.get(index)?.has_period else false }
 
 fn add_phase(edit steps: List<Op>, edit loops: List<Loop>, phase: Phase) {
   proved require is_laid_out(steps, loops)
@@ -122,7 +117,6 @@ fn add_phase(edit steps: List<Op>, edit loops: List<Loop>, phase: Phase) {
     start,
     end: steps.size,
     rounds: phase.rounds,
-    has_period: phase.period is not none,
     shortcut: shortcut_for(steps[start..], phase.rounds),
     body: proof_only(mix_instructions(phase.mix)),
   })
@@ -171,7 +165,6 @@ inline fn Cursor.finish_step(edit self, left: Int) {
     } else {
       @round = 0
       @loop_index += 1
-      @has_period = has_period_at(@loops, @loop_index)
     }
   }
 

@@ -32,6 +32,8 @@ pub OutOfTime is Shown {
   }
 }
 
+// `has_period` is whether any phase of its script has one, which the report has to know after the
+// task has given its script up.
 type Process { name: Text, has_period: Bool, task: Task }
 type Sleeper { wakes_at: Int, id: TaskId }
 

@@ -78,8 +78,8 @@ pub type Task {
   pub readonly tally: Tally = Tally {},
   pub readonly timing: Timing = Timing {},
 
-  // When its current frame began. Outside a phase with a period, it's when the last step ended,
-  // which would be the first beat of one that came next.
+  // Its phase's current beat. That's when it came to the phase, until the end of a frame moves it
+  // on.
   beat: Int,
 
   // Whether it has moved since its last turn, and so has yet to pay for the move.
@@ -188,8 +188,9 @@ pub inline fn Task.run(
       proof shared_equally(count, hardware.ticks_per_instruction)
       action = Action.ran(Instructions { first, count })
       tell(edit @trail, Event { task, core, start: now, end: now + ticks, action }, observe)
-      note_step_end(edit @beat, @cursor, now + ticks)
+      loop_index = @cursor.loop_index
       @cursor.retire(count)
+      @note_step_end(loop_index, now + ticks)
       @tally.native += count
       @placement.ran(machine, needs, ticks)
       now += ticks
@@ -198,8 +199,9 @@ pub inline fn Task.run(
       (count, ticks) = batch else return (now, true)
       action = Action.emulated(Instructions { first, count })
       tell(edit @trail, Event { task, core, start: now, end: now + ticks, action }, observe)
-      note_step_end(edit @beat, @cursor, now + ticks)
+      loop_index = @cursor.loop_index
       @cursor.retire(count)
+      @note_step_end(loop_index, now + ticks)
       @tally.emulated += count
       @tally.faults += count
       now += ticks
@@ -340,8 +342,9 @@ pub fn Task.on_fault(
       start = now - policy.fault_ticks
       action = Action.emulated(Instructions { first: @cursor.position, count: 1 })
       tell(edit @trail, Event { task, core, start, end: start + ticks, action }, observe)
-      note_step_end(edit @beat, @cursor, start + ticks)
+      loop_index = @cursor.loop_index
       @cursor.retire(1)
+      @note_step_end(loop_index, start + ticks)
       @tally.emulated += 1
       :emulated(ticks)
     }
@@ -447,15 +450,16 @@ pub fn Task.sleep(edit self, now: Int, observe: fn(Event)) -> Int {
     observe,
   )
   @placement.slept(ticks)
-  note_step_end(edit @beat, @cursor, now + ticks)
+  loop_index = @cursor.loop_index
   @cursor.end_sleep()
+  @note_step_end(loop_index, now + ticks)
   now + ticks
 }
 
-// Call this before the cursor moves past the step. In a phase with a period, only the end of a
-// frame changes the beat.
-inline fn note_step_end(edit beat: Int, cursor: Cursor, end: Int) {
-  if not cursor.has_period { beat = end }
+// If the step that has just ended was the last of this loop, its end is the next phase's first
+// beat.
+inline fn Task.note_step_end(edit self, loop_index: Size, end: Int) {
+  if @cursor.loop_index != loop_index { @beat = end }
 }
 
 // Ends the frame whose steps are done. Unless that's on a beat, the task's next step is a sleep.
