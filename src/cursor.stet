@@ -122,8 +122,38 @@ fn add_phase(edit steps: List<Op>, edit loops: List<Loop>, phase: Phase) {
   })
 }
 
-// Moves past instructions of the current step, which have now taken effect.
-pub inline fn Cursor.retire(edit self, count: Int) {
+// Instructions that begin at a cursor, and that it can move past at once.
+pub type Batch = of_step(Int) | rounds(Rounds) | stretch(Stretch)
+
+pub inline fn Batch.size(self) -> Int {
+  match self {
+    :of_step(count) => count
+    :rounds(rounds) => rounds.instructions
+    :stretch(stretch) => stretch.instructions
+  }
+}
+
+pub spec fn Cursor.can_retire(self, batch: Batch) -> Bool {
+  match batch {
+    :of_step(count) => @next is some(:run(_, left)) and 1 <= count <= left
+    :rounds(rounds) => @has_rounds(rounds)
+    :stretch(stretch) => @has_ahead(stretch)
+  }
+}
+
+// Moves past instructions that have now taken effect.
+pub inline fn Cursor.retire(edit self, batch: Batch) {
+  proved require @can_retire(batch)
+  claim @position == old @position + batch.size()
+
+  match batch {
+    :of_step(count) => @retire_in_step(count)
+    :rounds(rounds) => @retire_rounds(rounds)
+    :stretch(stretch) => @retire_stretch(stretch)
+  }
+}
+
+inline fn Cursor.retire_in_step(edit self, count: Int) {
   proved require @next is some(:run(_, most)) and 1 <= count <= most
   claim @position == old @position + count
 

@@ -34,7 +34,7 @@ test "a cursor gives each instruction, sleep and end of a frame once, in order" 
       :run(needs, left) => {
         count = min(left, stride + 1)
         seen.grow_by(count, :run(needs, 1))
-        cursor.retire(count)
+        cursor.retire(:of_step(count))
       }
       :sleep(_) => {
         seen.push(step)

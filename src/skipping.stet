@@ -9,6 +9,9 @@ type Shortcut { round: Round, outline: Outline? }
 // One round of a phase: all the features that it needs, and its instructions.
 pub data Round { needs: Features, instructions: Int } where 1 <= instructions <= end_of_time
 
+// Some whole rounds from a cursor's place, and the instructions in all of them.
+pub data Rounds { count: Int, instructions: Int }
+
 // What's left of a cursor's current step, and any whole steps that follow it up to `last`, which is
 // counted from the beginning of the mix. It never takes in the last step of a round.
 pub data Stretch { last: Size, last_needs: Features, instructions: Int }
@@ -68,20 +71,14 @@ pub inline fn Cursor.rounds_ahead(self) -> (Round, Int)? {
   (shortcut.round, current.rounds - @round - 1)
 }
 
-// Moves to the same place in a later round, and returns the number of instructions passed.
-pub fn Cursor.retire_rounds(edit self, rounds: Int) -> Int {
-  claim @position == old @position + result
-  claim if (old self).rounds_ahead() is some((round, _)) {
-    result == rounds * round.instructions
-      and every at in old @position..@position { round.needs.has_all(@instructions[at]) }
-  }
+// Moves to the same place in a later round.
+inline fn Cursor.retire_rounds(edit self, rounds: Rounds) {
+  proved require @has_rounds(rounds)
+  claim @position == old @position + rounds.instructions
 
-  (round, ahead) = @rounds_ahead() else panic("only rounds that never sleep can be retired")
-  if not 0 <= rounds <= ahead { panic("only the current phase's rounds can be retired") }
-  proof skips_rounds(self, rounds)
-  @round += rounds
-  @position += rounds * round.instructions
-  rounds * round.instructions
+  proof skips_rounds(self, rounds.count)
+  @round += rounds.count
+  @position += rounds.instructions
 }
 
 // Returns the longest stretch that ends within this time, if each instruction takes `each`. It's
@@ -118,8 +115,7 @@ pub fn Cursor.last_needing(self, features: Features, stretch: Stretch) -> Stretc
   @stretch_to(outline, try outline.last_needing(features, @step_in_mix(), stretch.last))
 }
 
-// Moves past a stretch, whose instructions have now taken effect.
-pub fn Cursor.retire_stretch(edit self, stretch: Stretch) {
+fn Cursor.retire_stretch(edit self, stretch: Stretch) {
   proved require @has_ahead(stretch)
   claim @position == old @position + stretch.instructions
 

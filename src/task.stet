@@ -2,7 +2,7 @@
 // Each method that does something to it tells the observer too.
 
 import ./beat { missed_beats, next_beat }
-import ./cursor { Cursor, Stretch, is_in_round }
+import ./cursor { Batch, Cursor, Rounds, Stretch, are_in_phase, is_in_round }
 import ./event { Action, Event, Frame, Instructions, Move, MoveReason, TaskId, Unserved }
 import ./load { Load }
 import ./machine { Core, Features, Machine, uses_extra }
@@ -112,6 +112,9 @@ pub spec fn Task.is_on(self, machine: Machine, policy: Policy) -> Bool {
 // `emulated` holds the time for the fault and the emulation together.
 pub type Outcome = emulated(Int) | moved | failed
 
+// How an instruction takes effect.
+type Means = native | emulated
+
 pub type Occasion = slice_end | waking
 
 pub fn Task.new(
@@ -164,14 +167,11 @@ pub inline fn Task.run(
     not machine.cores[@placement.core].features.has_all(needs)
   }
 
-  task = @id
-  core = @placement.core
-  hardware = machine.cores[core]
+  hardware = machine.cores[@placement.core]
   var now = start
   while now < stop and @cursor.next is some(:run(needs, left)) {
     invariant identical(@trail.terms, old @trail.terms)
 
-    first = @cursor.position
     if hardware.features.has_all(needs) {
       if @run_rounds(machine, hardware, now, stop, observe) is some(end) {
         now = end
@@ -186,24 +186,13 @@ pub inline fn Task.run(
       count = begun_within(stop - now, left, hardware.ticks_per_instruction)
       ticks = count * hardware.ticks_per_instruction
       proof shared_equally(count, hardware.ticks_per_instruction)
-      action = Action.ran(Instructions { first, count })
-      tell(edit @trail, Event { task, core, start: now, end: now + ticks, action }, observe)
-      loop_index = @cursor.loop_index
-      @cursor.retire(count)
-      @note_step_end(loop_index, now + ticks)
-      @tally.native += count
+      @take_effect(:of_step(count), :native, now, now + ticks, observe)
       @placement.ran(machine, needs, ticks)
       now += ticks
     } else {
       batch = @placement.emulate_ahead(machine, policy, needs, left, stop - now)
       (count, ticks) = batch else return (now, true)
-      action = Action.emulated(Instructions { first, count })
-      tell(edit @trail, Event { task, core, start: now, end: now + ticks, action }, observe)
-      loop_index = @cursor.loop_index
-      @cursor.retire(count)
-      @note_step_end(loop_index, now + ticks)
-      @tally.emulated += count
-      @tally.faults += count
+      @take_effect(:of_step(count), :emulated, now, now + ticks, observe)
       now += ticks
     }
   }
@@ -234,19 +223,13 @@ inline fn Task.run_rounds(
   available = stop - start
   if 2 * round_ticks > available { return none }
 
-  first = @cursor.position
-  rounds = min(ahead, available / Int(round_ticks)) - 1
-  count = @cursor.retire_rounds(rounds)
-  ticks = count * hardware.ticks_per_instruction
-  prove ticks == rounds * round_ticks and rounds * round_ticks < available
-  proof shared_equally(count, hardware.ticks_per_instruction)
-  action = Action.ran(Instructions { first, count })
-  tell(
-    edit @trail,
-    Event { task: @id, core: @placement.core, start, end: start + ticks, action },
-    observe,
-  )
-  @tally.native += count
+  count = min(ahead, available / Int(round_ticks)) - 1
+  rounds = Rounds { count, instructions: count * round.instructions }
+  ticks = rounds.instructions * hardware.ticks_per_instruction
+  prove ticks == count * round_ticks and count * round_ticks < available
+  proof shared_equally(rounds.instructions, hardware.ticks_per_instruction)
+  proof are_in_phase(@cursor, rounds)
+  @take_effect(:rounds(rounds), :native, start, start + ticks, observe)
   @placement.ran(machine, round.needs, ticks)
   start + ticks
 }
@@ -275,14 +258,10 @@ inline fn Task.run_stretch(
   extras = round.needs.intersection(machine.extras)
   stretch = @cursor.last_needing(extras, longest) else longest
 
-  count = stretch.instructions
-  end = start + count * each
+  end = start + stretch.instructions * each
   proof is_in_round(@cursor, stretch)
-  action = Action.ran(Instructions { first: @cursor.position, count })
-  tell(edit @trail, Event { task: @id, core: @placement.core, start, end, action }, observe)
   note_stretch(edit @placement, machine, @cursor, stretch, extras, each)
-  @cursor.retire_stretch(stretch)
-  @tally.native += count
+  @take_effect(:stretch(stretch), :native, start, end, observe)
   end
 }
 
@@ -314,6 +293,40 @@ fn note_stretch(
   placement.ran(machine, stretch.last_needs, count * each)
 }
 
+// Every instruction takes effect here, however many go at once.
+inline fn Task.take_effect(
+  edit self,
+  batch: Batch,
+  means: Means,
+  start: Int,
+  end: Int,
+  observe: fn(Event),
+) {
+  proved require @status is :active and @cursor.can_retire(batch)
+
+  count = batch.size()
+  instructions = Instructions { first: @cursor.position, count }
+  action: Action = if means is :native { :ran(instructions) } else { :emulated(instructions) }
+  tell(edit @trail, Event { task: @id, core: @placement.core, start, end, action }, observe)
+  match means {
+    :native => @tally.native += count
+    :emulated => {
+      @tally.emulated += count
+      @tally.faults += count
+    }
+  }
+
+  loop_index = @cursor.loop_index
+  @cursor.retire(batch)
+  @note_step_end(loop_index, end)
+}
+
+// If the step that has just ended was the last of this loop, its end is the next phase's first
+// beat.
+inline fn Task.note_step_end(edit self, loop_index: Size, end: Int) {
+  if @cursor.loop_index != loop_index { @beat = end }
+}
+
 // Handles the fault that `run` stopped at, which has been caught by `now`.
 pub fn Task.on_fault(
   edit self,
@@ -336,19 +349,14 @@ pub fn Task.on_fault(
   some(:run(needs, _)) = @cursor.next else panic("only an instruction can fault")
   task = @id
   core = @placement.core
-  @tally.faults += 1
   match @placement.on_fault(machine, policy, loads, needs) {
     :emulate(ticks) => {
       start = now - policy.fault_ticks
-      action = Action.emulated(Instructions { first: @cursor.position, count: 1 })
-      tell(edit @trail, Event { task, core, start, end: start + ticks, action }, observe)
-      loop_index = @cursor.loop_index
-      @cursor.retire(1)
-      @note_step_end(loop_index, start + ticks)
-      @tally.emulated += 1
+      @take_effect(:of_step(1), :emulated, start, start + ticks, observe)
       :emulated(ticks)
     }
     :move => {
+      @tally.faults += 1
       action = Action.moved(Move { to: @placement.core, reason: :fault })
       tell(edit @trail, Event { task, core, start: now, end: now, action }, observe)
       @tally.fault_moves += 1
@@ -356,6 +364,7 @@ pub fn Task.on_fault(
       :moved
     }
     :give_up => {
+      @tally.faults += 1
       not_emulable = needs.difference(machine.emulable)
       unserved = Unserved { instruction: @cursor.position, needs, not_emulable }
       tell(
@@ -454,12 +463,6 @@ pub fn Task.sleep(edit self, now: Int, observe: fn(Event)) -> Int {
   @cursor.end_sleep()
   @note_step_end(loop_index, now + ticks)
   now + ticks
-}
-
-// If the step that has just ended was the last of this loop, its end is the next phase's first
-// beat.
-inline fn Task.note_step_end(edit self, loop_index: Size, end: Int) {
-  if @cursor.loop_index != loop_index { @beat = end }
 }
 
 // Ends the frame whose steps are done. Unless that's on a beat, the task's next step is a sleep.

@@ -151,6 +151,26 @@ proof fn skips_rounds(cursor: Cursor, times: Int) {
   }
 }
 
+// Whether the current phase has this many more rounds.
+pub spec fn Cursor.has_rounds(self, rounds: Rounds) -> Bool {
+  @rounds_ahead() is some((round, ahead))
+    and 1 <= rounds.count <= ahead
+    and rounds.instructions == rounds.count * round.instructions
+}
+
+// Whole rounds only have instructions of the current phase.
+pub proof fn are_in_phase(cursor: Cursor, rounds: Rounds) {
+  require cursor.has_rounds(rounds)
+  claim 1 <= rounds.instructions <= cursor.instructions.size - cursor.position
+  claim if cursor.rounds_ahead() is some((round, _)) {
+    every at in cursor.position..cursor.position + rounds.instructions {
+      round.needs.has_all(cursor.instructions[at])
+    }
+  }
+
+  skips_rounds(cursor, rounds.count)
+}
+
 // Whether a stretch could end with this step of the mix.
 spec fn Cursor.can_reach(self, last: Int) -> Bool {
   @next is some(:run(_, _))
