@@ -379,9 +379,9 @@ fn Kernel.handle_fault(edit self, id: TaskId, core: CoreId, observe: fn(Event)) 
   claim before tell(_, event, _) { last_start(event) <= old @now }
 
   match @processes[id].task.on_fault(@machine, @policy, @loads, @now, observe) {
-    :emulated(ticks) => return @now - @policy.fault_ticks + ticks
-    :moved => @requeue(id, core)
-    :failed => @add_load(id, core, -1)
+    :emulate(ticks) => return @now - @policy.fault_ticks + ticks
+    :move => @requeue(id, core)
+    :give_up => @add_load(id, core, -1)
   }
 
   none

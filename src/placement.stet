@@ -41,7 +41,7 @@ fn Quote.price_for(self, targets: CoreSet) -> i128 {
   if targets == @targets { @price } else { 0 }
 }
 
-// `emulate` holds the time for the fault and the emulation together.
+// What's done about a fault. `emulate` holds the time for the fault and the emulation together.
 pub type Remedy = emulate(Int) | move | give_up
 
 // `keep` is a stay on a capable core by a task that would have gone back if it had been quiet.

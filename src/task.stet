@@ -5,8 +5,8 @@ import ./beat { missed_beats, next_beat }
 import ./cursor { Batch, Cursor, Rounds, Stretch, are_in_phase, is_in_round }
 import ./event { Action, Event, Frame, Instructions, Move, MoveReason, TaskId, Unserved }
 import ./load { Load }
-import ./machine { Core, Features, Machine, uses_extra }
-import ./placement { Placement }
+import ./machine { Core, CoreId, Features, Machine, uses_extra }
+import ./placement { Placement, Remedy }
 import ./policy { Policy }
 import ./script { Phase, script_instructions }
 import ./time { PositiveTicks, begun_within, shared_equally }
@@ -108,9 +108,6 @@ pub type Task {
 pub spec fn Task.is_on(self, machine: Machine, policy: Policy) -> Bool {
   identical(@trail.terms.machine, machine) and @trail.terms.policy == policy
 }
-
-// `emulated` holds the time for the fault and the emulation together.
-pub type Outcome = emulated(Int) | moved | failed
 
 // How an instruction takes effect.
 type Means = native | emulated
@@ -335,49 +332,37 @@ pub fn Task.on_fault(
   loads: [Load],
   now: Int,
   observe: fn(Event),
-) -> Outcome {
+) -> Remedy {
   proved require @status is :active and @is_on(machine, policy)
-  claim (@status is :active) == (result is not :failed)
-  claim (@placement.core != old @placement.core) == (result is :moved)
+  claim (@status is :active) == (result is not :give_up)
+  claim (@placement.core != old @placement.core) == (result is :move)
   claim before tell(_, event, _) { last_start(event) <= now }
 
   // An emulated instruction is passed, so it won't run as well. Any other takes no effect, and
   // after a move it's still the next one.
-  claim @trail.named == old @trail.named + Int(result is :emulated(_))
-  claim if result is :moved { identical(@cursor, old @cursor) }
+  claim @trail.named == old @trail.named + Int(result is :emulate(_))
+  claim if result is :move { identical(@cursor, old @cursor) }
 
   some(:run(needs, _)) = @cursor.next else panic("only an instruction can fault")
-  task = @id
   core = @placement.core
-  match @placement.on_fault(machine, policy, loads, needs) {
+  remedy = @placement.on_fault(machine, policy, loads, needs)
+  match remedy {
     :emulate(ticks) => {
       start = now - policy.fault_ticks
       @take_effect(:of_step(1), :emulated, start, start + ticks, observe)
-      :emulated(ticks)
     }
     :move => {
       @tally.faults += 1
-      action = Action.moved(Move { to: @placement.core, reason: :fault })
-      tell(edit @trail, Event { task, core, start: now, end: now, action }, observe)
-      @tally.fault_moves += 1
-      @is_cold = true
-      :moved
+      @note_move(core, :fault, now, observe)
     }
     :give_up => {
       @tally.faults += 1
       not_emulable = needs.difference(machine.emulable)
-      unserved = Unserved { instruction: @cursor.position, needs, not_emulable }
-      tell(
-        edit @trail,
-        Event { task, core, start: now, end: now, action: :failed(unserved) },
-        observe,
-      )
-      @status = :failed(unserved)
-      @ended_at = now
-      @cursor = Cursor([])
-      :failed
+      @end(Unserved { instruction: @cursor.position, needs, not_emulable }, now, observe)
     }
   }
+
+  remedy
 }
 
 // Decides where the task goes on from when its slice ends or it wakes.
@@ -424,25 +409,30 @@ pub fn Task.review(
     if @placement.take_empty_core(machine, policy, loads) { decision = :balance }
   }
 
-  reason: MoveReason = match decision {
-    :stay => return
-    :keep => {
-      @tally.keeps += 1
-      return
-    }
-    :balance => {
-      @tally.balance_moves += 1
-      :balance
-    }
-    :drift_back => {
-      @tally.quiet_moves += 1
-      :quiet
-    }
+  match decision {
+    :stay => {}
+    :keep => @tally.keeps += 1
+    :balance => @note_move(core, :balance, now, observe)
+    :drift_back => @note_move(core, :quiet, now, observe)
   }
+}
 
+// Records that the placement has just taken the task from this core to another.
+inline fn Task.note_move(
+  edit self,
+  from: CoreId,
+  reason: MoveReason,
+  now: Int,
+  observe: fn(Event),
+) {
   action = Action.moved(Move { to: @placement.core, reason })
-  tell(edit @trail, Event { task: @id, core, start: now, end: now, action }, observe)
+  tell(edit @trail, Event { task: @id, core: from, start: now, end: now, action }, observe)
   @is_cold = true
+  match reason {
+    :fault => @tally.fault_moves += 1
+    :quiet => @tally.quiet_moves += 1
+    :balance => @tally.balance_moves += 1
+  }
 }
 
 // Begins the sleep that's next in the script, and returns when it ends. The whole sleep is counted
@@ -507,12 +497,19 @@ pub fn Task.finish(edit self, now: Int, observe: fn(Event)) {
   claim @status == :finished(now)
   claim before tell(_, event, _) { last_start(event) <= now }
 
+  @end(failure: none, now, observe)
+}
+
+fn Task.end(edit self, failure: Unserved?, now: Int, observe: fn(Event)) {
+  action: Action = if failure is some(unserved) { :failed(unserved) } else { :finished }
   tell(
     edit @trail,
-    Event { task: @id, core: @placement.core, start: now, end: now, action: :finished },
+    Event { task: @id, core: @placement.core, start: now, end: now, action },
     observe,
   )
-  @status = :finished(now)
+  @status = if failure is some(unserved) { :failed(unserved) } else { :finished(now) }
   @ended_at = now
+
+  // The kernel keeps the task for its reports, so this is what frees the memory of its script.
   @cursor = Cursor([])
 }
