@@ -3,8 +3,10 @@
 // `loads` always counts the tasks running or queued on each core, including this one. Its rivals
 // are the others with its priority or higher.
 
+part proofs/placement
+
 import ./history { History }
-import ./load { Load }
+import ./load { Load, best_of, is_least_loaded, least_loaded, lowest_empty }
 import ./machine {
   Cheapest, CoreId, CoreSet, Features, Machine, can_serve, cheaper_core_has_more, is_cheapest,
   uses_extra,
@@ -473,33 +475,6 @@ spec fn Placement.would_miss(self, core: Int, feature: Bit, machine: Machine) ->
     and not machine.cores[core].features.has(feature)
 }
 
-proof fn falls_short(
-  placement: Placement,
-  machine: Machine,
-  core: CoreId,
-  other: CoreId,
-  reached: Features,
-) {
-  require other < machine.cores.size and not machine.cores[other].features.has_all(reached)
-  require machine.found_on(placement.allowed, placement.recent.features).has_all(reached)
-  require every newer in 0..64 {
-    every feature in 0..64 {
-      if reached.has(newer) and placement.would_miss(core, feature, machine) {
-        placement.recent.age(newer) <= placement.recent.age(feature)
-      }
-    }
-  }
-
-  claim placement.suits_as_well(core, other, machine)
-}
-
-fn best_of(targets: CoreSet, loads: [Load], priority: Priority) -> CoreId {
-  proved require not targets.is_empty()
-  claim targets.has(result)
-
-  least_loaded(targets, loads, priority) else panic("there's a core")
-}
-
 // Narrows the cores to the preferred ones, unless that would leave none.
 fn prefer(cores: CoreSet, preferred: CoreSet) -> CoreSet {
   claim cores.has_all(result) and result.is_empty() == cores.is_empty()
@@ -510,66 +485,4 @@ fn prefer(cores: CoreSet, preferred: CoreSet) -> CoreSet {
 
   both = cores.intersection(preferred)
   if both.is_empty() { cores } else { both }
-}
-
-fn lowest_empty(cores: CoreSet, loads: [Load]) -> CoreId? {
-  claim if result is some(core) { cores.has(core) and loads[core].tasks() == 0 }
-  claim every other in 0..(result else 64) {
-    if cores.has(other) { other < loads.size and loads[other].tasks() > 0 }
-  }
-
-  var rest = cores
-  while rest.pop_lowest() is some(core) {
-    invariant cores.has_all(rest)
-    invariant every other in 0..64 {
-      if cores.has(other) and not rest.has(other) {
-        other < loads.size and loads[other].tasks() > 0
-      }
-    }
-
-    if loads[core].tasks() == 0 { return core }
-  }
-
-  none
-}
-
-fn least_loaded(cores: CoreSet, loads: [Load], priority: Priority) -> CoreId? {
-  claim (result is none) == cores.is_empty()
-  claim if result is some(core) { is_least_loaded(core, cores, loads, priority) }
-
-  var rest = cores, best = try rest.pop_lowest()
-  while loads[best].rank(priority) != (0, 0) and rest.pop_lowest() is some(core) {
-    invariant cores.has(best) and cores.has_all(rest)
-    invariant every other in 0..64 {
-      if rest.has(other) { best < other }
-    }
-
-    invariant every other in 0..64 {
-      if cores.has(other) and not rest.has(other) { goes_before(best, other, loads, priority) }
-    }
-
-    if loads[core].rank(priority) < loads[best].rank(priority) { best = core }
-  }
-
-  best
-}
-
-spec fn is_least_loaded(core: CoreId, cores: CoreSet, loads: [Load], priority: Priority) -> Bool {
-  cores.has(core) and every other in 0..64 {
-    if cores.has(other) { goes_before(core, other, loads, priority) }
-  }
-}
-
-// The fewest rivals come first, then the fewest tasks in all, and then the lowest core.
-spec fn goes_before(core: Int, other: Int, loads: [Load], priority: Priority) -> Bool {
-  if not (0 <= core < loads.size and 0 <= other < loads.size) { return true }
-  extra_rivals = loads[core].at_least(priority) - loads[other].at_least(priority)
-  extra_tasks = loads[core].tasks() - loads[other].tasks()
-  if extra_rivals != 0 {
-    extra_rivals < 0
-  } else if extra_tasks != 0 {
-    extra_tasks < 0
-  } else {
-    core <= other
-  }
 }
