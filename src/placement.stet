@@ -43,6 +43,24 @@ fn Quote.price_for(self, targets: CoreSet) -> i128 {
   if targets == @targets { @price } else { 0 }
 }
 
+// How emulating an instruction compares with moving to a core that's cheaper for it.
+type Weighing {
+  // The cores that a move would choose among, and the price that's been quoted for them.
+  targets: CoreSet,
+  quoted: i128,
+
+  // What a move would save on each emulation, and would have saved on those in the history.
+  saving: Int,
+  spent: Int,
+}
+
+// Returns how many more emulations, up to `most`, waste no more than this price. Emulating until
+// then, and then moving, needs no guess about how long the task will go on faulting.
+inline fn Weighing.emulations_within(self, price: i128, most: Int) -> Int {
+  spare = price - @spent
+  if spare < @saving { 0 } else if spare < most * @saving { Int(spare) / @saving } else { most }
+}
+
 // What's done about a fault. `emulate` holds the time for the fault and the emulation together.
 pub type Remedy = emulate(Int) | move | give_up
 
@@ -133,39 +151,31 @@ pub fn Placement.on_fault(
   // The cheapest cores can serve it, so from here on it would be wrong to give up.
   prove any core in 0..machine.cores.size { @allowed.has(core) and can_serve(machine, core, needs) }
 
-  missing = needs.difference(machine.cores[@core].features)
-  if not machine.emulable.has_all(missing) {
+  cost = @emulation_cost(machine, policy, needs) else {
     target = best_of(@targets_among(cheapest.cores, machine), loads, @priority)
     proof cheaper_core_has_more(machine, @core, target, needs, @allowed)
     return @move_for_fault(machine, needs, target)
   }
 
-  // Emulating until that has wasted as much as moving would cost, and then moving, needs no guess
-  // about how long the task will go on faulting.
-  cost = policy.fault_ticks + machine.emulation_ticks(missing)
   if cheapest.cores.has(@core) { return @emulate(machine, needs, cost) }
-  saving = saving_on(cheapest, policy, cost)
-  spent = @history.recent_cost(policy.half_life_ticks) + saving
-  targets = @targets_among(cheapest.cores, machine)
-  if spent > @quote.price_for(targets) {
-    target = best_of(targets, loads, @priority)
+  weighing = @weigh(machine, policy, cheapest, cost)
+  if weighing.emulations_within(weighing.quoted, most: 1) == 0 {
+    target = best_of(weighing.targets, loads, @priority)
     proof cheaper_core_has_more(machine, @core, target, needs, @allowed)
     price = policy.price_of_move(
       rivals_here: @rivals_here(loads),
       rivals_there: loads[target].at_least(@priority),
     )
-    if spent > price { return @move_for_fault(machine, needs, target) }
-    @quote = Quote { targets, price }
+
+    if weighing.emulations_within(price, most: 1) == 0 {
+      return @move_for_fault(machine, needs, target)
+    }
+
+    @quote = Quote { targets: weighing.targets, price }
   }
 
-  @history.add_cost(saving)
+  @history.add_cost(weighing.saving)
   @emulate(machine, needs, cost)
-}
-
-// Returns how much of an emulation's cost the cheapest cores would save. Unless they can run the
-// whole instruction, it would fault there too.
-fn saving_on(cheapest: Cheapest, policy: Policy, cost: Int) -> Int {
-  if cheapest.ticks == 0 { cost } else { cost - policy.fault_ticks - cheapest.ticks }
 }
 
 // Emulates a run of faulting instructions in one go, for as long as `on_fault` would emulate each
@@ -194,29 +204,18 @@ pub fn Placement.emulate_ahead(
     @quiet_ticks == old @quiet_ticks
   }
 
-  missing = needs.difference(machine.cores[@core].features)
-  if not machine.emulable.has_all(missing) { return none }
-  cost = policy.fault_ticks + machine.emulation_ticks(missing)
+  cost = try @emulation_cost(machine, policy, needs)
   var count = begun_within(available, left, cost)
 
   // No core is cheaper unless some core has a feature that this one lacks.
-  if not missing.intersection(machine.extras).is_empty()
+  if needs.difference(machine.cores[@core].features).has_any(machine.extras)
       and machine.cheapest_for(needs, @allowed) is some(cheapest)
       and not cheapest.cores.has(@core) {
-    // If the cheapest cores lack some of its features, the rest may have other targets than the
-    // first, which makes the task remember those, and as its newest.
-    if cheapest.ticks > 0 {
-      extras = needs.intersection(machine.extras)
-      if not @recent.features.has_all(extras) { return none }
-      if not @recent.is_latest(extras) { count = min(count, 1) }
-    }
-
-    saving = saving_on(cheapest, policy, cost)
-    price = @quote.price_for(@targets_among(cheapest.cores, machine))
-    spare = price - @history.recent_cost(policy.half_life_ticks)
-    if spare < saving { return none }
-    if spare < count * saving { count = Int(spare) / saving }
-    @history.add_cost(count * saving)
+    most = try @with_same_targets(machine, needs, cheapest, count)
+    weighing = @weigh(machine, policy, cheapest, cost)
+    count = weighing.emulations_within(weighing.quoted, most)
+    if count == 0 { return none }
+    @history.add_cost(count * weighing.saving)
   }
 
   // Stopping short of the price only leaves out instructions, so the last still begins in time.
@@ -226,6 +225,59 @@ pub fn Placement.emulate_ahead(
 
   @note_needs(machine, needs, count * cost)
   (count, count * cost)
+}
+
+// Returns the time for a fault and its emulation on the task's core, or none if the core lacks a
+// feature that has no emulator.
+inline fn Placement.emulation_cost(
+  self,
+  machine: Machine,
+  policy: Policy,
+  needs: Features,
+) -> Int? {
+  missing = needs.difference(machine.cores[@core].features)
+  if not machine.emulable.has_all(missing) { return none }
+  policy.fault_ticks + machine.emulation_ticks(missing)
+}
+
+// Sets an emulation with this cost against a move to the cheapest cores, which the task isn't on.
+inline fn Placement.weigh(
+  edit self,
+  machine: Machine,
+  policy: Policy,
+  cheapest: Cheapest,
+  cost: Int,
+) -> Weighing {
+  // Unless they can run the whole instruction, it would fault there too.
+  cost_there = if cheapest.ticks == 0 { 0 } else { policy.fault_ticks + cheapest.ticks }
+  targets = @targets_among(cheapest.cores, machine)
+  Weighing {
+    targets,
+    quoted: @quote.price_for(targets),
+    saving: cost - cost_there,
+    spent: @history.recent_cost(policy.half_life_ticks),
+  }
+}
+
+// Returns how many of these instructions can share one weighing, or none to leave the first to
+// `on_fault`.
+//
+// A move's targets go by the features that the task has needed most lately, and emulating the first
+// instruction makes its features the latest. So the second may have other targets, at another
+// price.
+inline fn Placement.with_same_targets(
+  self,
+  machine: Machine,
+  needs: Features,
+  cheapest: Cheapest,
+  count: Int,
+) -> Int? {
+  // Features that all of the cheapest cores have can't favor any of them.
+  if cheapest.ticks == 0 { return count }
+
+  extras = needs.intersection(machine.extras)
+  if not @recent.features.has_all(extras) { return none }
+  if @recent.is_latest(extras) { count } else { min(count, 1) }
 }
 
 // Decides where a task goes on from, when its slice ends or it wakes.
