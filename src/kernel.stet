@@ -10,12 +10,12 @@ import ./crowding { Gauge }
 import ./event { Event, TaskId }
 import ./load { Load }
 import ./machine { CoreId, CoreSet, Machine }
-import ./placement { Placement }
+import ./placement { Occasion, Placement }
 import ./policy { Policy, Priority }
 import ./queue { Queue, Waiter }
 import ./report { CoreReport, Report, TaskReport }
 import ./script { Phase, script_instructions }
-import ./task { Occasion, Task }
+import ./task { Task }
 import ./time { Time, end_of_time }
 import ./trail { Terms, last_start, tell }
 

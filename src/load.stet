@@ -71,7 +71,7 @@ pub fn least_loaded(cores: CoreSet, loads: [Load], priority: Priority) -> CoreId
 // This is `least_loaded` where there has to be a core.
 pub fn best_of(targets: CoreSet, loads: [Load], priority: Priority) -> CoreId {
   proved require not targets.is_empty()
-  claim targets.has(result)
+  claim is_least_loaded(result, targets, loads, priority)
 
   least_loaded(targets, loads, priority) else panic("there's a core")
 }

@@ -64,8 +64,10 @@ inline fn Weighing.emulations_within(self, price: i128, most: Int) -> Int {
 // What's done about a fault. `emulate` holds the time for the fault and the emulation together.
 pub type Remedy = emulate(Int) | move | give_up
 
+pub type Occasion = slice_end | waking
+
 // `keep` is a stay on a capable core by a task that would have gone back if it had been quiet.
-pub type Review = stay | keep | balance | drift_back
+pub type Review = stay | keep | balance | take_empty_core | drift_back
 
 // Starts a task on a small core if it may use one, since nothing says yet that it needs more.
 // Returns none if the machine has none of the allowed cores.
@@ -281,7 +283,13 @@ inline fn Placement.with_same_targets(
 }
 
 // Decides where a task goes on from, when its slice ends or it wakes.
-pub fn Placement.review(edit self, machine: Machine, policy: Policy, loads: [Load]) -> Review {
+pub fn Placement.review(
+  edit self,
+  occasion: Occasion,
+  machine: Machine,
+  policy: Policy,
+  loads: [Load],
+) -> Review {
   spec was_small = machine.small_cores.has(old @core)
 
   // It goes back to a small core exactly when it may and the full quiet period has passed.
@@ -306,7 +314,7 @@ pub fn Placement.review(edit self, machine: Machine, policy: Policy, loads: [Loa
       == ((old @recent).features.has(feature) and (old @recent).age(feature) < policy.quiet_ticks)
   }
 
-  claim if result is :balance {
+  claim if result is :balance | :take_empty_core {
     in_use = @recent.features.intersection(machine.cores[old @core].features)
     machine.cores[@core].features.has_all(in_use)
   }
@@ -316,33 +324,52 @@ pub fn Placement.review(edit self, machine: Machine, policy: Policy, loads: [Loa
     loads[@core].at_least(@priority) < loads[old @core].at_least(@priority) - 1
   }
 
-  @quote = Quote {}
-  @recent.forget_after(policy.quiet_ticks)
-  is_quiet = @quiet_ticks >= policy.quiet_ticks
-  small = @allowed.intersection(machine.small_cores)
-  if small.has(@core) {
-    return if @balance(small, loads) { :balance } else { :stay }
+  // Only a waking task looks for an empty core, and only if balancing has left it in place.
+  claim if occasion is :slice_end { Placement.take_empty_core never called }
+  claim before Placement.take_empty_core(placement, _, _, _) {
+    Placement.balance returned false and placement.core == old @core
   }
 
-  if is_quiet and least_loaded(small, loads, @priority) is some(target) {
-    @core = target
+  claim if result is :take_empty_core { Placement.take_empty_core returned true }
+
+  @quote = Quote {}
+  @recent.forget_after(policy.quiet_ticks)
+  small = @allowed.intersection(machine.small_cores)
+  may_return = not small.is_empty() and not small.has(@core)
+  if may_return and @quiet_ticks >= policy.quiet_ticks {
+    @core = best_of(small, loads, @priority)
     return :drift_back
   }
 
-  // Evening out the load mustn't take away a feature that the task is using.
-  in_use = @recent.features.intersection(machine.cores[@core].features)
-  peers = @allowed.difference(small).intersection(machine.cores_for(in_use))
-  if @balance(peers, loads) { :balance } else if small.is_empty() { :stay } else { :keep }
+  if @balance(machine, loads) { return :balance }
+  if occasion is :waking and @take_empty_core(machine, policy, loads) { return :take_empty_core }
+  if may_return { :keep } else { :stay }
 }
 
-// Moves an urgent task that has woken beside another to an empty core, if the policy says so and
-// one will do. Returns whether it moved. Call it only once a review has left the task where it was.
-pub fn Placement.take_empty_core(
-  edit self,
-  machine: Machine,
-  policy: Policy,
-  loads: [Load],
-) -> Bool {
+// Returns the cores that will do in place of the task's own. They're of the same kind, since
+// capable cores are too scarce to take without a fault, and a small one has to wait for the quiet
+// period. And they have each feature that the task remembers and that its own core has.
+inline fn Placement.peers(self, machine: Machine) -> CoreSet {
+  // The small cores all have the same features.
+  if machine.small_cores.has(@core) { return @allowed.intersection(machine.small_cores) }
+
+  in_use = @recent.features.intersection(machine.cores[@core].features)
+  @allowed.difference(machine.small_cores).intersection(machine.cores_for(in_use))
+}
+
+// Moves to the least loaded peer if the task would have fewer rivals there. Returns whether it did.
+fn Placement.balance(edit self, machine: Machine, loads: [Load]) -> Bool {
+  rivals_here = @rivals_here(loads)
+  if rivals_here == 0 { return false }
+  target = least_loaded(@peers(machine), loads, @priority) else return false
+  if loads[target].at_least(@priority) >= rivals_here { return false }
+  @core = target
+  true
+}
+
+// Moves an urgent task that has woken beside another to an empty peer, if the policy says so.
+// Returns whether it moved.
+fn Placement.take_empty_core(edit self, machine: Machine, policy: Policy, loads: [Load]) -> Bool {
   spec before = old self
 
   // It moves exactly when the policy lets it, it has company and an empty core will do.
@@ -366,13 +393,7 @@ pub fn Placement.take_empty_core(
   claim identical(self, Placement { ..before, core: @core })
 
   if not policy.wake_on_empty_core or @priority == 0 or loads[@core].tasks() <= 1 { return false }
-
-  // Capable cores are too scarce to take from a small one. And a task that the review left on a
-  // capable core can't return yet, even if a small one has all that it remembers.
-  small = @allowed.intersection(machine.small_cores)
-  peers = if small.has(@core) { small } else { @allowed.difference(small) }
-  in_use = @recent.features.intersection(machine.cores[@core].features)
-  @core = lowest_empty(peers.intersection(machine.cores_for(in_use)), loads) else return false
+  @core = lowest_empty(@peers(machine), loads) else return false
   true
 }
 
@@ -436,18 +457,6 @@ fn Placement.move_for_fault(
   @history.forget_cost()
   @note_needs(machine, needs, 0)
   :move
-}
-
-// Moves to the least loaded of these cores if the task would have fewer rivals there.
-fn Placement.balance(edit self, peers: CoreSet, loads: [Load]) -> Bool {
-  proved require @allowed.has_all(peers)
-
-  rivals_here = @rivals_here(loads)
-  if rivals_here == 0 { return false }
-  target = least_loaded(peers, loads, @priority) else return false
-  if loads[target].at_least(@priority) >= rivals_here { return false }
-  @core = target
-  true
 }
 
 fn Placement.rivals_here(self, loads: [Load]) -> Int { loads[@core].at_least(@priority) - 1 }

@@ -55,7 +55,7 @@ test "a core that empties is noticed in the next turn" {
   }
 
   expect placement.on_fault(headset, settings, loads_of([1, 0, 0, 0]), vector) is :emulate(_)
-  expect placement.review(headset, settings, loads_of([1, 0, 0, 0])) == :stay
+  expect placement.review(:slice_end, headset, settings, loads_of([1, 0, 0, 0])) == :stay
   expect placement.on_fault(headset, settings, loads_of([1, 0, 0, 0]), vector) == :move
 }
 
@@ -121,9 +121,9 @@ test "a task is kept on a capable core until the quiet period's last tick" {
   placement.ran(headset, vector, 1)
   placement.ran(headset, plain, 40)
   placement.slept(9)
-  expect placement.review(headset, settings, loads_of([0, 0, 1, 0])) == :keep
+  expect placement.review(:slice_end, headset, settings, loads_of([0, 0, 1, 0])) == :keep
   placement.slept(1)
-  expect placement.review(headset, settings, loads_of([9, 8, 1, 0])) == :drift_back
+  expect placement.review(:slice_end, headset, settings, loads_of([9, 8, 1, 0])) == :drift_back
   expect placement.core == 1
 }
 
@@ -133,19 +133,19 @@ test "a feature that no core has doesn't hold a task on a capable core" {
     _ = placement.on_fault(headset, settings, loads_of([0, 0, 1, 0]), crypto)
   }
 
-  expect placement.review(headset, settings, loads_of([0, 0, 1, 0])) == :drift_back
+  expect placement.review(:slice_end, headset, settings, loads_of([0, 0, 1, 0])) == :drift_back
 }
 
 test "a task that isn't allowed a small core stays where it is" {
   var placement = on_core(2, allowed: [2, 3])
   placement.slept(999)
-  expect placement.review(headset, settings, loads_of([0, 0, 1, 0])) == :stay
+  expect placement.review(:slice_end, headset, settings, loads_of([0, 0, 1, 0])) == :stay
 }
 
 test "balancing stays among the small cores, and only moves to a shorter queue" {
   var placement = on_core(0)
-  expect placement.review(headset, settings, loads_of([2, 1, 0, 0])) == :stay
-  expect placement.review(headset, settings, loads_of([3, 1, 0, 0])) == :balance
+  expect placement.review(:slice_end, headset, settings, loads_of([2, 1, 0, 0])) == :stay
+  expect placement.review(:slice_end, headset, settings, loads_of([3, 1, 0, 0])) == :balance
   expect placement.core == 1
 }
 
@@ -154,9 +154,9 @@ test "balancing doesn't take away a feature in use" {
   placement.ran(headset, vector, 1)
   var with_matrices = copy placement
   with_matrices.ran(headset, matrix, 1)
-  expect placement.review(headset, settings, loads_of([0, 0, 0, 2])) == :balance
+  expect placement.review(:slice_end, headset, settings, loads_of([0, 0, 0, 2])) == :balance
     and placement.core == 2
-  expect with_matrices.review(headset, settings, loads_of([0, 0, 0, 2])) == :keep
+  expect with_matrices.review(:slice_end, headset, settings, loads_of([0, 0, 0, 2])) == :keep
 }
 
 test "balancing ignores a feature from the moment that it's forgotten, until it's needed again" {
@@ -164,15 +164,15 @@ test "balancing ignores a feature from the moment that it's forgotten, until it'
   placement.ran(headset, matrix, 1)
   placement.ran(headset, vector, 40)
   placement.slept(9)
-  expect placement.review(headset, settings, loads_of([0, 0, 0, 2])) == :keep
+  expect placement.review(:slice_end, headset, settings, loads_of([0, 0, 0, 2])) == :keep
   placement.ran(headset, vector, 1)
   var needing_again = copy placement
-  expect placement.review(headset, settings, loads_of([0, 0, 0, 2])) == :balance
+  expect placement.review(:slice_end, headset, settings, loads_of([0, 0, 0, 2])) == :balance
     and placement.core == 2
 
-  expect needing_again.review(headset, settings, loads_of([0, 0, 0, 1])) == :keep
+  expect needing_again.review(:slice_end, headset, settings, loads_of([0, 0, 0, 1])) == :keep
   needing_again.ran(headset, matrix, 1)
-  expect needing_again.review(headset, settings, loads_of([0, 0, 0, 2])) == :keep
+  expect needing_again.review(:slice_end, headset, settings, loads_of([0, 0, 0, 2])) == :keep
 }
 
 // Every core here but the first has matrices, which can't be emulated. The last has vectors too.
@@ -187,7 +187,7 @@ test "a feature narrows a fault's choice of core until a review forgets it" {
   expect placement.on_fault(matrix_cores, settings, loads_of([1, 0, 1]), vector) is :emulate(_)
   placement.slept(asleep)
   if is_reviewed {
-    expect placement.review(matrix_cores, settings, loads_of([1, 0, 1])) == :stay
+    expect placement.review(:slice_end, matrix_cores, settings, loads_of([1, 0, 1])) == :stay
   }
 
   expect placement.on_fault(matrix_cores, settings, loads_of([1, 0, 1]), matrix) == :move
@@ -198,11 +198,11 @@ test "emulating another core's feature counts as quiet, and a return doesn't for
   var placement = on_core(1, allowed: [0, 1, 2])
   placement.ran(matrix_cores, matrix, 1)
   for _ in 0..5 {
-    expect placement.review(matrix_cores, settings, loads_of([0, 1, 9])) == :keep
+    expect placement.review(:slice_end, matrix_cores, settings, loads_of([0, 1, 9])) == :keep
     expect placement.on_fault(matrix_cores, settings, loads_of([0, 1, 9]), vector) == :emulate(10)
   }
 
-  expect placement.review(matrix_cores, settings, loads_of([0, 1, 9])) == :drift_back
+  expect placement.review(:slice_end, matrix_cores, settings, loads_of([0, 1, 9])) == :drift_back
   expect placement.on_fault(matrix_cores, settings, loads_of([1, 0, 9]), matrix) == :move
   expect placement.core == 2
 }
@@ -253,9 +253,12 @@ test "a move's price counts only rivals, here and there" {
 
 test "balancing only moves a task to fewer rivals, however many other tasks there are" {
   var placement = Placement { ..on_core(0), priority: 2 }
-  expect placement.review(headset, settings, loads_with([[2, 0, 1], [], [], []])) == :stay
-  expect placement.review(headset, settings, loads_with([[2, 3, 0], [2], [], []])) == :stay
-  expect placement.review(headset, settings, loads_with([[2, 2], [0, 1, 1], [], []])) == :balance
+  expect placement.review(:slice_end, headset, settings, loads_with([[2, 0, 1], [], [], []]))
+    == :stay
+  expect placement.review(:slice_end, headset, settings, loads_with([[2, 3, 0], [2], [], []]))
+    == :stay
+  expect placement.review(:slice_end, headset, settings, loads_with([[2, 2], [0, 1, 1], [], []]))
+    == :balance
 }
 
 const rich_core = Machine([Core {}, Core { features: Features.full(), ticks_per_instruction: 2 }])

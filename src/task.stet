@@ -6,7 +6,7 @@ import ./cursor { Batch, Cursor, Rounds, Stretch, are_in_phase, is_in_round }
 import ./event { Action, Event, Frame, Instructions, Move, MoveReason, TaskId, Unserved }
 import ./load { Load }
 import ./machine { Core, CoreId, Features, Machine, uses_extra }
-import ./placement { Placement, Remedy }
+import ./placement { Occasion, Placement, Remedy }
 import ./policy { Policy }
 import ./script { Phase, script_instructions }
 import ./time { PositiveTicks, begun_within, shared_equally }
@@ -111,8 +111,6 @@ pub spec fn Task.is_on(self, machine: Machine, policy: Policy) -> Bool {
 
 // How an instruction takes effect.
 type Means = native | emulated
-
-pub type Occasion = slice_end | waking
 
 pub fn Task.new(
   id: TaskId,
@@ -397,22 +395,14 @@ pub fn Task.review(
     }
   }
 
-  // Only a waking task looks for an empty core, and only if the usual review has left it in place.
-  claim if occasion is :slice_end { Placement.take_empty_core never called }
-  claim before Placement.take_empty_core(placement, _, _, _) {
-    Placement.review returned _ and placement.core == old @placement.core
-  }
+  // Only a waking task looks for an empty core, so the placement has to be told the truth.
+  claim before Placement.review(_, given, _, _, _) { given == occasion }
 
   core = @placement.core
-  var decision = @placement.review(machine, policy, loads)
-  if occasion is :waking and decision is :stay | :keep {
-    if @placement.take_empty_core(machine, policy, loads) { decision = :balance }
-  }
-
-  match decision {
+  match @placement.review(occasion, machine, policy, loads) {
     :stay => {}
     :keep => @tally.keeps += 1
-    :balance => @note_move(core, :balance, now, observe)
+    :balance | :take_empty_core => @note_move(core, :balance, now, observe)
     :drift_back => @note_move(core, :quiet, now, observe)
   }
 }
