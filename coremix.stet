@@ -18,6 +18,7 @@ pub type Ticks = time.Ticks
 pub type PositiveTicks = time.PositiveTicks
 pub type Time = time.Time
 
+// Feature is only the tag in the type of Features. A feature itself is a number from 0 to 63.
 pub type Feature = machine.Feature
 pub type Features = machine.Features
 pub type CoreSet = machine.CoreSet

@@ -5,6 +5,8 @@ part proofs/machine
 import ./mask { Bit, Mask }
 import ./time { PositiveTicks }
 
+// This is only a tag, which keeps a mask of features apart from a mask of cores. It isn't a
+// feature's number, which is a Bit.
 pub type Feature {}
 pub type Features = Mask<Feature>
 pub type CoreSet = Mask<Core>
