@@ -37,9 +37,7 @@ type Loop {
 pub type Cursor {
   steps: List<Op>,
   loops: List<Loop>,
-
-  // The current phase, of those that do anything.
-  pub readonly loop_index: Size = 0,
+  loop_index: Size = 0,
   step_index: Size = 0,
   round: Size = 0,
 
@@ -122,6 +120,9 @@ fn add_phase(edit steps: List<Op>, edit loops: List<Loop>, phase: Phase) {
   })
 }
 
+// Where a cursor has got to, once it has moved.
+pub type Reached = same_phase | next_phase
+
 // Instructions that begin at a cursor, and that it can move past at once.
 pub type Batch = of_step(Int) | rounds(Rounds) | stretch(Stretch)
 
@@ -142,18 +143,20 @@ pub spec fn Cursor.can_retire(self, batch: Batch) -> Bool {
 }
 
 // Moves past instructions that have now taken effect.
-pub inline fn Cursor.retire(edit self, batch: Batch) {
+pub inline fn Cursor.retire(edit self, batch: Batch) -> Reached {
   proved require @can_retire(batch)
   claim @position == old @position + batch.size()
 
   match batch {
-    :of_step(count) => @retire_in_step(count)
+    :of_step(count) => return @retire_in_step(count)
     :rounds(rounds) => @retire_rounds(rounds)
     :stretch(stretch) => @retire_stretch(stretch)
   }
+
+  :same_phase
 }
 
-inline fn Cursor.retire_in_step(edit self, count: Int) {
+inline fn Cursor.retire_in_step(edit self, count: Int) -> Reached {
   proved require @next is some(:run(_, most)) and 1 <= count <= most
   claim @position == old @position + count
 
@@ -161,9 +164,10 @@ inline fn Cursor.retire_in_step(edit self, count: Int) {
   if count == left { return @finish_step(left) }
   @position += count
   @next = :run(needs, left - count)
+  :same_phase
 }
 
-pub fn Cursor.end_sleep(edit self) {
+pub fn Cursor.end_sleep(edit self) -> Reached {
   require @next is some(:sleep(_))
   claim @position == old @position
 
@@ -176,11 +180,11 @@ pub fn Cursor.end_frame(edit self, until_beat: Ticks) {
   claim @position == old @position
   claim if until_beat > 0 { @next == :sleep(until_beat) }
 
-  if until_beat == 0 { @finish_step(left: 0) } else { @next = :sleep(until_beat) }
+  if until_beat == 0 { _ = @finish_step(left: 0) } else { @next = :sleep(until_beat) }
 }
 
 // Moves past the instructions that are left of the current step, and starts the next one.
-inline fn Cursor.finish_step(edit self, left: Int) {
+inline fn Cursor.finish_step(edit self, left: Int) -> Reached {
   proved require @next is some(step) and left == step_instructions(step).size
   claim @position == old @position + left
 
@@ -188,6 +192,7 @@ inline fn Cursor.finish_step(edit self, left: Int) {
   current = @loops[@loop_index]
   @position += left
   @step_index += 1
+  var reached = Reached.same_phase
   if @step_index == current.end {
     @round += 1
     if @round < current.rounds {
@@ -195,9 +200,11 @@ inline fn Cursor.finish_step(edit self, left: Int) {
     } else {
       @round = 0
       @loop_index += 1
+      reached = :next_phase
     }
   }
 
   proof first_step(@steps, @loops, @loop_index, @round, @step_index)
   @next = @steps.get(@step_index)
+  reached
 }

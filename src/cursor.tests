@@ -34,11 +34,11 @@ test "a cursor gives each instruction, sleep and end of a frame once, in order" 
       :run(needs, left) => {
         count = min(left, stride + 1)
         seen.grow_by(count, :run(needs, 1))
-        cursor.retire(:of_step(count))
+        _ = cursor.retire(:of_step(count))
       }
       :sleep(_) => {
         seen.push(step)
-        cursor.end_sleep()
+        _ = cursor.end_sleep()
       }
       :end_frame(_) => {
         seen.push(step)

@@ -54,11 +54,14 @@ type Weighing {
   spent: Int,
 }
 
-// Returns how many more emulations, up to `most`, waste no more than this price. Emulating until
-// then, and then moving, needs no guess about how long the task will go on faulting.
-inline fn Weighing.emulations_within(self, price: i128, most: Int) -> Int {
-  spare = price - @spent
-  if spare < @saving { 0 } else if spare < most * @saving { Int(spare) / @saving } else { most }
+// Whether one more emulation would waste more than a move at this price. Emulating until then, and
+// then moving, needs no guess about how long the task will go on faulting.
+inline fn Weighing.passes(self, price: i128) -> Bool { @spent + @saving > price }
+
+// Returns how many more emulations stay within the quote, up to `most`. The first has to.
+inline fn Weighing.count_within_quote(self, most: Int) -> Int {
+  spare = @quoted - @spent
+  if spare < most * @saving { Int(spare) / @saving } else { most }
 }
 
 // What's done about a fault. `emulate` holds the time for the fault and the emulation together.
@@ -161,7 +164,7 @@ pub fn Placement.on_fault(
 
   if cheapest.cores.has(@core) { return @emulate(machine, needs, cost) }
   weighing = @weigh(machine, policy, cheapest, cost)
-  if weighing.emulations_within(weighing.quoted, most: 1) == 0 {
+  if weighing.passes(weighing.quoted) {
     target = best_of(weighing.targets, loads, @priority)
     proof cheaper_core_has_more(machine, @core, target, needs, @allowed)
     price = policy.price_of_move(
@@ -169,10 +172,7 @@ pub fn Placement.on_fault(
       rivals_there: loads[target].at_least(@priority),
     )
 
-    if weighing.emulations_within(price, most: 1) == 0 {
-      return @move_for_fault(machine, needs, target)
-    }
-
+    if weighing.passes(price) { return @move_for_fault(machine, needs, target) }
     @quote = Quote { targets: weighing.targets, price }
   }
 
@@ -215,8 +215,8 @@ pub fn Placement.emulate_ahead(
       and not cheapest.cores.has(@core) {
     most = try @with_same_targets(machine, needs, cheapest, count)
     weighing = @weigh(machine, policy, cheapest, cost)
-    count = weighing.emulations_within(weighing.quoted, most)
-    if count == 0 { return none }
+    if weighing.passes(weighing.quoted) { return none }
+    count = weighing.count_within_quote(most)
     @history.add_cost(count * weighing.saving)
   }
 
@@ -334,16 +334,18 @@ pub fn Placement.review(
 
   @quote = Quote {}
   @recent.forget_after(policy.quiet_ticks)
-  small = @allowed.intersection(machine.small_cores)
-  may_return = not small.is_empty() and not small.has(@core)
-  if may_return and @quiet_ticks >= policy.quiet_ticks {
-    @core = best_of(small, loads, @priority)
+  if @quiet_ticks >= policy.quiet_ticks and @may_return(machine) {
+    @core = best_of(@allowed.intersection(machine.small_cores), loads, @priority)
     return :drift_back
   }
 
   if @balance(machine, loads) { return :balance }
   if occasion is :waking and @take_empty_core(machine, policy, loads) { return :take_empty_core }
-  if may_return { :keep } else { :stay }
+  if @may_return(machine) { :keep } else { :stay }
+}
+
+inline fn Placement.may_return(self, machine: Machine) -> Bool {
+  not machine.small_cores.has(@core) and @allowed.has_any(machine.small_cores)
 }
 
 // Returns the cores that will do in place of the task's own. They're of the same kind, since

@@ -311,15 +311,7 @@ inline fn Task.take_effect(
     }
   }
 
-  loop_index = @cursor.loop_index
-  @cursor.retire(batch)
-  @note_step_end(loop_index, end)
-}
-
-// If the step that has just ended was the last of this loop, its end is the next phase's first
-// beat.
-inline fn Task.note_step_end(edit self, loop_index: Size, end: Int) {
-  if @cursor.loop_index != loop_index { @beat = end }
+  if @cursor.retire(batch) is :next_phase { @beat = end }
 }
 
 // Handles the fault that `run` stopped at, which has been caught by `now`.
@@ -439,9 +431,7 @@ pub fn Task.sleep(edit self, now: Int, observe: fn(Event)) -> Int {
     observe,
   )
   @placement.slept(ticks)
-  loop_index = @cursor.loop_index
-  @cursor.end_sleep()
-  @note_step_end(loop_index, now + ticks)
+  if @cursor.end_sleep() is :next_phase { @beat = now + ticks }
   now + ticks
 }
 
@@ -477,6 +467,8 @@ pub fn Task.end_frame(edit self, now: Int, observe: fn(Event)) {
   @timing.late_frames += Int(frame.missed > 0)
   @timing.missed_beats += frame.missed
   @timing.longest_frame = max(@timing.longest_frame, now - @beat)
+
+  // After the last frame, this is also the next phase's first beat.
   @beat = next_beat(@beat, now, period)
   @cursor.end_frame(until_beat: @beat - now)
 }
