@@ -61,7 +61,7 @@ pub type Kernel {
   loads: List<Load>,
 }
   claim every id, process in @processes {
-    process.task.id == id and process.task.is_on(@machine, @policy)
+    process.task.id == id and process.task.is_in_step() and process.task.is_on(@machine, @policy)
   }
 
   // A task is in one place at most, and that's never another core's queue. One that has ended is in

@@ -90,12 +90,13 @@ pub type Task {
 
   // The observer has been told just what has happened, so no change is left out or made up.
   claim if @status is :active { @trail.named == @cursor.position }
-  claim @trail.core == @placement.core
   claim @trail.has_ended == (@status is not :active) and @trail.ended_at == @ended_at
   claim @trail.failure == @status.failure()
   claim if @status is :finished(_) { @trail.named == @trail.terms.instructions.size }
   claim @timing.agrees_with(@trail)
-  claim 0 <= @placement.quiet_ticks <= @trail.quiet_ticks
+  claim every pub method {
+    if (old self).is_in_step() { @is_in_step() }
+  }
 
   // However a task ends, it keeps nothing of its script.
   claim if @status is not :active { @cursor.holds_nothing() }
@@ -104,6 +105,12 @@ pub type Task {
   claim @trail.terms.task == @id and @trail.terms.allowed == @placement.allowed
   claim if @status is :active { @trail.terms.instructions == @cursor.instructions }
   claim every method { identical(@trail.terms, old @trail.terms) }
+
+// Whether the observer has been told all that the placement has done. A method changes one of those
+// before the other, so this holds between calls from outside.
+pub spec fn Task.is_in_step(self) -> Bool {
+  @trail.core == @placement.core and 0 <= @placement.quiet_ticks <= @trail.quiet_ticks
+}
 
 pub spec fn Task.is_on(self, machine: Machine, policy: Policy) -> Bool {
   identical(@trail.terms.machine, machine) and @trail.terms.policy == policy
@@ -121,7 +128,7 @@ pub fn Task.new(
 ) -> Task {
   proved require terms.task == id and terms.instructions == script_instructions(script)
   proved require terms.allowed == placement.allowed and placement.quiet_ticks == 0
-  claim identical(result.trail, Trail { terms, core: placement.core })
+  claim identical(result.trail, Trail { terms, core: placement.core }) and result.is_in_step()
 
   Task {
     id,
@@ -150,7 +157,7 @@ pub inline fn Task.run(
   stop: Int,
   observe: fn(Event),
 ) -> (Int, Bool) {
-  proved require @status is :active and @is_on(machine, policy)
+  proved require @status is :active and @is_in_step() and @is_on(machine, policy)
   claim @status is :active and @placement.core == old @placement.core
   claim before tell(_, event, _) { last_start(event) < stop }
 
@@ -165,7 +172,7 @@ pub inline fn Task.run(
   hardware = machine.cores[@placement.core]
   var now = start
   while now < stop and @cursor.next is some(:run(needs, left)) {
-    invariant identical(@trail.terms, old @trail.terms)
+    invariant identical(@trail.terms, old @trail.terms) and @is_in_step()
 
     if hardware.features.has_all(needs) {
       if @run_rounds(machine, hardware, now, stop, observe) is some(end) {
@@ -206,9 +213,9 @@ inline fn Task.run_rounds(
   stop: Int,
   observe: fn(Event),
 ) -> Int? {
-  proved require @status is :active and identical(@trail.terms.machine, machine)
+  proved require @status is :active and @is_in_step() and identical(@trail.terms.machine, machine)
   proved require machine.cores.get(@placement.core) == hardware
-  claim @status is :active and @placement.core == old @placement.core
+  claim @status is :active and @is_in_step() and @placement.core == old @placement.core
   claim if result is none { identical(self, old self) }
   claim before tell(_, event, _) { last_start(event) < stop }
 
@@ -240,9 +247,9 @@ inline fn Task.run_stretch(
   stop: Int,
   observe: fn(Event),
 ) -> Int? {
-  proved require @status is :active and identical(@trail.terms.machine, machine)
+  proved require @status is :active and @is_in_step() and identical(@trail.terms.machine, machine)
   proved require machine.cores.get(@placement.core) == hardware
-  claim @status is :active and @placement.core == old @placement.core
+  claim @status is :active and @is_in_step() and @placement.core == old @placement.core
   claim if result is none { identical(self, old self) }
   claim before tell(_, event, _) { last_start(event) < stop }
 
@@ -298,11 +305,15 @@ inline fn Task.take_effect(
   observe: fn(Event),
 ) {
   proved require @status is :active and @cursor.can_retire(batch)
+  proved require @trail.allows(@batch_event(batch, means, start, end))
 
+  spec told = (old self).batch_event(batch, means, start, end)
+  claim @status is :active and identical(@placement, old @placement)
+  claim identical(@trail, (old @trail).after(told))
+  claim before tell(_, event, _) { event == told }
+
+  tell(edit @trail, @batch_event(batch, means, start, end), observe)
   count = batch.size()
-  instructions = Instructions { first: @cursor.position, count }
-  action: Action = if means is :native { :ran(instructions) } else { :emulated(instructions) }
-  tell(edit @trail, Event { task: @id, core: @placement.core, start, end, action }, observe)
   match means {
     :native => @tally.native += count
     :emulated => {
@@ -314,6 +325,12 @@ inline fn Task.take_effect(
   if @cursor.retire(batch) is :next_phase { @beat = end }
 }
 
+inline fn Task.batch_event(self, batch: Batch, means: Means, start: Int, end: Int) -> Event {
+  instructions = Instructions { first: @cursor.position, count: batch.size() }
+  action: Action = if means is :native { :ran(instructions) } else { :emulated(instructions) }
+  Event { task: @id, core: @placement.core, start, end, action }
+}
+
 // Handles the fault that `run` stopped at, which has been caught by `now`.
 pub fn Task.on_fault(
   edit self,
@@ -323,7 +340,7 @@ pub fn Task.on_fault(
   now: Int,
   observe: fn(Event),
 ) -> Remedy {
-  proved require @status is :active and @is_on(machine, policy)
+  proved require @status is :active and @is_in_step() and @is_on(machine, policy)
   claim (@status is :active) == (result is not :give_up)
   claim (@placement.core != old @placement.core) == (result is :move)
   claim before tell(_, event, _) { last_start(event) <= now }
@@ -365,7 +382,7 @@ pub fn Task.review(
   now: Int,
   observe: fn(Event),
 ) {
-  proved require @status is :active and @is_on(machine, policy)
+  proved require @status is :active and @is_in_step() and @is_on(machine, policy)
   claim @status is :active and identical(@cursor, old @cursor)
   claim before tell(_, event, _) { last_start(event) <= now }
 
@@ -407,8 +424,13 @@ inline fn Task.note_move(
   now: Int,
   observe: fn(Event),
 ) {
-  action = Action.moved(Move { to: @placement.core, reason })
-  tell(edit @trail, Event { task: @id, core: from, start: now, end: now, action }, observe)
+  proved require @trail.allows(@move_event(from, reason, now))
+  claim identical(self, Task { ..old self, tally: @tally, is_cold: true, trail: @trail })
+  claim identical(@trail, Trail { ..old @trail, core: @placement.core })
+  claim @tally.moves() == (old @tally).moves() + 1 and @tally.keeps == old @tally.keeps
+  claim @tally.balance_moves == old @tally.balance_moves + Int(reason is :balance)
+
+  tell(edit @trail, @move_event(from, reason, now), observe)
   @is_cold = true
   match reason {
     :fault => @tally.fault_moves += 1
@@ -417,10 +439,15 @@ inline fn Task.note_move(
   }
 }
 
+inline fn Task.move_event(self, from: CoreId, reason: MoveReason, now: Int) -> Event {
+  action = Action.moved(Move { to: @placement.core, reason })
+  Event { task: @id, core: from, start: now, end: now, action }
+}
+
 // Begins the sleep that's next in the script, and returns when it ends. The whole sleep is counted
 // at once, since nothing is decided about a task until it wakes.
 pub fn Task.sleep(edit self, now: Int, observe: fn(Event)) -> Int {
-  proved require @status is :active
+  proved require @status is :active and @is_in_step()
   claim @status is :active and @placement.core == old @placement.core
   claim before tell(_, event, _) { last_start(event) <= now }
 
@@ -437,7 +464,7 @@ pub fn Task.sleep(edit self, now: Int, observe: fn(Event)) -> Int {
 
 // Ends the frame whose steps are done. Unless that's on a beat, the task's next step is a sleep.
 pub fn Task.end_frame(edit self, now: Int, observe: fn(Event)) {
-  proved require @status is :active
+  proved require @status is :active and @is_in_step()
   claim @status is :active and @placement.core == old @placement.core
   claim before tell(_, event, _) { last_start(event) <= now }
 
@@ -475,7 +502,7 @@ pub fn Task.end_frame(edit self, now: Int, observe: fn(Event)) {
 
 pub fn Task.finish(edit self, now: Int, observe: fn(Event)) {
   require @cursor.next is none
-  proved require @status is :active
+  proved require @status is :active and @is_in_step()
   claim @status == :finished(now)
   claim before tell(_, event, _) { last_start(event) <= now }
 
@@ -483,15 +510,17 @@ pub fn Task.finish(edit self, now: Int, observe: fn(Event)) {
 }
 
 fn Task.end(edit self, failure: Unserved?, now: Int, observe: fn(Event)) {
-  action: Action = if failure is some(unserved) { :failed(unserved) } else { :finished }
-  tell(
-    edit @trail,
-    Event { task: @id, core: @placement.core, start: now, end: now, action },
-    observe,
-  )
+  proved require @trail.allows(@last_event(failure, now))
+
+  tell(edit @trail, @last_event(failure, now), observe)
   @status = if failure is some(unserved) { :failed(unserved) } else { :finished(now) }
   @ended_at = now
 
   // The kernel keeps the task for its reports, so this is what frees the memory of its script.
   @cursor = Cursor([])
+}
+
+inline fn Task.last_event(self, failure: Unserved?, now: Int) -> Event {
+  action: Action = if failure is some(unserved) { :failed(unserved) } else { :finished }
+  Event { task: @id, core: @placement.core, start: now, end: now, action }
 }
