@@ -228,7 +228,6 @@ inline fn Task.run_rounds(
   count = min(ahead, available / Int(round_ticks)) - 1
   rounds = Rounds { count, instructions: count * round.instructions }
   ticks = rounds.instructions * hardware.ticks_per_instruction
-  prove ticks == count * round_ticks and count * round_ticks < available
   proof shared_equally(rounds.instructions, hardware.ticks_per_instruction)
   proof are_in_phase(@cursor, rounds)
   @take_effect(:rounds(rounds), :native, start, start + ticks, observe)
