@@ -331,6 +331,9 @@ pub fn Placement.review(
   }
 
   claim if result is :take_empty_core { Placement.take_empty_core returned true }
+  claim if occasion is :waking and result is :stay | :keep {
+    Placement.take_empty_core returned false
+  }
 
   @quote = Quote {}
   @recent.forget_after(policy.quiet_ticks)
