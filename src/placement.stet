@@ -56,7 +56,7 @@ type Weighing {
 
 // Whether one more emulation would waste more than a move at this price. Emulating until then, and
 // then moving, needs no guess about how long the task will go on faulting.
-inline fn Weighing.passes(self, price: i128) -> Bool { @spent + @saving > price }
+inline fn Weighing.exceeds(self, price: i128) -> Bool { @spent + @saving > price }
 
 // Returns how many more emulations stay within the quote, up to `most`. The first has to.
 inline fn Weighing.count_within_quote(self, most: Int) -> Int {
@@ -164,7 +164,7 @@ pub fn Placement.on_fault(
 
   if cheapest.cores.has(@core) { return @emulate(machine, needs, cost) }
   weighing = @weigh(machine, policy, cheapest, cost)
-  if weighing.passes(weighing.quoted) {
+  if weighing.exceeds(weighing.quoted) {
     target = best_of(weighing.targets, loads, @priority)
     proof cheaper_core_has_more(machine, @core, target, needs, @allowed)
     price = policy.price_of_move(
@@ -172,7 +172,7 @@ pub fn Placement.on_fault(
       rivals_there: loads[target].at_least(@priority),
     )
 
-    if weighing.passes(price) { return @move_for_fault(machine, needs, target) }
+    if weighing.exceeds(price) { return @move_for_fault(machine, needs, target) }
     @quote = Quote { targets: weighing.targets, price }
   }
 
@@ -215,7 +215,7 @@ pub fn Placement.emulate_ahead(
       and not cheapest.cores.has(@core) {
     most = try @with_same_targets(machine, needs, cheapest, count)
     weighing = @weigh(machine, policy, cheapest, cost)
-    if weighing.passes(weighing.quoted) { return none }
+    if weighing.exceeds(weighing.quoted) { return none }
     count = weighing.count_within_quote(most)
     @history.add_cost(count * weighing.saving)
   }
