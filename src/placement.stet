@@ -337,18 +337,15 @@ pub fn Placement.review(
 
   @quote = Quote {}
   @recent.forget_after(policy.quiet_ticks)
-  if @quiet_ticks >= policy.quiet_ticks and @may_return(machine) {
+  may_return = not machine.small_cores.has(@core) and @allowed.has_any(machine.small_cores)
+  if may_return and @quiet_ticks >= policy.quiet_ticks {
     @core = best_of(@allowed.intersection(machine.small_cores), loads, @priority)
     return :drift_back
   }
 
   if @balance(machine, loads) { return :balance }
   if occasion is :waking and @take_empty_core(machine, policy, loads) { return :take_empty_core }
-  if @may_return(machine) { :keep } else { :stay }
-}
-
-inline fn Placement.may_return(self, machine: Machine) -> Bool {
-  not machine.small_cores.has(@core) and @allowed.has_any(machine.small_cores)
+  if may_return { :keep } else { :stay }
 }
 
 // Returns the cores that will do in place of the task's own. They're of the same kind, since
